@@ -1,0 +1,139 @@
+// The values that a rule accepts in one field of an input.
+
+// Both ends are included, so that a range can reach the largest Int.
+pub data Range { low: Int, high: Int } where low <= high
+
+pub data BackwardRange { low: Int, high: Int }
+
+BackwardRange is Shown {
+  fn text(self) -> Text { "the range from {@low} to {@high} ends before it starts" }
+}
+
+// A set of Ints. Its ranges ascend and have gaps between them, so a set has just one form, and `==`
+// compares members.
+pub type Values { pub readonly ranges: List<Range> }
+  claim are_apart(@ranges)
+
+pub Values is Equal
+
+pub fn Values.anything() -> Values {
+  claim every value: Int { result.holds(value) }
+
+  Values { ranges: [Range { low: Int.min_value(), high: Int.max_value() }] }
+}
+
+pub fn Values.exactly(only: Int) -> Values {
+  claim every value: Int { result.holds(value) == (value == only) }
+
+  Values { ranges: [Range { low: only, high: only }] }
+}
+
+// Both ends are included. A backward range is refused, since its rule would silently never match.
+pub fn Values.between(low: Int, high: Int) -> Values fails BackwardRange {
+  claim fails == (low > high)
+  claim if succeeds {
+    every value: Int { result.holds(value) == (low <= value <= high) }
+  }
+
+  if low > high { fail BackwardRange { low, high } }
+  Values { ranges: [Range { low, high }] }
+}
+
+pub fn Values.one_of(members: [Int]) -> Values {
+  claim every value: Int { result.holds(value) == members.has(value) }
+
+  Values.of_ranges(members.map(member => Range { low: member, high: member }))
+}
+
+// The ranges may overlap, and be in any order.
+pub fn Values.of_ranges(ranges: [Range]) -> Values {
+  claim every value: Int { result.holds(value) == covers(ranges, value) }
+
+  ascending = ranges.sorted_by(range => range.low)
+  var merged = List<Range>()
+  for at, range in ascending {
+    invariant are_apart(merged)
+    invariant every kept in merged {
+      every later in at..ascending.size { kept.low <= ascending[later].low }
+    }
+
+    invariant every value: Int { covers(merged, value) == covers(ascending[..at], value) }
+
+    add_highest(edit merged, range)
+  }
+
+  Values { ranges: merged }
+}
+
+fn add_highest(edit ranges: List<Range>, range: Range) {
+  proved require are_apart(ranges), every kept in ranges { kept.low <= range.low }
+  claim are_apart(ranges)
+  claim every kept in ranges { kept.low <= range.low }
+  claim every value: Int {
+    covers(ranges, value) == (covers(old ranges, value) or range.low <= value <= range.high)
+  }
+
+  last = ranges.size - 1
+  if last >= 0 and range.low <= i128(ranges[last].high) + 1 {
+    ranges[last] = Range { low: ranges[last].low, high: max(ranges[last].high, range.high) }
+  } else {
+    ranges.push(range)
+  }
+}
+
+pub fn Values.has(self, value: Int) -> Bool {
+  claim result == @holds(value)
+
+  @value_in(Range { low: value, high: value }) is not none
+}
+
+// Returns a value that both sets have, if there is one.
+pub fn Values.shared_value(self, other: Values) -> Int? {
+  claim if result is some(value) { @holds(value) and other.holds(value) }
+  claim if result is none {
+    every value: Int { not (@holds(value) and other.holds(value)) }
+  }
+
+  // Searching the longer list keeps a huge set cheap to compare with many small ones.
+  if @ranges.size < other.ranges.size {
+    other.value_in_any(@ranges)
+  } else {
+    @value_in_any(other.ranges)
+  }
+}
+
+fn Values.value_in_any(self, ranges: [Range]) -> Int? {
+  claim if result is some(value) { @holds(value) and covers(ranges, value) }
+  claim if result is none {
+    every value: Int { not (@holds(value) and covers(ranges, value)) }
+  }
+
+  for range in ranges {
+    if @value_in(range) is some(value) { return value }
+  }
+
+  none
+}
+
+fn Values.value_in(self, range: Range) -> Int? {
+  claim if result is some(value) { @holds(value) and range.low <= value <= range.high }
+  claim if result is none {
+    every value: Int { not (@holds(value) and range.low <= value <= range.high) }
+  }
+
+  nearest = try @ranges.get(@ranges.partition_point(own => own.high < range.low))
+  if nearest.low <= range.high { max(nearest.low, range.low) } else { none }
+}
+
+// What it means for a set to have a value. The claims are written in terms of this.
+pub spec fn Values.holds(self, value: Int) -> Bool { covers(@ranges, value) }
+
+pub spec fn covers(ranges: [Range], value: Int) -> Bool {
+  any range in ranges { range.low <= value <= range.high }
+}
+
+spec fn are_apart(ranges: [Range]) -> Bool {
+  every later in 0..ranges.size {
+    every earlier in 0..later { ranges[earlier].high + 1 < ranges[later].low }
+  }
+}
