@@ -3,8 +3,14 @@
 
 pub module
 
+import ./src/rules
 import ./src/values
 
 pub type Range = values.Range
 pub type BackwardRange = values.BackwardRange
 pub type Values = values.Values
+
+pub type Count = rules.Count
+pub type Rule<T: Owned + Copy + Equal> = rules.Rule<T>
+pub type RuleList<T: Owned + Copy + Equal> = rules.RuleList<T>
+pub type InvalidRules = rules.InvalidRules
