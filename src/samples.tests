@@ -21,6 +21,10 @@ pub fn model_outcome(sketches: [Sketch], input: [Int]) -> Action? {
   sketches.first_where(sketch => sketch.takes(input))?.action
 }
 
+pub fn model_conflict(a: Sketch, b: Sketch) -> Bool {
+  a.action != b.action and all_inputs.any(input => a.takes(input) and b.takes(input))
+}
+
 pub fn list_of(sketches: [Sketch]) -> RuleList<Action> {
   RuleList<Action>.new(2, sketches.map(sketch => Rule {
     conditions: [values_of(sketch.xs), values_of(sketch.ys)],

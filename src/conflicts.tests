@@ -1,0 +1,20 @@
+import ./samples { Sketch, list_of, model_conflict, span, spans }
+
+test "only an overlap with another outcome blocks a rule" {
+  list = spans([span(0, 5, :deny), span(5, 9, :allow), span(6, 9, :allow), span(0, 6, :log)])
+  expect find_blockers(list).map(blockers => blockers.list()) == [[], [0], [], [0, 1, 2]]
+}
+
+test "a rule that matches nothing overlaps nothing" {
+  empty = Rule { ..span(0, 0, :deny), conditions: [Values.one_of([])] }
+  list = spans([span(0, 9, :allow), empty, span(0, 9, :allow)])
+  expect find_blockers(list).all(blockers => blockers.is_empty())
+}
+
+test "the blockers are those that trying every input finds" (sketches: List<Sketch>) {
+  for later, blockers in find_blockers(list_of(sketches)) {
+    for earlier, other in sketches {
+      expect blockers.has(earlier) == (earlier < later and model_conflict(other, sketches[later]))
+    }
+  }
+}
