@@ -6,6 +6,7 @@ import bitset { BitSet }
 // A rule's ancestors are its blockers, their blockers, and so on.
 pub type Precedence { pub readonly ancestors: List<BitSet> }
   claim every set in @ancestors { is_closed(set, @ancestors) }
+  claim every rule, set in @ancestors { is_below(set, rule) }
 
 pub fn Precedence.new(blockers: [BitSet]) -> Precedence {
   proved require every rule, set in blockers { is_below(set, rule) }
@@ -16,6 +17,7 @@ pub fn Precedence.new(blockers: [BitSet]) -> Precedence {
   for rule, direct in blockers {
     invariant ancestors.size == rule
     invariant every set in ancestors { is_closed(set, ancestors) }
+    invariant every done, set in ancestors { is_below(set, done) }
     invariant every done in 0..rule { includes(ancestors[done], blockers[done]) }
 
     ancestors.push(with_ancestors(direct, ancestors))

@@ -1,0 +1,73 @@
+// An order of the rules that can only be changed by safe moves. Whatever moves a search chooses, it
+// can't lose a rule, or put one before its ancestors.
+
+import ./precedence { Precedence }
+
+// `rules[place]` is the original position of the rule that's now at that place.
+pub type Order { pub readonly precedence: Precedence, pub readonly rules: List<Size> }
+  claim has_each_once(@rules, @precedence.ancestors.size)
+  claim @precedence.allows(@rules)
+
+// Returns the order in which the rules were supplied.
+pub fn Order.new(take precedence: Precedence) -> Order {
+  claim identical(result.precedence, old precedence)
+  claim every place, rule in result.rules { rule == place }
+
+  rules = List.filled_by(precedence.ancestors.size, rule => Size(rule))
+  prove every rule in 0..rules.size { rules[rule] == rule and rules.has(rule) }
+  Order { precedence, rules }
+}
+
+// Moves the rule at place `from` forward, pushing the ancestors that it meets ahead of it, until
+// that group starts at place `to`.
+pub fn Order.move_forward(edit self, from: Size, to: Size) {
+  require to <= from < @rules.size
+  claim identical(@precedence, old @precedence)
+
+  moved = @rules[from]
+  ancestors = @precedence.ancestors[moved]
+  var ahead = List<Size>(), behind = List<Size>()
+  for place in to..from + 1 {
+    invariant is_split(@precedence, @rules[to..place], ahead, behind)
+    invariant every rule in behind { rule != moved and not ancestors.has(rule) }
+
+    rule = @rules[place]
+    if rule == moved or ancestors.has(rule) { ahead.push(rule) } else { behind.push(rule) }
+  }
+
+  @regroup(to, from + 1, ahead, behind)
+}
+
+fn Order.regroup(edit self, start: Size, end: Size, ahead: [Size], behind: [Size]) {
+  require start <= end <= @rules.size
+  proved require is_split(@precedence, @rules[start..end], ahead, behind)
+  claim identical(@precedence, old @precedence)
+
+  spec before = @rules
+  group = ahead + behind
+  prove every rule in group { before[start..end].has(rule) }
+  prove @precedence.allows(group)
+  @rules[start..end].copy_from(group)
+  prove @rules == before[..start] + group + before[end..]
+  prove before == before[..start] + before[start..end] + before[end..]
+  prove is_permutation(@rules, before)
+}
+
+// The rules are shared out between two lists, and the first can safely go ahead of the second.
+spec fn is_split(precedence: Precedence, rules: [Size], ahead: [Size], behind: [Size]) -> Bool {
+  is_permutation(ahead + behind, rules)
+    and precedence.allows(ahead)
+    and precedence.allows(behind)
+    and every first in ahead {
+      every second in behind { not precedence.precedes(second, first) }
+    }
+}
+
+// The list has each of the numbers in `0..count`, and nothing else.
+pub spec fn has_each_once(positions: [Size], count: Int) -> Bool {
+  positions.size == count
+    and (every position in positions { position < count })
+    and every position in 0..count {
+      any found in positions { found == position }
+    }
+}
