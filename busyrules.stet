@@ -5,6 +5,7 @@ pub module
 
 import bitset { BitSet }
 import ./src/conflicts
+import ./src/reordering
 import ./src/rules
 import ./src/values
 
@@ -17,10 +18,21 @@ pub type Rule<T: Owned + Copy + Equal> = rules.Rule<T>
 pub type RuleList<T: Owned + Copy + Equal> = rules.RuleList<T>
 pub type InvalidRules = rules.InvalidRules
 
+pub type Reordered<T: Owned + Copy + Equal> = reordering.Reordered<T>
+
 // Returns, for each rule, the positions of the earlier rules that have to stay above it, because
 // they overlap it and have another outcome.
 pub fn find_blockers<T: Owned + Copy + Equal>(list: RuleList<T>) -> List<BitSet> {
   claim conflicts.are_blockers(result, list.rules)
 
   conflicts.find_blockers(list)
+}
+
+// Returns the same rules in a cheaper order, or in the same order if it finds nothing cheaper.
+pub fn reorder<T: Owned + Copy + Equal>(list: RuleList<T>) -> Reordered<T> {
+  claim result.has_rules_of(list)
+  claim reordering.keeps_conflicts_in_order(result.positions, list)
+  claim rules.cost_of(result.list.rules) <= rules.cost_of(list.rules)
+
+  reordering.reorder(list)
 }

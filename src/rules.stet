@@ -108,6 +108,13 @@ pub fn RuleList.estimated_cost(self) -> i128 {
   total
 }
 
+// Returns the rules at these positions, in that order.
+internal fn RuleList.arranged(self, positions: [Size]) -> RuleList<T> {
+  claim result.field_count == @field_count and is_arranged(result.rules, @rules, positions)
+
+  RuleList { field_count: @field_count, rules: positions.map(position => @rules[position]) }
+}
+
 // The package's claims are written in terms of these definitions.
 
 pub spec fn accepts(conditions: [Values], input: [Int]) -> Bool {
@@ -128,4 +135,14 @@ pub spec fn is_first_match<T: Owned + Copy + Equal>(
 pub spec fn cost_of<T: Owned + Copy + Equal>(rules: [Rule<T>]) -> Int {
   last = rules.last() else return 0
   cost_of(rules[..rules.size - 1]) + last.hits * rules.sum(checked => checked.cost)
+}
+
+pub spec fn is_arranged<T: Owned + Copy + Equal>(
+  arranged: [Rule<T>],
+  rules: [Rule<T>],
+  positions: [Size],
+) -> Bool {
+  arranged.size == positions.size and every place, position in positions {
+    position < rules.size and identical(arranged[place], rules[position])
+  }
 }

@@ -1,0 +1,55 @@
+// Chooses the moves that make an order cheaper. Finding the cheapest order is NP-hard, so this is a
+// local search, which slides one rule at a time to its best place. Order keeps every move safe.
+
+import ./order { Order }
+import ./rules { Count }
+
+// The hits and the checking cost of a rule, or of a group of rules.
+pub data Load { hits: Count, cost: Count }
+
+// Gives each rule a chance to move. `loads` is in the rules' original order.
+pub fn improve(edit order: Order, loads: [Load]) {
+  claim identical(order.precedence, old order.precedence)
+
+  // Going from the busiest down sorts rules that don't conflict in a single round.
+  var busiest_first = copy order.rules
+  busiest_first.sort_with((a, b) => is_busier(loads[a], loads[b]))
+
+  for rule in busiest_first {
+    from = place_of(order, rule)
+    order.move_forward(from, best_place(order, loads, from))
+  }
+}
+
+// Compares hits per unit of cost. A rule with no hits comes last, even if it costs nothing.
+fn is_busier(a: Load, b: Load) -> Bool { saving(a, b) > 0 or (a.hits > 0 and b.hits == 0) }
+
+// What's saved if `second` changes places with `first`, which is just above it.
+fn saving(second: Load, first: Load) -> i128 {
+  i128(second.hits) * first.cost - i128(first.hits) * second.cost
+}
+
+fn place_of(order: Order, rule: Size) -> Size {
+  order.rules.find(rule) else panic("an order has every rule")
+}
+
+// Returns where to move the rule at `from` to save the most, or `from` if no move saves anything.
+// Each ancestor that the rule meets joins its group, and the group passes every other rule.
+fn best_place(order: Order, loads: [Load], from: Size) -> Size {
+  moved = order.rules[from]
+  bound = order.precedence.ancestors[moved]
+  var group = loads[moved], saved: i128 = 0
+  var best = from, most_saved: i128 = 0
+  for place in reverse 0..from {
+    rule = order.rules[place]
+    load = loads[rule]
+    if bound.has(rule) {
+      group = Load { hits: group.hits + load.hits, cost: group.cost + load.cost }
+    } else {
+      saved += saving(group, load)
+      if saved > most_saved { (best, most_saved) = (place, saved) }
+    }
+  }
+
+  best
+}
