@@ -33,6 +33,11 @@ pub fn reorder<T: Owned + Copy + Equal>(list: RuleList<T>) -> Reordered<T> {
   claim result.has_rules_of(list)
   claim reordering.keeps_conflicts_in_order(result.positions, list)
   claim rules.cost_of(result.list.rules) <= rules.cost_of(list.rules)
+  claim every input: List<Int> {
+    rules.outcome_of(result.list.rules, input) == rules.outcome_of(list.rules, input)
+  } by {
+    reordering.outcome_is_unchanged(list, result, input)
+  }
 
   reordering.reorder(list)
 }

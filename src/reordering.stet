@@ -1,9 +1,9 @@
 // Reorders a rule list, so that its counted hits cost less to find.
 
-import ./conflicts { conflict, find_blockers }
+import ./conflicts { conflict, find_blockers, overlap }
 import ./order { Order, has_each_once }
 import ./precedence { Precedence }
-import ./rules { RuleList, cost_of, is_arranged }
+import ./rules { RuleList, accepts, cost_of, is_arranged, outcome_of }
 import ./search { Load, improve }
 
 // The search ends with the first round that saves less than one part in this many. Rounds all take
@@ -76,6 +76,28 @@ spec fn has_conflicts_of<T: Owned + Copy + Equal>(
   precedence.ancestors.size == list.rules.size and every later, rule in list.rules {
     every earlier in 0..later {
       if conflict(list.rules[earlier], rule) { precedence.precedes(earlier, later) }
+    }
+  }
+}
+
+// If an input's first match has changed, then two rules that both match it have swapped. They
+// overlap and don't conflict, so they have the same outcome.
+pub proof fn outcome_is_unchanged<T: Owned + Copy + Equal>(
+  list: RuleList<T>,
+  reordered: Reordered<T>,
+  input: [Int],
+) {
+  require reordered.has_rules_of(list), keeps_conflicts_in_order(reordered.positions, list)
+  claim outcome_of(reordered.list.rules, input) == outcome_of(list.rules, input)
+
+  if list.rules.find_where(rule => accepts(rule.conditions, input)) is some(before)
+      and reordered.positions.find_where(position => position == before) is some(moved_to) {
+    prove accepts(reordered.list.rules[moved_to].conditions, input)
+    if reordered.list.rules.find_where(rule => accepts(rule.conditions, input)) is some(place) {
+      after = reordered.positions[place]
+      prove place <= moved_to and before <= after
+      prove overlap(list.rules[before].conditions, list.rules[after].conditions)
+      prove list.rules[before].outcome == list.rules[after].outcome
     }
   }
 }

@@ -87,6 +87,7 @@ pub fn RuleList.first_match(self, input: [Int]) -> Size? {
 // Returns the outcome of the first rule that matches.
 pub fn RuleList.decide(self, input: [Int]) -> T? {
   require input.size == @field_count
+  claim result == outcome_of(@rules, input)
 
   @rules[try @first_match(input)].outcome
 }
@@ -130,6 +131,10 @@ pub spec fn is_first_match<T: Owned + Copy + Equal>(
   0 <= position < rules.size
     and accepts(rules[position].conditions, input)
     and every earlier in 0..position { not accepts(rules[earlier].conditions, input) }
+}
+
+pub spec fn outcome_of<T: Owned + Copy + Equal>(rules: [Rule<T>], input: [Int]) -> T? {
+  rules[try rules.find_where(rule => accepts(rule.conditions, input))].outcome
 }
 
 pub spec fn cost_of<T: Owned + Copy + Equal>(rules: [Rule<T>]) -> Int {
