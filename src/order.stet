@@ -38,6 +38,26 @@ pub fn Order.move_forward(edit self, from: Size, to: Size) {
   @regroup(to, from + 1, ahead, behind)
 }
 
+// Moves the rule at place `from` back, pushing the descendants that it meets behind it, until that
+// group ends at place `to`.
+pub fn Order.move_back(edit self, from: Size, to: Size) {
+  require from <= to < @rules.size
+  claim identical(@precedence, old @precedence)
+
+  moved = @rules[from]
+  descendants = @precedence.descendants[moved]
+  var ahead = List<Size>(), behind = List<Size>()
+  for place in from..to + 1 {
+    invariant is_split(@precedence, @rules[from..place], ahead, behind)
+    invariant every rule in behind { rule == moved or descendants.has(rule) }
+
+    rule = @rules[place]
+    if rule == moved or descendants.has(rule) { behind.push(rule) } else { ahead.push(rule) }
+  }
+
+  @regroup(from, to + 1, ahead, behind)
+}
+
 fn Order.regroup(edit self, start: Size, end: Size, ahead: [Size], behind: [Size]) {
   require start <= end <= @rules.size
   proved require is_split(@precedence, @rules[start..end], ahead, behind)

@@ -11,3 +11,10 @@ test "a rule that moves forward pushes its ancestors ahead of it" {
   order.move_forward(4, to)
   expect order.rules == expected
 }
+
+test "a rule that moves back pushes its descendants behind it" {
+  (to, expected) = each((1, [0, 1, 2, 3, 4]), (2, [0, 2, 1, 3, 4]), (4, [0, 2, 1, 3, 4]))
+  var order = sample()
+  order.move_back(1, to)
+  expect order.rules == expected
+}

@@ -3,10 +3,12 @@
 
 import bitset { BitSet }
 
-// A rule's ancestors are its blockers, their blockers, and so on.
-pub type Precedence { pub readonly ancestors: List<BitSet> }
+// A rule's ancestors are its blockers, their blockers, and so on. `descendants` is the same
+// relation the other way around, so that a scan in either direction reads just one set.
+pub type Precedence { pub readonly ancestors: List<BitSet>, pub readonly descendants: List<BitSet> }
   claim every set in @ancestors { is_closed(set, @ancestors) }
   claim every rule, set in @ancestors { is_below(set, rule) }
+  claim is_inverse(@descendants, @ancestors)
 
 pub fn Precedence.new(blockers: [BitSet]) -> Precedence {
   proved require every rule, set in blockers { is_below(set, rule) }
@@ -23,7 +25,7 @@ pub fn Precedence.new(blockers: [BitSet]) -> Precedence {
     ancestors.push(with_ancestors(direct, ancestors))
   }
 
-  Precedence { ancestors }
+  Precedence { descendants: inverted(ancestors), ancestors }
 }
 
 fn with_ancestors(rules: BitSet, ancestors: [BitSet]) -> BitSet {
@@ -44,6 +46,43 @@ fn with_ancestors(rules: BitSet, ancestors: [BitSet]) -> BitSet {
   found
 }
 
+fn inverted(ancestors: [BitSet]) -> List<BitSet> {
+  claim is_inverse(result, ancestors)
+
+  var descendants = List.filled(ancestors.size, BitSet())
+  for rule, set in ancestors {
+    invariant descendants.size == ancestors.size
+    invariant every first, found in descendants {
+      every second: Int {
+        found.has(second) == (0 <= second < rule and ancestors[second].has(first))
+      }
+    }
+
+    add_to_each(edit descendants, set.list(), rule)
+  }
+
+  descendants
+}
+
+fn add_to_each(edit sets: [BitSet], chosen: [Size], rule: Size) {
+  claim every at, set in sets {
+    every member: Int {
+      set.has(member) == ((old sets)[at].has(member) or (member == rule and chosen.has(at)))
+    }
+  }
+
+  for done, next in chosen {
+    invariant every at, set in sets {
+      every member: Int {
+        set.has(member)
+          == ((old sets)[at].has(member) or (member == rule and chosen[..done].has(at)))
+      }
+    }
+
+    sets[next].add(rule)
+  }
+}
+
 // No rule in the order comes before one of its ancestors.
 pub spec fn Precedence.allows(self, order: [Size]) -> Bool {
   every later in 0..order.size {
@@ -60,6 +99,14 @@ spec fn is_closed(set: BitSet, ancestors: [BitSet]) -> Bool {
   every rule: Int {
     if set.has(rule) {
       0 <= rule < ancestors.size and includes(set, ancestors[rule])
+    }
+  }
+}
+
+spec fn is_inverse(descendants: [BitSet], ancestors: [BitSet]) -> Bool {
+  descendants.size == ancestors.size and every first, set in descendants {
+    every second: Int {
+      set.has(second) == (0 <= second < ancestors.size and ancestors[second].has(first))
     }
   }
 }

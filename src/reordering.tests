@@ -1,4 +1,6 @@
-import ./samples { Sketch, all_inputs, list_of, model_conflict, model_outcome, span, spans }
+import ./samples {
+  Sketch, all_inputs, counted, list_of, model_conflict, model_outcome, random_sketches, span, spans,
+}
 
 test "a busy rule moves forward, along with the rule that has to precede it" {
   list =
@@ -12,6 +14,16 @@ test "a busy rule stays where it is if its blocker costs too much to bring along
   list =
     spans([span(20, 29, :log, hits: 3), span(5, 5, :deny, cost: 50), span(0, 9, :allow, hits: 90)])
   expect reorder(list).positions == [0, 1, 2]
+}
+
+test "a costly blocker comes forward if the rules behind it are worth it together" {
+  list = spans([
+    span(20, 29, :log, hits: 10),
+    span(0, 9, :deny, cost: 10),
+    span(1, 1, :allow, hits: 70),
+    span(2, 2, :allow, hits: 70),
+  ])
+  expect reorder(list).positions == [1, 2, 3, 0]
 }
 
 test "overlapping rules with the same outcome may swap" {
@@ -55,4 +67,67 @@ test "rules that don't conflict are sorted by hits per cost" (sketches: List<Ske
   for place, rule in rules {
     expect rules[..place].all(above => above.hits * rule.cost >= rule.hits * above.cost)
   }
+}
+
+// What a search for this input really costs.
+fn cost_to_decide(sketches: [Sketch], input: [Int]) -> Int {
+  var cost = 0
+  for sketch in sketches {
+    cost += sketch.cost
+    if sketch.takes(input) { break }
+  }
+
+  cost
+}
+
+test "the traffic that was counted never costs more to replay" (
+  sketches: List<Sketch>,
+  traffic: [u8; 16],
+) {
+  before = counted(sketches, traffic)
+  after = reorder(list_of(before)).positions.map(position => before[position])
+  var saved = 0
+  for n, input in all_inputs {
+    saved += Int(traffic[n]) * (cost_to_decide(before, input) - cost_to_decide(after, input))
+  }
+
+  expect saved >= 0
+}
+
+// The cost of the best allowed order, found by working out the best for each set of leading rules.
+fn least_cost(sketches: [Sketch]) -> Int {
+  var least = List<Int?>.filled(1 << sketches.size, none)
+  least[0] = 0
+  for placed in 0..least.size {
+    so_far = least[placed] else continue
+    for next, sketch in sketches {
+      var to_reach: Int = sketch.cost, is_allowed = placed & (1 << next) == 0
+      for n, other in sketches {
+        if placed & (1 << n) != 0 {
+          to_reach += other.cost
+        } else if n < next and model_conflict(other, sketch) {
+          is_allowed = false
+        }
+      }
+
+      cost = so_far + to_reach * sketch.hits
+      grown = placed | (1 << next)
+      if is_allowed { least[grown] = min(cost, least[grown] else cost) }
+    }
+  }
+
+  least[least.size - 1] else panic("the original order is allowed")
+}
+
+test "short lists nearly always get the best order there is" {
+  var best_count = 0
+  for seed in 0..200 {
+    sketches = random_sketches(seed, 9)
+    cost = reorder(list_of(sketches)).list.estimated_cost()
+    least = least_cost(sketches)
+    expect least <= cost <= least + least / 50
+    if cost == least { best_count += 1 }
+  }
+
+  expect best_count >= 190
 }

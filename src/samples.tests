@@ -1,5 +1,6 @@
 // Small rule lists for the tests, and a model of them that calls none of the package's code.
 
+import random
 import ./rules { Count, Rule, RuleList }
 import ./values { Values }
 
@@ -23,6 +24,29 @@ pub fn model_outcome(sketches: [Sketch], input: [Int]) -> Action? {
 
 pub fn model_conflict(a: Sketch, b: Sketch) -> Bool {
   a.action != b.action and all_inputs.any(input => a.takes(input) and b.takes(input))
+}
+
+// Gives each rule the hits that it gets if `all_inputs[n]` arrives `traffic[n]` times.
+pub fn counted(sketches: [Sketch], traffic: [u8; 16]) -> List<Sketch> {
+  var tallied = sketches.map(sketch => Sketch { ..sketch, hits: 0 })
+  for n, input in all_inputs {
+    if sketches.find_where(sketch => sketch.takes(input)) is some(first) {
+      tallied[first].hits += traffic[n]
+    }
+  }
+
+  tallied
+}
+
+pub fn random_sketches(seed: Int, count: Size) -> List<Sketch> {
+  var rng = random.new(seed)
+  List.filled_by(count, _ => Sketch {
+    xs: [rng.below(4), rng.below(4)],
+    ys: [rng.below(4), rng.below(4)],
+    action: Action.all[rng.below(3)],
+    hits: u16(rng.below(1000)),
+    cost: rng.below(6),
+  })
 }
 
 pub fn list_of(sketches: [Sketch]) -> RuleList<Action> {

@@ -7,7 +7,12 @@ import ./rules { Count }
 // The hits and the checking cost of a rule, or of a group of rules.
 pub data Load { hits: Count, cost: Count }
 
-// Gives each rule a chance to move. `loads` is in the rules' original order.
+table Direction | step: Int {
+  forward       | -1
+  back          | 1
+}
+
+// Gives each rule a chance to move either way. `loads` is in the rules' original order.
 pub fn improve(edit order: Order, loads: [Load]) {
   claim identical(order.precedence, old order.precedence)
 
@@ -17,7 +22,14 @@ pub fn improve(edit order: Order, loads: [Load]) {
 
   for rule in busiest_first {
     from = place_of(order, rule)
-    order.move_forward(from, best_place(order, loads, from))
+    order.move_forward(from, best_place(order, loads, from, :forward))
+  }
+
+  // A costly blocker may not be worth bringing forward for any one rule, and yet be worth it for
+  // all that it blocks. Moving the quieter rules back past them all finds that.
+  for rule in reverse busiest_first {
+    from = place_of(order, rule)
+    order.move_back(from, best_place(order, loads, from, :back))
   }
 }
 
@@ -34,21 +46,27 @@ fn place_of(order: Order, rule: Size) -> Size {
 }
 
 // Returns where to move the rule at `from` to save the most, or `from` if no move saves anything.
-// Each ancestor that the rule meets joins its group, and the group passes every other rule.
-fn best_place(order: Order, loads: [Load], from: Size) -> Size {
+// Each rule that it isn't allowed to pass joins its group, and the group passes all the others.
+fn best_place(order: Order, loads: [Load], from: Size, direction: Direction) -> Size {
   moved = order.rules[from]
-  bound = order.precedence.ancestors[moved]
+  bound = match direction {
+    :forward => order.precedence.ancestors[moved]
+    :back => order.precedence.descendants[moved]
+  }
+
   var group = loads[moved], saved: i128 = 0
   var best = from, most_saved: i128 = 0
-  for place in reverse 0..from {
-    rule = order.rules[place]
+  var place = from + direction.step
+  while order.rules.get(place) is some(rule) {
     load = loads[rule]
     if bound.has(rule) {
       group = Load { hits: group.hits + load.hits, cost: group.cost + load.cost }
     } else {
-      saved += saving(group, load)
+      saved += if direction is :forward { saving(group, load) } else { saving(load, group) }
       if saved > most_saved { (best, most_saved) = (place, saved) }
     }
+
+    place += direction.step
   }
 
   best
