@@ -45,6 +45,23 @@ pub fn Values.one_of(members: [Int]) -> Values {
   Values.of_ranges(members.map(member => Range { low: member, high: member }))
 }
 
+pub fn Values.union_of(sets: [Values]) -> Values {
+  claim every value: Int {
+    result.holds(value) == any set in sets { set.holds(value) }
+  }
+
+  var ranges = List<Range>()
+  for at, set in sets {
+    invariant every value: Int {
+      covers(ranges, value) == any done in 0..at { sets[done].holds(value) }
+    }
+
+    ranges.extend(set.ranges)
+  }
+
+  Values.of_ranges(ranges)
+}
+
 // The ranges may overlap, and be in any order.
 pub fn Values.of_ranges(ranges: [Range]) -> Values {
   claim every value: Int { result.holds(value) == covers(ranges, value) }
