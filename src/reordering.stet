@@ -1,10 +1,11 @@
 // Reorders a rule list, so that its counted hits cost less to find.
 
 import ./conflicts { conflict, find_blockers, overlap }
+import ./load { Load }
 import ./order { Order, has_each_once }
 import ./precedence { Precedence }
 import ./rules { RuleList, accepts, cost_of, is_arranged, outcome_of }
-import ./search { Load, improve }
+import ./search { improve }
 
 // The search ends with the first round that saves less than one part in this many. Rounds all take
 // about as long, and the later ones save very little.

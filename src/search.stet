@@ -1,11 +1,8 @@
 // Chooses the moves that make an order cheaper. Finding the cheapest order is NP-hard, so this is a
 // local search, which slides one rule at a time to its best place. Order keeps every move safe.
 
+import ./load { Load, is_busier, saving }
 import ./order { Order }
-import ./rules { Count }
-
-// The hits and the checking cost of a rule, or of a group of rules.
-pub data Load { hits: Count, cost: Count }
 
 table Direction | step: Int {
   forward       | -1
@@ -31,14 +28,6 @@ pub fn improve(edit order: Order, loads: [Load]) {
     from = place_of(order, rule)
     order.move_back(from, best_place(order, loads, from, :back))
   }
-}
-
-// Compares hits per unit of cost. A rule with no hits comes last, even if it costs nothing.
-fn is_busier(a: Load, b: Load) -> Bool { saving(a, b) > 0 or (a.hits > 0 and b.hits == 0) }
-
-// What's saved if `second` changes places with `first`, which is just above it.
-fn saving(second: Load, first: Load) -> i128 {
-  i128(second.hits) * first.cost - i128(first.hits) * second.cost
 }
 
 fn place_of(order: Order, rule: Size) -> Size {

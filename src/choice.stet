@@ -1,0 +1,72 @@
+// Chooses the rules for a front table. This is a knapsack problem whose items share their costs, so
+// the choice is greedy, by hits per entry. Plan keeps every choice safe.
+
+import ./load { Load, is_busier }
+import ./plan { Plan }
+import ./rules { Count }
+
+// Adding a rule changes what others cost, as they may share its guards. Ranking them all again is
+// slow, so that's done after each part in this many of the room that's left.
+const ranking_share = 4
+
+data Candidate { rule: Size, load: Load }
+
+pub fn fill(empty: Plan, hits: [Count]) -> Plan {
+  claim result.has_limits_of(empty)
+
+  var greedy = empty
+  fill_greedily(edit greedy, hits)
+
+  // Small rules can crowd out a much busier one that needs several guards, so try starting with it.
+  busiest =
+    candidates(empty, hits).max_by(candidate => candidate.load.hits)?.rule else return greedy
+  if greedy.has(busiest) { return greedy }
+  var other = empty
+  _ = other.try_add(busiest)
+  fill_greedily(edit other, hits)
+  if answered_hits(other, hits) > answered_hits(greedy, hits) { other } else { greedy }
+}
+
+pub fn answered_hits(plan: Plan, hits: [Count]) -> Count { plan.answers.sum(rule => hits[rule]) }
+
+fn fill_greedily(edit plan: Plan, hits: [Count]) {
+  claim plan.has_limits_of(old plan)
+
+  loop {
+    invariant plan.has_limits_of(old plan)
+    decreases plan.capacity - plan.answers.size
+
+    count_before = plan.answers.size
+    add_best(edit plan, hits)
+    if plan.answers.size == count_before { return }
+  }
+}
+
+fn add_best(edit plan: Plan, hits: [Count]) {
+  claim plan.has_limits_of(old plan) and plan.answers.size >= old plan.answers.size
+
+  var ranked = candidates(plan, hits)
+  ranked.sort_with((a, b) => is_busier(a.load, b.load))
+  room_to_leave = plan.room() - max(plan.room() / ranking_share, 1)
+  for candidate in ranked {
+    invariant plan.has_limits_of(old plan) and plan.answers.size >= old plan.answers.size
+
+    if plan.try_add(candidate.rule) and plan.room() <= room_to_leave { return }
+  }
+}
+
+// Returns the rules that fit. One with no hits is only worth having if it takes a guard's place.
+fn candidates(plan: Plan, hits: [Count]) -> List<Candidate> {
+  var found = List<Candidate>()
+  for rule, count in hits {
+    if plan.has(rule) { continue }
+    growth = plan.growth(rule)
+    if growth <= 0 {
+      found.push(Candidate { rule, load: Load { hits: count, cost: 0 } })
+    } else if count > 0 and growth <= plan.room() {
+      found.push(Candidate { rule, load: Load { hits: count, cost: growth } })
+    }
+  }
+
+  found
+}
