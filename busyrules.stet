@@ -5,6 +5,7 @@ pub module
 
 import bitset { BitSet }
 import ./src/conflicts
+import ./src/front
 import ./src/reordering
 import ./src/rules
 import ./src/values
@@ -19,6 +20,10 @@ pub type RuleList<T: Owned + Copy + Equal> = rules.RuleList<T>
 pub type InvalidRules = rules.InvalidRules
 
 pub type Reordered<T: Owned + Copy + Equal> = reordering.Reordered<T>
+
+pub type FrontTable<T: Owned + Copy + Equal> = front.FrontTable<T>
+pub type Entry<T: Owned + Copy + Equal> = front.Entry<T>
+pub type Verdict<T: Owned + Copy + Equal> = front.Verdict<T>
 
 // Returns, for each rule, the positions of the earlier rules that have to stay above it, because
 // they overlap it and have another outcome.
@@ -40,4 +45,19 @@ pub fn reorder<T: Owned + Copy + Equal>(list: RuleList<T>) -> Reordered<T> {
   }
 
   reordering.reorder(list)
+}
+
+// Returns a table of busy rules and their guards, with at most `capacity` entries in all. Give it
+// the list on which the hits were counted. The table suits a reordered copy of that list too.
+pub fn front_table<T: Owned + Copy + Equal>(list: RuleList<T>, capacity: Size) -> FrontTable<T> {
+  claim result.entries.size <= capacity
+  claim every input: List<Int> {
+    if front.verdict_of(result.entries, input) is :answer(outcome) {
+      rules.outcome_of(list.rules, input) == outcome
+    }
+  } by {
+    front.answer_is_right(result.entries, list.rules, input)
+  }
+
+  front.front_table(list, capacity)
 }
