@@ -11,3 +11,12 @@
 4. The cost estimated from my counts never rises.
 5. The front table never has more entries than I allowed, guards included.
 6. The front table either gives the full list's answer or defers to it.
+
+## Other rules
+- A rule only moves if that lowers the estimate, alone or as part of a group. A list in which everything ties comes back as it was.
+- Two overlapping rules with different outcomes keep their order even if an earlier rule hides all of their overlap. Rules that can never match first are kept too.
+- A cost may be 0, as for a catch-all rule. Hits and costs can't be negative.
+- A condition may be an empty set. Its rule then matches nothing and overlaps nothing. `between` refuses a range that ends before it starts.
+- A front table aims to answer the most hits, and ignores checking costs. Its rules keep the full list's order.
+- A front table defers an input that matches no entry. It never answers "no rule matches".
+- A rule with no hits only enters a front table if that takes no more room, by replacing a guard.

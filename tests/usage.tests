@@ -1,0 +1,41 @@
+// Calls the package as its users do.
+
+import busyrules { Range, Rule, RuleList, Values, find_blockers, front_table, reorder }
+
+test "the example in README.md, with text for outcomes" {
+  list = RuleList<Text>.new(1, [
+    Rule { conditions: [Values.exactly(8080)], outcome: "allow", hits: 30 },
+    Rule { conditions: [Values.one_of([21, 23])], outcome: "deny", hits: 5, cost: 2 },
+    Rule { conditions: [Values.exactly(25)], outcome: "deny", hits: 1 },
+    Rule { conditions: [Values.between(0, 1023)], outcome: "allow", hits: 900 },
+  ])
+
+  expect find_blockers(list)[3].list() == [1, 2]
+  reordered = reorder(list)
+  expect reordered.positions == [1, 2, 3, 0]
+  expect list.estimated_cost() == 4549 and reordered.list.estimated_cost() == 3763
+  front = front_table(list, 2)
+  expect front.lookup([443]) == :answer("allow") and front.lookup([23]) == :defer
+}
+
+test "with no fields, every rule overlaps every other" {
+  list = RuleList<Int>.new(0, List.filled_by(3, n => Rule { conditions: [], outcome: n, hits: n }))
+  expect reorder(list).positions == [0, 1, 2]
+  expect front_table(list, 3).lookup([]) == :answer(0)
+}
+
+test "the largest values, counts and costs pass through every call" {
+  most = Int.max_value()
+  top = Values.of_ranges([Range { low: most - 1, high: most }])
+  list = RuleList<Int>.new(1, [
+    Rule { conditions: [Values.exactly(0)], outcome: 1, hits: 0, cost: most - 2 },
+    Rule { conditions: [top], outcome: 0, hits: 1 },
+    Rule { conditions: [Values.exactly(Int.min_value())], outcome: 0, hits: 0 },
+    Rule { conditions: [Values.anything()], outcome: 1, hits: most - 1, cost: 0 },
+  ])
+
+  expect reorder(list).positions == [1, 2, 3, 0]
+  front = front_table(list, 2)
+  expect front.lookup([0]) == :answer(1) and front.lookup([most]) == :defer
+  expect front_table(list, 3).answered_hits == most
+}
