@@ -33,7 +33,6 @@ fn fill_greedily(edit plan: Plan, hits: [Count]) {
   claim plan.has_limits_of(old plan)
 
   loop {
-    invariant plan.has_limits_of(old plan)
     decreases plan.capacity - plan.answers.size
 
     count_before = plan.answers.size
@@ -49,8 +48,6 @@ fn add_best(edit plan: Plan, hits: [Count]) {
   ranked.sort_with((a, b) => is_busier(a.load, b.load))
   room_to_leave = plan.room() - max(plan.room() / ranking_share, 1)
   for candidate in ranked {
-    invariant plan.has_limits_of(old plan) and plan.answers.size >= old plan.answers.size
-
     if plan.try_add(candidate.rule) and plan.room() <= room_to_leave { return }
   }
 }

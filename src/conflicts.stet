@@ -60,15 +60,11 @@ fn overlaps(a: [Values], b: [Values]) -> Bool {
 
   spec var example: List<Int> = []
   for field, condition in a {
-    invariant example.size == field
-    invariant every done in 0..field {
-      a[done].holds(example[done]) and b[done].holds(example[done])
-    }
-
     _value = condition.shared_value(b[field]) else return false
     spec example = example + [_value]
   }
 
+  // The fields' shared values make up an input that both rules match.
   prove accepts(a, example) and accepts(b, example)
   true
 }

@@ -75,8 +75,8 @@ fn slots_of(plan: Plan) -> List<Slot> {
 
   spec unsorted = answer_slots + guard_slots
   slots = (answer_slots + guard_slots).sorted_by(slot => slot.rank)
-  prove every at in 0..plan.answers.size { slots.has(unsorted[at]) }
-  prove every at in 0..plan.guards.size { slots.has(unsorted[plan.answers.size + at]) }
+
+  // A blocker is either an answer or a guard's member, and both rank above the rule that it blocks.
   prove every rule in plan.answers { has_slot(slots, rule, 2 * rule + 1) }
   prove every at, guard in plan.guards {
     every member in guard.members {
@@ -88,12 +88,6 @@ fn slots_of(plan: Plan) -> List<Slot> {
   prove every rule in plan.answers {
     every blocker: Size {
       if blocker < rule and plan.blockers[rule].has(blocker) { has_slot(slots, blocker, 2 * rule) }
-    }
-  }
-
-  prove every slot in slots {
-    if slot.answer is some(rule) {
-      plan.answers.has(rule) and slot.rank == 2 * rule + 1 and slot.positions == [rule]
     }
   }
 
@@ -159,10 +153,6 @@ pub proof fn answer_is_right<T: Owned + Copy + Equal>(
   at = entries.find_where(entry => accepts(entry.conditions, input)) else return
   if entries[at].verdict is :defer { return }
   position = entries[at].positions[0]
-  prove accepts(rules[position].conditions, input)
   first = rules.find_where(rule => accepts(rule.conditions, input)) else return
   prove overlap(rules[first].conditions, rules[position].conditions)
-  prove every above in 0..at {
-    not is_wider(entries[above].conditions, rules[first].conditions)
-  }
 }

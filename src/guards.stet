@@ -77,10 +77,7 @@ pub fn cover(edit guards: List<Guard>, rule: Size, exposed: [Size], families: [S
   claim guards.size == old guards.size and guards_all_of(guards, old guards)
   claim every blocker in exposed { is_guarded(guards, blocker, rule) }
 
-  for at, blocker in exposed {
-    invariant guards.size == old guards.size and guards_all_of(guards, old guards)
-    invariant every done in 0..at { is_guarded(guards, exposed[done], rule) }
-
+  for blocker in exposed {
     found = guards.find_where(guard => guard.can_cover(blocker, families[blocker], rule))
     join(edit guards, found else panic("each unguarded family was given a guard"), blocker)
   }

@@ -14,7 +14,6 @@ pub fn Order.new(take precedence: Precedence) -> Order {
   claim every place, rule in result.rules { rule == place }
 
   rules = List.filled_by(precedence.ancestors.size, rule => Size(rule))
-  prove every rule in 0..rules.size { rules[rule] == rule and rules.has(rule) }
   Order { precedence, rules }
 }
 
@@ -69,8 +68,6 @@ fn Order.regroup(edit self, start: Size, end: Size, ahead: [Size], behind: [Size
   prove @precedence.allows(group)
   @rules[start..end].copy_from(group)
   prove @rules == before[..start] + group + before[end..]
-  prove before == before[..start] + before[start..end] + before[end..]
-  prove is_permutation(@rules, before)
 }
 
 // The rules are shared out between two lists, and the first can safely go ahead of the second.

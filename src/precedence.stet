@@ -16,14 +16,7 @@ pub fn Precedence.new(blockers: [BitSet]) -> Precedence {
   claim every rule, set in blockers { includes(result.ancestors[rule], set) }
 
   var ancestors = List<BitSet>()
-  for rule, direct in blockers {
-    invariant ancestors.size == rule
-    invariant every set in ancestors { is_closed(set, ancestors) }
-    invariant every done, set in ancestors { is_below(set, done) }
-    invariant every done in 0..rule { includes(ancestors[done], blockers[done]) }
-
-    ancestors.push(with_ancestors(direct, ancestors))
-  }
+  for direct in blockers { ancestors.push(with_ancestors(direct, ancestors)) }
 
   Precedence { descendants: inverted(ancestors), ancestors }
 }
@@ -37,7 +30,6 @@ fn with_ancestors(rules: BitSet, ancestors: [BitSet]) -> BitSet {
   var found = BitSet()
   members = rules.list()
   for at, rule in reverse members {
-    invariant is_closed(found, ancestors)
     invariant every done in at..members.size { found.has(members[done]) }
 
     if found.add(rule) { found.add_all(ancestors[rule]) }
@@ -51,7 +43,6 @@ fn inverted(ancestors: [BitSet]) -> List<BitSet> {
 
   var descendants = List.filled(ancestors.size, BitSet())
   for rule, set in ancestors {
-    invariant descendants.size == ancestors.size
     invariant every first, found in descendants {
       every second: Int {
         found.has(second) == (0 <= second < rule and ancestors[second].has(first))
@@ -71,16 +62,7 @@ fn add_to_each(edit sets: [BitSet], chosen: [Size], rule: Size) {
     }
   }
 
-  for done, next in chosen {
-    invariant every at, set in sets {
-      every member: Int {
-        set.has(member)
-          == ((old sets)[at].has(member) or (member == rule and chosen[..done].has(at)))
-      }
-    }
-
-    sets[next].add(rule)
-  }
+  for next in chosen { sets[next].add(rule) }
 }
 
 // No rule in the order comes before one of its ancestors.

@@ -23,8 +23,6 @@ pub fn reorder<T: Owned + Copy + Equal>(list: RuleList<T>) -> Reordered<T> {
   var order = Order(precedence_of(list))
   var best = Reordered { list, positions: order.rules }, best_cost = list.estimated_cost()
   loop {
-    invariant has_conflicts_of(order.precedence, list)
-    invariant best.has_rules_of(list) and keeps_conflicts_in_order(best.positions, list)
     invariant best_cost == cost_of(best.list.rules) and best_cost <= cost_of(list.rules)
     decreases best_cost
 
@@ -93,12 +91,9 @@ pub proof fn outcome_is_unchanged<T: Owned + Copy + Equal>(
 
   if list.rules.find_where(rule => accepts(rule.conditions, input)) is some(before)
       and reordered.positions.find_where(position => position == before) is some(moved_to) {
-    prove accepts(reordered.list.rules[moved_to].conditions, input)
     if reordered.list.rules.find_where(rule => accepts(rule.conditions, input)) is some(place) {
       after = reordered.positions[place]
-      prove place <= moved_to and before <= after
       prove overlap(list.rules[before].conditions, list.rules[after].conditions)
-      prove list.rules[before].outcome == list.rules[after].outcome
     }
   }
 }

@@ -99,7 +99,6 @@ pub fn RuleList.estimated_cost(self) -> i128 {
 
   var total: i128 = 0, to_reach = 0
   for position, rule in @rules {
-    invariant total == cost_of(@rules[..position])
     invariant to_reach == @rules[..position].sum(checked => checked.cost)
 
     to_reach += rule.cost

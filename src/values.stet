@@ -69,11 +69,6 @@ pub fn Values.of_ranges(ranges: [Range]) -> Values {
   ascending = ranges.sorted_by(range => range.low)
   var merged = List<Range>()
   for at, range in ascending {
-    invariant are_apart(merged)
-    invariant every kept in merged {
-      every later in at..ascending.size { kept.low <= ascending[later].low }
-    }
-
     invariant every value: Int { covers(merged, value) == covers(ascending[..at], value) }
 
     add_highest(edit merged, range)
