@@ -50,6 +50,7 @@ pub fn reorder<T: Owned + Copy + Equal>(list: RuleList<T>) -> Reordered<T> {
 // Returns a table of busy rules and their guards, with at most `capacity` entries in all. Give it
 // the list on which the hits were counted. The table suits a reordered copy of that list too.
 pub fn front_table<T: Owned + Copy + Equal>(list: RuleList<T>, capacity: Size) -> FrontTable<T> {
+  claim result.field_count == list.field_count
   claim result.entries.size <= capacity
   claim every input: List<Int> {
     if front.verdict_of(result.entries, input) is :answer(outcome) {

@@ -38,6 +38,7 @@ pub fn FrontTable.lookup(self, input: [Int]) -> Verdict<T> {
 }
 
 pub fn front_table<T: Owned + Copy + Equal>(list: RuleList<T>, capacity: Size) -> FrontTable<T> {
+  claim result.field_count == list.field_count
   claim result.entries.size <= capacity
   claim is_shielded(result.entries, list.rules)
 
