@@ -3,6 +3,7 @@
 import ./choice { answered_hits, fill }
 import ./conflicts { are_blockers, conflict, find_blockers, overlap }
 import ./families { find_families, is_wider, merged_conditions }
+import ./matcher { Matcher }
 import ./plan { Plan }
 import ./rules { Count, Rule, RuleList, accepts, all_hold, outcome_of }
 import ./values { Values }
@@ -24,17 +25,22 @@ pub type FrontTable<T: Owned + Copy + Equal> {
   pub readonly field_count: Size,
   pub readonly entries: List<Entry<T>>,
   pub readonly answered_hits: Count,
+  matcher: Matcher,
+}
+  claim @matcher == matcher_of(@entries)
+
+pub FrontTable is Equal
+
+fn matcher_of<T: Owned + Copy + Equal>(entries: [Entry<T>]) -> Matcher {
+  Matcher.new(entries.map(entry => entry.conditions[..]))
 }
 
 pub fn FrontTable.lookup(self, input: [Int]) -> Verdict<T> {
   require input.size == @field_count
-  claim result == verdict_of(@entries, input)
+  tested claim result == verdict_of(@entries, input)
 
-  for entry in @entries {
-    if all_hold(entry.conditions, input) { return entry.verdict }
-  }
-
-  :defer
+  first = @matcher.first_match(input, @entries.size, at => all_hold(@entries[at].conditions, input))
+  @entries[first else return :defer].verdict
 }
 
 pub fn front_table<T: Owned + Copy + Equal>(list: RuleList<T>, capacity: Size) -> FrontTable<T> {
@@ -44,10 +50,13 @@ pub fn front_table<T: Owned + Copy + Equal>(list: RuleList<T>, capacity: Size) -
 
   hits = list.rules.map(rule => rule.hits)
   plan = fill(Plan(find_blockers(list), find_families(list), capacity), hits)
+  entries = entries_of(list, plan)
+  matcher = matcher_of(entries)
   FrontTable {
     field_count: list.field_count,
-    entries: entries_of(list, plan),
+    entries,
     answered_hits: answered_hits(plan, hits),
+    matcher,
   }
 }
 

@@ -1,5 +1,6 @@
 // First-match rule lists, and what they cost to search.
 
+import ./matcher { Matcher }
 import ./values { Values }
 
 pub type Count = Int where it >= 0
@@ -33,8 +34,12 @@ pub fn all_hold(conditions: [Values], input: [Int]) -> Bool {
 pub type RuleList<T: Owned + Copy + Equal> {
   pub readonly field_count: Size,
   pub readonly rules: List<Rule<T>>,
+  matcher: Matcher,
 }
   claim every rule in @rules { rule.conditions.size == @field_count }
+  claim @matcher == matcher_of(@rules)
+
+pub RuleList is Equal
 
 // `wrong_field_count` has the position of the first such rule.
 pub type InvalidRules = wrong_field_count(Size) | hits_overflow | costs_overflow
@@ -66,28 +71,29 @@ pub fn RuleList.new(field_count: Size, take rules: List<Rule<T>>) -> RuleList<T>
   // No order costs more than the product of these totals, so every estimate is exact in an i128.
   if rules.sum(rule => i128(rule.hits)) > Int.max_value() { fail :hits_overflow }
   if rules.sum(rule => i128(rule.cost)) > Int.max_value() { fail :costs_overflow }
-  RuleList { field_count, rules }
+  matcher = matcher_of(rules)
+  RuleList { field_count, rules, matcher }
+}
+
+fn matcher_of<T: Owned + Copy + Equal>(rules: [Rule<T>]) -> Matcher {
+  Matcher.new(rules.map(rule => rule.conditions[..]))
 }
 
 // Returns the position of the first rule that matches, which is the one whose hit this input is.
 pub fn RuleList.first_match(self, input: [Int]) -> Size? {
   require input.size == @field_count
-  claim if result is some(position) { is_first_match(@rules, input, position) }
-  claim if result is none {
+  tested claim if result is some(position) { is_first_match(@rules, input, position) }
+  tested claim if result is none {
     every rule in @rules { not accepts(rule.conditions, input) }
   }
 
-  for position, rule in @rules {
-    if rule.matches(input) { return position }
-  }
-
-  none
+  @matcher.first_match(input, @rules.size, position => @rules[position].matches(input))
 }
 
 // Returns the outcome of the first rule that matches.
 pub fn RuleList.decide(self, input: [Int]) -> T? {
   require input.size == @field_count
-  claim result == outcome_of(@rules, input)
+  tested claim result == outcome_of(@rules, input)
 
   @rules[try @first_match(input)].outcome
 }
@@ -112,7 +118,9 @@ pub fn RuleList.estimated_cost(self) -> i128 {
 internal fn RuleList.arranged(self, positions: [Size]) -> RuleList<T> {
   claim result.field_count == @field_count and is_arranged(result.rules, @rules, positions)
 
-  RuleList { field_count: @field_count, rules: positions.map(position => @rules[position]) }
+  rules = positions.map(position => @rules[position])
+  matcher = matcher_of(rules)
+  RuleList { field_count: @field_count, rules, matcher }
 }
 
 // The package's claims are written in terms of these definitions.

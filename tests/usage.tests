@@ -39,3 +39,11 @@ test "the largest values, counts and costs pass through every call" {
   expect front.lookup([0]) == :answer(1) and front.lookup([most]) == :defer
   expect front_table(list, 3).answered_hits == most
 }
+
+test "lists and tables can be compared, and used as keys" {
+  rules = List.filled_by(9, n => Rule { conditions: [Values.exactly(n)], outcome: n, hits: n })
+  list = RuleList<Int>.new(1, rules)
+  expect list == RuleList<Int>.new(1, rules) and list != reorder(list).list
+  expect Set.of([list, list]).size == 1
+  expect Set.of([front_table(list, 6), front_table(list, 6), front_table(list, 7)]).size == 2
+}

@@ -1,0 +1,81 @@
+// Random lists of any length, for comparing the fast code with the plain. A seed also chooses the
+// list's character, such as how often its rules overlap and whether its counts tie.
+
+import random { Rng }
+import ./rules { Rule, RuleList }
+import ./values { Range, Values }
+
+type Style = prefixes | points | narrow | wide | scattered | extremes
+type Counts = falling | tied | sparse | equal | huge
+
+data Field { style: Style, any_share: F64 }
+
+const extremes: List<Int> = [
+  Int.min_value(),
+  Int.min_value() + 1,
+  -1,
+  0,
+  1,
+  Int.max_value() - 1,
+  Int.max_value(),
+]
+
+fn pick<T: Copy>(choices: [T], edit rng: Rng) -> T { choices[rng.below(choices.size)] }
+
+pub fn varied_list(seed: Int, count: Size) -> RuleList<Int> {
+  var rng = random.new(seed)
+  fields = List.filled_by(pick([0, 1, 1, 1, 2, 2, 2, 2, 3, 3, 5, 9], edit rng), _ => Field {
+    style: pick(Style.all, edit rng),
+    any_share: pick([0.0, 0.0, 0.02, 0.1, 0.1, 0.3, 0.9, 1.0], edit rng),
+  })
+
+  outcome_count = pick([2, 2, 3, 16, 1_000_000], edit rng)
+  (hits, costs) = (pick(Counts.all, edit rng), pick(Counts.all, edit rng))
+  RuleList<Int>.new(fields.size, List.filled_by(count, _ => Rule {
+    conditions: fields.map(field => condition_of(field, count, edit rng)),
+    outcome: rng.below(outcome_count),
+    hits: count_of(hits, count, edit rng),
+    cost: count_of(costs, count, edit rng),
+  }))
+}
+
+fn condition_of(field: Field, count: Size, edit rng: Rng) -> Values {
+  if rng.chance(field.any_share) { return Values.anything() }
+  match field.style {
+    :prefixes => {
+      width = 1 << rng.below(12)
+      low = rng.below(256 * count) / width * width
+      Values.between(low, low + width - 1)
+    }
+    :points => Values.one_of(List.filled_by(1 + rng.below(2), _ => 2 * rng.below(12)))
+    :narrow => {
+      low = rng.below(4 * count) - count
+      Values.between(low, low + rng.below(6))
+    }
+    :wide => Values.of_ranges([range_of(rng.below(10_000), rng.below(10_000))])
+    :scattered => Values.one_of(List.filled_by(rng.below(8), _ => rng.below(8 * count)))
+    :extremes => Values.of_ranges([range_of(pick(extremes, edit rng), pick(extremes, edit rng))])
+  }
+}
+
+fn range_of(a: Int, b: Int) -> Range { Range { low: min(a, b), high: max(a, b) } }
+
+fn count_of(counts: Counts, rule_count: Size, edit rng: Rng) -> Int {
+  match counts {
+    :falling => 100_000 / (1 + rng.below(rule_count))
+    :tied => 1 + rng.below(4)
+    :sparse => rng.below(2) * rng.below(50)
+    :equal => 1
+    :huge => Int.max_value() / rule_count / (1 + rng.below(20))
+  }
+}
+
+// Returns inputs at the ends of the rules' ranges, and just beyond them.
+pub fn edge_inputs(list: RuleList<Int>, count: Size) -> List<List<Int>> {
+  var rng = random.new(0)
+  if list.rules.is_empty() { return [List.filled(list.field_count, 0)] }
+  List.filled_by(count, _ => list.rules[rng.below(list.rules.size)].conditions.map(condition => {
+    range = rng.choice(condition.ranges) else return 0
+    pick([range.low, range.high], edit rng).saturating_add(pick([-1, 0, 0, 0, 0, 1], edit rng))
+  }))
+}
