@@ -9,3 +9,7 @@ fn finds_first_matches(seed: Int, count: Size) -> Bool {
 test "the index finds what trying each rule does" (seed: u32, count: u8) {
   expect finds_first_matches(seed, count)
 }
+
+test "it does so for lists that fill a sieve, or need several" {
+  expect finds_first_matches(each(0..12), each(sieve_size, 2 * sieve_size + 1))
+}

@@ -93,6 +93,10 @@ fn add_highest(edit ranges: List<Range>, range: Range) {
   }
 }
 
+internal fn Values.is_anything(self) -> Bool {
+  @ranges is [only] and only.low == Int.min_value() and only.high == Int.max_value()
+}
+
 pub fn Values.has(self, value: Int) -> Bool {
   claim result == @holds(value)
 
