@@ -1,6 +1,7 @@
 // An index that finds an input's first match without trying each rule. It serves full lists and
 // front tables alike, and sees only their conditions.
 
+import ./layer { Layer, layer_of }
 import ./sieve { Sieve, sieve_size }
 import ./values { Values }
 import ./winners { Winners }
@@ -11,16 +12,46 @@ const most_scanned_rules = 4
 // An index numbers its parts in 32 bits. A list with more ranges than this is tried rule by rule.
 const most_indexed_ranges = 1 << 23
 
-pub type Matcher = scan | one_field(Winners) | several_fields(List<Sieve>)
+// Fields are ranked on a sample of about this many rules.
+const sample_size = 256
+
+// A layer is only worth searching if it takes one in this many of the rules that are left.
+const layer_share = 4
+
+pub type Matcher = scan | one_field(Winners) | several_fields(List<Layer>, List<Sieve>)
 
 // `rows` has each rule's conditions.
 pub fn Matcher.new(rows: [[Values]]) -> Matcher {
   range_count = rows.sum(row => row.sum(condition => max(condition.ranges.size, 1)))
   if rows.size <= most_scanned_rules or range_count > most_indexed_ranges { return :scan }
-  if rows[0].size == 1 { return :one_field(Winners(rows)) }
+  if rows[0].size == 1 { :one_field(Winners(rows)) } else { layers_and_sieves(rows) }
+}
 
-  positions = List.filled_by(rows.size, position => u32(position))
-  :several_fields(positions.chunks(sieve_size).map(chunk => Sieve(rows, chunk)))
+// Files rules in layers, until the rest fit in one sieve or no field suits them.
+fn layers_and_sieves(rows: [[Values]]) -> Matcher {
+  var layers = List<Layer>(), rest = List.filled_by(rows.size, position => u32(position))
+  var unsuitable = Set<Size>()
+  while rest.size > sieve_size {
+    fields = most_varied_first(rows, rest)
+    field = fields.first_where(field => not unsuitable.has(field)) else break
+    (layer, others) = layer_of(rows, rest, field, fields[Int(field == fields[0])])
+    if rest.size - others.size < rest.size / layer_share {
+      unsuitable.add(field)
+    } else {
+      layers.push(layer)
+      rest = others
+    }
+  }
+
+  :several_fields(layers, rest.chunks(sieve_size).map(chunk => Sieve(rows, chunk)))
+}
+
+fn most_varied_first(rows: [[Values]], positions: [u32]) -> List<Size> {
+  sample = positions.chunks(positions.size.ceil_div(sample_size)).map(chunk => rows[chunk[0]])
+  fields = List.filled_by(rows[0].size, field => Size(field))
+  varieties =
+    fields.map(field => Set.of(sample.filter_map(row => row[field].ranges.first()?.low)).size)
+  fields.sorted_by(field => -varieties[field])
 }
 
 // `matches` tries the input on the rule at one position, of which there are `count`.
@@ -36,12 +67,14 @@ pub inline fn Matcher.first_match(
       while position < count and not matches(position) { position += 1 }
     }
     :one_field(winners) => position = winners.first_match(input[0])
-    :several_fields(sieves) => {
+    :several_fields(layers, sieves) => {
       position = count
       for sieve in sieves {
         if sieve.positions[0] >= position { break }
         position = sieve.first_match(input, position)
       }
+
+      for layer in layers { position = layer.first_match(input, position, matches) }
     }
   }
 

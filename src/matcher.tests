@@ -10,6 +10,6 @@ test "the index finds what trying each rule does" (seed: u32, count: u8) {
   expect finds_first_matches(seed, count)
 }
 
-test "it does so for lists that fill a sieve, or need several" {
+test "it does so for lists that fill a sieve, or need layers" {
   expect finds_first_matches(each(0..12), each(sieve_size, 2 * sieve_size + 1))
 }
