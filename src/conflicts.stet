@@ -1,8 +1,12 @@
 // Finds the rules that have to keep their order.
 
 import bitset { BitSet }
+import ./pairs { Pairs, find_pairs }
+import ./plain/conflicts as plain
+import ./rivals { Rivals }
 import ./rules { Rule, RuleList, accepts }
 import ./values { Values }
+import ./words { each_bit }
 
 // Two rules conflict if some input matches both, and their outcomes differ.
 pub spec fn conflict<T: Owned + Copy + Equal>(a: Rule<T>, b: Rule<T>) -> Bool {
@@ -22,49 +26,48 @@ pub spec fn are_blockers<T: Owned + Copy + Equal>(blockers: [BitSet], rules: [Ru
   }
 }
 
+// Answers questions about the conflicts of one list, which has to be passed in again with each.
+pub type Conflicts = few(Pairs) | many(Rivals)
+
+pub fn Conflicts.new<T: Owned + Copy + Equal>(list: RuleList<T>) -> Conflicts {
+  :few(find_pairs(list) else return :many(Rivals(list)))
+}
+
+// Returns the rules in `from..to` that conflict with this one, in order.
+pub fn Conflicts.among<T: Owned + Copy + Equal>(
+  self,
+  rules: [Rule<T>],
+  rule: Size,
+  from: Size,
+  to: Size,
+) -> List<u32> {
+  match self {
+    :few(pairs) => pairs.conflicts(rule, from, to)
+    :many(rivals) => {
+      var found = List<u32>()
+      for at, word in rivals.conflicts(rules, rule, to) {
+        each_bit(word, bit => {
+          if 64 * at + bit >= from { found.push(u32(64 * at + bit)) }
+        })
+      }
+
+      found
+    }
+  }
+}
+
 // Returns each rule's blockers: the positions of the earlier rules that it conflicts with.
 pub fn find_blockers<T: Owned + Copy + Equal>(list: RuleList<T>) -> List<BitSet> {
-  claim are_blockers(result, list.rules)
+  tested claim same as plain.find_blockers
 
-  var blockers = List<BitSet>()
-  for position in 0..list.rules.size { blockers.push(blockers_of(list, position)) }
-  blockers
-}
-
-fn blockers_of<T: Owned + Copy + Equal>(list: RuleList<T>, later: Size) -> BitSet {
-  require later < list.rules.size
-  claim every earlier: Int {
-    result.has(earlier)
-      == (0 <= earlier < later and conflict(list.rules[earlier], list.rules[later]))
-  }
-
-  rule = list.rules[later]
-  var blockers = BitSet()
-  for earlier in 0..later {
-    invariant every done: Int {
-      blockers.has(done) == (0 <= done < earlier and conflict(list.rules[done], rule))
+  conflicts = Conflicts.new(list)
+  List.filled_by(list.rules.size, rule => match conflicts {
+    :few(pairs) => BitSet.of(pairs.conflicts(rule, 0, rule).map(blocker => Size(blocker)))
+    :many(rivals) => {
+      var words = rivals.conflicts(list.rules, rule, rule)
+      words.truncate((words.find_last_where(word => word != 0) else -1) + 1)
+      words.shrink_to_fit()
+      BitSet.of_words(words)
     }
-
-    other = list.rules[earlier]
-    if other.outcome != rule.outcome and overlaps(other.conditions, rule.conditions) {
-      blockers.add(earlier)
-    }
-  }
-
-  blockers
-}
-
-fn overlaps(a: [Values], b: [Values]) -> Bool {
-  require a.size == b.size
-  claim result == overlap(a, b)
-
-  spec var example: List<Int> = []
-  for field, condition in a {
-    _value = condition.shared_value(b[field]) else return false
-    spec example = example + [_value]
-  }
-
-  // The fields' shared values make up an input that both rules match.
-  prove accepts(a, example) and accepts(b, example)
-  true
+  })
 }

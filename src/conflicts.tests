@@ -1,4 +1,5 @@
 import ./samples { Sketch, list_of, model_conflict, span, spans }
+import ./varied { varied_list }
 
 test "only an overlap with another outcome blocks a rule" {
   list = spans([span(0, 5, :deny), span(5, 9, :allow), span(6, 9, :allow), span(0, 6, :log)])
@@ -17,4 +18,10 @@ test "the blockers are those that trying every input finds" (sketches: List<Sket
       expect blockers.has(earlier) == (earlier < later and model_conflict(other, sketches[later]))
     }
   }
+}
+
+test "the blockers are those that comparing every pair finds" (seed: u32, count: u8) {
+  list = varied_list(seed, count)
+  expect find_blockers(list).map(set => set.list())
+    == plain.find_blockers(list).map(set => set.list())
 }

@@ -1,9 +1,10 @@
 // A small table of busy rules, to try before the full list.
 
 import ./choice { answered_hits, fill }
-import ./conflicts { are_blockers, conflict, find_blockers, overlap }
+import ./conflicts { are_blockers, conflict, overlap }
 import ./families { find_families, is_wider, merged_conditions }
 import ./matcher { Matcher }
+import ./plain/conflicts as plain { find_blockers }
 import ./plan { Plan }
 import ./rules { Count, Rule, RuleList, accepts, all_hold, outcome_of }
 import ./values { Values }

@@ -80,6 +80,11 @@ pub inline fn Intervals.find(self, value: Int) -> Size {
   cell
 }
 
+pub fn Intervals.range_of(self, interval: Size) -> Range {
+  low = if interval == 0 { Int.min_value() } else { @ends[interval - 1] + 1 }
+  Range { low, high: @ends[interval] }
+}
+
 // Returns the first interval that the range touches, and the one after its last.
 pub fn Intervals.span_of(self, range: Range) -> (Size, Size) {
   (@find(range.low), @find(range.high) + 1)

@@ -1,8 +1,9 @@
 // Reorders a rule list, so that its counted hits cost less to find.
 
-import ./conflicts { conflict, find_blockers, overlap }
+import ./conflicts { conflict, overlap }
 import ./load { Load }
 import ./order { Order, has_each_once }
+import ./plain/conflicts as plain { find_blockers }
 import ./precedence { Precedence }
 import ./rules { RuleList, accepts, cost_of, is_arranged, outcome_of }
 import ./search { improve }
