@@ -1,11 +1,8 @@
 // A small table of busy rules, to try before the full list.
 
-import ./choice { answered_hits, fill }
-import ./conflicts { are_blockers, conflict, overlap }
-import ./families { find_families, is_wider, merged_conditions }
+import ./conflicts { conflict, overlap }
 import ./matcher { Matcher }
-import ./plain/conflicts as plain { find_blockers }
-import ./plan { Plan }
+import ./plain/front as plain
 import ./rules { Count, Rule, RuleList, accepts, all_hold, outcome_of }
 import ./values { Values }
 
@@ -32,6 +29,17 @@ pub type FrontTable<T: Owned + Copy + Equal> {
 
 pub FrontTable is Equal
 
+internal fn FrontTable.new(
+  field_count: Size,
+  take entries: List<Entry<T>>,
+  answered_hits: Count,
+) -> FrontTable<T> {
+  claim result.field_count == field_count and identical(result.entries, old entries)
+
+  matcher = matcher_of(entries)
+  FrontTable { field_count, entries, answered_hits, matcher }
+}
+
 fn matcher_of<T: Owned + Copy + Equal>(entries: [Entry<T>]) -> Matcher {
   Matcher.new(entries.map(entry => entry.conditions[..]))
 }
@@ -49,86 +57,18 @@ pub fn front_table<T: Owned + Copy + Equal>(list: RuleList<T>, capacity: Size) -
   claim result.entries.size <= capacity
   claim is_shielded(result.entries, list.rules)
 
-  hits = list.rules.map(rule => rule.hits)
-  plan = fill(Plan(find_blockers(list), find_families(list), capacity), hits)
-  entries = entries_of(list, plan)
-  matcher = matcher_of(entries)
-  FrontTable {
-    field_count: list.field_count,
-    entries,
-    answered_hits: answered_hits(plan, hits),
-    matcher,
-  }
-}
-
-// An entry that's yet to be built. Rule n has rank 2n + 1, and its guards have rank 2n.
-data Slot { rank: Int, answer: Size?, positions: List<Size> }
-
-fn slots_of(plan: Plan) -> List<Slot> {
-  claim result.size <= plan.capacity
-  claim every at, slot in result {
-    if slot.answer is some(rule) {
-      rule < plan.blockers.size and slot.positions == [rule] and every blocker: Size {
-        if blocker < rule and plan.blockers[rule].has(blocker) {
-          any above in 0..at { result[above].positions.has(blocker) }
-        }
-      }
-    }
-  }
-
-  answer_slots =
-    plan.answers.map(rule => Slot { rank: 2 * rule + 1, answer: rule, positions: [rule] })
-  guard_slots = plan.guards.map(guard => Slot {
-    rank: 2 * guard.above,
-    answer: none,
-    positions: guard.members.sorted(),
-  })
-
-  spec unsorted = answer_slots + guard_slots
-  slots = (answer_slots + guard_slots).sorted_by(slot => slot.rank)
-
-  // A blocker is either an answer or a guard's member, and both rank above the rule that it blocks.
-  prove every rule in plan.answers { has_slot(slots, rule, 2 * rule + 1) }
-  prove every at, guard in plan.guards {
-    every member in guard.members {
-      unsorted[plan.answers.size + at].positions.has(member)
-        and has_slot(slots, member, 2 * guard.above)
-    }
-  }
-
-  prove every rule in plan.answers {
-    every blocker: Size {
-      if blocker < rule and plan.blockers[rule].has(blocker) { has_slot(slots, blocker, 2 * rule) }
-    }
-  }
-
-  slots
-}
-
-spec fn has_slot(slots: [Slot], rule: Size, last_rank: Int) -> Bool {
-  any slot in slots { slot.rank <= last_rank and slot.positions.has(rule) }
-}
-
-fn entries_of<T: Owned + Copy + Equal>(list: RuleList<T>, plan: Plan) -> List<Entry<T>> {
-  proved require are_blockers(plan.blockers, list.rules)
-  claim result.size <= plan.capacity and is_shielded(result, list.rules)
-
-  slots_of(plan).map(slot => entry_of(list, slot))
-}
-
-fn entry_of<T: Owned + Copy + Equal>(list: RuleList<T>, slot: Slot) -> Entry<T> {
-  positions = slot.positions
-  if slot.answer is some(position) {
-    rule = list.rules[position]
-    Entry { conditions: rule.conditions, verdict: :answer(rule.outcome), positions }
-  } else {
-    Entry { conditions: merged_conditions(list, positions), verdict: :defer, positions }
-  }
+  plain.front_table(list, capacity)
 }
 
 pub spec fn verdict_of<T: Owned + Copy + Equal>(entries: [Entry<T>], input: [Int]) -> Verdict<T> {
   first = entries.find_where(entry => accepts(entry.conditions, input)) else return :defer
   entries[first].verdict
+}
+
+pub spec fn is_wider(wide: [Values], narrow: [Values]) -> Bool {
+  wide.size == narrow.size and every field, condition in narrow {
+    every value: Int { wide[field].holds(value) or not condition.holds(value) }
+  }
 }
 
 // Each entry that answers is a copy of a rule, and the entries above it catch all that the rule's

@@ -1,16 +1,8 @@
 // Reorders a rule list, so that its counted hits cost less to find.
 
 import ./conflicts { conflict, overlap }
-import ./load { Load }
-import ./order { Order, has_each_once }
-import ./plain/conflicts as plain { find_blockers }
-import ./precedence { Precedence }
+import ./plain/reordering as plain
 import ./rules { RuleList, accepts, cost_of, is_arranged, outcome_of }
-import ./search { improve }
-
-// The search ends with the first round that saves less than one part in this many. Rounds all take
-// about as long, and the later ones save very little.
-const worthwhile_share = 1000
 
 // `positions[place]` is where `list.rules[place]` was in the list that was supplied.
 pub data Reordered<T: Owned + Copy + Equal> { list: RuleList<T>, positions: List<Size> }
@@ -20,33 +12,7 @@ pub fn reorder<T: Owned + Copy + Equal>(list: RuleList<T>) -> Reordered<T> {
   claim keeps_conflicts_in_order(result.positions, list)
   claim cost_of(result.list.rules) <= cost_of(list.rules)
 
-  loads = list.rules.map(rule => Load { hits: rule.hits, cost: rule.cost })
-  var order = Order(precedence_of(list))
-  var best = Reordered { list, positions: order.rules }, best_cost = list.estimated_cost()
-  loop {
-    invariant best_cost == cost_of(best.list.rules) and best_cost <= cost_of(list.rules)
-    decreases best_cost
-
-    improve(edit order, loads)
-    next = arrange(list, order)
-    cost = next.list.estimated_cost()
-    if cost >= best_cost { return best }
-    if best_cost - cost < best_cost / worthwhile_share { return next }
-    (best, best_cost) = (next, cost)
-  }
-}
-
-fn precedence_of<T: Owned + Copy + Equal>(list: RuleList<T>) -> Precedence {
-  claim has_conflicts_of(result, list)
-
-  Precedence(find_blockers(list))
-}
-
-fn arrange<T: Owned + Copy + Equal>(list: RuleList<T>, order: Order) -> Reordered<T> {
-  proved require has_conflicts_of(order.precedence, list)
-  claim result.has_rules_of(list) and keeps_conflicts_in_order(result.positions, list)
-
-  Reordered { list: list.arranged(order.rules), positions: order.rules }
+  plain.reorder(list)
 }
 
 // Each of the original rules is here once, unaltered, at the place that `positions` gives it.
@@ -69,15 +35,13 @@ pub spec fn keeps_conflicts_in_order<T: Owned + Copy + Equal>(
   }
 }
 
-spec fn has_conflicts_of<T: Owned + Copy + Equal>(
-  precedence: Precedence,
-  list: RuleList<T>,
-) -> Bool {
-  precedence.ancestors.size == list.rules.size and every later, rule in list.rules {
-    every earlier in 0..later {
-      if conflict(list.rules[earlier], rule) { precedence.precedes(earlier, later) }
+// The list has each of the numbers in `0..count`, and nothing else.
+pub spec fn has_each_once(positions: [Size], count: Int) -> Bool {
+  positions.size == count
+    and (every position in positions { position < count })
+    and every position in 0..count {
+      any found in positions { found == position }
     }
-  }
 }
 
 // If an input's first match has changed, then two rules that both match it have swapped. They

@@ -1,4 +1,4 @@
-import ./samples { Digit, Sketch, all_inputs, list_of }
+import ../samples { Digit, Sketch, all_inputs, list_of }
 
 fn point(x: Digit, y: Digit) -> Sketch {
   Sketch { xs: [x, x], ys: [y, y], action: :deny, hits: 0, cost: 1 }

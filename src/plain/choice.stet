@@ -3,7 +3,7 @@
 
 import ./load { Load, is_busier }
 import ./plan { Plan }
-import ./rules { Count }
+import ../rules { Count }
 
 // Adding a rule changes what others cost, as they may share its guards. Ranking them all again is
 // slow, so that's done after each part in this many of the room that's left.

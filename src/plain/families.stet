@@ -2,8 +2,9 @@
 // but one field, as a list of blocked addresses does. So one entry can match just the inputs that
 // any of them matches.
 
-import ./rules { RuleList }
-import ./values { Range, Values }
+import ../front { is_wider }
+import ../rules { RuleList }
+import ../values { Range, Values }
 
 // The rules that match `first` in every field but `field`.
 data Group { field: Size, first: Size, size: Size }
@@ -57,10 +58,4 @@ pub fn merged_conditions<T: Owned + Copy + Equal>(
   }
 
   merged
-}
-
-pub spec fn is_wider(wide: [Values], narrow: [Values]) -> Bool {
-  wide.size == narrow.size and every field, condition in narrow {
-    every value: Int { wide[field].holds(value) or not condition.holds(value) }
-  }
 }

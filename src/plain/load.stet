@@ -1,6 +1,6 @@
 // How busy a rule is for what it costs.
 
-import ./rules { Count }
+import ../rules { Count }
 
 // The hits of a rule or a group of rules, and what has to be paid to get them.
 pub data Load { hits: Count, cost: Count }

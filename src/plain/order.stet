@@ -1,6 +1,7 @@
 // An order of the rules that can only be changed by safe moves. Whatever moves a search chooses, it
 // can't lose a rule, or put one before its ancestors.
 
+import ../reordering { has_each_once }
 import ./precedence { Precedence }
 
 // `rules[place]` is the original position of the rule that's now at that place.
@@ -77,14 +78,5 @@ spec fn is_split(precedence: Precedence, rules: [Size], ahead: [Size], behind: [
     and precedence.allows(behind)
     and every first in ahead {
       every second in behind { not precedence.precedes(second, first) }
-    }
-}
-
-// The list has each of the numbers in `0..count`, and nothing else.
-pub spec fn has_each_once(positions: [Size], count: Int) -> Bool {
-  positions.size == count
-    and (every position in positions { position < count })
-    and every position in 0..count {
-      any found in positions { found == position }
     }
 }
