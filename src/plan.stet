@@ -1,0 +1,143 @@
+// Which rules a front table answers, and the guards that they need. Rules are known by their
+// positions in the full list, and the table keeps that order. Each call takes one rule's blockers,
+// in ascending order, and looks only at the guards that concern them.
+
+import ./families { Families }
+
+// A guard sits just above one of the table's rules, and stands for some earlier rules of one family
+// that aren't in the table. It only catches inputs that those would have taken, so it costs the
+// rules below it none of their hits.
+pub data Guard { above: Size, family: u32, members: List<u32> }
+
+type Standing = absent | answered | guarded(u32)
+
+// A guard that's been emptied stays in `guards`, so that the others keep their numbers.
+// `guards_by_family` has the numbers of the rest, oldest first.
+pub type Plan {
+  pub readonly room: Int,
+  pub readonly answers: List<Size> = [],
+  pub readonly guards: List<Guard> = [],
+  standings: List<Standing>,
+  guards_by_family: Map<u32, List<u32>> = Map(),
+}
+
+pub fn Plan.new(rule_count: Size, capacity: Size) -> Plan {
+  Plan { room: capacity, standings: List.filled(rule_count, Standing.absent) }
+}
+
+pub fn Plan.has(self, rule: Size) -> Bool { @standings[rule] is :answered }
+
+// Returns the family's oldest guard that's below the blocker and above the rule.
+pub fn Plan.guard_between(self, family: u32, blocker: Size, rule: Size) -> u32? {
+  (try @guards_by_family.get(family)).first_where(number => blocker < @guards[number].above <= rule)
+}
+
+// Returns the guard that stands for `member`, if that's further down than the rule.
+fn Plan.guard_below(self, member: u32, rule: Size) -> u32? {
+  if @standings[member] is :guarded(number) and @guards[number].above > rule {
+    number
+  } else {
+    none
+  }
+}
+
+// Returns how much the table would grow with this rule and its guards. That's 0 or less if they
+// replace enough of the guards that are there.
+pub fn Plan.growth(self, rule: Size, blockers: [u32], edit families: Families) -> Int {
+  // A guard that's below a family's last blocker is below its others too.
+  lasts = families.last_of_each(blockers, blocker => not @has(blocker))
+  opened = lasts.count(last => @guard_between(families.numbers[last], last, rule) is none)
+
+  // A guard is counted at its first member.
+  relieved = @relieved_by(rule, blockers)
+  replaced = relieved.count(((member, number)) => {
+    members = @guards[number].members
+    members[0] == member and members.size <= relieved.size and members.all(other => {
+      relieved.get(relieved.partition_point(pair => pair.0 < other)) is some(pair)
+        and pair.0 == other
+    })
+  })
+
+  1 + opened - replaced
+}
+
+// Once a rule is in the table, it and its blockers need no guard further down. Returns each one
+// that has such a guard, in order, with that guard's number.
+fn Plan.relieved_by(self, rule: Size, blockers: [u32]) -> List<(u32, u32)> {
+  var relieved = blockers.filter_map(blocker => (blocker, try @guard_below(blocker, rule)))
+  if @guard_below(u32(rule), rule) is some(number) { relieved.push((u32(rule), number)) }
+  relieved
+}
+
+// Adds a rule and the guards that it needs, if they fit.
+pub fn Plan.try_add(edit self, rule: Size, blockers: [u32], edit families: Families) -> Bool {
+  require not @has(rule)
+
+  growth = @growth(rule, blockers, edit families)
+  if growth > @room { return false }
+  @room -= growth
+  @relieve(@relieved_by(rule, blockers))
+
+  exposed = blockers.filter(blocker => @standings[blocker] is :absent)
+  for family in @unguarded_families(rule, exposed, families.numbers) {
+    @guards_by_family.get_or_insert(family, []).push(u32(@guards.size))
+    @guards.push(Guard { above: rule, family, members: [] })
+  }
+
+  for blocker in exposed {
+    number = @guard_between(families.numbers[blocker], blocker, rule)
+      else panic("each unguarded family was given a guard")
+    @guards[number].members.push(blocker)
+    @standings[blocker] = :guarded(number)
+  }
+
+  @answers.push(rule)
+  @standings[rule] = :answered
+  true
+}
+
+// Takes these members out of their guards, and drops the guards that this empties.
+fn Plan.relieve(edit self, relieved: [(u32, u32)]) {
+  for (member, _) in relieved { @standings[member] = :absent }
+  var numbers = relieved.map(pair => pair.1).sorted()
+  numbers.dedup()
+  for number in numbers {
+    edit guard = @guards[number]
+    guard.members.retain(member => @standings[member] is not :absent)
+    if guard.members.is_empty() {
+      edit kin = @guards_by_family.get(guard.family) else panic("a guard is listed by its family")
+      kin.retain(other => other != number)
+    }
+  }
+}
+
+// Returns the families that need a new guard, because no guard above the rule can take all of their
+// exposed blockers. Their order becomes that of the table's entries, and depends on the order of
+// the removals.
+fn Plan.unguarded_families(self, rule: Size, exposed: [u32], families: [u32]) -> List<u32> {
+  var last_blockers = Map<u32, u32>()
+  for blocker in exposed { last_blockers[families[blocker]] = blocker }
+  covering = last_blockers.filter_map((family, last) => @guard_between(family, last, rule))
+  for number in covering.sorted() { last_blockers.swap_remove(@guards[number].family) }
+  last_blockers.keys()
+}
+
+// Returns the guards whose members all have another guard of their family below them, which is no
+// further down. A rule that they all block can replace such a guard without needing one in its
+// place.
+pub fn Plan.spare_guards(self) -> List<u32> {
+  var spare = List<u32>()
+  for _, numbers in @guards_by_family {
+    if numbers.size < 2 { continue }
+    places = numbers.map(number => @guards[number].above).sorted()
+    for number in numbers {
+      guard = @guards[number]
+      before = places.partition_point(above => above <= guard.above) - 2
+      if places.get(before) is some(above) and guard.members.all(member => member < above) {
+        spare.push(number)
+      }
+    }
+  }
+
+  spare
+}
