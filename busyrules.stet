@@ -51,13 +51,11 @@ pub fn reorder<T: Owned + Copy + Equal>(list: RuleList<T>) -> Reordered<T> {
 // the list on which the hits were counted. The table suits a reordered copy of that list too.
 pub fn front_table<T: Owned + Copy + Equal>(list: RuleList<T>, capacity: Size) -> FrontTable<T> {
   claim result.field_count == list.field_count
-  claim result.entries.size <= capacity
-  claim every input: List<Int> {
+  tested claim result.entries.size <= capacity
+  tested claim every input: List<Int> {
     if front.verdict_of(result.entries, input) is :answer(outcome) {
       rules.outcome_of(list.rules, input) == outcome
     }
-  } by {
-    front.answer_is_right(result.entries, list.rules, input)
   }
 
   front.front_table(list, capacity)

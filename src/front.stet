@@ -1,10 +1,12 @@
 // A small table of busy rules, to try before the full list.
 
+import ./choice { answered_hits, choose }
 import ./conflicts { conflict, overlap }
 import ./matcher { Matcher }
 import ./plain/front as plain
+import ./plan { Plan }
 import ./rules { Count, Rule, RuleList, accepts, all_hold, outcome_of }
-import ./values { Values }
+import ./values { Range, Values }
 
 // `defer` means that the full list has to be asked.
 pub type Verdict<T: Owned + Copy + Equal> = answer(T) | defer
@@ -54,10 +56,41 @@ pub fn FrontTable.lookup(self, input: [Int]) -> Verdict<T> {
 
 pub fn front_table<T: Owned + Copy + Equal>(list: RuleList<T>, capacity: Size) -> FrontTable<T> {
   claim result.field_count == list.field_count
-  claim result.entries.size <= capacity
-  claim is_shielded(result.entries, list.rules)
+  tested claim same as plain.front_table
 
-  plain.front_table(list, capacity)
+  plan = choose(list, capacity)
+  FrontTable<T>.new(list.field_count, entries_of(list, plan), answered_hits(plan, list))
+}
+
+fn entries_of<T: Owned + Copy + Equal>(list: RuleList<T>, plan: Plan) -> List<Entry<T>> {
+  guards = plan.guards.filter(guard => not guard.members.is_empty()).sorted_by(guard => guard.above)
+  var entries = List<Entry<T>>(), next = 0
+  for position in plan.answers.sorted() {
+    while guards.get(next) is some(guard) and guard.above == position {
+      entries.push(guard_entry(list, guard.members.map(member => Size(member)).sorted()))
+      next += 1
+    }
+
+    rule = list.rules[position]
+    entries.push(Entry {
+      conditions: rule.conditions,
+      verdict: :answer(rule.outcome),
+      positions: [position],
+    })
+  }
+
+  entries
+}
+
+// The rules are of one family, so this entry matches just the inputs that one of them does.
+fn guard_entry<T: Owned + Copy + Equal>(list: RuleList<T>, take positions: List<Size>) -> Entry<T> {
+  conditions = List.filled_by(list.field_count, field => {
+    var ranges = List<Range>()
+    for position in positions { ranges.extend(list.rules[position].conditions[field].ranges) }
+    Values.of_ranges(ranges)
+  })
+
+  Entry { conditions, verdict: :defer, positions }
 }
 
 pub spec fn verdict_of<T: Owned + Copy + Equal>(entries: [Entry<T>], input: [Int]) -> Verdict<T> {

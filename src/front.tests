@@ -1,4 +1,5 @@
 import ./samples { Action, Sketch, all_inputs, counted, list_of, model_outcome, span, spans }
+import ./varied { varied_list }
 
 type Capacity = Int where 0 <= it <= 12
 
@@ -58,4 +59,9 @@ test "no guard takes a hit from one of the table's rules" (
 test "a table as large as the list answers every hit" (sketches: List<Sketch>) {
   front = front_table(list_of(sketches), each(sketches.size, Size.largest()))
   expect front.answered_hits == sketches.sum(sketch => Int(sketch.hits))
+}
+
+test "the table is the one that the plain code builds" (seed: u32, count: u8, capacity: u8) {
+  list = varied_list(seed, count / 2)
+  expect front_table(list, capacity / 4) == plain.front_table(list, capacity / 4)
 }

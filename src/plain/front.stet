@@ -1,8 +1,8 @@
 // Builds a front table from every rule's blockers.
 
 import ../conflicts { are_blockers }
-import ../front { Entry, FrontTable, is_shielded }
-import ../rules { RuleList }
+import ../front { Entry, FrontTable, answer_is_right, is_shielded, verdict_of }
+import ../rules { RuleList, outcome_of }
 import ./choice { answered_hits, fill }
 import ./conflicts as plain_conflicts { find_blockers }
 import ./families { find_families, merged_conditions }
@@ -12,6 +12,13 @@ pub fn front_table<T: Owned + Copy + Equal>(list: RuleList<T>, capacity: Size) -
   claim result.field_count == list.field_count
   claim result.entries.size <= capacity
   claim is_shielded(result.entries, list.rules)
+  claim every input: List<Int> {
+    if verdict_of(result.entries, input) is :answer(outcome) {
+      outcome_of(list.rules, input) == outcome
+    }
+  } by {
+    answer_is_right(result.entries, list.rules, input)
+  }
 
   hits = list.rules.map(rule => rule.hits)
   plan = fill(Plan(find_blockers(list), find_families(list), capacity), hits)

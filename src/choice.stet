@@ -1,0 +1,46 @@
+// Chooses the rules for a front table. This is a knapsack problem whose items share their costs, so
+// the choice is greedy, by hits per entry.
+
+import ./plan { Plan }
+import ./ranking { Ranking, Survey }
+import ./rules { Count, RuleList }
+
+// Adding a rule changes what others cost, as they may share its guards. They're ranked again after
+// each part in this many of the room that's left.
+const ranking_share = 4
+
+pub fn choose<T: Owned + Copy + Equal>(list: RuleList<T>, capacity: Size) -> Plan {
+  var survey = Survey<T>.new(list), greedy = Plan(list.rules.size, capacity)
+  if capacity == 0 { return greedy }
+  fill_greedily(edit greedy, edit survey)
+
+  // Small rules can crowd out a much busier one that needs several guards, so try starting with it.
+  var other = Plan(list.rules.size, capacity)
+  for rule in copy survey.most_hits_first {
+    if survey.try_add(edit other, rule) { break }
+  }
+
+  if other.answers.all(busiest => greedy.has(busiest)) { return greedy }
+  fill_greedily(edit other, edit survey)
+  if answered_hits(other, list) > answered_hits(greedy, list) { other } else { greedy }
+}
+
+pub fn answered_hits<T: Owned + Copy + Equal>(plan: Plan, list: RuleList<T>) -> Count {
+  plan.answers.sum(rule => list.rules[rule].hits)
+}
+
+fn fill_greedily<T: Owned + Copy + Equal>(edit plan: Plan, edit survey: Survey<T>) {
+  loop {
+    count_before = plan.answers.size
+    add_best(edit plan, edit survey)
+    if plan.answers.size == count_before { return }
+  }
+}
+
+fn add_best<T: Owned + Copy + Equal>(edit plan: Plan, edit survey: Survey<T>) {
+  var ranking = Ranking(plan, survey)
+  room_to_leave = plan.room - max(plan.room / ranking_share, 1)
+  while ranking.next(edit survey) is some(rule) {
+    if survey.try_add(edit plan, rule) and plan.room <= room_to_leave { return }
+  }
+}

@@ -1,0 +1,9 @@
+// How busy a rule is for what it costs.
+
+// The hits of a rule or a group of rules, and what has to be paid to get them.
+pub data Load { hits: Int = 0, cost: Int = 0 }
+
+// Compares hits per unit of cost. A load with no hits comes last, even if it costs nothing.
+pub fn is_busier(a: Load, b: Load) -> Bool {
+  i128(a.hits) * b.cost > i128(b.hits) * a.cost or (a.hits > 0 and b.hits == 0)
+}
