@@ -79,3 +79,12 @@ pub fn edge_inputs(list: RuleList<Int>, count: Size) -> List<List<Int>> {
     pick([range.low, range.high], edit rng).saturating_add(pick([-1, 0, 0, 0, 0, 1], edit rng))
   }))
 }
+
+// Each rule in the first half blocks every rule in the second.
+pub fn grid_list(count: Size) -> RuleList<Int> {
+  RuleList<Int>.new(2, List.filled_by(count, n => {
+    var conditions: List<Values> = [Values.exactly(n), Values.anything()]
+    if n >= count / 2 { conditions.reverse() }
+    Rule { conditions, outcome: Int(n >= count / 2), hits: n * n % 101 }
+  }))
+}

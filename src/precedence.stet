@@ -1,0 +1,138 @@
+// Which rules have to precede which, either directly or through the rules between them. A rule is
+// known by its position in the list that was supplied. When one moves forward, its ancestors are
+// "bound" to it, and when it moves back, its descendants are.
+
+import bitset { BitSet }
+import ./conflicts { Conflicts }
+import ./links { Graph, Link, graph_of }
+import ./rules { RuleList }
+import ./words { bit_of }
+
+// Beyond this, following the links is slower than storing every rule's ancestors.
+const most_links_per_rule = 64
+
+// A rule's bound rules are only listed one by one if that's sure to take fewer steps than this.
+const most_steps = 255
+
+pub table Direction | step: Int {
+  forward           | -1
+  back              | 1
+}
+
+pub type Precedence = linked(Graph) | ancestors(List<BitSet>)
+
+pub fn Precedence.new<T: Owned + Copy + Equal>(
+  list: RuleList<T>,
+  links_per_rule: Size = most_links_per_rule,
+) -> Precedence {
+  conflicts = Conflicts.new(list)
+  if graph_of(list.rules, conflicts, links_per_rule * list.rules.size) is some(graph) {
+    return :linked(graph)
+  }
+
+  var ancestors = List<BitSet>()
+  for rule in 0..list.rules.size {
+    var found = BitSet()
+    for blocker in reverse conflicts.among(list.rules, rule, 0, rule) {
+      if found.add(blocker) { found.add_all(ancestors[blocker]) }
+    }
+
+    ancestors.push(found)
+  }
+
+  :ancestors(ancestors)
+}
+
+// Sets bit k of the marks of `moved[k]` and of each rule that's bound to it, and clears the others.
+pub fn Precedence.mark_bound(self, moved: [u32], direction: Direction, edit marks: List<u64>) {
+  require moved.size <= 64
+
+  marks.clear()
+  marks.grow_by(
+    match self {
+      :linked(graph) => graph.node_count
+      :ancestors(sets) => sets.size
+    },
+    0,
+  )
+  for lane, rule in moved { marks[rule] = bit_of(lane) }
+  match self {
+    :linked(graph) => follow_links(graph.links, direction, edit marks)
+    :ancestors(sets) => look_up_ancestors(sets, moved, direction, edit marks)
+  }
+}
+
+fn follow_links(links: [Link], direction: Direction, edit marks: [u64]) {
+  match direction {
+    :forward => for link in reverse links { marks[link.parent] |= marks[link.child] }
+    :back => for link in links { marks[link.child] |= marks[link.parent] }
+  }
+}
+
+fn look_up_ancestors(sets: [BitSet], moved: [u32], direction: Direction, edit marks: [u64]) {
+  for other, edit mark in marks {
+    for lane, rule in moved {
+      is_bound = if direction is :forward { sets[rule].has(other) } else { sets[other].has(rule) }
+      mark |= u64(Int(is_bound)) << lane
+    }
+  }
+}
+
+// Lists the bound rules of a rule that has few. A node's neighbors in one direction are
+// `neighbors[starts[node]..starts[node + 1]]`, and `steps` counts the paths from it, up to a limit.
+pub type Walker { starts: List<u32> = [], neighbors: List<u32> = [], steps: List<u8> }
+
+pub fn Walker.new(precedence: Precedence, direction: Direction) -> Walker {
+  match precedence {
+    :ancestors(sets) => Walker { steps: List.filled(sets.size, most_steps) }
+    :linked(graph) => walker_of(graph, direction)
+  }
+}
+
+fn walker_of(graph: Graph, direction: Direction) -> Walker {
+  var starts = List.filled(graph.node_count + 1, u32(0))
+  var steps = List.filled(graph.node_count, u8(0))
+  each_step(graph.links, direction, (from, to) => {
+    starts[from] += 1
+    steps[from] = u8(min(Int(steps[from]) + steps[to] + 1, most_steps))
+  })
+
+  // Each node's list is filled from its end, which leaves its cursor at its start.
+  for node in 1..starts.size { starts[node] += starts[node - 1] }
+  var neighbors = List.filled(graph.links.size, u32(0))
+  each_step(graph.links, direction, (from, to) => {
+    starts[from] -= 1
+    neighbors[starts[from]] = to
+  })
+
+  Walker { starts, neighbors, steps }
+}
+
+// Visits all the steps out of a node before any step into it.
+inline fn each_step(links: [Link], direction: Direction, visit: fn(u32, u32)) {
+  match direction {
+    :forward => for link in links { visit(link.child, link.parent) }
+    :back => for link in reverse links { visit(link.parent, link.child) }
+  }
+}
+
+pub fn Walker.node_count(self) -> Size { @steps.size }
+
+pub fn Walker.can_list(self, rule: Size) -> Bool { @steps[rule] < most_steps }
+
+// Lists a rule and the nodes that are bound to it, and sets their marks to 1. Those have to be 0.
+pub fn Walker.list_bound(self, rule: u32, edit marks: [u64], edit found: List<u32>) {
+  found.clear()
+  found.push(rule)
+  marks[rule] = 1
+  var next = 0
+  while next < found.size {
+    node = Int(found[next])
+    for neighbor in @neighbors[@starts[node]..@starts[node + 1]] {
+      if marks[neighbor] == 0 { found.push(neighbor) }
+      marks[neighbor] = 1
+    }
+
+    next += 1
+  }
+}

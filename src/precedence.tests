@@ -1,0 +1,39 @@
+import ./plain/conflicts as plain_conflicts { find_blockers }
+import ./plain/precedence as plain
+import ./varied { grid_list, varied_list }
+
+fn binds_as_plain(list: RuleList<Int>, links_per_rule: Size, direction: Direction) -> Bool {
+  model = plain.Precedence(find_blockers(list))
+  expected = if direction is :forward { model.ancestors } else { model.descendants }
+  precedence = Precedence.new(list, links_per_rule)
+  walker = Walker(precedence, direction)
+  moved = List.filled_by(list.rules.size / 4, n => u32(4 * n))
+  var marks = List<u64>()
+  precedence.mark_bound(moved, direction, edit marks)
+  moved.size.all_below(lane => {
+    rule = moved[lane]
+    var own_marks = List.filled(walker.node_count(), u64(0)), found = List<u32>()
+    if walker.can_list(rule) { walker.list_bound(rule, edit own_marks, edit found) }
+    list.rules.size.all_below(other => {
+      is_bound = other == rule or expected[rule].has(other)
+      is_bound == (marks[other] & bit_of(lane) != 0)
+        and (is_bound == (own_marks[other] == 1) or not walker.can_list(rule))
+    })
+  })
+}
+
+test "the bound rules are the plain code's, with links or without" (
+  seed: u32,
+  count: u8,
+  direction: Direction,
+) {
+  expect binds_as_plain(varied_list(seed, count), each(0, most_links_per_rule), direction)
+}
+
+test "a blocklist above many rules takes about one link for each rule" {
+  precedence = Precedence.new(grid_list(1200))
+  expect precedence is :linked(graph) and graph.links.size < 1300
+  var marks = List<u64>()
+  precedence.mark_bound([900], :forward, edit marks)
+  expect marks[..600].all(mark => mark == 1) and marks[600..1200].sum() == 1
+}
