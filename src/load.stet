@@ -7,3 +7,13 @@ pub data Load { hits: Int = 0, cost: Int = 0 }
 pub fn is_busier(a: Load, b: Load) -> Bool {
   i128(a.hits) * b.cost > i128(b.hits) * a.cost or (a.hits > 0 and b.hits == 0)
 }
+
+pub fn Load.plus(self, other: Load) -> Load {
+  Load { hits: @hits + other.hits, cost: @cost + other.cost }
+}
+
+pub fn Load.minus(self, other: Load) -> Load {
+  Load { hits: @hits - other.hits, cost: @cost - other.cost }
+}
+
+pub fn Load.is_zero(self) -> Bool { @hits | @cost == 0 }
