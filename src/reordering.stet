@@ -1,18 +1,26 @@
 // Reorders a rule list, so that its counted hits cost less to find.
 
 import ./conflicts { conflict, overlap }
+import ./load { Load }
 import ./plain/reordering as plain
-import ./rules { RuleList, accepts, cost_of, is_arranged, outcome_of }
+import ./precedence { Precedence }
+import ./rules { RuleList, accepts, is_arranged, outcome_of }
+import ./search { cheaper_order }
 
 // `positions[place]` is where `list.rules[place]` was in the list that was supplied.
 pub data Reordered<T: Owned + Copy + Equal> { list: RuleList<T>, positions: List<Size> }
 
 pub fn reorder<T: Owned + Copy + Equal>(list: RuleList<T>) -> Reordered<T> {
-  claim result.has_rules_of(list)
-  claim keeps_conflicts_in_order(result.positions, list)
-  claim cost_of(result.list.rules) <= cost_of(list.rules)
+  tested claim same as plain.reorder
 
-  plain.reorder(list)
+  positions = cheaper_positions(list)
+  Reordered { list: list.arranged(positions), positions }
+}
+
+// This is apart from `reorder`, so that the search's memory is free before the rules are copied.
+fn cheaper_positions<T: Owned + Copy + Equal>(list: RuleList<T>) -> List<Size> {
+  precedence = Precedence.new(list)
+  cheaper_order(list.rules.map(rule => Load { hits: rule.hits, cost: rule.cost }), precedence)
 }
 
 // Each of the original rules is here once, unaltered, at the place that `positions` gives it.

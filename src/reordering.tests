@@ -1,6 +1,7 @@
 import ./samples {
   Sketch, all_inputs, counted, list_of, model_conflict, model_outcome, random_sketches, span, spans,
 }
+import ./varied { grid_list, varied_list }
 
 test "a busy rule moves forward, along with the rule that has to precede it" {
   list =
@@ -130,4 +131,14 @@ test "short lists nearly always get the best order there is" {
   }
 
   expect best_count >= 190
+}
+
+test "the order is the one that the plain code finds" (seed: u32, count: u8) {
+  list = varied_list(seed, count)
+  expect reorder(list).positions == plain.reorder(list).positions
+}
+
+test "so is the order of a list that takes several batches" {
+  list = each(varied_list(each(0..4), 600), grid_list(600))
+  expect reorder(list).positions == plain.reorder(list).positions
 }

@@ -37,6 +37,8 @@ pub type RuleList<T: Owned + Copy + Equal> {
   matcher: Matcher,
 }
   claim every rule in @rules { rule.conditions.size == @field_count }
+  claim @rules.sum(rule => rule.hits) <= Int.max_value()
+  claim @rules.sum(rule => rule.cost) <= Int.max_value()
   claim @matcher == matcher_of(@rules)
 
 pub RuleList is Equal
@@ -118,9 +120,9 @@ pub fn RuleList.estimated_cost(self) -> i128 {
 internal fn RuleList.arranged(self, positions: [Size]) -> RuleList<T> {
   claim result.field_count == @field_count and is_arranged(result.rules, @rules, positions)
 
-  rules = positions.map(position => @rules[position])
-  matcher = matcher_of(rules)
-  RuleList { field_count: @field_count, rules, matcher }
+  RuleList<T>.new(@field_count, positions.map(position => @rules[position])) catch _ {
+    panic("a list's rules are valid in any order")
+  }
 }
 
 // The package's claims are written in terms of these definitions.

@@ -1,8 +1,8 @@
 // Reorders a rule list, by trying every place for every rule.
 
 import ../conflicts { conflict }
-import ../reordering { Reordered, keeps_conflicts_in_order }
-import ../rules { RuleList, cost_of }
+import ../reordering { Reordered, keeps_conflicts_in_order, outcome_is_unchanged }
+import ../rules { RuleList, cost_of, outcome_of }
 import ./conflicts as plain_conflicts { find_blockers }
 import ./load { Load }
 import ./order { Order }
@@ -17,6 +17,11 @@ pub fn reorder<T: Owned + Copy + Equal>(list: RuleList<T>) -> Reordered<T> {
   claim result.has_rules_of(list)
   claim keeps_conflicts_in_order(result.positions, list)
   claim cost_of(result.list.rules) <= cost_of(list.rules)
+  claim every input: List<Int> {
+    outcome_of(result.list.rules, input) == outcome_of(list.rules, input)
+  } by {
+    outcome_is_unchanged(list, result, input)
+  }
 
   loads = list.rules.map(rule => Load { hits: rule.hits, cost: rule.cost })
   var order = Order(precedence_of(list))
