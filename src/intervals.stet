@@ -4,16 +4,22 @@ import sorted/numbers { sort_ints }
 import ./values { Range }
 
 // A search ends by comparing the value with this many ends, without a branch.
-const window = 4
+const window = 8
 
 type Shift = Int where 0 <= it < 64
 
 // Divides the values from `low` to `high` equally among some cells. A cell holds the first interval
 // that ends in it or later. If too many end in it, it holds minus the number of a finer grid.
-data Grid { low: Int, high: Int, shift: Shift, first_cell: Size }
+data Grid { low: Int = 0, high: Int = 0, shift: Shift = 0, first_cell: Size = 0 }
 
 // `ends` has each interval's last value. The largest Int is repeated, to fill the last window.
-pub type Intervals { ends: List<Int>, grids: List<Grid> = [], cells: List<i32> = [] }
+// `top_grid` is a copy of the first grid, which saves every search a read.
+pub type Intervals {
+  ends: List<Int>,
+  top_grid: Grid = Grid {},
+  grids: List<Grid> = [],
+  cells: List<i32> = [],
+}
 
 pub Intervals is Equal
 
@@ -29,6 +35,7 @@ pub fn Intervals.new(take ends: List<Int>) -> Intervals {
 
   var intervals = Intervals { ends }
   intervals.add_grid(0, max(cut_count, 1))
+  intervals.top_grid = intervals.grids[0]
   intervals.grids.shrink_to_fit()
   intervals.cells.shrink_to_fit()
   intervals
@@ -72,7 +79,7 @@ inline fn Grid.cell_of(self, value: Int) -> Int {
 pub fn Intervals.count(self) -> Size { @ends.size - window + 1 }
 
 pub inline fn Intervals.find(self, value: Int) -> Size {
-  var cell = Int(@cells[@grids[0].cell_of(value)])
+  var cell = Int(@cells[@top_grid.cell_of(value)])
   while cell < 0 { cell = @cells[@grids[-cell].cell_of(value)] }
 
   nearest = @ends[cell..cell + window]

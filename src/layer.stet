@@ -1,26 +1,28 @@
 // Files rules by one field in which they seldom overlap, such as an address. An input's value in
 // that field then leaves only a few of them to try, however many there are.
 
+import sorted/numbers { sort_ints }
 import ./intervals { Intervals, add_ends }
+import ./outline { Layout, Outline }
 import ./values { Values }
 
 // A rule is left for another part of the index if one of its ranges covers more intervals than
 // this, since it would be stored for each. So is one that shares an interval with too many others.
-const widest_span = 256
+const widest_span = 64
 const most_candidates = 24
 
-// A rule, and the least and greatest values that it accepts in the layer's second field. Those rule
-// most candidates out, without a look at their conditions.
-data Member { position: u32, low: Int, high: Int }
+// An interval runs over this many of the rules' ends. That gives it a few more candidates, but
+// keeps the layer small enough for the processor's cache.
+const ends_per_interval = 4
 
-// An interval's members are `candidates[starts[interval]..starts[interval + 1]]`, in order.
+// An interval's outlines are numbered in `candidates[starts[interval]..starts[interval + 1]]`.
 pub type Layer {
   field: Size,
-  second_field: Size,
   intervals: Intervals,
   starts: List<u32>,
   candidates: List<u32>,
-  members: List<Member>,
+  layout: Layout,
+  outlines: List<Outline>,
 }
 
 pub Layer is Equal
@@ -31,11 +33,13 @@ pub fn layer_of(
   rows: [[Values]],
   positions: [u32],
   field: Size,
-  second_field: Size,
+  layout: Layout,
 ) -> (Layer, List<u32>) {
   var ends = List<Int>()
   for position in positions { add_ends(edit ends, rows[position][field].ranges) }
-  intervals = Intervals(ends)
+  sort_ints(edit ends)
+  ends.dedup()
+  intervals = Intervals(ends.chunks(ends_per_interval).map(run => run[0]))
 
   var spans = List<Span>()
   for member, position in positions {
@@ -55,13 +59,13 @@ pub fn layer_of(
   )
 
   (starts, candidates) = filed(spans, intervals.count())
-  members = positions.map(position => member_of(position, rows[position][second_field]))
+  outlines = positions.map(position => layout.outline_of(rows[position], position))
   var others = List<u32>()
   for member, position in positions {
     if is_left_out[member] { others.push(position) }
   }
 
-  (Layer { field, second_field, intervals, starts, candidates, members }, others)
+  (Layer { field, intervals, starts, candidates, layout, outlines }, others)
 }
 
 // The intervals that one of a rule's ranges covers.
@@ -101,12 +105,8 @@ fn filed(spans: [Span], interval_count: Size) -> (List<u32>, List<u32>) {
   (starts, candidates)
 }
 
-fn member_of(position: u32, condition: Values) -> Member {
-  first = condition.ranges.first() else return Member { position, low: 1, high: 0 }
-  Member { position, low: first.low, high: condition.ranges[condition.ranges.size - 1].high }
-}
-
-// Returns the position of the first rule that matches, or `limit` if that's smaller.
+// Returns the position of the first rule that matches, or `limit` if that's smaller. `matches`
+// tries the input on the rule at one position.
 pub inline fn Layer.first_match(
   self,
   input: [Int],
@@ -114,13 +114,20 @@ pub inline fn Layer.first_match(
   matches: fn(Size) -> Bool,
 ) -> Size {
   interval = @intervals.find(input[@field])
-  second = input[@second_field]
-  for candidate in @candidates[@starts[interval]..@starts[interval + 1]] {
-    Member { position, low, high } = @members[candidate]
-    if (position < limit) & (low <= second) & (second <= high) and matches(position) {
-      return position
-    }
+  candidates = @candidates[@starts[interval]..@starts[interval + 1]]
+  keys = @layout.keys_of(input) else {
+    found = candidates.first_where(candidate => matches(@outlines[candidate].position))
+    return min(@outlines[found else return limit].position, limit)
   }
 
-  limit
+  // Exact outlines take no branch, so their reads from memory can all be under way together.
+  var first = limit
+  for candidate in candidates {
+    outline = @outlines[candidate]
+    var is_match = @layout.fits(outline, keys) & (outline.position < first)
+    if is_match & (not outline.is_exact) { is_match = matches(outline.position) }
+    first = if is_match { outline.position } else { first }
+  }
+
+  first
 }

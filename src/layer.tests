@@ -1,7 +1,12 @@
 // Returns the positions of the rules that a layer on these conditions leaves out.
 fn left_out(conditions: [Values]) -> List<u32> {
   rows: List<List<Values>> = conditions.map(condition => [condition, Values.anything()])
-  layer_of(rows.map(row => row[..]), List.filled_by(rows.size, n => u32(n)), 0, 1).1
+  layer_of(
+    rows.map(row => row[..]),
+    List.filled_by(rows.size, n => u32(n)),
+    0,
+    Layout([], [0, 1]),
+  ).1
 }
 
 test "a rule that covers too many others is left out" {
@@ -10,5 +15,6 @@ test "a rule that covers too many others is left out" {
 
 test "rules that crowd into one interval are left out" {
   (count, expected) = each((most_candidates, 0), (most_candidates + 1, most_candidates + 1))
-  expect left_out(List.filled(count, Values.exactly(80)) + [Values.exactly(22)]).size == expected
+  expect left_out(List.filled(count, Values.exactly(80)) + [Values.one_of([22, 25])]).size
+    == expected
 }

@@ -2,6 +2,7 @@
 // front tables alike, and sees only their conditions.
 
 import ./layer { Layer, layer_of }
+import ./outline { Layout }
 import ./sieve { Sieve, sieve_size }
 import ./values { Values }
 import ./winners { Winners }
@@ -32,9 +33,10 @@ fn layers_and_sieves(rows: [[Values]]) -> Matcher {
   var layers = List<Layer>(), rest = List.filled_by(rows.size, position => u32(position))
   var unsuitable = Set<Size>()
   while rest.size > sieve_size {
-    fields = most_varied_first(rows, rest)
+    sample = rest.chunks(rest.size.ceil_div(sample_size)).map(chunk => rows[chunk[0]])
+    fields = most_varied_first(sample)
     field = fields.first_where(field => not unsuitable.has(field)) else break
-    (layer, others) = layer_of(rows, rest, field, fields[Int(field == fields[0])])
+    (layer, others) = layer_of(rows, rest, field, Layout(sample, fields))
     if rest.size - others.size < rest.size / layer_share {
       unsuitable.add(field)
     } else {
@@ -46,9 +48,8 @@ fn layers_and_sieves(rows: [[Values]]) -> Matcher {
   :several_fields(layers, rest.chunks(sieve_size).map(chunk => Sieve(rows, chunk)))
 }
 
-fn most_varied_first(rows: [[Values]], positions: [u32]) -> List<Size> {
-  sample = positions.chunks(positions.size.ceil_div(sample_size)).map(chunk => rows[chunk[0]])
-  fields = List.filled_by(rows[0].size, field => Size(field))
+fn most_varied_first(sample: [[Values]]) -> List<Size> {
+  fields = List.filled_by(sample[0].size, field => Size(field))
   varieties =
     fields.map(field => Set.of(sample.filter_map(row => row[field].ranges.first()?.low)).size)
   fields.sorted_by(field => -varieties[field])
@@ -67,16 +68,26 @@ pub inline fn Matcher.first_match(
       while position < count and not matches(position) { position += 1 }
     }
     :one_field(winners) => position = winners.first_match(input[0])
-    :several_fields(layers, sieves) => {
-      position = count
-      for sieve in sieves {
-        if sieve.positions[0] >= position { break }
-        position = sieve.first_match(input, position)
-      }
-
-      for layer in layers { position = layer.first_match(input, position, matches) }
-    }
+    :several_fields(layers, sieves) => position = first_in(layers, sieves, input, count, matches)
   }
 
   if position < count { position } else { none }
+}
+
+simd fn first_in(
+  layers: [Layer],
+  sieves: [Sieve],
+  input: [Int],
+  count: Size,
+  matches: fn(Size) -> Bool,
+) -> Size {
+  var first = count
+  for layer in layers { first = layer.first_match(input, first, matches) }
+  for at, sieve in sieves {
+    // Trying one sieve is quicker than waiting for the layers' answer, to see if it's needed.
+    if at > 0 and sieve.positions[0] >= first { break }
+    first = sieve.first_match(input, first)
+  }
+
+  first
 }

@@ -61,7 +61,7 @@ fn column_of(rows: [[Values]], positions: [u32], field: Size) -> Column {
 }
 
 // Returns the position of the first rule that matches, or `limit` if that's smaller.
-pub simd fn Sieve.first_match(self, input: [Int], limit: Size) -> Size {
+pub inline fn Sieve.first_match(self, input: [Int], limit: Size) -> Size {
   var matching: Bits = [u64.max_value(); word_count]
   for column in @columns {
     set = column.sets[column.set_numbers[column.intervals.find(input[column.field])]][..]
