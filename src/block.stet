@@ -119,8 +119,9 @@ pub fn Block.extract<N: Amount + Plain + Ordered>(
   while start < end {
     first = max(start, from)
     last = min(start + @runs[run].count, end)
-    var kept = first
-    for offset in first..last {
+    first_wanted = first + (@rules[first..last].find_where(is_wanted) else (last - first))
+    var kept = first_wanted
+    for offset in first_wanted..last {
       rule = @rules[offset]
       @rules[kept] = rule
       if is_wanted(rule) { taken.push(rule) } else { kept += 1 }

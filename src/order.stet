@@ -7,11 +7,26 @@ import ./precedence { Direction }
 
 pub data Place { block: Size, offset: Size }
 
+// A rule that has gone from one block to another.
+pub data Crossing { rule: u32, from: u32, to: u32 }
+
 // A rule that may move, with the rules that are bound to it. Those are the ones whose marks have
 // `bit`, and `loads` has their total in each block. Both include the rule itself.
 pub data Group { rule: u32, marks: [u64], bit: u64, loads: [Load] }
 
 pub inline fn Group.has(self, rule: u32) -> Bool { @marks[rule] & @bit != 0 }
+
+// Taking four at a time saves most of the branches.
+pub fn Group.has_any(self, rules: [u32]) -> Bool {
+  marks = @marks
+  var left = rules
+  while left is [a, b, c, d, ..] {
+    if (marks[a] | marks[b] | marks[c] | marks[d]) & @bit != 0 { return true }
+    left = left[4..]
+  }
+
+  left.any(rule => @has(rule))
+}
 
 // `loads` is in the rules' original order, and `summaries` describes `blocks`. A block keeps its id
 // when others are added or dropped, so that its rules' `homes` stay true.
@@ -84,6 +99,11 @@ pub fn Order.positions(self) -> List<Size> {
   positions
 }
 
+pub fn Order.prefetch(self, rule: u32) {
+  @homes.prefetch(rule)
+  @loads.prefetch(rule)
+}
+
 pub fn Order.block_of(self, rule: u32) -> Size { @blocks_by_id[@homes[rule]] }
 
 pub fn Order.place_of(self, rule: u32) -> Place {
@@ -92,14 +112,14 @@ pub fn Order.place_of(self, rule: u32) -> Place {
 }
 
 // Moves the rule at `from` just past the one at `to`, along with the bound rules that it meets.
-// Tells `on_leaving` of each rule that changes blocks, and of the block that it was in.
+// Appends each rule that changes blocks to `crossings`.
 pub fn Order.move(
   edit self,
   group: Group,
   from: Place,
   to: Place,
   direction: Direction,
-  on_leaving: fn(u32, Size),
+  edit crossings: List<Crossing>,
 ) {
   (first, last) = if direction is :forward { (to, from) } else { (from, to) }
   tail_size = @blocks[to.block].rules.size - to.offset - 1
@@ -117,7 +137,9 @@ pub fn Order.move(
     block.extract<N>(low, high, @loads, edit moved, rule => group.has(rule))
     if at != to.block {
       @summaries[at] = block.summary<N>()
-      for rule in moved[count_before..] { on_leaving(rule, at) }
+      for rule in moved[count_before..] {
+        crossings.push(Crossing { rule, from: u32(at), to: u32(to.block) })
+      }
     }
   }
 

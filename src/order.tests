@@ -8,7 +8,7 @@ const rule_count = 64
 test "any moves give the order that the plain code's do" (seed: u32, moves: List<(u8, u8)>) {
   list = varied_list(seed, rule_count)
   loads = list.rules.map(rule => Load { hits: rule.hits, cost: rule.cost })
-  var order = Order<i128>.new(loads)
+  var order = Order<i128>.new(loads), crossings = List<Crossing>()
   var model = plain.Order(plain_precedence.Precedence(find_blockers(list)))
   for (a, b) in moves {
     (from, to) = (a % rule_count, b % rule_count)
@@ -30,7 +30,7 @@ test "any moves give the order that the plain code's do" (seed: u32, moves: List
 
     group = Group { rule, marks, bit: 1, loads: totals }
     direction: Direction = if to < from { :forward } else { :back }
-    order.move(group, order.place_of(rule), order.place_of(passed), direction, (_, _) => {})
+    order.move(group, order.place_of(rule), order.place_of(passed), direction, edit crossings)
     order.rebalance()
     if to < from { model.move_forward(from, to) } else { model.move_back(from, to) }
     expect order.positions() == model.rules

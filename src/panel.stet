@@ -1,72 +1,79 @@
 // Works out the groups of up to 64 rules at once, each in a lane of its own. That's for rules that
 // have too many bound rules to list one by one.
 
+import hint
 import ./block { Block }
 import ./load { Load }
-import ./precedence { Direction, Precedence }
+import ./words { bit_of, each_bit }
 
 pub const lane_count = 64
 
-// For each lane, the load of its group's rules in one block.
-data Totals {
-  hits: [Int; lane_count] = [0; lane_count],
-  costs: [Int; lane_count] = [0; lane_count],
-}
+const tally_bits = 6
 
-// A rule's mark has a bit for each group that it's in.
-pub data Panel { marks: List<u64> = [], totals: List<Totals> = [] }
+// A rule's mark has a bit for each group that it's in. `totals` has a row for each lane, with the
+// load of its group in each block.
+pub data Panel { marks: List<u64> = [], totals: List<Load> = [] }
 
-pub fn Panel.prepare(
+// The total load of some rules that have the same mark.
+data Tally { mark: u64 = 0, load: Load = Load {} }
+
+// The groups can only be in the blocks `first..end`.
+pub fn Panel.add_up(
   edit self,
-  moved: [u32],
-  precedence: Precedence,
-  direction: Direction,
+  lanes: Size,
   blocks: [Block],
+  first: Size,
+  end: Size,
   loads: [Load],
 ) {
-  precedence.mark_bound(moved, direction, edit @marks)
-  every_lane = u64.max_value() >> (lane_count - moved.size)
   @totals.clear()
-  @totals.grow_by(blocks.size, Totals {})
-  for at, block in blocks { @totals[at].add_all(block.rules, @marks, loads, every_lane) }
+  @totals.grow_by(lanes * blocks.size, Load {})
+  every_lane = u64.max_value() >> (lane_count - lanes)
+  for at in first..end {
+    var sums = Sums { every_lane }
+    sums.add_all(blocks[at].rules, @marks, loads)
+    for lane in 0..lanes {
+      @totals[lane * blocks.size + at] = sums.common.plus(sums.extras[lane])
+    }
+  }
 }
 
-// The moved rules are near each other, so most other rules are in all of their groups or in none.
-simd fn Totals.add_all(edit self, rules: [u32], marks: [u64], loads: [Load], every_lane: u64) {
-  var common = Load {}, mixed = List.filled(rules.size, u32(0)), mixed_count = 0
+// A lane's total is `common` plus its own extra, which may be negative.
+data Sums {
+  every_lane: u64,
+  common: Load = Load {},
+  extras: [Load; lane_count] = [Load {}; lane_count],
+}
+
+// A block's rules have few different marks, so they're tallied by mark first.
+fn Sums.add_all(edit self, rules: [u32], marks: [u64], loads: [Load]) {
+  var tallies = [Tally {}; 1 << tally_bits], used: u64 = 0
   for rule in rules {
-    mask = -Int(marks[rule] == every_lane)
-    common = common.plus(Load { hits: loads[rule].hits & mask, cost: loads[rule].cost & mask })
-    mixed[mixed_count] = rule
-    mixed_count += Int((marks[rule] != 0) & (marks[rule] != every_lane))
+    mark = marks[rule]
+    slot = Int((mark *% 0x9e37_79b9_7f4a_7c15) >> (64 - tally_bits))
+    edit tally = tallies[slot]
+    if tally.mark != mark {
+      @add(tally)
+      tally = Tally { mark }
+      used |= bit_of(slot)
+    }
+
+    tally.load = tally.load.plus(loads[rule])
   }
 
-  var totals = Totals { hits: [common.hits; lane_count], costs: [common.cost; lane_count] }
-  for rule in mixed[..mixed_count] { totals.add(marks[rule], loads[rule]) }
-  self = totals
+  each_bit(used, slot => @add(tallies[slot]))
 }
 
-inline fn Totals.add(edit self, mark: u64, load: Load) {
-  for lane in 0..lane_count {
-    is_in = mark & (u64(1) << lane) != 0
-    @hits[lane] += if is_in { load.hits } else { 0 }
-    @costs[lane] += if is_in { load.cost } else { 0 }
-  }
-}
+// The moved rules are near each other, so a mark tends to have nearly all of the lanes or nearly
+// none.
+fn Sums.add(edit self, tally: Tally) {
+  hint.no_inline()
 
-// Keeps the totals true when a rule changes blocks.
-pub simd fn Panel.transfer(edit self, rule: u32, load: Load, from: Size, to: Size) {
-  mark = @marks[rule]
-  if mark == 0 { return }
-  @totals[from].add(mark, Load {}.minus(load))
-  @totals[to].add(mark, load)
-}
-
-// Copies one lane's total for each block.
-pub fn Panel.read_lane(self, lane: Size, edit loads: [Load]) {
-  require lane < lane_count, loads.size == @totals.size
-
-  for at, totals in @totals {
-    loads[at] = Load { hits: totals.hits[lane], cost: totals.costs[lane] }
+  if tally.mark == 0 { return }
+  if 2 * tally.mark.count_ones() <= @every_lane.count_ones() {
+    each_bit(tally.mark, lane => { @extras[lane] = @extras[lane].plus(tally.load) })
+  } else {
+    @common = @common.plus(tally.load)
+    each_bit(@every_lane ^ tally.mark, lane => { @extras[lane] = @extras[lane].minus(tally.load) })
   }
 }

@@ -120,6 +120,13 @@ pub fn Walker.node_count(self) -> Size { @steps.size }
 
 pub fn Walker.can_list(self, rule: Size) -> Bool { @steps[rule] < most_steps }
 
+// Starts fetching from memory what `list_bound` will need for the next few rules.
+pub fn Walker.prefetch(self, upcoming: [u32]) {
+  [_, _, soon, _, later, ..] = upcoming else return
+  @starts.prefetch(later)
+  if @starts.get(soon) is some(start) { @neighbors.prefetch(start) }
+}
+
 // Lists a rule and the nodes that are bound to it, and sets their marks to 1. Those have to be 0.
 pub fn Walker.list_bound(self, rule: u32, edit marks: [u64], edit found: List<u32>) {
   found.clear()

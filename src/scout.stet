@@ -97,7 +97,7 @@ inline fn Scout.search(
   for at in 0..@block_leads.size {
     lead = @block_leads[at]
     if lead.peak < @goal { continue }
-    _ = @cross_runs(order, group, lead.block, lead.before, false, direction)
+    _ = @cross_runs(order, group, lead.block, lead.before, Load {}, direction)
   }
 
   var best: Place? = none
@@ -138,8 +138,8 @@ inline fn Scout.cross_blocks(
   direction: Direction,
 ) {
   var progress = Progress { moving: order.loads[group.rule], saved: N.product(0, 0) }
-  is_mixed = has_bound(order, group, from.block, from)
-  progress = @cross_runs(order, group, from.block, progress, is_mixed, direction, from.offset)
+  nearby = group.loads[from.block].minus(progress.moving)
+  progress = @cross_runs(order, group, from.block, progress, nearby, direction, from.offset)
 
   var at = from.block + direction.step
   while next_hope(order.summaries, group.loads, at, progress, @goal, direction) is some(hope) {
@@ -154,7 +154,7 @@ inline fn Scout.cross_blocks(
         progress = progress.across(whole.load, bound, direction)
         @goal = max(@goal, progress.saved)
       } else {
-        progress = @cross_runs(order, group, at, progress, true, direction)
+        progress = @cross_runs(order, group, at, progress, bound, direction)
       }
 
       at += direction.step
@@ -190,15 +190,16 @@ inline fn Scout.cross_runs(
   group: Group,
   at: Size,
   before: Progress<N>,
-  is_mixed: Bool,
+  bound: Load,
   direction: Direction,
   from: Size? = none,
 ) -> Progress<N> {
   block = order.blocks[at]
+  complete = before.moving.plus(bound)
   var progress = before
   each_run(block, from, direction, (run, start, end) => {
     rules = block.rules[start..end]
-    (after, peak) = if is_mixed and rules.any(rule => group.has(rule)) {
+    (after, peak) = if progress.moving != complete and group.has_any(rules) {
       crossed(rules, order.loads, progress, direction, rule => group.has(rule))
     } else if rules.size < run.count {
       crossed(rules, order.loads, progress, direction, _ => false)
@@ -282,12 +283,10 @@ inline fn best_in<N: Amount + Plain + Ordered>(
   (if most > before.saved { most } else { N.product(0, 0) }, best)
 }
 
-// Crosses one rule. This uses a mask, because a branch on `is_bound` would be hard to predict.
 inline fn Progress.past(self, load: Load, is_bound: Bool, direction: Direction) -> Progress<N> {
-  mask = -Int(is_bound)
-  saving = pull<N>(@moving, load, direction).minus(pull<N>(load, @moving, direction))
-  Progress {
-    moving: @moving.plus(Load { hits: load.hits & mask, cost: load.cost & mask }),
-    saved: @saved.plus(if is_bound { N.product(0, 0) } else { saving }),
+  if is_bound {
+    Progress { moving: @moving.plus(load), saved: @saved }
+  } else {
+    @across(load, Load {}, direction)
   }
 }

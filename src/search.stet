@@ -3,7 +3,7 @@
 
 import ./amount { Amount }
 import ./load { Load, is_busier }
-import ./order { Group, Order }
+import ./order { Crossing, Group, Order }
 import ./panel { Panel, lane_count }
 import ./precedence { Direction, Precedence, Walker }
 import ./scout { Scout }
@@ -17,7 +17,7 @@ const worthwhile_share = 1000
 // the panels stale, so a batch that needs them is longer.
 const short_batch = 256
 const long_batch = 2048
-const most_panels = 8
+const most_panels = 2
 
 // Returns the rules' positions in a cheaper order, or in the same order if it finds none.
 pub fn cheaper_order(loads: [Load], precedence: Precedence) -> List<Size> {
@@ -61,7 +61,7 @@ fn cost_of(positions: [Size], loads: [Load]) -> i128 {
   total
 }
 
-// Gives each rule in turn a chance to move. `marks` and `totals` are clear between turns.
+// Gives each rule in turn a chance to move.
 fn move_each<N: Amount + Plain + Ordered>(
   edit order: Order<N>,
   turns: [u32],
@@ -81,7 +81,15 @@ fn move_each<N: Amount + Plain + Ordered>(
     batch = turns[done..done + batch_size(turns[done..], pass.walker)]
     order.rebalance()
     pass.prepare(batch, order, precedence)
-    for rule in batch { pass.take_turn(rule, edit order) }
+    for at, rule in batch {
+      pass.prefetch(batch[at..], order)
+      if pass.walker.can_list(rule) {
+        pass.move_listed(rule, edit order)
+      } else {
+        pass.move_crowded(rule, edit order)
+      }
+    }
+
     done += batch.size
   }
 }
@@ -98,7 +106,7 @@ fn batch_size(turns: [u32], walker: Walker) -> Size {
 }
 
 // One direction of one round. A rule's group is either listed by the walker, in `marks` and
-// `members`, or has a lane in one of the first `panel_count` panels.
+// `members`, or has a lane in a panel. `crossings` are those of the batch so far.
 type Pass<N: Amount + Plain + Ordered> {
   direction: Direction,
   walker: Walker,
@@ -106,13 +114,14 @@ type Pass<N: Amount + Plain + Ordered> {
   marks: List<u64>,
   members: List<u32> = [],
   panels: List<Panel> = [],
-  panel_count: Size = 0,
   lanes: Map<u32, Size> = Map(),
   group_loads: List<Load> = [],
-  departures: List<(u32, Size)> = [],
+  loaded_blocks: List<Size> = [],
+  crossings: List<Crossing> = [],
 }
 
 fn Pass.prepare(edit self, batch: [u32], order: Order<N>, precedence: Precedence) {
+  @crossings.clear()
   @group_loads.clear()
   @group_loads.grow_by(order.blocks.size, Load {})
 
@@ -122,57 +131,59 @@ fn Pass.prepare(edit self, batch: [u32], order: Order<N>, precedence: Precedence
   @lanes.clear()
   for lane, rule in crowded { @lanes[rule] = lane }
 
-  @panel_count = crowded.size.ceil_div(lane_count)
-  @panels.grow_to(@panel_count, Panel {})
-  direction = @direction
-  @panels[..@panel_count].parallel_each((at, edit panel) => {
-    moved = crowded.chunk_up_to(at, lane_count)
-    panel.prepare(moved, precedence, direction, order.blocks, order.loads)
-  })
-}
-
-fn Pass.take_turn(edit self, rule: u32, edit order: Order<N>) {
-  if @walker.can_list(rule) {
-    @move_listed(rule, edit order)
-  } else {
-    @move_crowded(rule, edit order)
-  }
-
-  for (moved, from) in @departures {
-    for edit panel in @panels[..@panel_count] {
-      panel.transfer(moved, order.loads[moved], from, order.block_of(moved))
+  @panels.grow_to(crowded.size.ceil_div(lane_count), Panel {})
+  for at, moved in crowded.chunks(lane_count).list() {
+    (first, end) = match @direction {
+      :forward => (0, order.block_of(moved[moved.size - 1]) + 1)
+      :back => (order.block_of(moved[0]), order.blocks.size)
     }
-  }
 
-  @departures.clear()
+    precedence.mark_bound(moved, @direction, edit @panels[at].marks)
+    @panels[at].add_up(moved.size, order.blocks, first, end, order.loads)
+  }
 }
 
-// Both ways of moving expect `marks` and `group_loads` to be clear, and leave them so.
+// Rules take their turns in no useful order, so each one's data would otherwise be a cache miss.
+fn Pass.prefetch(self, upcoming: [u32], order: Order<N>) {
+  @walker.prefetch(upcoming)
+  next = upcoming.get(1) else return
+  @marks.prefetch(next)
+  order.prefetch(next)
+}
+
+// This expects `marks` and `group_loads` to be clear, and leaves them so.
 fn Pass.move_listed(edit self, rule: u32, edit order: Order<N>) {
   @walker.list_bound(rule, edit @marks, edit @members)
   for member in @members {
     load = order.loads.get(member) else continue  // A junction has none.
-    edit total = @group_loads[order.block_of(member)]
-    total = total.plus(load)
+    block = order.block_of(member)
+    @group_loads[block] = @group_loads[block].plus(load)
+    @loaded_blocks.push(block)
   }
 
   group = Group { rule, marks: @marks, bit: 1, loads: @group_loads }
-  move_to_best(edit order, group, @direction, edit @scout, edit @departures)
+  move_to_best(edit order, group, @direction, edit @scout, edit @crossings)
 
-  for (_, from) in @departures { @group_loads[from] = Load {} }
-  for member in @members {
-    @marks[member] = 0
-    if member < order.loads.size { @group_loads[order.block_of(member)] = Load {} }
-  }
+  for member in @members { @marks[member] = 0 }
+  for block in @loaded_blocks { @group_loads[block] = Load {} }
+  @loaded_blocks.clear()
 }
 
 fn Pass.move_crowded(edit self, rule: u32, edit order: Order<N>) {
   number = @lanes.get(rule) else panic("each of a batch's crowded rules has a lane")
-  panel = @panels[number / lane_count]
-  panel.read_lane(number % lane_count, edit @group_loads)
-  group = Group { rule, marks: panel.marks, bit: bit_of(number), loads: @group_loads }
-  move_to_best(edit order, group, @direction, edit @scout, edit @departures)
-  @group_loads.fill(Load {})
+  edit panel = @panels[number / lane_count]
+  edit loads = panel.totals.chunk(number % lane_count, order.blocks.size)
+  bit = bit_of(number)
+
+  // The panel was added up when the batch began.
+  for crossing in @crossings {
+    if panel.marks[crossing.rule] & bit == 0 { continue }
+    loads[crossing.from] = loads[crossing.from].minus(order.loads[crossing.rule])
+    loads[crossing.to] = loads[crossing.to].plus(order.loads[crossing.rule])
+  }
+
+  group = Group { rule, marks: panel.marks, bit, loads }
+  move_to_best(edit order, group, @direction, edit @scout, edit @crossings)
 }
 
 fn move_to_best<N: Amount + Plain + Ordered>(
@@ -180,9 +191,9 @@ fn move_to_best<N: Amount + Plain + Ordered>(
   group: Group,
   direction: Direction,
   edit scout: Scout<N>,
-  edit departures: List<(u32, Size)>,
+  edit crossings: List<Crossing>,
 ) {
   from = order.place_of(group.rule)
   to = scout.best_place(order, group, from, direction) else return
-  order.move(group, from, to, direction, (rule, block) => departures.push((rule, block)))
+  order.move(group, from, to, direction, edit crossings)
 }
