@@ -10,12 +10,12 @@ import ./rules { Count, RuleList }
 const ranking_share = 4
 
 pub fn choose<T: Owned + Copy + Equal>(list: RuleList<T>, capacity: Size) -> Plan {
-  var survey = Survey<T>.new(list), greedy = Plan(list.rules.size, capacity)
+  var survey = Survey<T>.new(list), greedy = Plan(survey.families, capacity)
   if capacity == 0 { return greedy }
   fill_greedily(edit greedy, edit survey)
 
   // Small rules can crowd out a much busier one that needs several guards, so try starting with it.
-  var other = Plan(list.rules.size, capacity)
+  var other = Plan(survey.families, capacity)
   for rule in copy survey.most_hits_first {
     if survey.try_add(edit other, rule) { break }
   }

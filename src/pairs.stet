@@ -29,11 +29,10 @@ fn rules_of(pair: u64) -> (u32, u32) { (u32(pair & 0xffff_ffff), u32(pair >> 32)
 
 // Returns the pairs of rules that overlap in this field, in order, or none if there are too many.
 fn overlapping_pairs<T: Owned + Copy + Equal>(list: RuleList<T>, field: Size) -> List<u64>? {
-  open_count = list.rules.count(rule => rule.conditions[field].is_anything())
-  if open_count > most_pairs_per_rule { return none }
-
-  var pieces = List<Piece>()
+  var pieces = List<Piece>(), open_count = 0
   for position, rule in list.rules {
+    open_count += Int(rule.conditions[field].is_anything())
+    if open_count > most_pairs_per_rule { return none }
     for range in rule.conditions[field].ranges {
       pieces.push(Piece { low: range.low, high: range.high, rule: u32(position) })
     }

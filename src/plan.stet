@@ -12,24 +12,32 @@ pub data Guard { above: Size, family: u32, members: List<u32> }
 type Standing = absent | answered | guarded(u32)
 
 // A guard that's been emptied stays in `guards`, so that the others keep their numbers.
-// `guards_by_family` has the numbers of the rest, oldest first.
+// The rest are in their families' lists. Families that have never had a guard share list 0.
 pub type Plan {
   pub readonly room: Int,
   pub readonly answers: List<Size> = [],
   pub readonly guards: List<Guard> = [],
   standings: List<Standing>,
-  guards_by_family: Map<u32, List<u32>> = Map(),
+  list_numbers: List<u32>,
+  guard_lists: List<List<u32>> = [[]],
 }
 
-pub fn Plan.new(rule_count: Size, capacity: Size) -> Plan {
-  Plan { room: capacity, standings: List.filled(rule_count, Standing.absent) }
+pub fn Plan.new(families: Families, capacity: Size) -> Plan {
+  Plan {
+    room: capacity,
+    standings: List.filled(families.numbers.size, Standing.absent),
+    list_numbers: List.filled(families.limit(), 0),
+  }
 }
 
 pub fn Plan.has(self, rule: Size) -> Bool { @standings[rule] is :answered }
 
+// Returns the numbers of a family's guards, oldest first.
+pub fn Plan.guards_of(self, family: u32) -> [u32] { @guard_lists[@list_numbers[family]] }
+
 // Returns the family's oldest guard that's below the blocker and above the rule.
 pub fn Plan.guard_between(self, family: u32, blocker: Size, rule: Size) -> u32? {
-  (try @guards_by_family.get(family)).first_where(number => blocker < @guards[number].above <= rule)
+  @guards_of(family).first_where(number => blocker < @guards[number].above <= rule)
 }
 
 // Returns the guard that stands for `member`, if that's further down than the rule.
@@ -41,23 +49,24 @@ fn Plan.guard_below(self, member: u32, rule: Size) -> u32? {
   }
 }
 
+// Returns each family's last blocker that isn't in the table. A guard that's below that one is
+// below its others too.
+pub fn Plan.last_blockers(self, blockers: [u32], edit families: Families) -> List<u32> {
+  families.last_of_each(blockers, blocker => not @has(blocker))
+}
+
 // Returns how much the table would grow with this rule and its guards. That's 0 or less if they
-// replace enough of the guards that are there.
-pub fn Plan.growth(self, rule: Size, blockers: [u32], edit families: Families) -> Int {
-  // A guard that's below a family's last blocker is below its others too.
-  lasts = families.last_of_each(blockers, blocker => not @has(blocker))
+// replace enough of the guards that are there. `lasts` comes from `last_blockers`.
+pub fn Plan.growth(self, rule: Size, blockers: [u32], lasts: [u32], families: Families) -> Int {
   opened = lasts.count(last => @guard_between(families.numbers[last], last, rule) is none)
 
-  // A guard is counted at its first member.
-  relieved = @relieved_by(rule, blockers)
-  replaced = relieved.count(((member, number)) => {
-    members = @guards[number].members
-    members[0] == member and members.size <= relieved.size and members.all(other => {
-      relieved.get(relieved.partition_point(pair => pair.0 < other)) is some(pair)
-        and pair.0 == other
-    })
-  })
+  // A guard is replaced if it's relieved of all its members, which tend to come in runs.
+  var relieved = Map<u32, Int>()
+  for run in @relieved_by(rule, blockers).chunks_by(pair => pair.1) {
+    relieved.get_or_insert(run[0].1, 0) += run.size
+  }
 
+  replaced = relieved.count((number, count) => count == @guards[number].members.size)
   1 + opened - replaced
 }
 
@@ -73,16 +82,14 @@ fn Plan.relieved_by(self, rule: Size, blockers: [u32]) -> List<(u32, u32)> {
 pub fn Plan.try_add(edit self, rule: Size, blockers: [u32], edit families: Families) -> Bool {
   require not @has(rule)
 
-  growth = @growth(rule, blockers, edit families)
+  lasts = @last_blockers(blockers, edit families)
+  growth = @growth(rule, blockers, lasts, families)
   if growth > @room { return false }
   @room -= growth
   @relieve(@relieved_by(rule, blockers))
 
   exposed = blockers.filter(blocker => @standings[blocker] is :absent)
-  for family in @unguarded_families(rule, exposed, families.numbers) {
-    @guards_by_family.get_or_insert(family, []).push(u32(@guards.size))
-    @guards.push(Guard { above: rule, family, members: [] })
-  }
+  for family in @unguarded_families(rule, exposed, families.numbers) { @open_guard(family, rule) }
 
   for blocker in exposed {
     number = @guard_between(families.numbers[blocker], blocker, rule)
@@ -96,6 +103,16 @@ pub fn Plan.try_add(edit self, rule: Size, blockers: [u32], edit families: Famil
   true
 }
 
+fn Plan.open_guard(edit self, family: u32, above: Size) {
+  if @list_numbers[family] == 0 {
+    @list_numbers[family] = u32(@guard_lists.size)
+    @guard_lists.push([])
+  }
+
+  @guard_lists[@list_numbers[family]].push(u32(@guards.size))
+  @guards.push(Guard { above, family, members: [] })
+}
+
 // Takes these members out of their guards, and drops the guards that this empties.
 fn Plan.relieve(edit self, relieved: [(u32, u32)]) {
   for (member, _) in relieved { @standings[member] = :absent }
@@ -105,8 +122,7 @@ fn Plan.relieve(edit self, relieved: [(u32, u32)]) {
     edit guard = @guards[number]
     guard.members.retain(member => @standings[member] is not :absent)
     if guard.members.is_empty() {
-      edit kin = @guards_by_family.get(guard.family) else panic("a guard is listed by its family")
-      kin.retain(other => other != number)
+      @guard_lists[@list_numbers[guard.family]].retain(other => other != number)
     }
   }
 }
@@ -115,11 +131,11 @@ fn Plan.relieve(edit self, relieved: [(u32, u32)]) {
 // exposed blockers. Their order becomes that of the table's entries, and depends on the order of
 // the removals.
 fn Plan.unguarded_families(self, rule: Size, exposed: [u32], families: [u32]) -> List<u32> {
-  var last_blockers = Map<u32, u32>()
-  for blocker in exposed { last_blockers[families[blocker]] = blocker }
-  covering = last_blockers.filter_map((family, last) => @guard_between(family, last, rule))
-  for number in covering.sorted() { last_blockers.swap_remove(@guards[number].family) }
-  last_blockers.keys()
+  var lasts = Map<u32, u32>()
+  for blocker in exposed { lasts[families[blocker]] = blocker }
+  covering = lasts.filter_map((family, last) => @guard_between(family, last, rule))
+  for number in covering.sorted() { lasts.swap_remove(@guards[number].family) }
+  lasts.keys()
 }
 
 // Returns the guards whose members all have another guard of their family below them, which is no
@@ -127,7 +143,7 @@ fn Plan.unguarded_families(self, rule: Size, exposed: [u32], families: [u32]) ->
 // place.
 pub fn Plan.spare_guards(self) -> List<u32> {
   var spare = List<u32>()
-  for _, numbers in @guards_by_family {
+  for numbers in @guard_lists {
     if numbers.size < 2 { continue }
     places = numbers.map(number => @guards[number].above).sorted()
     for number in numbers {

@@ -16,7 +16,7 @@ pub type Survey<T: Owned + Copy + Equal> {
   pub readonly rules: [Rule<T>],
   pub readonly most_hits_first: List<u32>,
   conflicts: Conflicts,
-  families: Families,
+  pub readonly families: Families,
   witnesses: Map<Size, List<u32>> = Map(),
 }
 
@@ -47,36 +47,37 @@ fn ranks_above(a: Candidate, b: Candidate) -> Bool {
 }
 
 // `plan` is a copy, since rules are added to the real one as they come out of the ranking.
-// `last_guards` has the place of each family's last guard, or 0.
+// `last_members` has each guard's greatest member, or 0 if it's been emptied.
 pub type Ranking {
   plan: Plan,
-  last_guards: List<u32>,
+  last_members: List<u32>,
   refunds: Map<Size, Int>,
   queue: Heap<Candidate> = Heap(),
   admitted_count: Size = 0,
 }
 
 pub fn Ranking.new<T: Owned + Copy + Equal>(plan: Plan, survey: Survey<T>) -> Ranking {
-  var last_guards = List.filled(survey.families.limit(), u32(0))
-  for guard in plan.guards {
-    if guard.members.is_empty() { continue }
-    last_guards[guard.family] = max(last_guards[guard.family], u32(guard.above))
-  }
-
-  var ranking = Ranking { plan, last_guards, refunds: refunds_of(plan, survey) }
+  last_members = plan.guards.map(guard => guard.members.max() else 0)
+  var ranking = Ranking { plan, refunds: refunds_of(plan, last_members, survey), last_members }
   for entry in ranking.refunds.entry_list() { ranking.admit(entry.key, entry.value, survey) }
   ranking
 }
 
 // Returns the most entries that each rule could free, leaving out those that can't free any. A rule
 // that replaces a guard needs a new one for that family, unless the guard is its own or is spare.
-fn refunds_of<T: Owned + Copy + Equal>(plan: Plan, survey: Survey<T>) -> Map<Size, Int> {
+fn refunds_of<T: Owned + Copy + Equal>(
+  plan: Plan,
+  last_members: [u32],
+  survey: Survey<T>,
+) -> Map<Size, Int> {
   var refunds = Map<Size, Int>()
-  for guard in plan.guards { refunds.increment(guard.members.max() else continue) }
+  for number, guard in plan.guards {
+    if not guard.members.is_empty() { refunds.increment(last_members[number]) }
+  }
+
   for number in plan.spare_guards() {
-    guard = plan.guards[number]
-    last = guard.members.max() else panic("an empty guard isn't spare")
-    for rule in survey.conflicts.among(survey.rules, last, last + 1, guard.above) {
+    last = last_members[number]
+    for rule in survey.conflicts.among(survey.rules, last, last + 1, plan.guards[number].above) {
       refunds.increment(rule)
     }
   }
@@ -84,14 +85,18 @@ fn refunds_of<T: Owned + Copy + Equal>(plan: Plan, survey: Survey<T>) -> Map<Siz
   refunds
 }
 
-// A rule needs a new guard for this blocker, which replaces none, as its family has none below it.
-fn Ranking.is_witness(self, blocker: u32, families: Families) -> Bool {
-  (not @plan.has(blocker)) & (@last_guards[families.numbers[blocker]] <= blocker)
+// Says whether the blocker's family is sure to cost the rule an entry. It does if each of its
+// guards below the blocker has a member below the rule, since that one can't serve it, or be
+// replaced.
+fn Ranking.is_witness(self, blocker: u32, rule: Size, families: Families) -> Bool {
+  if @plan.has(blocker) { return false }
+  @plan.guards_of(families.numbers[blocker])
+    .all(number => @plan.guards[number].above <= blocker or @last_members[number] > rule)
 }
 
 fn Ranking.admit<T: Owned + Copy + Equal>(edit self, rule: Size, refund: Int, survey: Survey<T>) {
   if @plan.has(rule) { return }
-  opened = survey.witnesses.get(rule)?.count(blocker => @is_witness(blocker, survey.families))
+  opened = survey.witnesses.get(rule)?.count(blocker => @is_witness(blocker, rule, survey.families))
   @offer(rule, survey.rules[rule].hits, 1 + (opened else 0) - refund, is_exact: false)
 }
 
@@ -113,9 +118,9 @@ pub fn Ranking.next<T: Owned + Copy + Equal>(edit self, edit survey: Survey<T>) 
     if is_exact { return rule }
 
     blockers = survey.blockers(rule)
-    @offer(rule, load.hits, @plan.growth(rule, blockers, edit survey.families), is_exact: true)
-    var witnesses = survey.families.last_of_each(blockers, blocker => not @plan.has(blocker))
-    witnesses.retain(blocker => @is_witness(blocker, survey.families))
+    lasts = @plan.last_blockers(blockers, edit survey.families)
+    @offer(rule, load.hits, @plan.growth(rule, blockers, lasts, survey.families), is_exact: true)
+    witnesses = lasts.filter(blocker => @is_witness(blocker, rule, survey.families))
     survey.witnesses[rule] = witnesses.first_items(most_witnesses)
   }
 }
