@@ -58,13 +58,15 @@ pub fn layer_of(
     span => crowds[span.first..span.end].any(depth => depth > most_candidates),
   )
 
-  (starts, candidates) = filed(spans, intervals.count())
-  outlines = positions.map(position => layout.outline_of(rows[position], position))
-  var others = List<u32>()
-  for member, position in positions {
-    if is_left_out[member] { others.push(position) }
-  }
+  var members = List.filled_by(positions.size, member => member)
+  others = members.filter(member => is_left_out[member]).map(member => positions[member])
+  members.retain(member => not is_left_out[member])
+  outlines = members.map(member => layout.outline_of(rows[positions[member]], positions[member]))
+  var outline_numbers = List.filled(positions.size, u32(0))
+  for number, member in members { outline_numbers[member] = u32(number) }
+  for edit span in spans { span.member = outline_numbers[span.member] }
 
+  (starts, candidates) = filed(spans, intervals.count())
   (Layer { field, intervals, starts, candidates, layout, outlines }, others)
 }
 

@@ -19,13 +19,13 @@ pub Values is Equal
 pub fn Values.anything() -> Values {
   claim every value: Int { result.holds(value) }
 
-  Values { ranges: [Range { low: Int.min_value(), high: Int.max_value() }] }
+  Values { ranges: alone(Range { low: Int.min_value(), high: Int.max_value() }) }
 }
 
 pub fn Values.exactly(only: Int) -> Values {
   claim every value: Int { result.holds(value) == (value == only) }
 
-  Values { ranges: [Range { low: only, high: only }] }
+  Values { ranges: alone(Range { low: only, high: only }) }
 }
 
 // Both ends are included. A backward range is refused, since its rule would silently never match.
@@ -36,7 +36,15 @@ pub fn Values.between(low: Int, high: Int) -> Values fails BackwardRange {
   }
 
   if low > high { fail BackwardRange { low, high } }
-  Values { ranges: [Range { low, high }] }
+  Values { ranges: alone(Range { low, high }) }
+}
+
+// A list literal has room to grow, which would take most of a rule's memory.
+fn alone(range: Range) -> List<Range> {
+  var ranges = List<Range>()
+  ranges.reserve_exact(1)
+  ranges.push(range)
+  ranges
 }
 
 pub fn Values.one_of(members: [Int]) -> Values {
@@ -74,6 +82,7 @@ pub fn Values.of_ranges(ranges: [Range]) -> Values {
     add_highest(edit merged, range)
   }
 
+  merged.shrink_to_fit()
   Values { ranges: merged }
 }
 
