@@ -27,6 +27,7 @@ pub type FrontTable<T: Owned + Copy + Equal> {
   pub readonly answered_hits: Count,
   matcher: Matcher,
 }
+  claim every entry in @entries { entry.conditions.size == @field_count }
   claim @matcher == matcher_of(@entries)
 
 pub FrontTable is Equal
@@ -36,6 +37,7 @@ internal fn FrontTable.new(
   take entries: List<Entry<T>>,
   answered_hits: Count,
 ) -> FrontTable<T> {
+  require entries.all(entry => entry.conditions.size == field_count)
   claim result.field_count == field_count and identical(result.entries, old entries)
 
   matcher = matcher_of(entries)

@@ -49,7 +49,6 @@ pub fn add_ends(edit ends: List<Int>, ranges: [Range]) {
   }
 }
 
-// A finer grid is at most a quarter as wide, so the recursion is shallow.
 fn Intervals.add_grid(edit self, first: Size, end: Size) {
   (low, high) = (@ends[first], @ends[end - 1])
   shift = max(distance(low, high).bit_width() - (end - first).bit_width(), 0)
@@ -63,6 +62,8 @@ fn Intervals.add_grid(edit self, first: Size, end: Size) {
   for cell in grid.first_cell..=last_cell {
     count = Int(@cells[cell])
     @cells[cell] = i32(if count > window { -@grids.size } else { next })
+
+    // allow(may-not-terminate): a finer grid is at most a quarter as wide, so this stays shallow.
     if count > window { @add_grid(next, next + count) }
     next += count
   }

@@ -1,7 +1,6 @@
 // Works out the groups of up to 64 rules at once, each in a lane of its own. That's for rules that
 // have too many bound rules to list one by one.
 
-import hint
 import ./block { Block }
 import ./load { Load }
 import ./words { bit_of, each_bit }
@@ -67,8 +66,6 @@ fn Sums.add_all(edit self, rules: [u32], marks: [u64], loads: [Load]) {
 // The moved rules are near each other, so a mark tends to have nearly all of the lanes or nearly
 // none.
 fn Sums.add(edit self, tally: Tally) {
-  hint.no_inline()
-
   if tally.mark == 0 { return }
   if 2 * tally.mark.count_ones() <= @every_lane.count_ones() {
     each_bit(tally.mark, lane => { @extras[lane] = @extras[lane].plus(tally.load) })
