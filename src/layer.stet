@@ -11,6 +11,9 @@ import ./values { Values }
 const widest_span = 64
 const most_candidates = 24
 
+// A crowd is thinned by its widest rules first, as the narrow ones may then have room.
+const crowded_spans: List<Int> = [32, 16, 8, 4, 2, 1]
+
 // An interval runs over this many of the rules' ends. That gives it a few more candidates, but
 // keeps the layer small enough for the processor's cache.
 const ends_per_interval = 4
@@ -38,7 +41,6 @@ pub fn layer_of(
   var ends = List<Int>()
   for position in positions { add_ends(edit ends, rows[position][field].ranges) }
   sort_ints(edit ends)
-  ends.dedup()
   intervals = Intervals(ends.chunks(ends_per_interval).map(run => run[0]))
 
   var spans = List<Span>()
@@ -51,12 +53,14 @@ pub fn layer_of(
 
   var is_left_out = List.filled(positions.size, false)
   leave_out(edit spans, edit is_left_out, span => span.end - span.first > widest_span)
-  crowds = depths_of(spans, intervals.count())
-  leave_out(
-    edit spans,
-    edit is_left_out,
-    span => crowds[span.first..span.end].any(depth => depth > most_candidates),
-  )
+  for width in crowded_spans {
+    crowds = depths_of(spans, intervals.count())
+    if crowds.all(depth => depth <= most_candidates) { break }
+    leave_out(edit spans, edit is_left_out, span => {
+      depths = crowds[span.first..span.end]
+      depths.size >= width and depths.any(depth => depth > most_candidates)
+    })
+  }
 
   var members = List.filled_by(positions.size, member => member)
   others = members.filter(member => is_left_out[member]).map(member => positions[member])
