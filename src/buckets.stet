@@ -5,7 +5,7 @@ import masks { bitmask_x16 }
 import sorted/numbers { sort_ints }
 import ./intervals { Intervals, add_ends }
 import ./values { Range, Values }
-import ./words { bit_of, each_bit, set_bit, unite, words_for }
+import ./words { each_bit, flip_bit, set_bit, unite, words_for }
 
 const most_cuts = 96
 const fewest_ends_per_cut = 16
@@ -46,8 +46,8 @@ pub fn Buckets.new(conditions: [[Range]]) -> Buckets {
       if buckets[first].try_add_piece(range, rule) { first += 1 }
       if first < end and buckets[end - 1].try_add_piece(range, rule) { end -= 1 }
       if first == end { continue }
-      buckets[first].filling[rule / 64] ^= bit_of(rule)
-      if edit buckets.get(end) is some(after) { after.filling[rule / 64] ^= bit_of(rule) }
+      flip_bit(edit buckets[first].filling, rule)
+      if edit buckets.get(end) is some(after) { flip_bit(edit after.filling, rule) }
     }
   }
 

@@ -6,7 +6,7 @@ import ./plain/conflicts as plain
 import ./rivals { Rivals }
 import ./rules { Rule, RuleList, accepts }
 import ./values { Values }
-import ./words { each_bit }
+import ./words { bit_set_of, list_word }
 
 // Two rules conflict if some input matches both, and their outcomes differ.
 pub spec fn conflict<T: Owned + Copy + Equal>(a: Rule<T>, b: Rule<T>) -> Bool {
@@ -45,12 +45,8 @@ pub fn Conflicts.among<T: Owned + Copy + Equal>(
     :few(pairs) => pairs.conflicts(rule, from, to)
     :many(rivals) => {
       var found = List<u32>()
-      for at, word in rivals.conflicts(rules, rule, to) {
-        each_bit(word, bit => {
-          if 64 * at + bit >= from { found.push(u32(64 * at + bit)) }
-        })
-      }
-
+      for at, word in rivals.conflicts(rules, rule, to) { list_word(edit found, at, word) }
+      if from > 0 { found.retain(other => other >= from) }
       found
     }
   }
@@ -63,11 +59,6 @@ pub fn find_blockers<T: Owned + Copy + Equal>(list: RuleList<T>) -> List<BitSet>
   conflicts = Conflicts.new(list)
   List.filled_by(list.rules.size, rule => match conflicts {
     :few(pairs) => BitSet.of(pairs.conflicts(rule, 0, rule).map(blocker => Size(blocker)))
-    :many(rivals) => {
-      var words = rivals.conflicts(list.rules, rule, rule)
-      words.truncate((words.find_last_where(word => word != 0) else -1) + 1)
-      words.shrink_to_fit()
-      BitSet.of_words(words)
-    }
+    :many(rivals) => bit_set_of(rivals.conflicts(list.rules, rule, rule))
   })
 }

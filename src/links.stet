@@ -4,7 +4,7 @@
 import ./conflicts { Conflicts }
 import ./rivals { Rivals }
 import ./rules { Rule }
-import ./words { bit_of, each_bit, set_bit, unite, words_for }
+import ./words { bit_of, list_word, set_bit, unite, words_for }
 
 // This many parents are worth a junction, which other rules may then share.
 const junction_size = 8
@@ -120,13 +120,13 @@ fn Junctions.nodes_for(edit self, rules: [u64], edit graph: Graph) -> List<u32> 
   for at, word in rules {
     if word == 0 { continue }
     if word.count_ones() < junction_size {
-      each_bit(word, bit => nodes.push(u32(64 * at + bit)))
+      list_word(edit nodes, at, word)
       continue
     }
 
     joined.push(@by_word.get_or_insert_by((at, word), () => {
       var members = List<u32>()
-      each_bit(word, bit => members.push(u32(64 * at + bit)))
+      list_word(edit members, at, word)
       graph.add_junction(members)
     }))
   }

@@ -2,7 +2,7 @@
 
 import ./buckets { Buckets }
 import ./rules { Rule, RuleList }
-import ./words { bit_of, each_bit, set_bit, words_for }
+import ./words { bit_of, clear_bit, each_bit, set_bit, words_for }
 
 // Outcomes can only be compared, and not hashed, so just the first few get a set of their own.
 const most_known_outcomes = 32
@@ -31,7 +31,7 @@ pub fn Rivals.new<T: Owned + Copy + Equal>(list: RuleList<T>) -> Rivals {
     if kind == opposed.size { opposed.push(possible) }
     if kind == most_known_outcomes { continue }
     if kind == known.size { known.push(rule.outcome) }
-    opposed[kind][position / 64] &= ~bit_of(position)
+    clear_bit(edit opposed[kind], position)
   }
 
   Rivals { fields, kinds, opposed }

@@ -1,16 +1,46 @@
 // Sets of rules as slices of 64-bit words. Unlike BitSets, many of these can share one list, and an
 // operation can cover just a part of one.
 
-import masks { clear_first_set_bit }
+import bitset { BitSet }
+import masks { clear_first_set_bit, first_set_bit }
 
 pub fn words_for(count: Size) -> Size { count.ceil_div(64) }
 
-pub fn bit_of(rule: Size) -> u64 { u64(1) << (rule % 64) }
+pub fn bit_of(rule: Size) -> u64 {
+  claim every bit in 0..64 { has_bit(result, bit) == (bit == rule % 64) }
 
-pub inline fn set_bit(edit words: [u64], rule: Size) { words[rule / 64] |= bit_of(rule) }
+  u64(1) << (rule % 64)
+}
+
+pub inline fn set_bit(edit words: [u64], rule: Size) {
+  claim every other: Int {
+    is_in(words, other) == (other == rule or is_in(old words, other))
+  }
+
+  words[rule / 64] |= bit_of(rule)
+}
+
+pub inline fn clear_bit(edit words: [u64], rule: Size) {
+  claim every other: Int {
+    is_in(words, other) == (other != rule and is_in(old words, other))
+  }
+
+  words[rule / 64] &= ~bit_of(rule)
+}
+
+pub inline fn flip_bit(edit words: [u64], rule: Size) {
+  claim every other: Int {
+    is_in(words, other) == ((other == rule) != is_in(old words, other))
+  }
+
+  words[rule / 64] ^= bit_of(rule)
+}
 
 pub inline fn unite(edit words: [u64], other: [u64]) {
   require other.size == words.size
+  claim every rule: Int {
+    is_in(words, rule) == (is_in(old words, rule) or is_in(other, rule))
+  }
 
   for at in 0..words.size { words[at] |= other[at] }
 }
@@ -22,4 +52,43 @@ pub inline fn each_bit(word: u64, visit: fn(Size)) {
     visit(left.trailing_zeros())
     left = clear_first_set_bit(left)
   }
+}
+
+// Appends the rules that word number `at` of a set has, in order.
+pub inline fn list_word(edit rules: List<u32>, at: Size, word: u64) {
+  claim every rule: u32 {
+    rules.has(rule) == ((old rules).has(rule) or has_bit(word, rule - 64 * at))
+  }
+
+  claim word == 0 or 64 * at <= u32.max_value()
+
+  var left = word
+  while left != 0 {
+    invariant every bit in 0..64 { has_bit(word, bit) or not has_bit(left, bit) }
+    invariant left == word or 64 * at <= u32.max_value()
+    invariant every rule: u32 {
+      rules.has(rule)
+        == ((old rules).has(rule)
+          or (has_bit(word, rule - 64 * at) and not has_bit(left, rule - 64 * at)))
+    }
+
+    rules.push(u32(64 * at + first_set_bit(left)))
+    left = clear_first_set_bit(left)
+  }
+}
+
+pub fn bit_set_of(take words: List<u64>) -> BitSet {
+  claim every rule: Int { result.has(rule) == is_in(old words, rule) }
+
+  words.truncate((words.find_last_where(word => word != 0) else -1) + 1)
+  words.shrink_to_fit()
+  BitSet.of_words(words)
+}
+
+pub spec fn is_in(words: [u64], rule: Int) -> Bool {
+  opaque
+
+  claim if result { 0 <= rule < 64 * words.size }
+
+  0 <= rule < 64 * words.size and has_bit(words[rule / 64], rule % 64)
 }
