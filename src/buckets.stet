@@ -1,66 +1,42 @@
 // Finds the rules that overlap a condition in one field, 64 at a time. The field's values are cut
 // into buckets, each of which has the ends of only a small share of the rules.
 
-import masks { bitmask_x16 }
 import sorted/numbers { sort_ints }
+import ./bucket { Bucket }
+import ./filling { filling_rules }
 import ./intervals { Intervals, add_ends }
-import ./values { Range, Values }
-import ./words { each_bit, flip_bit, set_bit, unite, words_for }
+import ./values { Range, Values, are_apart, covers, meet }
+import ./words { intersect_and_clear, is_clear, is_in }
 
 const most_cuts = 96
 const fewest_ends_per_cut = 16
 
-// The parts of 16 ranges that lie in one bucket, and don't fill it. Spare ones are backward.
-data Pieces {
-  lows: [Int; 16] = [Int.max_value(); 16],
-  highs: [Int; 16] = [Int.min_value(); 16],
-  rules: [u32; 16] = [0; 16],
-}
-
-// `filling` has the rules that accept all of the bucket, and `touching` those that accept any of
-// it.
-data Bucket {
-  values: Range,
-  filling: List<u64>,
-  touching: List<u64>,
-  pieces: List<Pieces> = [],
-  piece_count: Size = 0,
-}
-
-pub type Buckets { intervals: Intervals, buckets: List<Bucket> }
-
 // `conditions` has each rule's ranges in this field.
+pub type Buckets {
+  intervals: Intervals,
+  buckets: List<Bucket>,
+  pub readonly conditions: ProofOnly<List<List<Range>>>,
+}
+  claim are_laid_out(@buckets, @intervals)
+  claim describe(@buckets, @conditions)
+
 pub fn Buckets.new(conditions: [[Range]]) -> Buckets {
+  proved require every ranges in conditions { are_apart(ranges) }
+  claim result.conditions == conditions
+
   intervals = even_cuts(conditions)
-  empty = List.filled(words_for(conditions.size), u64(0))
-  var buckets = List.filled_by(intervals.count(), at => Bucket {
-    values: intervals.range_of(at),
-    filling: empty,
-    touching: empty,
-  })
-
-  // At first, `filling` only says which rules differ from the bucket before.
+  var buckets = filled_buckets(conditions, intervals)
   for rule, ranges in conditions {
-    for range in ranges {
-      var (first, end) = intervals.span_of(range)
-      if buckets[first].try_add_piece(range, rule) { first += 1 }
-      if first < end and buckets[end - 1].try_add_piece(range, rule) { end -= 1 }
-      if first == end { continue }
-      flip_bit(edit buckets[first].filling, rule)
-      if edit buckets.get(end) is some(after) { flip_bit(edit after.filling, rule) }
+    invariant are_laid_out(buckets, intervals) and are_built(buckets, conditions, rule, 0)
+
+    for at in 0..ranges.size {
+      invariant are_laid_out(buckets, intervals) and are_built(buckets, conditions, rule, at)
+
+      add_range(edit buckets, intervals, conditions, rule, at)
     }
   }
 
-  var filling = empty
-  for edit bucket in buckets {
-    for word in 0..filling.size {
-      filling[word] ^= bucket.filling[word]
-      bucket.filling[word] = filling[word]
-      bucket.touching[word] |= filling[word]
-    }
-  }
-
-  Buckets { intervals, buckets }
+  Buckets { intervals, buckets, conditions: proof_only(conditions) }
 }
 
 // A value that many rules name, such as a usual port, gets a bucket to itself.
@@ -71,26 +47,34 @@ fn even_cuts(conditions: [[Range]]) -> Intervals {
   Intervals(ends.chunks(max(ends.size.ceil_div(most_cuts), fewest_ends_per_cut)).map(run => run[0]))
 }
 
-fn Bucket.is_filled_by(self, range: Range) -> Bool {
-  range.low <= @values.low and @values.high <= range.high
+fn filled_buckets(conditions: [[Range]], intervals: Intervals) -> List<Bucket> {
+  proved require every ranges in conditions { are_apart(ranges) }
+  claim are_laid_out(result, intervals) and are_built(result, conditions, 0, 0)
+
+  bounds = intervals.bounds()
+  fillings = filling_rules(conditions, intervals, bounds)
+  List.filled_by(bounds.size, at => Bucket(bounds[at], fillings[at]))
 }
 
-// Returns false if the range fills the bucket.
-fn Bucket.try_add_piece(edit self, range: Range, rule: Size) -> Bool {
-  if @is_filled_by(range) { return false }
-  lane = @piece_count % 16
-  if lane == 0 { @pieces.push(Pieces {}) }
-  edit pieces = @pieces[@piece_count / 16]
-  pieces.lows[lane] = max(range.low, @values.low)
-  pieces.highs[lane] = min(range.high, @values.high)
-  pieces.rules[lane] = u32(rule)
-  @piece_count += 1
-  set_bit(edit @touching, rule)
-  true
+// A range fills all the buckets between its first and its last.
+inline fn add_range(
+  edit buckets: [Bucket],
+  intervals: Intervals,
+  conditions: [[Range]],
+  rule: Size,
+  at: Size,
+) {
+  proved require are_laid_out(buckets, intervals) and are_built(buckets, conditions, rule, at)
+  claim are_laid_out(buckets, intervals) and are_built(buckets, conditions, rule, at + 1)
+
+  range = conditions[rule][at]
+  (first, end) = intervals.span_of(range)
+  buckets[first].add(range, rule)
+  if end - 1 > first { buckets[end - 1].add(range, rule) }
 }
 
 // Keeps only the rules that overlap the condition, and returns false if that leaves none. `rules`
-// may stop short of the list's end. `scratch` has to be clear, and is left so.
+// may stop short of the list's end.
 pub simd fn Buckets.keep_overlapping(
   self,
   condition: Values,
@@ -98,44 +82,122 @@ pub simd fn Buckets.keep_overlapping(
   edit scratch: [u64],
 ) -> Bool {
   require scratch.size == rules.size
+  proved require is_clear(scratch)
+  claim is_clear(scratch) and (result or is_clear(rules))
+  claim every rule: Int {
+    is_in(rules, rule)
+      == (is_in(old rules, rule)
+        and 0 <= rule < @conditions.size
+        and meet(@conditions[rule], condition.ranges))
+  }
 
+  ranges = condition.ranges
   var next_bucket = 0
-  for at, range in condition.ranges {
+  for at, range in ranges {
+    invariant next_bucket
+      == if at == 0 { 0 } else { @intervals.interval_of(ranges[at - 1].high) + 1 }
+    invariant every rule in 0..64 * scratch.size {
+      is_in(scratch, rule) == @meet_before(next_bucket, rule, ranges)
+    }
+
     (first, end) = @intervals.span_of(range)
-    for bucket in @buckets[max(first, next_bucket)..end] {
-      if bucket.is_filled_by(range) {
-        unite(edit scratch, bucket.touching[..scratch.size])
-      } else {
-        unite(edit scratch, bucket.filling[..scratch.size])
-        bucket.add_pieces(condition.ranges[at..], edit scratch)
+    start = max(first, next_bucket)
+    proof gap_is_empty(self, ranges, at, next_bucket, start)
+    for bucket in start..end {
+      invariant every rule in 0..64 * scratch.size {
+        is_in(scratch, rule) == @meet_before(bucket, rule, ranges)
       }
+
+      proof one_more_bucket(self, ranges, at, bucket)
+      @buckets[bucket].add_overlapping(ranges[at..], edit scratch)
     }
 
     next_bucket = end
   }
 
-  var any_left: u64 = 0
-  for word in 0..rules.size {
-    rules[word] &= scratch[word]
-    any_left |= rules[word]
-    scratch[word] = 0
+  prove every value: Int {
+    if covers(ranges, value) { @intervals.interval_of(value) < next_bucket }
   }
 
-  any_left != 0
+  intersect_and_clear(edit rules, edit scratch)
 }
 
-// Adds the rules whose pieces overlap these ascending ranges, the first of which is in the bucket.
-inline fn Bucket.add_pieces(self, ranges: [Range], edit rules: [u64]) {
-  inside = ranges[..ranges.partition_point(range => range.low <= @values.high)]
-  (low, high) = (inside[0].low, inside[inside.size - 1].high)
-  for group, pieces in @pieces {
-    if pieces.rules[0] / 64 >= rules.size { break }
-    near = bitmask_x16(lane => (pieces.lows[lane] <= high) & (low <= pieces.highs[lane]))
-    each_bit(near, lane => {
-      rule = pieces.rules[lane]
-      if 16 * group + lane >= @piece_count or rule / 64 >= rules.size { return }
-      nearest = inside[inside.partition_point(range => range.high < pieces.lows[lane])]
-      if nearest.low <= pieces.highs[lane] { set_bit(edit rules, rule) }
-    })
+spec fn are_laid_out(buckets: [Bucket], intervals: Intervals) -> Bool {
+  buckets.size == intervals.count()
+    and every at, bucket in buckets { intervals.is_range_of(at, bucket.values) }
+}
+
+spec fn describe(buckets: [Bucket], conditions: [[Range]]) -> Bool {
+  opaque
+
+  every bucket in buckets {
+    every rule: Int {
+      every value: Int {
+        bucket.has(rule, value)
+          == (bucket.values.holds(value)
+            and 0 <= rule < conditions.size
+            and covers(conditions[rule], value))
+      }
+    }
+  }
+}
+
+// The buckets have the ranges that fill them, and all that come before range `next` of `next_rule`.
+spec fn are_built(buckets: [Bucket], conditions: [[Range]], next_rule: Int, next: Int) -> Bool {
+  opaque
+
+  every bucket in buckets {
+    bucket.is_ready_for(next_rule) and every rule: Int {
+      every value: Int {
+        bucket.has(rule, value)
+          == (bucket.values.holds(value)
+            and 0 <= rule < conditions.size
+            and any at, range in conditions[rule] {
+              range.holds(value)
+                and (range.contains(bucket.values)
+                  or rule < next_rule
+                  or (rule == next_rule and at < next))
+            })
+      }
+    }
+  }
+}
+
+// The rule shares a value with the ranges in some bucket before `end`.
+spec fn Buckets.meet_before(self, end: Int, rule: Int, ranges: [Range]) -> Bool {
+  opaque
+
+  0 <= rule < @conditions.size and any value: Int {
+    @intervals.interval_of(value) < end
+      and covers(@conditions[rule], value)
+      and covers(ranges, value)
+  }
+}
+
+proof fn gap_is_empty(all: Buckets, ranges: [Range], at: Int, from: Int, to: Int) {
+  require are_apart(ranges), 0 <= at < ranges.size
+  require from == if at == 0 { 0 } else { all.intervals.interval_of(ranges[at - 1].high) + 1 }
+  require to == max(from, all.intervals.interval_of(ranges[at].low))
+  claim every rule: Int {
+    all.meet_before(to, rule, ranges) == all.meet_before(from, rule, ranges)
+  }
+}
+
+proof fn one_more_bucket(all: Buckets, ranges: [Range], at: Int, bucket: Int) {
+  require are_apart(ranges), 0 <= at < ranges.size
+  require at == 0 or all.intervals.interval_of(ranges[at - 1].high) < bucket
+  require all.intervals.interval_of(ranges[at].low)
+    <= bucket
+    <= all.intervals.interval_of(ranges[at].high)
+  claim are_apart(ranges[at..]) and ranges[at].overlaps(all.buckets[bucket].values)
+  claim every rule: Int {
+    all.meet_before(bucket + 1, rule, ranges)
+      == (all.meet_before(bucket, rule, ranges) or all.buckets[bucket].meets(rule, ranges[at..]))
+  }
+
+  prove every value: Int {
+    if all.intervals.interval_of(value) == bucket {
+      covers(ranges, value) == covers(ranges[at..], value)
+    }
   }
 }

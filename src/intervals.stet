@@ -183,10 +183,14 @@ inline fn count_below(nearest: [Int], value: Int) -> Size {
   count
 }
 
-pub fn Intervals.range_of(self, interval: Size) -> Range {
-  claim every value: Int {
-    (result.low <= value <= result.high) == (@interval_of(value) == interval)
-  }
+pub fn Intervals.bounds(self) -> List<Range> {
+  claim @have_bounds(result)
+
+  List.filled_by(@count(), interval => @range_of(interval))
+}
+
+fn Intervals.range_of(self, interval: Size) -> Range {
+  claim @is_range_of(interval, result)
 
   low = if interval == 0 { Int.min_value() } else { @ends[interval - 1] + 1 }
   Range { low, high: @ends[interval] }
@@ -205,6 +209,16 @@ pub spec fn Intervals.interval_of(self, value: Int) -> Int {
   claim 0 <= result < @count()
 
   @ends[..@ends.size - window].find_where(end => value <= end) else (@ends.size - window)
+}
+
+pub spec fn Intervals.is_range_of(self, interval: Int, range: Range) -> Bool {
+  @interval_of(range.low) == interval
+    and @interval_of(range.high) == interval
+    and every value: Int { range.holds(value) == (@interval_of(value) == interval) }
+}
+
+pub spec fn Intervals.have_bounds(self, bounds: [Range]) -> Bool {
+  bounds.size == @count() and every interval, range in bounds { @is_range_of(interval, range) }
 }
 
 pub spec fn Intervals.is_cut_after(self, value: Int) -> Bool { @ends.has(value) }

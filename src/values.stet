@@ -3,6 +3,8 @@
 // Both ends are included, so that a range can reach the largest Int.
 pub data Range { low: Int, high: Int } where low <= high
 
+internal fn Range.contains(self, other: Range) -> Bool { @low <= other.low and other.high <= @high }
+
 pub data BackwardRange { low: Int, high: Int }
 
 BackwardRange is Shown {
@@ -157,7 +159,17 @@ pub spec fn covers(ranges: [Range], value: Int) -> Bool {
   any range in ranges { range.low <= value <= range.high }
 }
 
-spec fn are_apart(ranges: [Range]) -> Bool {
+pub spec fn meet(a: [Range], b: [Range]) -> Bool {
+  any value: Int { covers(a, value) and covers(b, value) }
+}
+
+internal spec fn Range.holds(self, value: Int) -> Bool { @low <= value <= @high }
+
+internal spec fn Range.overlaps(self, other: Range) -> Bool {
+  @low <= other.high and other.low <= @high
+}
+
+pub spec fn are_apart(ranges: [Range]) -> Bool {
   every later in 0..ranges.size {
     every earlier in 0..later { ranges[earlier].high + 1 < ranges[later].low }
   }

@@ -6,6 +6,13 @@ import masks { clear_first_set_bit, first_set_bit }
 
 pub fn words_for(count: Size) -> Size { count.ceil_div(64) }
 
+// Returns an empty set with room for this many rules.
+pub fn no_rules(count: Size) -> List<u64> {
+  claim result.size == words_for(count) and is_clear(result)
+
+  List.filled(words_for(count), u64(0))
+}
+
 pub fn bit_of(rule: Size) -> u64 {
   claim every bit in 0..64 { has_bit(result, bit) == (bit == rule % 64) }
 
@@ -43,6 +50,43 @@ pub inline fn unite(edit words: [u64], other: [u64]) {
   }
 
   for at in 0..words.size { words[at] |= other[at] }
+}
+
+pub inline fn flip_all(edit words: [u64], other: [u64]) {
+  require other.size == words.size
+  claim every rule: Int {
+    is_in(words, rule) == (is_in(old words, rule) != is_in(other, rule))
+  }
+
+  for at in 0..words.size { words[at] ^= other[at] }
+}
+
+// Keeps only the rules that `other` has, and clears that. Returns false if none is left.
+pub inline fn intersect_and_clear(edit words: [u64], edit other: [u64]) -> Bool {
+  require other.size == words.size
+  claim every rule: Int {
+    is_in(words, rule) == (is_in(old words, rule) and is_in(old other, rule))
+  }
+
+  claim is_clear(other) and (result or is_clear(words))
+
+  var any_left: u64 = 0
+  for at in 0..words.size {
+    invariant every done in 0..at { any_left != 0 or words[done] == 0 }
+    invariant every done in 0..at {
+      other[done] == 0 and words[done] == (old words)[done] & (old other)[done]
+    }
+
+    invariant every left in at..words.size {
+      other[left] == (old other)[left] and words[left] == (old words)[left]
+    }
+
+    words[at] &= other[at]
+    any_left |= words[at]
+    other[at] = 0
+  }
+
+  any_left != 0
 }
 
 // Visits the set bits of a word from the lowest up.
@@ -91,4 +135,15 @@ pub spec fn is_in(words: [u64], rule: Int) -> Bool {
   claim if result { 0 <= rule < 64 * words.size }
 
   0 <= rule < 64 * words.size and has_bit(words[rule / 64], rule % 64)
+}
+
+pub spec fn is_clear(words: [u64]) -> Bool {
+  every rule: Int { not is_in(words, rule) }
+}
+
+pub proof fn first_words(words: [u64], count: Int) {
+  require 0 <= count <= words.size
+  claim every rule: Int {
+    is_in(words[..count], rule) == (rule < 64 * count and is_in(words, rule))
+  }
 }
