@@ -5,7 +5,7 @@ import ./pairs { Pairs, find_pairs }
 import ./plain/conflicts as plain
 import ./rivals { Rivals }
 import ./rules { Rule, RuleList, accepts }
-import ./values { Values }
+import ./values { Values, meet, meeting_point }
 import ./words { bit_set_of, list_word }
 
 // Two rules conflict if some input matches both, and their outcomes differ.
@@ -15,6 +15,42 @@ pub spec fn conflict<T: Owned + Copy + Equal>(a: Rule<T>, b: Rule<T>) -> Bool {
 
 pub spec fn overlap(a: [Values], b: [Values]) -> Bool {
   any input: List<Int> { accepts(a, input) and accepts(b, input) }
+}
+
+pub spec fn meet_in_each_field(a: [Values], b: [Values]) -> Bool {
+  a.size == b.size and every field in 0..a.size { meet(a[field].ranges, b[field].ranges) }
+}
+
+// The rules at these positions conflict.
+pub spec fn conflict_at<T: Owned + Copy + Equal>(rules: [Rule<T>], a: Int, b: Int) -> Bool {
+  opaque
+
+  claim if result { 0 <= a < rules.size and 0 <= b < rules.size }
+
+  0 <= a < rules.size and 0 <= b < rules.size and conflict(rules[a], rules[b])
+}
+
+// The fields' shared values make up an input that both rules match.
+pub proof fn overlap_by_field(a: [Values], b: [Values]) {
+  require a.size <= Size.max_items()
+  claim overlap(a, b) == meet_in_each_field(a, b)
+
+  if meet_in_each_field(a, b) {
+    example = shared_input(a, b, a.size)
+    prove accepts(a, example) and accepts(b, example)
+  }
+}
+
+spec fn shared_input(a: [Values], b: [Values], count: Int) -> [Int] {
+  require 0 <= count <= a.size and meet_in_each_field(a, b)
+  claim result.size == count
+  claim every field, value in result { a[field].holds(value) and b[field].holds(value) }
+
+  if count == 0 {
+    []
+  } else {
+    shared_input(a, b, count - 1) + [meeting_point(a[count - 1].ranges, b[count - 1].ranges)]
+  }
 }
 
 pub spec fn are_blockers<T: Owned + Copy + Equal>(blockers: [BitSet], rules: [Rule<T>]) -> Bool {
@@ -30,7 +66,16 @@ pub spec fn are_blockers<T: Owned + Copy + Equal>(blockers: [BitSet], rules: [Ru
 pub type Conflicts = few(Pairs) | many(Rivals)
 
 pub fn Conflicts.new<T: Owned + Copy + Equal>(list: RuleList<T>) -> Conflicts {
+  claim result.are_of(list.rules)
+
   :few(find_pairs(list) else return :many(Rivals(list)))
+}
+
+pub spec fn Conflicts.are_of<T: Owned + Copy + Equal>(self, rules: [Rule<T>]) -> Bool {
+  match self {
+    :few(_) => true
+    :many(rivals) => rivals.are_of(rules)
+  }
 }
 
 // Returns the rules in `from..to` that conflict with this one, in order.
@@ -41,6 +86,8 @@ pub fn Conflicts.among<T: Owned + Copy + Equal>(
   from: Size,
   to: Size,
 ) -> List<u32> {
+  proved require @are_of(rules)
+
   match self {
     :few(pairs) => pairs.conflicts(rule, from, to)
     :many(rivals) => {

@@ -21,6 +21,8 @@ pub fn graph_of<T: Owned + Copy + Equal>(
   conflicts: Conflicts,
   most_links: Size,
 ) -> Graph? {
+  proved require conflicts.are_of(rules)
+
   match conflicts {
     :many(rivals) => reduced_graph(rules, rivals, most_links)
     :few(pairs) => {
@@ -49,6 +51,8 @@ fn reduced_graph<T: Owned + Copy + Equal>(
   rivals: Rivals,
   most_links: Size,
 ) -> Graph? {
+  proved require rivals.are_of(rules)
+
   var graph = Graph { node_count: rules.size }, junctions = Junctions {}
   var ancestries = List<Ancestry>(), blocked = List.filled(words_for(rules.size), u64(0))
   ancestries.reserve_exact(rules.size)

@@ -19,6 +19,7 @@ pub type Survey<T: Owned + Copy + Equal> {
   pub readonly families: Families,
   witnesses: Map<Size, List<u32>> = Map(),
 }
+  claim @conflicts.are_of(@rules)
 
 pub fn Survey.new(list: RuleList<T>) -> Survey<T> {
   var most_hits_first = List.filled_by(list.rules.size, rule => u32(rule))

@@ -1,8 +1,11 @@
 // Works out one rule's conflicts when it's asked, for lists that have too many to store.
 
+import masks { clear_first_set_bit, first_set_bit }
 import ./buckets { Buckets }
+import ./conflicts { conflict_at, meet_in_each_field, overlap_by_field }
 import ./rules { Rule, RuleList }
-import ./words { bit_of, clear_bit, each_bit, set_bit, words_for }
+import ./values { Values, meet }
+import ./words { bit_of, clear_bit, is_clear, is_in, no_rules, rules_before, set_bit }
 
 // Outcomes can only be compared, and not hashed, so just the first few get a set of their own.
 const most_known_outcomes = 32
@@ -12,29 +15,80 @@ const most_known_outcomes = 32
 pub type Rivals { fields: List<Buckets>, kinds: List<u8>, opposed: List<List<u64>> }
 
 pub fn Rivals.new<T: Owned + Copy + Equal>(list: RuleList<T>) -> Rivals {
-  fields = List.filled_by(
-    list.field_count,
-    field => Buckets(list.rules.map(rule => rule.conditions[field].ranges[..])),
-  )
+  claim result.are_of(list.rules)
 
-  var possible = List.filled(words_for(list.rules.size), u64(0))
-  for position, rule in list.rules {
+  fields = List.filled_by(list.field_count, field => buckets_of(list.rules, field))
+  (kinds, opposed) = sorted_by_outcome(list.rules)
+  Rivals { fields, kinds, opposed }
+}
+
+fn buckets_of<T: Owned + Copy + Equal>(rules: [Rule<T>], field: Size) -> Buckets {
+  claim are_of_field(result, rules, field)
+
+  Buckets(rules.map(rule => rule.conditions[field].ranges[..]))
+}
+
+fn possible_rules<T: Owned + Copy + Equal>(rules: [Rule<T>]) -> List<u64> {
+  claim every position: Int {
+    is_in(result, position)
+      == (0 <= position < rules.size and are_possible(rules[position].conditions))
+  }
+
+  var possible = no_rules(rules.size)
+  for position, rule in rules {
+    invariant every done: Int {
+      is_in(possible, done) == (0 <= done < position and are_possible(rules[done].conditions))
+    }
+
     if rule.conditions.all(condition => not condition.ranges.is_empty()) {
       set_bit(edit possible, position)
     }
   }
 
+  possible
+}
+
+fn sorted_by_outcome<T: Owned + Copy + Equal>(rules: [Rule<T>]) -> (List<u8>, List<List<u64>>) {
+  claim are_sorted_out(result.0, result.1, rules)
+
+  possible = possible_rules(rules)
   var known = List<T>(), kinds = List<u8>(), opposed = List<List<u64>>()
-  for position, rule in list.rules {
+  for position, rule in rules {
+    invariant kinds.size == position
+      and known.size == opposed.size
+      and known.size <= most_known_outcomes
+    invariant every done, kind in kinds {
+      if kind == most_known_outcomes {
+        known.size == kind
+      } else {
+        kind < known.size and known[kind] == rules[done].outcome
+      }
+    }
+
+    invariant every kind, set in opposed {
+      every other: Int {
+        is_in(set, other)
+          == (is_in(possible, other) and (other >= position or rules[other].outcome != known[kind]))
+      }
+    }
+
+    invariant every later in 0..known.size {
+      every earlier in 0..later { known[earlier] != known[later] }
+    }
+
     kind = known.find(rule.outcome) else known.size
     kinds.push(u8(kind))
-    if kind == opposed.size { opposed.push(possible) }
     if kind == most_known_outcomes { continue }
-    if kind == known.size { known.push(rule.outcome) }
+    if kind == known.size {
+      known.push(rule.outcome)
+      opposed.push(possible)
+    }
+
     clear_bit(edit opposed[kind], position)
   }
 
-  Rivals { fields, kinds, opposed }
+  opposed.push(possible)
+  (kinds, opposed)
 }
 
 // Returns the set of the rules before `end` that conflict with the one at `position`.
@@ -44,27 +98,147 @@ pub fn Rivals.conflicts<T: Owned + Copy + Equal>(
   position: Size,
   end: Size,
 ) -> List<u64> {
-  rule = rules[position]
-  kind = @kinds[position]
-  var found = copy @opposed[kind][..words_for(end)]
-  if end % 64 != 0 { found[end / 64] &= bit_of(end) - 1 }
-
-  var scratch = List.filled(found.size, u64(0))
-  for field, condition in rule.conditions {
-    if condition.is_anything() { continue }
-    if not @fields[field].keep_overlapping(condition, edit found, edit scratch) { return found }
+  proved require @are_of(rules)
+  claim every other: Int {
+    is_in(result, other) == (other < end and conflict_at(rules, other, position))
   }
 
-  if kind == most_known_outcomes {
-    for at in 0..found.size {
-      var alike: u64 = 0
-      each_bit(found[at], bit => {
-        if rules[64 * at + bit].outcome == rule.outcome { alike |= bit_of(bit) }
-      })
+  rule = rules[position]
+  kind = @kinds[position]
+  var found = rules_before(@opposed[kind], end)
+  keep_overlapping(@fields, rule.conditions, edit found, rules)
+  if kind == most_known_outcomes { drop_alike(edit found, rules, rule.outcome) }
 
-      found[at] ^= alike
-    }
+  prove every other in 0..rules.size {
+    conflict_at(rules, other, position)
+      == (rules[other].outcome != rule.outcome
+        and meet_in_each_field(rules[other].conditions, rule.conditions))
+  } by {
+    overlap_by_field(rules[other].conditions, rule.conditions)
   }
 
   found
+}
+
+fn keep_overlapping<T: Owned + Copy + Equal>(
+  fields: [Buckets],
+  conditions: [Values],
+  edit found: [u64],
+  _rules: [Rule<T>],
+) {
+  proved require are_of_fields(fields, _rules) and conditions.size == fields.size
+  proved require every other: Int {
+    if is_in(found, other) {
+      other < _rules.size and are_possible(_rules[other].conditions)
+    }
+  }
+
+  claim every other: Int {
+    is_in(found, other)
+      == (is_in(old found, other) and meet_in_each_field(_rules[other].conditions, conditions))
+  }
+
+  var scratch = no_rules(64 * found.size)
+  for field, condition in conditions {
+    invariant is_clear(scratch)
+    invariant every other: Int {
+      is_in(found, other)
+        == (is_in(old found, other) and every done in 0..field {
+          meet(_rules[other].conditions[done].ranges, conditions[done].ranges)
+        })
+    }
+
+    if condition.is_anything() {
+      prove every other in _rules {
+        if are_possible(other.conditions) { meet(other.conditions[field].ranges, condition.ranges) }
+      } by {
+        prove condition.holds(other.conditions[field].ranges[0].low)
+      }
+
+      continue
+    }
+
+    if not fields[field].keep_overlapping(condition, edit found, edit scratch) { return }
+  }
+}
+
+fn drop_alike<T: Owned + Copy + Equal>(edit found: [u64], rules: [Rule<T>], outcome: T) {
+  claim every other: Int {
+    is_in(found, other)
+      == (is_in(old found, other) and other < rules.size and rules[other].outcome != outcome)
+  }
+
+  for at in 0..found.size { found[at] = unlike(found[at], 64 * at, rules, outcome) }
+}
+
+// Returns the rules of one word that have another outcome. Its lowest bit is rule `first`.
+inline fn unlike<T: Owned + Copy + Equal>(
+  word: u64,
+  first: Size,
+  rules: [Rule<T>],
+  outcome: T,
+) -> u64 {
+  claim every bit in 0..64 {
+    has_bit(result, bit)
+      == (has_bit(word, bit) and first + bit < rules.size and rules[first + bit].outcome != outcome)
+  }
+
+  var kept: u64 = 0, left = word
+  while left != 0 {
+    invariant every bit in 0..64 { has_bit(word, bit) or not has_bit(left, bit) }
+    invariant every bit in 0..64 {
+      has_bit(kept, bit)
+        == (has_bit(word, bit)
+          and not has_bit(left, bit)
+          and first + bit < rules.size
+          and rules[first + bit].outcome != outcome)
+    }
+
+    bit = first_set_bit(left)
+    if rules[first + bit].outcome != outcome { kept |= bit_of(bit) }
+    left = clear_first_set_bit(left)
+  }
+
+  kept
+}
+
+pub spec fn Rivals.are_of<T: Owned + Copy + Equal>(self, rules: [Rule<T>]) -> Bool {
+  opaque
+
+  are_of_fields(@fields, rules) and are_sorted_out(@kinds, @opposed, rules)
+}
+
+spec fn are_of_fields<T: Owned + Copy + Equal>(fields: [Buckets], rules: [Rule<T>]) -> Bool {
+  (every rule in rules { rule.conditions.size == fields.size })
+    and every field, buckets in fields { are_of_field(buckets, rules, field) }
+}
+
+spec fn are_of_field<T: Owned + Copy + Equal>(
+  buckets: Buckets,
+  rules: [Rule<T>],
+  field: Int,
+) -> Bool {
+  buckets.conditions.size == rules.size and every position, rule in rules {
+    0 <= field < rule.conditions.size
+      and buckets.conditions[position] == rule.conditions[field].ranges
+  }
+}
+
+spec fn are_sorted_out<T: Owned + Copy + Equal>(
+  kinds: [u8],
+  opposed: [List<u64>],
+  rules: [Rule<T>],
+) -> Bool {
+  kinds.size == rules.size and every position, kind in kinds {
+    kind < opposed.size and every other: Int {
+      is_in(opposed[kind], other)
+        == (0 <= other < rules.size
+          and are_possible(rules[other].conditions)
+          and (kind == most_known_outcomes or rules[other].outcome != rules[position].outcome))
+    }
+  }
+}
+
+spec fn are_possible(conditions: [Values]) -> Bool {
+  every condition in conditions { condition.ranges.size > 0 }
 }

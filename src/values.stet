@@ -105,6 +105,10 @@ fn add_highest(edit ranges: List<Range>, range: Range) {
 }
 
 internal fn Values.is_anything(self) -> Bool {
+  claim if result {
+    every value: Int { @holds(value) }
+  }
+
   @ranges is [only] and only.low == Int.min_value() and only.high == Int.max_value()
 }
 
@@ -161,6 +165,13 @@ pub spec fn covers(ranges: [Range], value: Int) -> Bool {
 
 pub spec fn meet(a: [Range], b: [Range]) -> Bool {
   any value: Int { covers(a, value) and covers(b, value) }
+}
+
+pub spec fn meeting_point(a: [Range], b: [Range]) -> Int {
+  claim if meet(a, b) { covers(a, result) and covers(b, result) }
+
+  if a.find_where(range => covers(b, range.low)) is some(at) { return a[at].low }
+  if b.find_where(range => covers(a, range.low)) is some(at) { b[at].low } else { 0 }
 }
 
 internal spec fn Range.holds(self, value: Int) -> Bool { @low <= value <= @high }

@@ -89,6 +89,21 @@ pub inline fn intersect_and_clear(edit words: [u64], edit other: [u64]) -> Bool 
   any_left != 0
 }
 
+// Returns the rules of a set that come before `end`, in as few words as that takes.
+pub fn rules_before(words: [u64], end: Size) -> List<u64> {
+  claim every rule: Int { is_in(result, rule) == (rule < end and is_in(words, rule)) }
+
+  var before = copy words[..words_for(end)]
+  if end % 64 != 0 { before[end / 64] = low_bits(before[end / 64], end % 64) }
+  before
+}
+
+fn low_bits(word: u64, count: Size) -> u64 {
+  claim every bit in 0..64 { has_bit(result, bit) == (bit < count and has_bit(word, bit)) }
+
+  word & ((u64(1) << count) - 1)
+}
+
 // Visits the set bits of a word from the lowest up.
 pub inline fn each_bit(word: u64, visit: fn(Size)) {
   var left = word
