@@ -28,7 +28,7 @@ pub type Verdict<T: Owned + Copy + Equal> = front.Verdict<T>
 // Returns, for each rule, the positions of the earlier rules that have to stay above it, because
 // they overlap it and have another outcome.
 pub fn find_blockers<T: Owned + Copy + Equal>(list: RuleList<T>) -> List<BitSet> {
-  tested claim conflicts.are_blockers(result, list.rules)
+  claim conflicts.are_blockers(result, list.rules)
 
   conflicts.find_blockers(list)
 }

@@ -6,7 +6,7 @@ import ./plain/conflicts as plain
 import ./rivals { Rivals }
 import ./rules { Rule, RuleList, accepts }
 import ./values { Values, meet, meeting_point }
-import ./words { bit_set_of, list_word }
+import ./words { bit_set_of, is_listed, list_of_rules }
 
 // Two rules conflict if some input matches both, and their outcomes differ.
 pub spec fn conflict<T: Owned + Copy + Equal>(a: Rule<T>, b: Rule<T>) -> Bool {
@@ -28,6 +28,16 @@ pub spec fn conflict_at<T: Owned + Copy + Equal>(rules: [Rule<T>], a: Int, b: In
   claim if result { 0 <= a < rules.size and 0 <= b < rules.size }
 
   0 <= a < rules.size and 0 <= b < rules.size and conflict(rules[a], rules[b])
+}
+
+pub spec fn lists_blockers<T: Owned + Copy + Equal>(
+  blockers: [u32],
+  rules: [Rule<T>],
+  rule: Int,
+) -> Bool {
+  every other: Int {
+    is_listed(blockers, other) == (other < rule and conflict_at(rules, other, rule))
+  }
 }
 
 // The fields' shared values make up an input that both rules match.
@@ -73,39 +83,58 @@ pub fn Conflicts.new<T: Owned + Copy + Equal>(list: RuleList<T>) -> Conflicts {
 
 pub spec fn Conflicts.are_of<T: Owned + Copy + Equal>(self, rules: [Rule<T>]) -> Bool {
   match self {
-    :few(_) => true
+    :few(pairs) => pairs.are_of(rules)
     :many(rivals) => rivals.are_of(rules)
   }
 }
 
-// Returns the rules in `from..to` that conflict with this one, in order.
-pub fn Conflicts.among<T: Owned + Copy + Equal>(
+// Returns the earlier rules that conflict with this one, in order.
+pub fn Conflicts.blockers_of<T: Owned + Copy + Equal>(
   self,
   rules: [Rule<T>],
   rule: Size,
-  from: Size,
-  to: Size,
+) -> List<u32> {
+  proved require @are_of(rules)
+  claim lists_blockers(result, rules, rule)
+
+  match self {
+    :few(pairs) => pairs.blockers.items_of(rule)
+    :many(rivals) => list_of_rules(rivals.conflicts(rules, rule, rule))
+  }
+}
+
+// Returns the later rules before `end` that conflict with this one, in order.
+pub fn Conflicts.blocked_by<T: Owned + Copy + Equal>(
+  self,
+  rules: [Rule<T>],
+  rule: Size,
+  end: Size,
 ) -> List<u32> {
   proved require @are_of(rules)
 
   match self {
-    :few(pairs) => pairs.conflicts(rule, from, to)
-    :many(rivals) => {
-      var found = List<u32>()
-      for at, word in rivals.conflicts(rules, rule, to) { list_word(edit found, at, word) }
-      if from > 0 { found.retain(other => other >= from) }
-      found
-    }
+    :few(pairs) => pairs.blocked.items_of(rule).filter(other => other < end)
+    :many(rivals) => list_of_rules(rivals.conflicts(rules, rule, end)).filter(other => other > rule)
+  }
+}
+
+fn Conflicts.blocker_set<T: Owned + Copy + Equal>(self, rules: [Rule<T>], rule: Size) -> BitSet {
+  proved require @are_of(rules)
+  claim every other: Int {
+    result.has(other) == (other < rule and conflict_at(rules, other, rule))
+  }
+
+  match self {
+    :few(pairs) => BitSet.of(pairs.blockers.items_of(rule).map(blocker => Size(blocker)))
+    :many(rivals) => bit_set_of(rivals.conflicts(rules, rule, rule))
   }
 }
 
 // Returns each rule's blockers: the positions of the earlier rules that it conflicts with.
 pub fn find_blockers<T: Owned + Copy + Equal>(list: RuleList<T>) -> List<BitSet> {
+  claim are_blockers(result, list.rules)
   tested claim same as plain.find_blockers
 
   conflicts = Conflicts.new(list)
-  List.filled_by(list.rules.size, rule => match conflicts {
-    :few(pairs) => BitSet.of(pairs.conflicts(rule, 0, rule).map(blocker => Size(blocker)))
-    :many(rivals) => bit_set_of(rivals.conflicts(list.rules, rule, rule))
-  })
+  List.filled_by(list.rules.size, rule => conflicts.blocker_set(list.rules, rule))
 }

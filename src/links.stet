@@ -27,7 +27,7 @@ pub fn graph_of<T: Owned + Copy + Equal>(
     :many(rivals) => reduced_graph(rules, rivals, most_links)
     :few(pairs) => {
       var graph = Graph { node_count: rules.size }
-      for rule in 0..rules.size { graph.link(pairs.conflicts(rule, 0, rule), rule) }
+      for rule in 0..rules.size { graph.link(pairs.blockers.items_of(rule), rule) }
       if graph.links.size <= most_links { graph } else { none }
     }
   }

@@ -33,7 +33,7 @@ pub fn Precedence.new<T: Owned + Copy + Equal>(
   var ancestors = List<BitSet>()
   for rule in 0..list.rules.size {
     var found = BitSet()
-    for blocker in reverse conflicts.among(list.rules, rule, 0, rule) {
+    for blocker in reverse conflicts.blockers_of(list.rules, rule) {
       if found.add(blocker) { found.add_all(ancestors[blocker]) }
     }
 

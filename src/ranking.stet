@@ -33,7 +33,7 @@ pub fn Survey.new(list: RuleList<T>) -> Survey<T> {
   }
 }
 
-fn Survey.blockers(self, rule: Size) -> List<u32> { @conflicts.among(@rules, rule, 0, rule) }
+fn Survey.blockers(self, rule: Size) -> List<u32> { @conflicts.blockers_of(@rules, rule) }
 
 pub fn Survey.try_add(edit self, edit plan: Plan, rule: Size) -> Bool {
   blockers = @blockers(rule)
@@ -78,7 +78,7 @@ fn refunds_of<T: Owned + Copy + Equal>(
 
   for number in plan.spare_guards() {
     last = last_members[number]
-    for rule in survey.conflicts.among(survey.rules, last, last + 1, plan.guards[number].above) {
+    for rule in survey.conflicts.blocked_by(survey.rules, last, plan.guards[number].above) {
       refunds.increment(rule)
     }
   }

@@ -115,25 +115,37 @@ pub inline fn each_bit(word: u64, visit: fn(Size)) {
 
 // Appends the rules that word number `at` of a set has, in order.
 pub inline fn list_word(edit rules: List<u32>, at: Size, word: u64) {
-  claim every rule: u32 {
-    rules.has(rule) == ((old rules).has(rule) or has_bit(word, rule - 64 * at))
+  claim every rule: Int {
+    is_listed(rules, rule) == (is_listed(old rules, rule) or has_bit(word, rule - 64 * at))
   }
-
-  claim word == 0 or 64 * at <= u32.max_value()
 
   var left = word
   while left != 0 {
     invariant every bit in 0..64 { has_bit(word, bit) or not has_bit(left, bit) }
-    invariant left == word or 64 * at <= u32.max_value()
-    invariant every rule: u32 {
-      rules.has(rule)
-        == ((old rules).has(rule)
+    invariant every rule: Int {
+      is_listed(rules, rule)
+        == (is_listed(old rules, rule)
           or (has_bit(word, rule - 64 * at) and not has_bit(left, rule - 64 * at)))
     }
 
     rules.push(u32(64 * at + first_set_bit(left)))
     left = clear_first_set_bit(left)
   }
+}
+
+pub fn list_of_rules(words: [u64]) -> List<u32> {
+  claim every rule: Int { is_listed(result, rule) == is_in(words, rule) }
+
+  var rules = List<u32>()
+  for at, word in words {
+    invariant every rule: Int {
+      is_listed(rules, rule) == (rule < 64 * at and is_in(words, rule))
+    }
+
+    list_word(edit rules, at, word)
+  }
+
+  rules
 }
 
 pub fn bit_set_of(take words: List<u64>) -> BitSet {
@@ -150,6 +162,10 @@ pub spec fn is_in(words: [u64], rule: Int) -> Bool {
   claim if result { 0 <= rule < 64 * words.size }
 
   0 <= rule < 64 * words.size and has_bit(words[rule / 64], rule % 64)
+}
+
+pub spec fn is_listed(rules: [u32], rule: Int) -> Bool {
+  any listed in rules { listed == rule }
 }
 
 pub spec fn is_clear(words: [u64]) -> Bool {
