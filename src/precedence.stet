@@ -4,7 +4,8 @@
 
 import bitset { BitSet }
 import ./conflicts { Conflicts }
-import ./links { Graph, Link, graph_of }
+import ./graph { Graph, Link }
+import ./links { graph_of }
 import ./rules { RuleList }
 import ./words { bit_of }
 

@@ -43,13 +43,34 @@ pub inline fn flip_bit(edit words: [u64], rule: Size) {
   words[rule / 64] ^= bit_of(rule)
 }
 
+// `other` may have fewer words.
 pub inline fn unite(edit words: [u64], other: [u64]) {
-  require other.size == words.size
+  require other.size <= words.size
   claim every rule: Int {
     is_in(words, rule) == (is_in(old words, rule) or is_in(other, rule))
   }
 
-  for at in 0..words.size { words[at] |= other[at] }
+  for at in 0..other.size { words[at] |= other[at] }
+}
+
+pub inline fn subtract(edit words: [u64], other: [u64]) {
+  require other.size == words.size
+  claim every rule: Int {
+    is_in(words, rule) == (is_in(old words, rule) and not is_in(other, rule))
+  }
+
+  for at in 0..words.size { words[at] &= ~other[at] }
+}
+
+// Returns a set's rule, if it has just one.
+pub inline fn only_rule(words: [u64]) -> Size? {
+  claim if result is some(only) {
+    every rule: Int { is_in(words, rule) == (rule == only) }
+  }
+
+  at = try words.find_where(word => word != 0)
+  if clear_first_set_bit(words[at]) != 0 or words[at + 1..].any(word => word != 0) { return none }
+  64 * at + first_set_bit(words[at])
 }
 
 pub inline fn flip_all(edit words: [u64], other: [u64]) {
