@@ -35,10 +35,10 @@ pub fn find_blockers<T: Owned + Copy + Equal>(list: RuleList<T>) -> List<BitSet>
 
 // Returns the same rules in a cheaper order, or in the same order if it finds nothing cheaper.
 pub fn reorder<T: Owned + Copy + Equal>(list: RuleList<T>) -> Reordered<T> {
-  tested claim result.has_rules_of(list)
-  tested claim reordering.keeps_conflicts_in_order(result.positions, list)
-  tested claim rules.cost_of(result.list.rules) <= rules.cost_of(list.rules)
-  tested claim every input: List<Int> {
+  claim result.has_rules_of(list)
+  claim reordering.keeps_conflicts_in_order(result.positions, list)
+  claim rules.cost_of(result.list.rules) <= rules.cost_of(list.rules)
+  claim every input: List<Int> {
     rules.outcome_of(result.list.rules, input) == rules.outcome_of(list.rules, input)
   }
 

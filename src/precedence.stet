@@ -3,10 +3,11 @@
 // "bound" to it, and when it moves back, its descendants are.
 
 import bitset { BitSet }
-import ./conflicts { Conflicts }
+import ./conflicts { Conflicts, conflict_at }
 import ./graph { Graph, Link }
-import ./links { graph_of }
-import ./rules { RuleList }
+import ./links { bind, graph_of }
+import ./reordering { has_each_once, keeps_conflicts_in_order }
+import ./rules { Rule, RuleList }
 import ./words { bit_of }
 
 // Beyond this, following the links is slower than storing every rule's ancestors.
@@ -26,6 +27,8 @@ pub fn Precedence.new<T: Owned + Copy + Equal>(
   list: RuleList<T>,
   links_per_rule: Size = most_links_per_rule,
 ) -> Precedence {
+  claim result.binds(list.rules)
+
   conflicts = Conflicts.new(list)
   if graph_of(list.rules, conflicts, links_per_rule * list.rules.size) is some(graph) {
     return :linked(graph)
@@ -33,15 +36,120 @@ pub fn Precedence.new<T: Owned + Copy + Equal>(
 
   var ancestors = List<BitSet>()
   for rule in 0..list.rules.size {
-    var found = BitSet()
-    for blocker in reverse conflicts.blockers_of(list.rules, rule) {
-      if found.add(blocker) { found.add_all(ancestors[blocker]) }
-    }
+    invariant ancestors.size == rule and have_blockers(ancestors, list.rules)
 
-    ancestors.push(found)
+    ancestors.push(with_ancestors(conflicts.blockers_of(list.rules, rule), ancestors))
   }
 
   :ancestors(ancestors)
+}
+
+fn with_ancestors(rules: [u32], ancestors: [BitSet]) -> BitSet {
+  claim every rule in rules { result.has(rule) }
+
+  var found = BitSet()
+  for at, rule in reverse rules {
+    invariant every done in at..rules.size { found.has(rules[done]) }
+
+    if found.add(rule) { found.add_all(ancestors[rule]) }
+  }
+
+  found
+}
+
+// Says whether an order has each rule once, and below all that have to precede it.
+pub fn Precedence.allows<T: Owned + Copy + Equal>(
+  self,
+  positions: [Size],
+  list: RuleList<T>,
+) -> Bool {
+  proved require @binds(list.rules)
+  claim if result {
+    has_each_once(positions, list.rules.size) and keeps_conflicts_in_order(positions, list)
+  }
+
+  places = places_of(positions, list.rules.size) else return false
+  is_allowed = match self {
+    :linked(graph) => graph.allows(places)
+    :ancestors(sets) => follows_ancestors(positions, sets)
+  }
+
+  prove every later in 0..positions.size {
+    every earlier in 0..later {
+      if is_allowed and positions[later] < positions[earlier] {
+        not conflict_at(list.rules, positions[later], positions[earlier])
+      }
+    }
+  }
+
+  is_allowed
+}
+
+// Returns each rule's place, or none unless the order has each of `count` rules once.
+fn places_of(positions: [Size], count: Size) -> List<Size>? {
+  claim if result is some(places) {
+    places.size == count
+      and has_each_once(positions, count)
+      and every place, rule in positions { places[rule] == place }
+  }
+
+  if positions.size != count { return none }
+  var places = List.filled(count, count)
+  for place, rule in positions {
+    invariant places.size == count
+    invariant every done in 0..place { positions[done] < count and places[positions[done]] == done }
+    invariant every other, found in places {
+      found == count or (found < place and positions[found] == other)
+    }
+
+    if rule >= count or places[rule] != count { return none }
+    places[rule] = place
+  }
+
+  if places.has(count) { none } else { places }
+}
+
+// Says whether no rule has an ancestor below it.
+fn follows_ancestors(positions: [Size], ancestors: [BitSet]) -> Bool {
+  claim every later in 0..positions.size {
+    every earlier in 0..later {
+      if result {
+        positions[earlier] < ancestors.size
+          and not ancestors[positions[earlier]].has(positions[later])
+      }
+    }
+  }
+
+  var below = BitSet()
+  for place, rule in reverse positions {
+    invariant every later in place..positions.size {
+      below.has(positions[later]) and every earlier in place..later {
+        positions[earlier] < ancestors.size
+          and not ancestors[positions[earlier]].has(positions[later])
+      }
+    }
+
+    if below.has_any(ancestors[rule]) { return false }
+    below.add(rule)
+  }
+
+  true
+}
+
+// Every conflict between these rules is known.
+pub spec fn Precedence.binds<T: Owned + Copy + Equal>(self, rules: [Rule<T>]) -> Bool {
+  match self {
+    :linked(graph) => bind(graph.links, rules, rules.size)
+    :ancestors(sets) => sets.size == rules.size and have_blockers(sets, rules)
+  }
+}
+
+spec fn have_blockers<T: Owned + Copy + Equal>(sets: [BitSet], rules: [Rule<T>]) -> Bool {
+  every later, set in sets {
+    every earlier in 0..later {
+      if conflict_at(rules, earlier, later) { set.has(earlier) }
+    }
+  }
 }
 
 // Sets bit k of the marks of `moved[k]` and of each rule that's bound to it, and clears the others.

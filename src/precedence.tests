@@ -1,5 +1,6 @@
 import ./plain/conflicts as plain_conflicts { find_blockers }
 import ./plain/precedence as plain
+import ./samples { span, spans }
 import ./varied { grid_list, varied_list }
 
 fn binds_as_plain(list: RuleList<Int>, links_per_rule: Size, direction: Direction) -> Bool {
@@ -36,4 +37,25 @@ test "a blocklist above many rules takes about one link for each rule" {
   var marks = List<u64>()
   precedence.mark_bound([900], :forward, edit marks)
   expect marks[..600].all(mark => mark == 1) and marks[600..1200].sum() == 1
+}
+
+test "an order is refused if it swaps a conflict, or loses or repeats a rule" {
+  list = spans([span(5, 5, :deny), span(0, 9, :allow), span(20, 29, :log)])
+  precedence = Precedence.new(list, each(0, most_links_per_rule))
+  allowed: List<List<Size>> = [[0, 1, 2], [0, 2, 1], [2, 0, 1]]
+  for n in 0..64 {
+    positions: List<Size> = [n / 16, n / 4 % 4, n % 4]
+    expect precedence.allows(positions, list) == allowed.has(positions)
+    expect not precedence.allows(positions[..2], list)
+  }
+}
+
+test "an order is refused if it swaps a conflict that's known only through junctions" {
+  list = grid_list(1200)
+  precedence = Precedence.new(list)
+  var positions = List.filled_by(1200, n => Size(n))
+  positions[..600].reverse()
+  expect precedence.allows(positions, list)
+  positions.swap(599, 600)
+  expect not precedence.allows(positions, list)
 }

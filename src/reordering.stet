@@ -4,23 +4,43 @@ import ./conflicts { conflict, overlap }
 import ./load { Load }
 import ./plain/reordering as plain
 import ./precedence { Precedence }
-import ./rules { RuleList, accepts, is_arranged, outcome_of }
+import ./rules { RuleList, accepts, cost_of, is_arranged, outcome_of }
 import ./search { cheaper_order }
 
 // `positions[place]` is where `list.rules[place]` was in the list that was supplied.
 pub data Reordered<T: Owned + Copy + Equal> { list: RuleList<T>, positions: List<Size> }
 
 pub fn reorder<T: Owned + Copy + Equal>(list: RuleList<T>) -> Reordered<T> {
+  claim result.has_rules_of(list)
+  claim keeps_conflicts_in_order(result.positions, list)
+  claim cost_of(result.list.rules) <= cost_of(list.rules)
+  claim every input: List<Int> {
+    outcome_of(result.list.rules, input) == outcome_of(list.rules, input)
+  } by {
+    outcome_is_unchanged(list, result, input)
+  }
+
   tested claim same as plain.reorder
 
   positions = cheaper_positions(list)
-  Reordered { list: list.arranged(positions), positions }
+  arranged = list.arranged(positions)
+  if arranged.estimated_cost() > list.estimated_cost() { panic("the search raised the cost") }
+  Reordered { list: arranged, positions }
 }
 
 // This is apart from `reorder`, so that the search's memory is free before the rules are copied.
+// Nothing is proved about the search itself, so its answer is checked.
 fn cheaper_positions<T: Owned + Copy + Equal>(list: RuleList<T>) -> List<Size> {
+  claim has_each_once(result, list.rules.size) and keeps_conflicts_in_order(result, list)
+
   precedence = Precedence.new(list)
-  cheaper_order(list.rules.map(rule => Load { hits: rule.hits, cost: rule.cost }), precedence)
+  loads = list.rules.map(rule => Load { hits: rule.hits, cost: rule.cost })
+  positions = cheaper_order(loads, precedence)
+  if not precedence.allows(positions, list) {
+    panic("the search lost a rule or swapped a conflict")
+  }
+
+  positions
 }
 
 // Each of the original rules is here once, unaltered, at the place that `positions` gives it.
