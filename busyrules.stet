@@ -49,8 +49,8 @@ pub fn reorder<T: Owned + Copy + Equal>(list: RuleList<T>) -> Reordered<T> {
 // the list on which the hits were counted. The table suits a reordered copy of that list too.
 pub fn front_table<T: Owned + Copy + Equal>(list: RuleList<T>, capacity: Size) -> FrontTable<T> {
   claim result.field_count == list.field_count
-  tested claim result.entries.size <= capacity
-  tested claim every input: List<Int> {
+  claim result.entries.size <= capacity
+  claim every input: List<Int> {
     if front.verdict_of(result.entries, input) is :answer(outcome) {
       rules.outcome_of(list.rules, input) == outcome
     }

@@ -10,6 +10,8 @@ import ./rules { Count, RuleList }
 const ranking_share = 4
 
 pub fn choose<T: Owned + Copy + Equal>(list: RuleList<T>, capacity: Size) -> Plan {
+  claim result.shields(list.rules)
+
   var survey = Survey<T>.new(list), greedy = Plan(survey.families, capacity)
   if capacity == 0 { return greedy }
   fill_greedily(edit greedy, edit survey)
@@ -17,6 +19,8 @@ pub fn choose<T: Owned + Copy + Equal>(list: RuleList<T>, capacity: Size) -> Pla
   // Small rules can crowd out a much busier one that needs several guards, so try starting with it.
   var other = Plan(survey.families, capacity)
   for rule in copy survey.most_hits_first {
+    invariant other.shields(list.rules) and identical(survey.rules, list.rules)
+
     if survey.try_add(edit other, rule) { break }
   }
 
@@ -30,7 +34,12 @@ pub fn answered_hits<T: Owned + Copy + Equal>(plan: Plan, list: RuleList<T>) -> 
 }
 
 fn fill_greedily<T: Owned + Copy + Equal>(edit plan: Plan, edit survey: Survey<T>) {
+  proved require plan.shields(survey.rules)
+  claim plan.shields(survey.rules) and identical(survey.rules, old survey.rules)
+
   loop {
+    invariant plan.shields(survey.rules) and identical(survey.rules, old survey.rules)
+
     count_before = plan.answers.size
     add_best(edit plan, edit survey)
     if plan.answers.size == count_before { return }
@@ -38,9 +47,14 @@ fn fill_greedily<T: Owned + Copy + Equal>(edit plan: Plan, edit survey: Survey<T
 }
 
 fn add_best<T: Owned + Copy + Equal>(edit plan: Plan, edit survey: Survey<T>) {
+  proved require plan.shields(survey.rules)
+  claim plan.shields(survey.rules) and identical(survey.rules, old survey.rules)
+
   var ranking = Ranking(plan, survey)
   room_to_leave = plan.room - max(plan.room / ranking_share, 1)
   while ranking.next(edit survey) is some(rule) {
+    invariant plan.shields(survey.rules) and identical(survey.rules, old survey.rules)
+
     if survey.try_add(edit plan, rule) and plan.room <= room_to_leave { return }
   }
 }

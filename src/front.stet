@@ -1,12 +1,13 @@
 // A small table of busy rules, to try before the full list.
 
 import ./choice { answered_hits, choose }
-import ./conflicts { conflict, overlap }
+import ./conflicts { conflict, conflict_at, overlap }
 import ./matcher { Matcher }
 import ./plain/front as plain
-import ./plan { Plan }
-import ./rules { Count, Rule, RuleList, accepts, all_hold, outcome_of }
-import ./values { Range, Values }
+import ./plan { Guard, Plan, is_guarded }
+import ./rules { Count, Rule, RuleList, accepts, all_hold, outcome_of, takes }
+import ./values { Range, Values, covers }
+import ./words { is_listed }
 
 // `defer` means that the full list has to be asked.
 pub type Verdict<T: Owned + Copy + Equal> = answer(T) | defer
@@ -58,41 +59,151 @@ pub fn FrontTable.lookup(self, input: [Int]) -> Verdict<T> {
 
 pub fn front_table<T: Owned + Copy + Equal>(list: RuleList<T>, capacity: Size) -> FrontTable<T> {
   claim result.field_count == list.field_count
+  claim result.entries.size <= capacity
+  claim is_shielded(result.entries, list.rules)
+  claim every input: List<Int> {
+    if verdict_of(result.entries, input) is :answer(outcome) {
+      outcome_of(list.rules, input) == outcome
+    }
+  } by {
+    answer_is_right(result.entries, list.rules, input)
+  }
+
   tested claim same as plain.front_table
 
   plan = choose(list, capacity)
-  FrontTable<T>.new(list.field_count, entries_of(list, plan), answered_hits(plan, list))
+  entries = entries_of(list, plan)
+
+  // Nothing is proved about how a plan counts its room, so the total is checked.
+  if entries.size > capacity { panic("the plan took more room than it was given") }
+  FrontTable<T>.new(list.field_count, entries, answered_hits(plan, list))
 }
 
 fn entries_of<T: Owned + Copy + Equal>(list: RuleList<T>, plan: Plan) -> List<Entry<T>> {
-  guards = plan.guards.filter(guard => not guard.members.is_empty()).sorted_by(guard => guard.above)
-  var entries = List<Entry<T>>(), next = 0
-  for position in plan.answers.sorted() {
-    while guards.get(next) is some(guard) and guard.above == position {
-      entries.push(guard_entry(list, guard.members.map(member => Size(member)).sorted()))
+  proved require plan.shields(list.rules)
+  claim is_shielded(result, list.rules)
+
+  answers = plan.answers.sorted()
+  guards = in_table_order(plan.guards)
+  prove every at, position in answers {
+    every blocker in 0..position {
+      if conflict_at(list.rules, blocker, position) {
+        is_guarded(guards, blocker, position) or any done in 0..at { answers[done] == blocker }
+      }
+    }
+  }
+
+  var entries = List<Entry<T>>(), next: Size = 0
+  for at, position in answers {
+    invariant is_shielded(entries, list.rules)
+    invariant stand_for(entries, list.rules, answers[..at], guards[..next])
+
+    while next < guards.size and guards[next].above <= position {
+      invariant is_shielded(entries, list.rules)
+      invariant stand_for(entries, list.rules, answers[..at], guards[..next])
+
+      add_guard(edit entries, list, guards[next].members)
       next += 1
     }
 
-    rule = list.rules[position]
-    entries.push(Entry {
-      conditions: rule.conditions,
-      verdict: :answer(rule.outcome),
-      positions: [position],
-    })
+    add_answer(edit entries, list.rules, position)
   }
 
   entries
 }
 
-// The rules are of one family, so this entry matches just the inputs that one of them does.
-fn guard_entry<T: Owned + Copy + Equal>(list: RuleList<T>, take positions: List<Size>) -> Entry<T> {
-  conditions = List.filled_by(list.field_count, field => {
-    var ranges = List<Range>()
-    for position in positions { ranges.extend(list.rules[position].conditions[field].ranges) }
-    Values.of_ranges(ranges)
-  })
+// Leaves out the guards that have been emptied.
+fn in_table_order(guards: [Guard]) -> List<Guard> {
+  claim every blocker: Int {
+    every rule: Int {
+      if is_guarded(guards, blocker, rule) { is_guarded(result, blocker, rule) }
+    }
+  }
 
-  Entry { conditions, verdict: :defer, positions }
+  claim every later in 0..result.size {
+    every earlier in 0..later { result[earlier].above <= result[later].above }
+  }
+
+  guards.filter(guard => not guard.members.is_empty()).sorted_by(guard => guard.above)
+}
+
+fn add_answer<T: Owned + Copy + Equal>(
+  edit entries: List<Entry<T>>,
+  rules: [Rule<T>],
+  position: Size,
+) {
+  proved require is_shielded(entries, rules)
+  proved require every blocker in 0..position {
+    if conflict_at(rules, blocker, position) { is_caught(entries, rules, blocker) }
+  }
+
+  claim is_shielded(entries, rules)
+  claim every other: Int {
+    if other == position or is_caught(old entries, rules, other) {
+      is_caught(entries, rules, other)
+    }
+  }
+
+  rule = rules[position]
+  entries.push(Entry {
+    conditions: rule.conditions,
+    verdict: :answer(rule.outcome),
+    positions: [position],
+  })
+}
+
+// The members are of one family, so their entry matches just the inputs that one of them does.
+fn add_guard<T: Owned + Copy + Equal>(
+  edit entries: List<Entry<T>>,
+  list: RuleList<T>,
+  members: [u32],
+) {
+  proved require is_shielded(entries, list.rules)
+  claim is_shielded(entries, list.rules)
+  claim every rule: Int {
+    if is_listed(members, rule) or is_caught(old entries, list.rules, rule) {
+      is_caught(entries, list.rules, rule)
+    }
+  }
+
+  positions = members.map(member => Size(member)).sorted()
+  entries.push(Entry { conditions: merged_conditions(list, positions), verdict: :defer, positions })
+}
+
+fn merged_conditions<T: Owned + Copy + Equal>(
+  list: RuleList<T>,
+  positions: [Size],
+) -> List<Values> {
+  claim every position in positions {
+    if position < list.rules.size { is_wider(result, list.rules[position].conditions) }
+  }
+
+  List.filled_by(list.field_count, field => merged_values(list.rules, positions, field))
+}
+
+fn merged_values<T: Owned + Copy + Equal>(
+  rules: [Rule<T>],
+  positions: [Size],
+  field: Size,
+) -> Values {
+  claim every position in positions {
+    every value: Int {
+      if takes(rules, field, position, value) { result.holds(value) }
+    }
+  }
+
+  var ranges = List<Range>()
+  for at, position in positions {
+    invariant every done in 0..at {
+      every value: Int {
+        if takes(rules, field, positions[done], value) { covers(ranges, value) }
+      }
+    }
+
+    ranges.extend(rules[position].conditions[field].ranges)
+  }
+
+  Values.of_ranges(ranges)
 }
 
 pub spec fn verdict_of<T: Owned + Copy + Equal>(entries: [Entry<T>], input: [Int]) -> Verdict<T> {
@@ -103,6 +214,29 @@ pub spec fn verdict_of<T: Owned + Copy + Equal>(entries: [Entry<T>], input: [Int
 pub spec fn is_wider(wide: [Values], narrow: [Values]) -> Bool {
   wide.size == narrow.size and every field, condition in narrow {
     every value: Int { wide[field].holds(value) or not condition.holds(value) }
+  }
+}
+
+// Some entry matches all that the rule at this position does, if there is such a rule.
+spec fn is_caught<T: Owned + Copy + Equal>(
+  entries: [Entry<T>],
+  rules: [Rule<T>],
+  position: Int,
+) -> Bool {
+  opaque
+
+  not (0 <= position < rules.size)
+    or any entry in entries { is_wider(entry.conditions, rules[position].conditions) }
+}
+
+spec fn stand_for<T: Owned + Copy + Equal>(
+  entries: [Entry<T>],
+  rules: [Rule<T>],
+  answers: [Size],
+  guards: [Guard],
+) -> Bool {
+  (every answer in answers { is_caught(entries, rules, answer) }) and every guard in guards {
+    every member in guard.members { is_caught(entries, rules, member) }
   }
 }
 

@@ -3,7 +3,7 @@
 import sorted/numbers { sort_u64s }
 import ./conflicts { conflict_at, overlap_by_field }
 import ./filing { Filed, Filing }
-import ./rules { Rule, RuleList }
+import ./rules { Rule, RuleList, takes }
 import ./values { Range, covers }
 
 // Listing the pairs only pays if a rule's ranges overlap no more than this many others on average.
@@ -232,17 +232,6 @@ pub spec fn Pairs.are_of<T: Owned + Copy + Equal>(self, rules: [Rule<T>]) -> Boo
 
 spec fn has_pair(pairs: [u64], earlier: Int, later: Int) -> Bool {
   any pair in pairs { earlier_of(pair) == earlier and later_of(pair) == later }
-}
-
-spec fn takes<T: Owned + Copy + Equal>(
-  rules: [Rule<T>],
-  field: Size,
-  rule: Int,
-  value: Int,
-) -> Bool {
-  0 <= rule < rules.size
-    and field < rules[rule].conditions.size
-    and rules[rule].conditions[field].holds(value)
 }
 
 spec fn meet_at<T: Owned + Copy + Equal>(rules: [Rule<T>], field: Size, a: Int, b: Int) -> Bool {

@@ -2,7 +2,10 @@
 // positions in the full list, and the table keeps that order. Each call takes one rule's blockers,
 // in ascending order, and looks only at the guards that concern them.
 
+import ./conflicts { conflict_at }
 import ./families { Families }
+import ./rules { Rule }
+import ./words { is_listed }
 
 // A guard sits just above one of the table's rules, and stands for some earlier rules of one family
 // that aren't in the table. It only catches inputs that those would have taken, so it costs the
@@ -21,8 +24,14 @@ pub type Plan {
   list_numbers: List<u32>,
   guard_lists: List<List<u32>> = [[]],
 }
+  claim every rule, standing in @standings {
+    if standing is :answered { @answers.has(rule) }
+  }
+  claim are_members(@standings, @guards)
 
 pub fn Plan.new(families: Families, capacity: Size) -> Plan {
+  claim result.answers == []
+
   Plan {
     room: capacity,
     standings: List.filled(families.numbers.size, Standing.absent),
@@ -37,6 +46,8 @@ pub fn Plan.guards_of(self, family: u32) -> [u32] { @guard_lists[@list_numbers[f
 
 // Returns the family's oldest guard that's below the blocker and above the rule.
 pub fn Plan.guard_between(self, family: u32, blocker: Size, rule: Size) -> u32? {
+  claim if result is some(number) { number < @guards.size and @guards[number].above <= rule }
+
   @guards_of(family).first_where(number => blocker < @guards[number].above <= rule)
 }
 
@@ -73,6 +84,14 @@ pub fn Plan.growth(self, rule: Size, blockers: [u32], lasts: [u32], families: Fa
 // Once a rule is in the table, it and its blockers need no guard further down. Returns each one
 // that has such a guard, in order, with that guard's number.
 fn Plan.relieved_by(self, rule: Size, blockers: [u32]) -> List<(u32, u32)> {
+  claim every pair in result {
+    (pair.0 == rule or is_listed(blockers, pair.0)) and not @catches(pair.0, rule)
+  }
+
+  claim every blocker in blockers {
+    @is_settled(blocker, rule) or any pair in result { pair.0 == blocker }
+  }
+
   var relieved = blockers.filter_map(blocker => (blocker, try @guard_below(blocker, rule)))
   if @guard_below(u32(rule), rule) is some(number) { relieved.push((u32(rule), number)) }
   relieved
@@ -81,29 +100,73 @@ fn Plan.relieved_by(self, rule: Size, blockers: [u32]) -> List<(u32, u32)> {
 // Adds a rule and the guards that it needs, if they fit.
 pub fn Plan.try_add(edit self, rule: Size, blockers: [u32], edit families: Families) -> Bool {
   require not @has(rule)
+  claim @answers == if result { old @answers + [rule] } else { old @answers }
+  claim @catches_all_of(old self)
+  claim if result {
+    every blocker in blockers { @catches(blocker, rule) }
+  }
 
   lasts = @last_blockers(blockers, edit families)
   growth = @growth(rule, blockers, lasts, families)
   if growth > @room { return false }
   @room -= growth
   @relieve(@relieved_by(rule, blockers))
-
-  exposed = blockers.filter(blocker => @standings[blocker] is :absent)
-  for family in @unguarded_families(rule, exposed, families.numbers) { @open_guard(family, rule) }
-
-  for blocker in exposed {
-    number = @guard_between(families.numbers[blocker], blocker, rule)
-      else panic("each unguarded family was given a guard")
-    @guards[number].members.push(blocker)
-    @standings[blocker] = :guarded(number)
-  }
-
-  @answers.push(rule)
-  @standings[rule] = :answered
+  @cover(rule, blockers, families.numbers)
+  @answer(rule)
   true
 }
 
+// Gives each blocker that has no entry a guard above the rule.
+fn Plan.cover(edit self, rule: Size, blockers: [u32], families: [u32]) {
+  proved require every blocker in blockers { @is_settled(blocker, rule) }
+  claim @catches_all_of(old self) and @answers == old @answers
+  claim every blocker in blockers { @catches(blocker, rule) }
+
+  exposed = blockers.filter(blocker => @standings[blocker] is :absent)
+  for family in @unguarded_families(rule, exposed, families) {
+    invariant @catches_all_of(old self) and @answers == old @answers
+
+    @open_guard(family, rule)
+  }
+
+  for at, blocker in exposed {
+    invariant @catches_all_of(old self) and @answers == old @answers
+    invariant every done in 0..at { @catches(exposed[done], rule) }
+
+    number = @guard_between(families[blocker], blocker, rule)
+      else panic("each unguarded family was given a guard")
+    @join(number, blocker)
+  }
+}
+
+inline fn Plan.join(edit self, number: u32, member: u32) {
+  claim @answers == old @answers
+  claim every other: Int {
+    every rule: Int {
+      @catches(other, rule)
+        == if other == member {
+          (old @guards)[number].above <= rule
+        } else {
+          (old self).catches(other, rule)
+        }
+    }
+  }
+
+  @guards[number].members.push(member)
+  @standings[member] = :guarded(number)
+}
+
+fn Plan.answer(edit self, rule: Size) {
+  claim @answers == old @answers + [rule] and @catches_all_of(old self)
+  claim every later: Int { @catches(rule, later) }
+
+  @answers.push(rule)
+  @standings[rule] = :answered
+}
+
 fn Plan.open_guard(edit self, family: u32, above: Size) {
+  claim @catches_all_of(old self) and @answers == old @answers
+
   if @list_numbers[family] == 0 {
     @list_numbers[family] = u32(@guard_lists.size)
     @guard_lists.push([])
@@ -115,10 +178,34 @@ fn Plan.open_guard(edit self, family: u32, above: Size) {
 
 // Takes these members out of their guards, and drops the guards that this empties.
 fn Plan.relieve(edit self, relieved: [(u32, u32)]) {
-  for (member, _) in relieved { @standings[member] = :absent }
+  claim @answers == old @answers
+  claim every pair in relieved { @is_absent(pair.0) }
+  claim every other: Int {
+    (any pair in relieved { pair.0 == other })
+      or (@is_absent(other) == (old self).is_absent(other)
+        and every rule: Int { @catches(other, rule) == (old self).catches(other, rule) })
+  }
+
+  for at, (member, _) in relieved {
+    invariant @standings.size == old @standings.size
+    invariant every done in 0..at {
+      relieved[done].0 < @standings.size and @standings[relieved[done].0] is :absent
+    }
+
+    invariant every other, standing in @standings {
+      standing == (old @standings)[other]
+        or (standing is :absent and any pair in relieved { pair.0 == other })
+    }
+
+    @standings[member] = :absent
+  }
+
   var numbers = relieved.map(pair => pair.1).sorted()
   numbers.dedup()
   for number in numbers {
+    invariant are_members(@standings, @guards) and @guards.size == old @guards.size
+    invariant every at, guard in @guards { guard.above == (old @guards)[at].above }
+
     edit guard = @guards[number]
     guard.members.retain(member => @standings[member] is not :absent)
     if guard.members.is_empty() {
@@ -156,4 +243,62 @@ pub fn Plan.spare_guards(self) -> List<u32> {
   }
 
   spare
+}
+
+// The blocker is one of the table's rules, or has a guard above this rule.
+pub spec fn Plan.catches(self, blocker: Int, rule: Int) -> Bool {
+  opaque
+
+  0 <= blocker < @standings.size and match @standings[blocker] {
+    :absent => false
+    :answered => true
+    :guarded(number) => number < @guards.size and @guards[number].above <= rule
+  }
+}
+
+pub spec fn Plan.catches_all_of(self, before: Plan) -> Bool {
+  every blocker: Int {
+    every rule: Int {
+      if before.catches(blocker, rule) { @catches(blocker, rule) }
+    }
+  }
+}
+
+// Each of the table's rules has an entry above it for each of its blockers.
+pub spec fn Plan.shields<T: Owned + Copy + Equal>(self, rules: [Rule<T>]) -> Bool {
+  opaque
+
+  every rule in @answers {
+    every blocker in 0..rule {
+      if conflict_at(rules, blocker, rule) { @catches(blocker, rule) }
+    }
+  }
+}
+
+spec fn Plan.is_absent(self, rule: Int) -> Bool {
+  0 <= rule < @standings.size and @standings[rule] is :absent
+}
+
+// The blocker has no guard below the rule.
+spec fn Plan.is_settled(self, blocker: Int, rule: Int) -> Bool {
+  @is_absent(blocker) or @catches(blocker, rule)
+}
+
+spec fn are_members(standings: [Standing], guards: [Guard]) -> Bool {
+  every rule, standing in standings {
+    if standing is :guarded(number) {
+      number < guards.size and is_listed(guards[number].members, rule)
+    }
+  }
+}
+
+pub spec fn is_guarded(guards: [Guard], blocker: Int, rule: Int) -> Bool {
+  any guard in guards { guard.above <= rule and is_listed(guard.members, blocker) }
+}
+
+pub proof fn caught_by_an_entry(plan: Plan, blocker: Int, rule: Int) {
+  about plan.catches(blocker, rule)
+  claim if plan.catches(blocker, rule) {
+    is_guarded(plan.guards, blocker, rule) or any answer in plan.answers { answer == blocker }
+  }
 }

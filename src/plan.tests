@@ -1,4 +1,4 @@
-import ./plain/conflicts { find_blockers }
+import ./plain/conflicts as plain_conflicts { find_blockers }
 import ./plain/families as plain_families
 import ./plain/plan as plain
 import ./varied { varied_list }

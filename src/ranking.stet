@@ -22,6 +22,8 @@ pub type Survey<T: Owned + Copy + Equal> {
   claim @conflicts.are_of(@rules)
 
 pub fn Survey.new(list: RuleList<T>) -> Survey<T> {
+  claim identical(result.rules, list.rules)
+
   var most_hits_first = List.filled_by(list.rules.size, rule => u32(rule))
   most_hits_first.retain(rule => list.rules[rule].hits > 0)
   most_hits_first.sort_by_int(rule => -list.rules[rule].hits)
@@ -36,6 +38,9 @@ pub fn Survey.new(list: RuleList<T>) -> Survey<T> {
 fn Survey.blockers(self, rule: Size) -> List<u32> { @conflicts.blockers_of(@rules, rule) }
 
 pub fn Survey.try_add(edit self, edit plan: Plan, rule: Size) -> Bool {
+  proved require plan.shields(@rules)
+  claim plan.shields(@rules) and identical(@rules, old @rules)
+
   blockers = @blockers(rule)
   plan.try_add(rule, blockers, edit @families)
 }
@@ -113,6 +118,8 @@ fn Ranking.offer(edit self, rule: Size, hits: Int, growth: Int, is_exact: Bool) 
 
 // Returns the next best rule. The earlier one wins a tie.
 pub fn Ranking.next<T: Owned + Copy + Equal>(edit self, edit survey: Survey<T>) -> Size? {
+  claim identical(survey.rules, old survey.rules)
+
   loop {
     @admit_contenders(survey)
     Candidate { rule, load, is_exact } = try @queue.pop(ranks_above)

@@ -132,6 +132,18 @@ pub spec fn accepts(conditions: [Values], input: [Int]) -> Bool {
     and every field, condition in conditions { condition.holds(input[field]) }
 }
 
+// The rule at this position accepts the value in one field.
+pub spec fn takes<T: Owned + Copy + Equal>(
+  rules: [Rule<T>],
+  field: Size,
+  rule: Int,
+  value: Int,
+) -> Bool {
+  0 <= rule < rules.size
+    and field < rules[rule].conditions.size
+    and rules[rule].conditions[field].holds(value)
+}
+
 pub spec fn is_first_match<T: Owned + Copy + Equal>(
   rules: [Rule<T>],
   input: [Int],
