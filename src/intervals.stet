@@ -230,13 +230,17 @@ pub spec fn has_ends(ends: [Int], ranges: [Range]) -> Bool {
   }
 }
 
-// The ranges have all of an interval or none of it.
-pub spec fn Intervals.suit(self, ranges: [Range]) -> Bool {
-  every a: Int {
-    every b: Int {
-      if @interval_of(a) == @interval_of(b) { covers(ranges, a) == covers(ranges, b) }
-    }
+pub spec fn Intervals.touch(self, ranges: [Range], interval: Int) -> Bool {
+  any range in ranges {
+    @interval_of(range.low) <= interval <= @interval_of(range.high)
   }
+}
+
+// The ranges have all of each interval that they touch.
+pub spec fn Intervals.suit(self, ranges: [Range]) -> Bool {
+  opaque
+
+  every value: Int { covers(ranges, value) == @touch(ranges, @interval_of(value)) }
 }
 
 spec fn ascend(ends: [Int]) -> Bool {

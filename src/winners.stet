@@ -1,40 +1,123 @@
 // Finds the first match among rules that have one field, by storing it for each interval.
 
-import ./intervals { Intervals, add_ends }
+import ./intervals { Intervals }
+import ./indexing { intervals_for, takes }
 import ./values { Values }
 
 pub type Winners { intervals: Intervals, positions: List<u32> }
+  claim @positions.size == @intervals.count()
 
 pub Winners is Equal
 
 // `rows` has each rule's conditions.
 pub fn Winners.new(rows: [[Values]]) -> Winners {
-  var ends = List<Int>()
-  for row in rows { add_ends(edit ends, row[0].ranges) }
-  intervals = Intervals(ends)
+  claim result.index(rows)
+
+  all = List.filled_by(rows.size, position => u32(position))
+  intervals = intervals_for(rows, all, 0)
 
   // An interval that's been won links to a later one, so that other rules can skip it.
   var positions = List.filled(intervals.count(), u32(rows.size))
   var links = List.filled_by(intervals.count() + 1, interval => u32(interval))
   for position, row in rows {
-    for range in row[0].ranges {
-      (first, end) = intervals.span_of(range)
-      var interval = next_free(edit links, first)
-      while interval < end {
-        positions[interval] = u32(position)
-        links[interval] = u32(end)
-        interval = next_free(edit links, interval + 1)
+    invariant positions.size == intervals.count()
+      and links.size > positions.size
+      and skip_won(links, 0)
+    invariant every at, winner in positions { is_won(links, at) == (winner != rows.size) }
+    invariant every value: Int {
+      is_winner(positions[intervals.interval_of(value)], rows, position, value)
+    }
+
+    ranges = row[0].ranges
+    prove all[position] == position
+    prove intervals.suit(ranges)
+    spec before = positions
+    for done, range in ranges {
+      invariant positions.size == intervals.count()
+        and links.size > positions.size
+        and skip_won(links, 0)
+      invariant every at, winner in positions { is_won(links, at) == (winner != rows.size) }
+      invariant every at, winner in positions {
+        winner
+          == if before[at] == rows.size and intervals.touch(ranges[..done], at) {
+            position
+          } else {
+            before[at]
+          }
       }
+
+      (first, end) = intervals.span_of(range)
+      win(edit positions, edit links, first, end, u32(position))
+    }
+
+    prove every value: Int {
+      intervals.touch(ranges, intervals.interval_of(value)) == takes(rows, 0, position, value)
     }
   }
 
   Winners { intervals, positions }
 }
 
+// Gives a rule the intervals in `first..end` that no other has won.
+inline fn win(edit positions: [u32], edit links: [u32], first: Size, end: Size, position: u32) {
+  proved require skip_won(links, 0)
+  claim skip_won(links, 0)
+  claim every at: Int {
+    is_won(links, at) == (is_won(old links, at) or first <= at < end)
+  }
+
+  claim every at, winner in positions {
+    winner
+      == if first <= at < end and not is_won(old links, at) {
+        position
+      } else {
+        (old positions)[at]
+      }
+  }
+
+  var interval = next_free(edit links, first)
+  while interval < end {
+    invariant first <= interval and not is_won(links, interval) and skip_won(links, interval)
+    invariant every at: Int {
+      is_won(links, at) == (is_won(old links, at) or first <= at < min(interval, end))
+    }
+
+    invariant every at, link in links {
+      at <= link and every skipped in at..link { is_won(links, skipped) or first <= skipped < end }
+    }
+
+    invariant every at, winner in positions {
+      winner
+        == if first <= at < min(interval, end) and not is_won(old links, at) {
+          position
+        } else {
+          (old positions)[at]
+        }
+    }
+
+    positions[interval] = position
+    links[interval] = u32(end)
+    interval = next_free(edit links, interval + 1)
+  }
+}
+
 // Follows the links, and shortens them for next time.
 fn next_free(edit links: [u32], from: Size) -> Size {
+  proved require skip_won(links, from)
+  claim skip_won(links, from)
+  claim every at in 0..from { at < links.size and links[at] == (old links)[at] }
+  claim every at: Int { is_won(links, at) == is_won(old links, at) }
+  claim from <= result
+    and not is_won(links, result)
+    and every at in from..result { is_won(links, at) }
+
   var interval = from
   while links[interval] != interval {
+    invariant skip_won(links, from)
+    invariant every at, link in links { at >= from or link == (old links)[at] }
+    invariant every at: Int { is_won(links, at) == is_won(old links, at) }
+    invariant from <= interval and every at in from..interval { is_won(links, at) }
+
     links[interval] = links[links[interval]]
     interval = links[interval]
   }
@@ -43,4 +126,34 @@ fn next_free(edit links: [u32], from: Size) -> Size {
 }
 
 // Returns the number of rules if none matches.
-pub inline fn Winners.first_match(self, value: Int) -> Size { @positions[@intervals.find(value)] }
+pub inline fn Winners.first_match(self, value: Int) -> Size {
+  claim result == @winner_of(value)
+
+  @positions[@intervals.find(value)]
+}
+
+pub spec fn Winners.index(self, rows: [[Values]]) -> Bool {
+  opaque
+
+  every value: Int { is_winner(@winner_of(value), rows, rows.size, value) }
+}
+
+pub spec fn Winners.winner_of(self, value: Int) -> Int { @positions[@intervals.interval_of(value)] }
+
+// `winner` is the first of the rules before `end` that takes the value, or else the number of
+// rules.
+pub spec fn is_winner(winner: Int, rows: [[Values]], end: Int, value: Int) -> Bool {
+  (winner == rows.size or (winner < end and takes(rows, 0, winner, value)))
+    and every earlier in 0..min(winner, end) { not takes(rows, 0, earlier, value) }
+}
+
+spec fn is_won(links: [u32], interval: Int) -> Bool {
+  0 <= interval < links.size and links[interval] != interval
+}
+
+// From this interval on, a link only skips intervals that have been won.
+spec fn skip_won(links: [u32], from: Size) -> Bool {
+  every at in from..links.size {
+    at <= links[at] and every skipped in at..links[at] { is_won(links, skipped) }
+  }
+}

@@ -1,0 +1,37 @@
+// What the parts of an index share. They see a list as `rows`, which has each rule's conditions.
+
+import ./intervals { Intervals, add_ends, cuts_suit, has_ends }
+import ./values { Values }
+
+// Cuts a field's values wherever a range of one of these rules starts or ends.
+pub fn intervals_for(rows: [[Values]], positions: [u32], field: Size) -> Intervals {
+  claim every position in positions {
+    has_field(rows, position, field) and result.suit(rows[position][field].ranges)
+  }
+
+  var ends = List<Int>()
+  for at, position in positions {
+    invariant every done in positions[..at] {
+      has_field(rows, done, field) and has_ends(ends, rows[done][field].ranges)
+    }
+
+    add_ends(edit ends, rows[position][field].ranges)
+  }
+
+  spec cuts = ends
+  intervals = Intervals(ends)
+  prove every position in positions { intervals.suit(rows[position][field].ranges) } by {
+    cuts_suit(intervals, cuts, rows[position][field].ranges)
+  }
+
+  intervals
+}
+
+pub spec fn has_field(rows: [[Values]], position: Int, field: Int) -> Bool {
+  0 <= position < rows.size and 0 <= field < rows[position].size
+}
+
+// The rule at this position accepts the value in one field.
+pub spec fn takes(rows: [[Values]], field: Int, position: Int, value: Int) -> Bool {
+  has_field(rows, position, field) and rows[position][field].holds(value)
+}
