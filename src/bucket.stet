@@ -1,7 +1,7 @@
 // Knows which rules accept each value in one range of a field.
 
 import masks { bitmask_x16, clear_first_set_bit, first_set_bit }
-import ./values { Range, are_apart, covers }
+import ./values { Range, any_overlaps, are_apart, covers }
 import ./words { first_words, is_in, set_bit, unite }
 
 // The part of a rule's range that lies in a bucket, and doesn't fill it.
@@ -151,14 +151,6 @@ inline fn Bucket.add_pack(self, number: Size, ranges: [Range], edit rules: [u64]
       set_bit(edit rules, rule)
     }
   }
-}
-
-inline fn any_overlaps(ranges: [Range], low: Int, high: Int) -> Bool {
-  proved require are_apart(ranges)
-  claim result == any range in ranges { range.low <= high and low <= range.high }
-
-  ranges.get(ranges.partition_point(range => range.high < low)) is some(nearest)
-    and nearest.low <= high
 }
 
 pub spec fn Bucket.has(self, rule: Int, value: Int) -> Bool {

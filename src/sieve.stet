@@ -1,18 +1,13 @@
 // Tries up to 1,024 rules at once. Each of an input's values picks the set of rules that accept it,
 // and the first rule that's in all of those sets is the match.
 
-import masks { bitmask_x16 }
-import sorted/numbers { sort_ints }
-import ./intervals { Intervals, add_ends }
+import masks { bitmask_x16, first_set_bit }
+import ./column { Bits, Column, word_count }
+import ./indexing { ascend, have_fields, is_first_of, is_match, takes }
 import ./values { Values }
+import ./words { intersect, is_clear, is_in }
 
-const word_count = 16
 pub const sieve_size = 64 * word_count
-
-type Bits = [u64; word_count]
-
-// `sets[set_numbers[interval]]` has the rules that accept an interval. Equal sets are stored once.
-data Column { field: Size, intervals: Intervals, set_numbers: List<u32>, sets: List<Bits> }
 
 pub type Sieve { pub readonly positions: List<u32>, columns: List<Column> }
 
@@ -21,54 +16,99 @@ pub Sieve is Equal
 // `rows` has the conditions of every rule in the list, and `positions` ascend.
 pub fn Sieve.new(rows: [[Values]], positions: [u32]) -> Sieve {
   require 0 < positions.size <= sieve_size
+  claim result.positions == positions
+  claim if every position in positions { position < rows.size } { result.indexes(rows) }
 
   var columns = List<Column>()
   for field in 0..rows[0].size {
+    invariant every column in columns { column.field < field and column.indexes(rows, positions) }
+    invariant every done in 0..field { is_tested(done, columns, rows, positions) }
+
     if positions.all(position => rows[position][field].is_anything()) { continue }
-    columns.push(column_of(rows, positions, field))
+    columns.push(Column(rows, positions, field))
   }
 
   Sieve { positions, columns }
 }
 
-fn column_of(rows: [[Values]], positions: [u32], field: Size) -> Column {
-  var ends = List<Int>()
-  for position in positions { add_ends(edit ends, rows[position][field].ranges) }
-  intervals = Intervals(ends)
-
-  // A rule's bit flips where each of its ranges starts, and again after it ends.
-  var flips = List<Int>()
-  for bit, position in positions {
-    for range in rows[position][field].ranges {
-      (first, end) = intervals.span_of(range)
-      flips.extend([first * sieve_size + bit, end * sieve_size + bit])
-    }
-  }
-
-  sort_ints(edit flips)
-  var numbers = Map<Bits, u32>(), set_numbers = List.filled(intervals.count(), u32(0))
-  var set: Bits = [0; word_count], next = 0
-  for interval in 0..intervals.count() {
-    while flips.get(next) is some(flip) and flip / sieve_size == interval {
-      set[flip % sieve_size / 64] ^= u64(1) << (flip % 64)
-      next += 1
-    }
-
-    set_numbers[interval] = numbers.get_or_insert(set, u32(numbers.size))
-  }
-
-  Column { field, intervals, set_numbers, sets: numbers.keys() }
-}
-
 // Returns the position of the first rule that matches, or `limit` if that's smaller.
 pub inline fn Sieve.first_match(self, input: [Int], limit: Size) -> Size {
+  claim @finds(input, limit, result)
+
   var matching: Bits = [u64.max_value(); word_count]
-  for column in @columns {
-    set = column.sets[column.set_numbers[column.intervals.find(input[column.field])]][..]
-    for word in 0..word_count { matching[word] &= set[word] }
+  for at, column in @columns {
+    invariant every bit in 0..sieve_size {
+      is_in(matching, bit) == all_have(@columns[..at], bit, input)
+    }
+
+    intersect(edit matching, column.set_of(input[column.field]))
   }
 
-  word = bitmask_x16(at => matching[at] != 0).trailing_zeros()
-  if word == word_count { return limit }
-  min(@positions[64 * word + matching[word].trailing_zeros()], limit)
+  min(@positions[first_rule(matching) else return limit], limit)
+}
+
+inline fn first_rule(set: Bits) -> Size? {
+  claim if result is some(first) {
+    is_in(set, first) and every rule in 0..first { not is_in(set, rule) }
+  } else {
+    is_clear(set)
+  }
+
+  word = first_set_bit(bitmask_x16(at => set[at] != 0))
+  if word >= word_count { none } else { 64 * word + first_set_bit(set[word]) }
+}
+
+pub spec fn Sieve.indexes(self, rows: [[Values]]) -> Bool {
+  opaque
+
+  rows.size > 0
+    and @positions.size <= sieve_size
+    and (every position in @positions { position < rows.size })
+    and (every column in @columns {
+      column.field < rows[0].size and column.indexes(rows, @positions)
+    })
+    and every field in 0..rows[0].size { is_tested(field, @columns, rows, @positions) }
+}
+
+// `found` is the first rule that every column lets through, or `limit` if that's smaller.
+pub spec fn Sieve.finds(self, input: [Int], limit: Int, found: Int) -> Bool {
+  opaque
+
+  (found == limit and every bit in 0..sieve_size { not all_have(@columns, bit, input) })
+    or any first, position in @positions {
+      found == min(position, limit)
+        and all_have(@columns, first, input)
+        and every bit in 0..first { not all_have(@columns, bit, input) }
+    }
+}
+
+// The field has a column, unless all of the rules accept anything there.
+spec fn is_tested(field: Int, columns: [Column], rows: [[Values]], positions: [u32]) -> Bool {
+  (any column in columns { column.field == field }) or every position in positions {
+    every value: Int { takes(rows, field, position, value) }
+  }
+}
+
+spec fn all_have(columns: [Column], bit: Int, input: [Int]) -> Bool {
+  opaque
+
+  every column in columns {
+    column.field < input.size and column.has(bit, input[column.field])
+  }
+}
+
+pub proof fn sieve_finds_first(
+  sieve: Sieve,
+  rows: [[Values]],
+  input: [Int],
+  limit: Int,
+  found: Int,
+) {
+  require sieve.indexes(rows), have_fields(rows, input.size), sieve.finds(input, limit, found)
+  require ascend(sieve.positions)
+  claim is_first_of(sieve.positions, rows, input, limit, found)
+
+  prove every bit, position in sieve.positions {
+    all_have(sieve.columns, bit, input) == is_match(rows, position, input)
+  }
 }

@@ -156,6 +156,14 @@ fn Values.value_in(self, range: Range) -> Int? {
   if nearest.low <= range.high { max(nearest.low, range.low) } else { none }
 }
 
+pub inline fn any_overlaps(ranges: [Range], low: Int, high: Int) -> Bool {
+  proved require are_apart(ranges)
+  claim result == any range in ranges { range.low <= high and low <= range.high }
+
+  ranges.get(ranges.partition_point(range => range.high < low)) is some(nearest)
+    and nearest.low <= high
+}
+
 // What it means for a set to have a value. The claims are written in terms of this.
 pub spec fn Values.holds(self, value: Int) -> Bool { covers(@ranges, value) }
 
