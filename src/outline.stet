@@ -2,18 +2,25 @@
 // inputs such as addresses and ports. If a rule has too many ranges or fields, its outline is wider
 // than it is, and can only rule an input out.
 
-import ./values { Values }
+import masks { bitmask_x16 }
+import ./rules { accepts }
+import ./values { Range, Values, are_apart, covers }
 
 const slot_count = 8
 
 pub type Slots = [u32; slot_count]
 
-// Says which field each slot tests. A field with several slots has them side by side.
-pub type Layout { fields: [Size; slot_count], tested_count: Size }
+// Says which field each slot tests. A field with several slots has them side by side, and
+// `joined` has a bit for each but its last. All the fields before `first_untested` have a slot.
+pub type Layout { fields: [Size; slot_count], joined: u8, first_untested: Size }
+  claim are_joined(@fields, @joined)
+  claim every field in 0..@first_untested {
+    any tested in @fields { tested == field }
+  }
 
 pub Layout is Equal
 
-// A field's slots don't overlap, and its spare ones are backward.
+// A field's spare slots are backward.
 pub data Outline {
   lows: Slots = [1; slot_count],
   highs: Slots = [0; slot_count],
@@ -34,54 +41,209 @@ pub fn Layout.new(sample: [[Values]], fields: [Size]) -> Layout {
     slots.push(neediest else panic("a layout has a field"))
   }
 
-  slots.sort()
-  var layout = Layout { fields: [0; slot_count], tested_count: tested.size }
-  layout.fields.copy_from(slots)
-  layout
+  layout_of(slots)
 }
 
-// An outline is only asked about values that fit, so it needs just that part of a range.
-fn key_of(value: Int) -> u32 { u32(value.clamp(0, u32.max_value())) }
+fn layout_of(slots: [Size]) -> Layout {
+  var fields: [Size; slot_count] = [0; slot_count]
+  fields.copy_from(slots)
+  fields.sort()
+  joined = u8(bitmask_x16(slot => slot + 1 < slot_count and fields[slot] == fields[slot + 1]))
+  var first_untested: Size = 0
+  while fields.has(first_untested) {
+    invariant every field in 0..first_untested {
+      any tested in fields { tested == field }
+    }
+
+    first_untested += 1
+  }
+
+  Layout { fields, joined, first_untested }
+}
 
 pub fn Layout.outline_of(self, conditions: [Values], position: u32) -> Outline {
-  var outline = Outline { position, is_exact: conditions.size == @tested_count }, next = 0
+  claim result.position == position and @is_outline_of(result, conditions)
+
+  var outline = Outline { position, is_exact: conditions.size <= @first_untested }, next: Size = 0
   for slot, field in @fields {
-    ranges = conditions[field].ranges
-    is_last = slot + 1 == slot_count or @fields[slot + 1] != field
-    if next < ranges.size {
-      // A field's last slot takes all the ranges that are left, and the gaps between them.
-      last = if is_last { ranges.size - 1 } else { next }
-      (low, high) = (ranges[next].low, ranges[last].high)
-      if last > next { outline.is_exact = false }
-      if high >= 0 and low <= u32.max_value() {
-        (outline.lows[slot], outline.highs[slot]) = (key_of(low), key_of(high))
+    invariant outline.position == position
+    invariant (next > 0) == (0 < slot < slot_count and @fields[slot - 1] == @fields[slot])
+    invariant every done in 0..slot {
+      @fields[done] < conditions.size and every at, range in conditions[@fields[done]].ranges {
+        (slot < slot_count and @fields[done] == @fields[slot] and at >= next)
+          or @takes_all(outline, slot, @fields[done], range)
       }
     }
 
+    invariant if outline.is_exact {
+      conditions.size <= @first_untested and @takes_only(outline, slot, conditions)
+    }
+
+    ranges = conditions[field].ranges
+    is_last = slot + 1 == slot_count or @fields[slot + 1] != field
+
+    // A field's last slot takes all the ranges that are left, and the gaps between them.
+    end = if is_last { ranges.size } else { min(next + 1, ranges.size) }
+    if end > next + 1 { outline.is_exact = false }
+    (outline.lows[slot], outline.highs[slot]) = keys_around(ranges, next, end)
     next = if is_last { 0 } else { next + 1 }
   }
 
   outline
 }
 
-// Returns the value that each slot tests, or none if one of them doesn't fit.
-pub inline fn Layout.keys_of(self, input: [Int]) -> Slots? {
-  var keys: Slots = [0; slot_count], all_bits = 0
-  for slot in 0..slot_count {
-    value = input[@fields[slot]]
-    keys[slot] = u32(value & 0xffff_ffff)
-    all_bits |= value
+// Returns the lowest and highest keys of `ranges[first..end]`, or a backward pair if they have
+// none. An outline is only asked about values that fit in 32 bits, so it needs just that part of a
+// range.
+fn keys_around(ranges: [Range], first: Size, end: Size) -> (u32, u32) {
+  proved require are_apart(ranges) and end <= ranges.size
+  claim every key: u32 {
+    every at in first..end {
+      if ranges[at].holds(key) { result.0 <= key <= result.1 }
+    }
   }
 
-  if all_bits >> 32 == 0 { keys } else { none }
+  claim every key: u32 {
+    if end <= first + 1 and result.0 <= key <= result.1 { covers(ranges, key) }
+  }
+
+  if first >= end { return (1, 0) }
+  (low, high) = (ranges[first].low, ranges[end - 1].high)
+  if high >= 0 and low <= u32.max_value() { (key_of(low), key_of(high)) } else { (1, 0) }
+}
+
+fn key_of(value: Int) -> u32 { u32(value.clamp(0, u32.max_value())) }
+
+// Returns the value that each slot tests, or none if one of them doesn't fit.
+pub inline fn Layout.keys_of(self, input: [Int]) -> Slots? {
+  claim if result is some(keys) { @are_keys_of(keys, input) }
+
+  var keys: Slots = [0; slot_count], all_bits: u64 = 0
+  for slot in 0..slot_count {
+    invariant every done in 0..slot {
+      @fields[done] < input.size
+        and (all_bits > u32.max_value() or keys[done] == input[@fields[done]])
+    }
+
+    value = input[@fields[slot]]
+    keys[slot] = u32.wrap(value)
+    all_bits |= u64.wrap(value)
+  }
+
+  if all_bits <= u32.max_value() { keys } else { none }
 }
 
 pub inline fn Layout.fits(self, outline: Outline, keys: Slots) -> Bool {
+  claim result == @has_each_field(outline, keys)
+
   var inside: u32 = 0
   for slot in 0..slot_count {
+    invariant every bit in 0..slot_count {
+      has_bit(inside, bit) == (bit < slot and outline.has(bit, keys[bit]))
+    }
+
     is_inside = (outline.lows[slot] <= keys[slot]) & (keys[slot] <= outline.highs[slot])
     inside |= if is_inside { u32(1) << slot } else { 0 }
   }
 
-  inside.count_ones() == @tested_count
+  proof runs_are_fields(@fields, @joined)
+  has_each_run(inside, @joined)
+}
+
+// Says whether each run of joined slots has a bit. The sum carries any of a run's bits to its last.
+inline fn has_each_run(bits: u32, joined: u8) -> Bool {
+  claim if not has_bit(joined, 7) {
+    result == every slot in 0..8 {
+      any other in 0..8 { has_bit(bits, other) and share_run(joined, slot, other) }
+    }
+  } by bits
+
+  (((bits & joined) + joined) | bits | joined) & 0xff == 0xff
+}
+
+spec fn share_run(joined: u8, a: Int, b: Int) -> Bool {
+  every slot in 0..8 {
+    if a <= slot < b or b <= slot < a { has_bit(joined, slot) }
+  }
+}
+
+spec fn are_joined(fields: [Size; slot_count], joined: u8) -> Bool {
+  (every later in 0..slot_count {
+    every earlier in 0..later { fields[earlier] <= fields[later] }
+  })
+    and every slot in 0..slot_count {
+      has_bit(joined, slot) == (slot + 1 < slot_count and fields[slot] == fields[slot + 1])
+    }
+}
+
+spec fn Outline.has(self, slot: Int, key: Int) -> Bool {
+  0 <= slot < slot_count and @lows[slot] <= key <= @highs[slot]
+}
+
+// The field's slots before `end` have every key in the range.
+spec fn Layout.takes_all(self, outline: Outline, end: Int, field: Int, range: Range) -> Bool {
+  every key: u32 {
+    if range.holds(key) {
+      any slot in 0..end { outline.has(slot, key) and @fields[slot] == field }
+    }
+  }
+}
+
+// The slots before `end` have only keys that the conditions accept.
+spec fn Layout.takes_only(self, outline: Outline, end: Int, conditions: [Values]) -> Bool {
+  every slot in 0..end {
+    every key: u32 {
+      if outline.has(slot, key) {
+        @fields[slot] < conditions.size and conditions[@fields[slot]].holds(key)
+      }
+    }
+  }
+}
+
+pub spec fn Layout.is_outline_of(self, outline: Outline, conditions: [Values]) -> Bool {
+  opaque
+
+  (every field in @fields {
+    field < conditions.size
+      and every range in conditions[field].ranges { @takes_all(outline, slot_count, field, range) }
+  })
+    and if outline.is_exact {
+      conditions.size <= @first_untested and @takes_only(outline, slot_count, conditions)
+    }
+}
+
+pub spec fn Layout.are_keys_of(self, keys: Slots, input: [Int]) -> Bool {
+  every slot, field in @fields { field < input.size and keys[slot] == input[field] }
+}
+
+// Each field that's tested has a slot that its key is in.
+pub spec fn Layout.has_each_field(self, outline: Outline, keys: Slots) -> Bool {
+  opaque
+
+  every slot in 0..slot_count {
+    any other in 0..slot_count {
+      outline.has(other, keys[other]) and @fields[other] == @fields[slot]
+    }
+  }
+}
+
+proof fn runs_are_fields(fields: [Size; slot_count], joined: u8) {
+  require are_joined(fields, joined)
+  claim every a in 0..slot_count {
+    every b in 0..slot_count { share_run(joined, a, b) == (fields[a] == fields[b]) }
+  }
+}
+
+pub proof fn outline_is_right(
+  layout: Layout,
+  outline: Outline,
+  conditions: [Values],
+  keys: Slots,
+  input: [Int],
+) {
+  require layout.is_outline_of(outline, conditions),
+    layout.are_keys_of(keys, input),
+    input.size == conditions.size
+  claim if accepts(conditions, input) { layout.has_each_field(outline, keys) }
+  claim if outline.is_exact and layout.has_each_field(outline, keys) { accepts(conditions, input) }
 }
