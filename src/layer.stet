@@ -2,9 +2,11 @@
 // that field then leaves only a few of them to try, however many there are.
 
 import sorted/numbers { sort_ints }
+import ./filing { Filed, Filing, is_filed }
+import ./indexing { ascend, takes }
 import ./intervals { Intervals, add_ends }
 import ./outline { Layout, Outline }
-import ./values { Values }
+import ./values { Range, Values, covers }
 
 // A rule is left for another part of the index if one of its ranges covers more intervals than
 // this, since it would be stored for each. So is one that shares an interval with too many others.
@@ -18,12 +20,11 @@ const crowded_spans: List<Int> = [32, 16, 8, 4, 2, 1]
 // keeps the layer small enough for the processor's cache.
 const ends_per_interval = 4
 
-// An interval's outlines are numbered in `candidates[starts[interval]..starts[interval + 1]]`.
+// An interval's outlines are filed in `candidates`, by their numbers.
 pub type Layer {
   field: Size,
   intervals: Intervals,
-  starts: List<u32>,
-  candidates: List<u32>,
+  candidates: Filing,
   layout: Layout,
   outlines: List<Outline>,
 }
@@ -38,11 +39,32 @@ pub fn layer_of(
   field: Size,
   layout: Layout,
 ) -> (Layer, List<u32>) {
+  proved require ascend(positions)
+  claim result.0.indexes(rows) and ascend(result.1)
+  claim every position in positions { result.0.has(position) or result.1.has(position) }
+  claim every position in result.1 { positions.has(position) }
+
+  intervals = coarse_intervals(rows, positions, field)
+  (members, others) = split(positions, unsuitable_rules(rows, positions, field, intervals))
+  outlines = members.map(position => layout.outline_of(rows[position], position))
+  candidates = filed(rows, members, field, intervals)
+  (Layer { field, intervals, candidates, layout, outlines }, others)
+}
+
+fn coarse_intervals(rows: [[Values]], positions: [u32], field: Size) -> Intervals {
   var ends = List<Int>()
   for position in positions { add_ends(edit ends, rows[position][field].ranges) }
   sort_ints(edit ends)
-  intervals = Intervals(ends.chunks(ends_per_interval).map(run => run[0]))
+  Intervals(ends.chunks(ends_per_interval).map(run => run[0]))
+}
 
+// Says, for each of these rules, whether the layer should leave it out.
+fn unsuitable_rules(
+  rows: [[Values]],
+  positions: [u32],
+  field: Size,
+  intervals: Intervals,
+) -> List<Bool> {
   var spans = List<Span>()
   for member, position in positions {
     for range in rows[position][field].ranges {
@@ -62,16 +84,24 @@ pub fn layer_of(
     })
   }
 
-  var members = List.filled_by(positions.size, member => member)
-  others = members.filter(member => is_left_out[member]).map(member => positions[member])
-  members.retain(member => not is_left_out[member])
-  outlines = members.map(member => layout.outline_of(rows[positions[member]], positions[member]))
-  var outline_numbers = List.filled(positions.size, u32(0))
-  for number, member in members { outline_numbers[member] = u32(number) }
-  for edit span in spans { span.member = outline_numbers[span.member] }
+  is_left_out
+}
 
-  (starts, candidates) = filed(spans, intervals.count())
-  (Layer { field, intervals, starts, candidates, layout, outlines }, others)
+// Returns the positions that are kept, and those that are left out.
+fn split(positions: [u32], is_left_out: [Bool]) -> (List<u32>, List<u32>) {
+  proved require ascend(positions)
+  claim ascend(result.1) and every position in result.1 { positions.has(position) }
+  claim every position in positions { result.0.has(position) or result.1.has(position) }
+
+  var members = List<u32>(), others = List<u32>()
+  for at, position in positions {
+    invariant ascend(others) and every other in others { positions[..at].has(other) }
+    invariant every done in positions[..at] { members.has(done) or others.has(done) }
+
+    if is_left_out[at] { others.push(position) } else { members.push(position) }
+  }
+
+  (members, others)
 }
 
 // The intervals that one of a rule's ranges covers.
@@ -95,20 +125,51 @@ fn depths_of(spans: [Span], interval_count: Size) -> List<u32> {
   depths
 }
 
-// Each interval's list is filled from its end, which leaves its cursor at its start.
-fn filed(spans: [Span], interval_count: Size) -> (List<u32>, List<u32>) {
-  var starts = depths_of(spans, interval_count + 1)
-  for interval in 1..starts.size { starts[interval] += starts[interval - 1] }
-
-  var candidates = List.filled(starts[interval_count], u32(0))
-  for span in reverse spans {
-    for edit start in starts[span.first..span.end] {
-      start -= 1
-      candidates[start] = span.member
+// Files each member's number under every interval that it touches.
+fn filed(rows: [[Values]], members: [u32], field: Size, intervals: Intervals) -> Filing {
+  claim every number, position in members {
+    every value: Int {
+      if takes(rows, field, position, value) { result.has(intervals.interval_of(value), number) }
     }
   }
 
-  (starts, candidates)
+  var entries = List<Filed>()
+  for number, position in members {
+    invariant every done in 0..number {
+      every value: Int {
+        if takes(rows, field, members[done], value) {
+          is_filed(entries, intervals.interval_of(value), done)
+        }
+      }
+    }
+
+    file_ranges(edit entries, u32(number), rows[position][field].ranges, intervals)
+  }
+
+  Filing(entries, intervals.count())
+}
+
+inline fn file_ranges(edit entries: List<Filed>, item: u32, ranges: [Range], intervals: Intervals) {
+  claim (old entries).is_prefix_of(entries)
+  claim every value: Int {
+    if covers(ranges, value) { is_filed(entries, intervals.interval_of(value), item) }
+  }
+
+  for at, range in ranges {
+    invariant (old entries).is_prefix_of(entries)
+    invariant every value: Int {
+      if covers(ranges[..at], value) { is_filed(entries, intervals.interval_of(value), item) }
+    }
+
+    (first, end) = intervals.span_of(range)
+    spec before = entries
+    for interval in first..end {
+      invariant before.is_prefix_of(entries)
+        and every done in first..interval { is_filed(entries, done, item) }
+
+      entries.push(Filed { key: u32(interval), item })
+    }
+  }
 }
 
 // Returns the position of the first rule that matches, or `limit` if that's smaller. `matches`
@@ -119,8 +180,7 @@ pub inline fn Layer.first_match(
   limit: Size,
   matches: fn(Size) -> Bool,
 ) -> Size {
-  interval = @intervals.find(input[@field])
-  candidates = @candidates[@starts[interval]..@starts[interval + 1]]
+  candidates = @candidates.items_of(@intervals.find(input[@field]))
   keys = @layout.keys_of(input) else {
     found = candidates.first_where(candidate => matches(@outlines[candidate].position))
     return min(@outlines[found else return limit].position, limit)
@@ -136,4 +196,23 @@ pub inline fn Layer.first_match(
   }
 
   first
+}
+
+pub spec fn Layer.has(self, position: Int) -> Bool {
+  any outline in @outlines { outline.position == position }
+}
+
+// Each outline is its rule's, and is a candidate for every value that the rule takes.
+pub spec fn Layer.indexes(self, rows: [[Values]]) -> Bool {
+  opaque
+
+  every number, outline in @outlines {
+    outline.position < rows.size
+      and @layout.is_outline_of(outline, rows[outline.position])
+      and every value: Int {
+        if takes(rows, @field, outline.position, value) {
+          @candidates.has(@intervals.interval_of(value), number)
+        }
+      }
+  }
 }

@@ -1,6 +1,7 @@
 // An index that finds an input's first match without trying each rule. It serves full lists and
 // front tables alike, and sees only their conditions.
 
+import ./indexing { ascend }
 import ./layer { Layer, layer_of }
 import ./outline { Layout }
 import ./sieve { Sieve, sieve_size }
@@ -33,6 +34,8 @@ fn layers_and_sieves(rows: [[Values]]) -> Matcher {
   var layers = List<Layer>(), rest = List.filled_by(rows.size, position => u32(position))
   var unsuitable = Set<Size>()
   while rest.size > sieve_size {
+    invariant ascend(rest)
+
     sample = rest.chunks(rest.size.ceil_div(sample_size)).map(chunk => rows[chunk[0]])
     fields = most_varied_first(sample)
     field = fields.first_where(field => not unsuitable.has(field)) else break
