@@ -2,6 +2,7 @@
 
 import ./choice { answered_hits, choose }
 import ./conflicts { conflict, conflict_at, overlap }
+import ./indexing { Rows }
 import ./matcher { Matcher }
 import ./plain/front as plain
 import ./plan { Guard, Plan, is_guarded }
@@ -30,6 +31,7 @@ pub type FrontTable<T: Owned + Copy + Equal> {
 }
   claim every entry in @entries { entry.conditions.size == @field_count }
   claim @matcher == matcher_of(@entries)
+  claim @matcher.indexes(rows_of(@entries))
 
 pub FrontTable is Equal
 
@@ -46,14 +48,22 @@ internal fn FrontTable.new(
 }
 
 fn matcher_of<T: Owned + Copy + Equal>(entries: [Entry<T>]) -> Matcher {
+  claim result.indexes(rows_of(entries))
+
   Matcher.new(entries.map(entry => entry.conditions[..]))
+}
+
+spec fn rows_of<T: Owned + Copy + Equal>(entries: [Entry<T>]) -> List<List<Values>> {
+  entries.map(entry => entry.conditions)
 }
 
 pub fn FrontTable.lookup(self, input: [Int]) -> Verdict<T> {
   require input.size == @field_count
-  tested claim result == verdict_of(@entries, input)
+  claim result == verdict_of(@entries, input)
 
-  first = @matcher.first_match(input, @entries.size, at => all_hold(@entries[at].conditions, input))
+  rows: Rows = proof_only(rows_of(@entries))
+  first =
+    @matcher.first_match(input, @entries.size, rows, at => all_hold(@entries[at].conditions, input))
   @entries[first else return :defer].verdict
 }
 

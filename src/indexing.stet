@@ -4,6 +4,9 @@ import ./intervals { Intervals, add_ends, cuts_suit, has_ends }
 import ./rules { accepts }
 import ./values { Values }
 
+// An index doesn't keep its rows. A search is given them only so that its claims can name them.
+pub type Rows = ProofOnly<List<List<Values>>>
+
 // Cuts a field's values wherever a range of one of these rules starts or ends.
 pub fn intervals_for(rows: [[Values]], positions: [u32], field: Size) -> Intervals {
   claim every position in positions {

@@ -3,9 +3,9 @@
 
 import sorted/numbers { sort_ints }
 import ./filing { Filed, Filing, is_filed }
-import ./indexing { ascend, takes }
+import ./indexing { Rows, ascend, have_fields, is_match, takes }
 import ./intervals { Intervals, add_ends }
-import ./outline { Layout, Outline }
+import ./outline { Layout, Outline, outline_is_right }
 import ./values { Range, Values, covers }
 
 // A rule is left for another part of the index if one of its ranges covers more intervals than
@@ -178,24 +178,65 @@ pub inline fn Layer.first_match(
   self,
   input: [Int],
   limit: Size,
+  _rows: Rows,
   matches: fn(Size) -> Bool,
 ) -> Size {
+  proved require @indexes(_rows) and have_fields(_rows, input.size)
+  proved require every position: Size {
+    if position < _rows.size { matches(position) == is_match(_rows, position, input) }
+  }
+
+  claim result == limit or (result < limit and is_match(_rows, result, input))
+  claim every position in 0..result { not (@has(position) and is_match(_rows, position, input)) }
+
   candidates = @candidates.items_of(@intervals.find(input[@field]))
+  prove every number, outline in @outlines {
+    if is_match(_rows, outline.position, input) {
+      takes(_rows, @field, outline.position, input[@field])
+        and any candidate in candidates { candidate == number }
+    }
+  }
+
+  var first = limit
   keys = @layout.keys_of(input) else {
-    found = candidates.first_where(candidate => matches(@outlines[candidate].position))
-    return min(@outlines[found else return limit].position, limit)
+    for at, candidate in candidates {
+      invariant @is_first_among(candidates[..at], _rows, input, limit, first)
+
+      position = @outlines[candidate].position
+      if position < first and matches(position) { first = position }
+    }
+
+    return first
   }
 
   // Exact outlines take no branch, so their reads from memory can all be under way together.
-  var first = limit
-  for candidate in candidates {
+  for at, candidate in candidates {
+    invariant @is_first_among(candidates[..at], _rows, input, limit, first)
+
     outline = @outlines[candidate]
-    var is_match = @layout.fits(outline, keys) & (outline.position < first)
-    if is_match & (not outline.is_exact) { is_match = matches(outline.position) }
-    first = if is_match { outline.position } else { first }
+    proof outline_is_right(@layout, outline, _rows[outline.position], keys, input)
+    var is_first = @layout.fits(outline, keys) & (outline.position < first)
+    if is_first & (not outline.is_exact) { is_first = matches(outline.position) }
+    first = if is_first { outline.position } else { first }
   }
 
   first
+}
+
+spec fn Layer.is_first_among(
+  self,
+  candidates: [u32],
+  rows: [[Values]],
+  input: [Int],
+  limit: Int,
+  found: Int,
+) -> Bool {
+  (found == limit or (found < limit and is_match(rows, found, input)))
+    and every number in candidates {
+      number < @outlines.size
+        and (@outlines[number].position >= found
+          or not is_match(rows, @outlines[number].position, input))
+    }
 }
 
 pub spec fn Layer.has(self, position: Int) -> Bool {

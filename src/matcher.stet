@@ -1,12 +1,13 @@
 // An index that finds an input's first match without trying each rule. It serves full lists and
 // front tables alike, and sees only their conditions.
 
-import ./indexing { ascend }
+import ./indexing { Rows, ascend, have_fields, is_match }
 import ./layer { Layer, layer_of }
 import ./outline { Layout }
-import ./sieve { Sieve, sieve_size }
+import ./sieve { Sieve, sieve_finds_first, sieve_size }
 import ./values { Values }
 import ./winners { Winners }
+import ./words { is_listed }
 
 // A list this short is quicker to try rule by rule.
 const most_scanned_rules = 4
@@ -24,6 +25,8 @@ pub type Matcher = scan | one_field(Winners) | several_fields(List<Layer>, List<
 
 // `rows` has each rule's conditions.
 pub fn Matcher.new(rows: [[Values]]) -> Matcher {
+  claim result.indexes(rows)
+
   range_count = rows.sum(row => row.sum(condition => max(condition.ranges.size, 1)))
   if rows.size <= most_scanned_rules or range_count > most_indexed_ranges { return :scan }
   if rows[0].size == 1 { :one_field(Winners(rows)) } else { layers_and_sieves(rows) }
@@ -31,10 +34,16 @@ pub fn Matcher.new(rows: [[Values]]) -> Matcher {
 
 // Files rules in layers, until the rest fit in one sieve or no field suits them.
 fn layers_and_sieves(rows: [[Values]]) -> Matcher {
+  claim result.indexes(rows)
+
   var layers = List<Layer>(), rest = List.filled_by(rows.size, position => u32(position))
   var unsuitable = Set<Size>()
   while rest.size > sieve_size {
-    invariant ascend(rest)
+    invariant ascend(rest) and every position in rest { position < rows.size }
+    invariant every layer in layers { layer.indexes(rows) }
+    invariant every position in 0..rows.size {
+      is_in_layers(layers, position) or is_listed(rest, position)
+    }
 
     sample = rest.chunks(rest.size.ceil_div(sample_size)).map(chunk => rows[chunk[0]])
     fields = most_varied_first(sample)
@@ -48,7 +57,28 @@ fn layers_and_sieves(rows: [[Values]]) -> Matcher {
     }
   }
 
-  :several_fields(layers, rest.chunks(sieve_size).map(chunk => Sieve(rows, chunk)))
+  :several_fields(layers, sieves_of(rows, rest))
+}
+
+fn sieves_of(rows: [[Values]], positions: [u32]) -> List<Sieve> {
+  proved require ascend(positions) and every position in positions { position < rows.size }
+  claim are_in_order(result) and every sieve in result { sieve.indexes(rows) }
+  claim every position in positions { is_in_sieves(result, position) }
+
+  var sieves = List<Sieve>(), done: Size = 0
+  while done < positions.size {
+    invariant are_in_order(sieves) and every sieve in sieves { sieve.indexes(rows) }
+    invariant every position in positions[..done] { is_in_sieves(sieves, position) }
+    invariant every sieve in sieves {
+      done == positions.size or sieve.positions[0] < positions[done]
+    }
+
+    end = min(done + sieve_size, positions.size)
+    sieves.push(Sieve(rows, positions[done..end]))
+    done = end
+  }
+
+  sieves
 }
 
 fn most_varied_first(sample: [[Values]]) -> List<Size> {
@@ -63,15 +93,28 @@ pub inline fn Matcher.first_match(
   self,
   input: [Int],
   count: Size,
+  rows: Rows,
   matches: fn(Size) -> Bool,
 ) -> Size? {
+  proved require @indexes(rows) and count == rows.size and have_fields(rows, input.size)
+  proved require every position: Size {
+    if position < count { matches(position) == is_match(rows, position, input) }
+  }
+
+  claim is_first(rows, input, result else count) and result != count
+
   var position: Size = 0
   match self {
     :scan => {
-      while position < count and not matches(position) { position += 1 }
+      while position < count and not matches(position) {
+        invariant every earlier in 0..position { not is_match(rows, earlier, input) }
+
+        position += 1
+      }
     }
     :one_field(winners) => position = winners.first_match(input[0])
-    :several_fields(layers, sieves) => position = first_in(layers, sieves, input, count, matches)
+    :several_fields(layers, sieves) =>
+      position = first_in(layers, sieves, input, count, rows, matches)
   }
 
   if position < count { position } else { none }
@@ -82,15 +125,80 @@ simd fn first_in(
   sieves: [Sieve],
   input: [Int],
   count: Size,
+  rows: Rows,
   matches: fn(Size) -> Bool,
 ) -> Size {
+  proved require index_all(layers, sieves, rows)
+    and count == rows.size
+    and have_fields(rows, input.size)
+  proved require every position: Size {
+    if position < count { matches(position) == is_match(rows, position, input) }
+  }
+
+  claim is_first(rows, input, result)
+
   var first = count
-  for layer in layers { first = layer.first_match(input, first, matches) }
+  for at, layer in layers {
+    invariant first == count or is_match(rows, first, input)
+    invariant every position in 0..first {
+      not (is_match(rows, position, input) and is_in_layers(layers[..at], position))
+    }
+
+    first = layer.first_match(input, first, rows, matches)
+  }
+
   for at, sieve in sieves {
+    invariant first == count or is_match(rows, first, input)
+    invariant every position in 0..first {
+      if is_match(rows, position, input) { is_in_sieves(sieves[at..], position) }
+    }
+
     // Trying one sieve is quicker than waiting for the layers' answer, to see if it's needed.
     if at > 0 and sieve.positions[0] >= first { break }
+    spec limit = first
     first = sieve.first_match(input, first)
+    proof sieve_finds_first(sieve, rows, input, limit, first)
   }
 
   first
+}
+
+pub spec fn Matcher.indexes(self, rows: [[Values]]) -> Bool {
+  opaque
+
+  match self {
+    :scan => true
+    :one_field(winners) => rows.size > 0 and rows[0].size == 1 and winners.index(rows)
+    :several_fields(layers, sieves) => index_all(layers, sieves, rows)
+  }
+}
+
+// `found` is the first rule that matches, or else the number of rules.
+pub spec fn is_first(rows: [[Values]], input: [Int], found: Int) -> Bool {
+  (found == rows.size or is_match(rows, found, input))
+    and every earlier in 0..found { not is_match(rows, earlier, input) }
+}
+
+spec fn index_all(layers: [Layer], sieves: [Sieve], rows: [[Values]]) -> Bool {
+  (every layer in layers { layer.indexes(rows) })
+    and (every sieve in sieves { sieve.indexes(rows) })
+    and are_in_order(sieves)
+    and every position in 0..rows.size {
+      is_in_layers(layers, position) or is_in_sieves(sieves, position)
+    }
+}
+
+spec fn is_in_layers(layers: [Layer], position: Int) -> Bool {
+  any layer in layers { layer.has(position) }
+}
+
+spec fn is_in_sieves(sieves: [Sieve], position: Int) -> Bool {
+  any sieve in sieves { is_listed(sieve.positions, position) }
+}
+
+spec fn are_in_order(sieves: [Sieve]) -> Bool {
+  (every sieve in sieves { sieve.positions.size > 0 and ascend(sieve.positions) })
+    and every later in 0..sieves.size {
+      every earlier in 0..later { sieves[earlier].positions[0] < sieves[later].positions[0] }
+    }
 }

@@ -1,5 +1,6 @@
 // First-match rule lists, and what they cost to search.
 
+import ./indexing { Rows }
 import ./matcher { Matcher }
 import ./values { Values }
 
@@ -40,6 +41,7 @@ pub type RuleList<T: Owned + Copy + Equal> {
   claim @rules.sum(rule => rule.hits) <= Int.max_value()
   claim @rules.sum(rule => rule.cost) <= Int.max_value()
   claim @matcher == matcher_of(@rules)
+  claim @matcher.indexes(rows_of(@rules))
 
 pub RuleList is Equal
 
@@ -78,24 +80,31 @@ pub fn RuleList.new(field_count: Size, take rules: List<Rule<T>>) -> RuleList<T>
 }
 
 fn matcher_of<T: Owned + Copy + Equal>(rules: [Rule<T>]) -> Matcher {
+  claim result.indexes(rows_of(rules))
+
   Matcher.new(rules.map(rule => rule.conditions[..]))
+}
+
+spec fn rows_of<T: Owned + Copy + Equal>(rules: [Rule<T>]) -> List<List<Values>> {
+  rules.map(rule => rule.conditions)
 }
 
 // Returns the position of the first rule that matches, which is the one whose hit this input is.
 pub fn RuleList.first_match(self, input: [Int]) -> Size? {
   require input.size == @field_count
-  tested claim if result is some(position) { is_first_match(@rules, input, position) }
-  tested claim if result is none {
+  claim if result is some(position) { is_first_match(@rules, input, position) }
+  claim if result is none {
     every rule in @rules { not accepts(rule.conditions, input) }
   }
 
-  @matcher.first_match(input, @rules.size, position => @rules[position].matches(input))
+  rows: Rows = proof_only(rows_of(@rules))
+  @matcher.first_match(input, @rules.size, rows, position => @rules[position].matches(input))
 }
 
 // Returns the outcome of the first rule that matches.
 pub fn RuleList.decide(self, input: [Int]) -> T? {
   require input.size == @field_count
-  tested claim result == outcome_of(@rules, input)
+  claim result == outcome_of(@rules, input)
 
   @rules[try @first_match(input)].outcome
 }
