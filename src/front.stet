@@ -2,7 +2,7 @@
 
 import ./choice { answered_hits, choose }
 import ./conflicts { conflict, conflict_at, overlap }
-import ./indexing { Rows }
+import ./indexing { Row, rows_of }
 import ./matcher { Matcher }
 import ./plain/front as plain
 import ./plan { Guard, Plan, is_guarded }
@@ -21,6 +21,10 @@ pub data Entry<T: Owned + Copy + Equal> {
   positions: List<Size>,
 }
 
+Entry<T: Owned + Copy + Equal> is Row {
+  fn row(self) -> [Values] { @conditions }
+}
+
 // The first entry that matches decides. `answered_hits` is the total of its rules' hits. It answers
 // all of those, and may also answer some that were counted for other rules with the same outcomes.
 pub type FrontTable<T: Owned + Copy + Equal> {
@@ -30,7 +34,7 @@ pub type FrontTable<T: Owned + Copy + Equal> {
   matcher: Matcher,
 }
   claim every entry in @entries { entry.conditions.size == @field_count }
-  claim @matcher == matcher_of(@entries)
+  claim @matcher == Matcher.new(@entries)
   claim @matcher.indexes(rows_of(@entries))
 
 pub FrontTable is Equal
@@ -43,28 +47,15 @@ internal fn FrontTable.new(
   require entries.all(entry => entry.conditions.size == field_count)
   claim result.field_count == field_count and identical(result.entries, old entries)
 
-  matcher = matcher_of(entries)
+  matcher = Matcher.new(entries)
   FrontTable { field_count, entries, answered_hits, matcher }
-}
-
-fn matcher_of<T: Owned + Copy + Equal>(entries: [Entry<T>]) -> Matcher {
-  claim result.indexes(rows_of(entries))
-
-  Matcher.new(entries.map(entry => entry.conditions[..]))
-}
-
-spec fn rows_of<T: Owned + Copy + Equal>(entries: [Entry<T>]) -> List<List<Values>> {
-  entries.map(entry => entry.conditions)
 }
 
 pub fn FrontTable.lookup(self, input: [Int]) -> Verdict<T> {
   require input.size == @field_count
   claim result == verdict_of(@entries, input)
 
-  rows: Rows = proof_only(rows_of(@entries))
-  first =
-    @matcher.first_match(input, @entries.size, rows, at => all_hold(@entries[at].conditions, input))
-  @entries[first else return :defer].verdict
+  @entries[@matcher.first_match(@entries, input) else return :defer].verdict
 }
 
 pub fn front_table<T: Owned + Copy + Equal>(list: RuleList<T>, capacity: Size) -> FrontTable<T> {

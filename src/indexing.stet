@@ -1,11 +1,17 @@
 // What the parts of an index share. They see a list as `rows`, which has each rule's conditions.
 
 import ./intervals { Intervals, add_ends, cuts_suit, has_ends }
-import ./rules { accepts }
+import ./rules { accepts, all_hold }
 import ./values { Values }
 
-// An index doesn't keep its rows. A search is given them only so that its claims can name them.
-pub type Rows = ProofOnly<List<List<Values>>>
+// A list's rule or a front table's entry.
+pub trait Row { row(self) -> [Values] }
+
+pub fn matches_at<R: Row>(items: [R], position: Size, input: [Int]) -> Bool {
+  claim result == is_match(rows_of(items), position, input)
+
+  all_hold(items[position].row(), input)
+}
 
 // Cuts a field's values wherever a range of one of these rules starts or ends.
 pub fn intervals_for(rows: [[Values]], positions: [u32], field: Size) -> Intervals {
@@ -29,6 +35,14 @@ pub fn intervals_for(rows: [[Values]], positions: [u32], field: Size) -> Interva
   }
 
   intervals
+}
+
+pub spec fn rows_of<R: Row>(items: [R]) -> [[Values]] {
+  opaque
+
+  claim result.size == items.size
+
+  items.map(item => item.row())
 }
 
 pub spec fn ascend(positions: [u32]) -> Bool {

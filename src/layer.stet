@@ -3,7 +3,7 @@
 
 import sorted/numbers { sort_ints }
 import ./filing { Filed, Filing, is_filed }
-import ./indexing { Rows, ascend, have_fields, is_match, takes }
+import ./indexing { Row, ascend, have_fields, is_match, matches_at, rows_of, takes }
 import ./intervals { Intervals, add_ends }
 import ./outline { Layout, Outline, outline_is_right }
 import ./values { Range, Values, covers }
@@ -172,27 +172,23 @@ inline fn file_ranges(edit entries: List<Filed>, item: u32, ranges: [Range], int
   }
 }
 
-// Returns the position of the first rule that matches, or `limit` if that's smaller. `matches`
-// tries the input on the rule at one position.
-pub inline fn Layer.first_match(
-  self,
-  input: [Int],
-  limit: Size,
-  _rows: Rows,
-  matches: fn(Size) -> Bool,
-) -> Size {
-  proved require @indexes(_rows) and have_fields(_rows, input.size)
-  proved require every position: Size {
-    if position < _rows.size { matches(position) == is_match(_rows, position, input) }
+// Returns the position of the first rule that matches, or `limit` if that's smaller.
+pub inline fn Layer.first_match<R: Row>(self, items: [R], input: [Int], limit: Size) -> Size {
+  spec rows = rows_of(items)
+  spec is_sound = @indexes(rows) and have_fields(rows, input.size)
+
+  claim if is_sound {
+    result == limit or (result < limit and is_match(rows, result, input))
   }
 
-  claim result == limit or (result < limit and is_match(_rows, result, input))
-  claim every position in 0..result { not (@has(position) and is_match(_rows, position, input)) }
+  claim if is_sound {
+    every position in 0..result { not (@has(position) and is_match(rows, position, input)) }
+  }
 
   candidates = @candidates.items_of(@intervals.find(input[@field]))
   prove every number, outline in @outlines {
-    if is_match(_rows, outline.position, input) {
-      takes(_rows, @field, outline.position, input[@field])
+    if is_sound and is_match(rows, outline.position, input) {
+      takes(rows, @field, outline.position, input[@field])
         and any candidate in candidates { candidate == number }
     }
   }
@@ -200,10 +196,10 @@ pub inline fn Layer.first_match(
   var first = limit
   keys = @layout.keys_of(input) else {
     for at, candidate in candidates {
-      invariant @is_first_among(candidates[..at], _rows, input, limit, first)
+      invariant if is_sound { @is_first_among(candidates[..at], rows, input, limit, first) }
 
       position = @outlines[candidate].position
-      if position < first and matches(position) { first = position }
+      if position < first and matches_at(items, position, input) { first = position }
     }
 
     return first
@@ -211,12 +207,15 @@ pub inline fn Layer.first_match(
 
   // Exact outlines take no branch, so their reads from memory can all be under way together.
   for at, candidate in candidates {
-    invariant @is_first_among(candidates[..at], _rows, input, limit, first)
+    invariant if is_sound { @is_first_among(candidates[..at], rows, input, limit, first) }
 
     outline = @outlines[candidate]
-    proof outline_is_right(@layout, outline, _rows[outline.position], keys, input)
+    proof if is_sound {
+      outline_is_right(@layout, outline, rows[outline.position], keys, input)
+    }
+
     var is_first = @layout.fits(outline, keys) & (outline.position < first)
-    if is_first & (not outline.is_exact) { is_first = matches(outline.position) }
+    if is_first & (not outline.is_exact) { is_first = matches_at(items, outline.position, input) }
     first = if is_first { outline.position } else { first }
   }
 

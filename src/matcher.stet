@@ -1,7 +1,7 @@
 // An index that finds an input's first match without trying each rule. It serves full lists and
 // front tables alike, and sees only their conditions.
 
-import ./indexing { Rows, ascend, have_fields, is_match }
+import ./indexing { Row, ascend, have_fields, is_match, matches_at, rows_of }
 import ./layer { Layer, layer_of }
 import ./outline { Layout }
 import ./sieve { Sieve, sieve_finds_first, sieve_size }
@@ -23,10 +23,10 @@ const layer_share = 4
 
 pub type Matcher = scan | one_field(Winners) | several_fields(List<Layer>, List<Sieve>)
 
-// `rows` has each rule's conditions.
-pub fn Matcher.new(rows: [[Values]]) -> Matcher {
-  claim result.indexes(rows)
+pub fn Matcher.new<R: Row>(items: [R]) -> Matcher {
+  claim result.indexes(rows_of(items))
 
+  rows = items.map(item => item.row())
   range_count = rows.sum(row => row.sum(condition => max(condition.ranges.size, 1)))
   if rows.size <= most_scanned_rules or range_count > most_indexed_ranges { return :scan }
   if rows[0].size == 1 { :one_field(Winners(rows)) } else { layers_and_sieves(rows) }
@@ -88,76 +88,59 @@ fn most_varied_first(sample: [[Values]]) -> List<Size> {
   fields.sorted_by(field => -varieties[field])
 }
 
-// `matches` tries the input on the rule at one position, of which there are `count`.
-pub inline fn Matcher.first_match(
-  self,
-  input: [Int],
-  count: Size,
-  rows: Rows,
-  matches: fn(Size) -> Bool,
-) -> Size? {
-  proved require @indexes(rows) and count == rows.size and have_fields(rows, input.size)
-  proved require every position: Size {
-    if position < count { matches(position) == is_match(rows, position, input) }
+// `items` are the ones that the index was made from.
+pub inline fn Matcher.first_match<R: Row>(self, items: [R], input: [Int]) -> Size? {
+  spec rows = rows_of(items)
+
+  claim if @indexes(rows) and have_fields(rows, input.size) {
+    is_first(rows, input, result else items.size)
   }
 
-  claim is_first(rows, input, result else count) and result != count
+  claim result != items.size
 
   var position: Size = 0
   match self {
     :scan => {
-      while position < count and not matches(position) {
+      while position < items.size and not matches_at(items, position, input) {
         invariant every earlier in 0..position { not is_match(rows, earlier, input) }
 
         position += 1
       }
     }
     :one_field(winners) => position = winners.first_match(input[0])
-    :several_fields(layers, sieves) =>
-      position = first_in(layers, sieves, input, count, rows, matches)
+    :several_fields(layers, sieves) => position = first_in(layers, sieves, items, input)
   }
 
-  if position < count { position } else { none }
+  if position < items.size { position } else { none }
 }
 
-simd fn first_in(
-  layers: [Layer],
-  sieves: [Sieve],
-  input: [Int],
-  count: Size,
-  rows: Rows,
-  matches: fn(Size) -> Bool,
-) -> Size {
-  proved require index_all(layers, sieves, rows)
-    and count == rows.size
-    and have_fields(rows, input.size)
-  proved require every position: Size {
-    if position < count { matches(position) == is_match(rows, position, input) }
-  }
+simd fn first_in<R: Row>(layers: [Layer], sieves: [Sieve], items: [R], input: [Int]) -> Size {
+  spec rows = rows_of(items)
+  spec is_sound = index_all(layers, sieves, rows) and have_fields(rows, input.size)
 
-  claim is_first(rows, input, result)
+  claim if is_sound { is_first(rows, input, result) }
 
-  var first = count
+  var first = items.size
   for at, layer in layers {
-    invariant first == count or is_match(rows, first, input)
+    invariant if is_sound { first == items.size or is_match(rows, first, input) }
     invariant every position in 0..first {
-      not (is_match(rows, position, input) and is_in_layers(layers[..at], position))
+      if is_sound and is_match(rows, position, input) { not is_in_layers(layers[..at], position) }
     }
 
-    first = layer.first_match(input, first, rows, matches)
+    first = layer.first_match(items, input, first)
   }
 
   for at, sieve in sieves {
-    invariant first == count or is_match(rows, first, input)
+    invariant if is_sound { first == items.size or is_match(rows, first, input) }
     invariant every position in 0..first {
-      if is_match(rows, position, input) { is_in_sieves(sieves[at..], position) }
+      if is_sound and is_match(rows, position, input) { is_in_sieves(sieves[at..], position) }
     }
 
     // Trying one sieve is quicker than waiting for the layers' answer, to see if it's needed.
     if at > 0 and sieve.positions[0] >= first { break }
     spec limit = first
     first = sieve.first_match(input, first)
-    proof sieve_finds_first(sieve, rows, input, limit, first)
+    proof if is_sound { sieve_finds_first(sieve, rows, input, limit, first) }
   }
 
   first

@@ -1,6 +1,6 @@
 // First-match rule lists, and what they cost to search.
 
-import ./indexing { Rows }
+import ./indexing { Row, rows_of }
 import ./matcher { Matcher }
 import ./values { Values }
 
@@ -13,6 +13,10 @@ pub data Rule<T: Owned + Copy + Equal> {
   outcome: T,
   hits: Count,
   cost: Count = 1,
+}
+
+Rule<T: Owned + Copy + Equal> is Row {
+  fn row(self) -> [Values] { @conditions }
 }
 
 pub fn Rule.matches(self, input: [Int]) -> Bool {
@@ -40,7 +44,7 @@ pub type RuleList<T: Owned + Copy + Equal> {
   claim every rule in @rules { rule.conditions.size == @field_count }
   claim @rules.sum(rule => rule.hits) <= Int.max_value()
   claim @rules.sum(rule => rule.cost) <= Int.max_value()
-  claim @matcher == matcher_of(@rules)
+  claim @matcher == Matcher.new(@rules)
   claim @matcher.indexes(rows_of(@rules))
 
 pub RuleList is Equal
@@ -75,18 +79,8 @@ pub fn RuleList.new(field_count: Size, take rules: List<Rule<T>>) -> RuleList<T>
   // No order costs more than the product of these totals, so every estimate is exact in an i128.
   if rules.sum(rule => i128(rule.hits)) > Int.max_value() { fail :hits_overflow }
   if rules.sum(rule => i128(rule.cost)) > Int.max_value() { fail :costs_overflow }
-  matcher = matcher_of(rules)
+  matcher = Matcher.new(rules)
   RuleList { field_count, rules, matcher }
-}
-
-fn matcher_of<T: Owned + Copy + Equal>(rules: [Rule<T>]) -> Matcher {
-  claim result.indexes(rows_of(rules))
-
-  Matcher.new(rules.map(rule => rule.conditions[..]))
-}
-
-spec fn rows_of<T: Owned + Copy + Equal>(rules: [Rule<T>]) -> List<List<Values>> {
-  rules.map(rule => rule.conditions)
 }
 
 // Returns the position of the first rule that matches, which is the one whose hit this input is.
@@ -97,8 +91,7 @@ pub fn RuleList.first_match(self, input: [Int]) -> Size? {
     every rule in @rules { not accepts(rule.conditions, input) }
   }
 
-  rows: Rows = proof_only(rows_of(@rules))
-  @matcher.first_match(input, @rules.size, rows, position => @rules[position].matches(input))
+  @matcher.first_match(@rules, input)
 }
 
 // Returns the outcome of the first rule that matches.
