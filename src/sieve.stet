@@ -5,7 +5,7 @@ import masks { bitmask_x16, first_set_bit }
 import ./column { Bits, Column, word_count }
 import ./indexing { ascend, have_fields, is_first_of, is_match, takes }
 import ./values { Values }
-import ./words { intersect, is_clear, is_in }
+import ./words { is_clear, is_in }
 
 pub const sieve_size = 64 * word_count
 
@@ -41,10 +41,20 @@ pub inline fn Sieve.first_match(self, input: [Int], limit: Size) -> Size {
       is_in(matching, bit) == all_have(@columns[..at], bit, input)
     }
 
-    intersect(edit matching, column.set_of(input[column.field]))
+    keep_only(edit matching, column.set_of(input[column.field]))
   }
 
   min(@positions[first_rule(matching) else return limit], limit)
+}
+
+// A loop over whole arrays is what gets the search a version for AVX-512.
+inline fn keep_only(edit set: Bits, other: [u64]) {
+  require other.size == word_count
+  claim every rule: Int {
+    is_in(set, rule) == (is_in(old set, rule) and is_in(other, rule))
+  }
+
+  for word in 0..word_count { set[word] &= other[word] }
 }
 
 inline fn first_rule(set: Bits) -> Size? {

@@ -53,15 +53,6 @@ pub inline fn unite(edit words: [u64], other: [u64]) {
   for at in 0..other.size { words[at] |= other[at] }
 }
 
-pub inline fn intersect(edit words: [u64], other: [u64]) {
-  require other.size == words.size
-  claim every rule: Int {
-    is_in(words, rule) == (is_in(old words, rule) and is_in(other, rule))
-  }
-
-  for at in 0..words.size { words[at] &= other[at] }
-}
-
 pub inline fn subtract(edit words: [u64], other: [u64]) {
   require other.size == words.size
   claim every rule: Int {
