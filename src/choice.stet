@@ -19,7 +19,7 @@ pub fn choose<T: Owned + Copy + Equal>(list: RuleList<T>, capacity: Size) -> Pla
   // Small rules can crowd out a much busier one that needs several guards, so try starting with it.
   var other = Plan(survey.families, capacity)
   for rule in copy survey.most_hits_first {
-    invariant other.shields(list.rules) and identical(survey.rules, list.rules)
+    invariant other.shields(list.rules) and survey.is_of(list.rules)
 
     if survey.try_add(edit other, rule) { break }
   }
@@ -34,11 +34,10 @@ pub fn answered_hits<T: Owned + Copy + Equal>(plan: Plan, list: RuleList<T>) -> 
 }
 
 fn fill_greedily<T: Owned + Copy + Equal>(edit plan: Plan, edit survey: Survey<T>) {
-  proved require plan.shields(survey.rules)
-  claim plan.shields(survey.rules) and identical(survey.rules, old survey.rules)
+  claim survey.has_list_of(old survey) and has_grown(plan, old plan, survey)
 
   loop {
-    invariant plan.shields(survey.rules) and identical(survey.rules, old survey.rules)
+    invariant survey.has_list_of(old survey) and has_grown(plan, old plan, survey)
 
     count_before = plan.answers.size
     add_best(edit plan, edit survey)
@@ -47,14 +46,17 @@ fn fill_greedily<T: Owned + Copy + Equal>(edit plan: Plan, edit survey: Survey<T
 }
 
 fn add_best<T: Owned + Copy + Equal>(edit plan: Plan, edit survey: Survey<T>) {
-  proved require plan.shields(survey.rules)
-  claim plan.shields(survey.rules) and identical(survey.rules, old survey.rules)
+  claim survey.has_list_of(old survey) and has_grown(plan, old plan, survey)
 
   var ranking = Ranking(plan, survey)
   room_to_leave = plan.room - max(plan.room / ranking_share, 1)
   while ranking.next(edit survey) is some(rule) {
-    invariant plan.shields(survey.rules) and identical(survey.rules, old survey.rules)
+    invariant survey.has_list_of(old survey) and has_grown(plan, old plan, survey)
 
     if survey.try_add(edit plan, rule) and plan.room <= room_to_leave { return }
   }
+}
+
+spec fn has_grown<T: Owned + Copy + Equal>(plan: Plan, before: Plan, survey: Survey<T>) -> Bool {
+  if survey.is_of(survey.rules) and before.shields(survey.rules) { plan.shields(survey.rules) }
 }

@@ -81,6 +81,8 @@ pub fn Conflicts.new<T: Owned + Copy + Equal>(list: RuleList<T>) -> Conflicts {
   :few(find_pairs(list) else return :many(Rivals(list)))
 }
 
+// Functions take this as a claim's condition, and not as a `proved require`. An
+// importer would have to prove that for its own outcome type, and can't if that holds a float.
 pub spec fn Conflicts.are_of<T: Owned + Copy + Equal>(self, rules: [Rule<T>]) -> Bool {
   match self {
     :few(pairs) => pairs.are_of(rules)
@@ -94,8 +96,7 @@ pub fn Conflicts.blockers_of<T: Owned + Copy + Equal>(
   rules: [Rule<T>],
   rule: Size,
 ) -> List<u32> {
-  proved require @are_of(rules)
-  claim lists_blockers(result, rules, rule)
+  claim if @are_of(rules) { lists_blockers(result, rules, rule) }
 
   match self {
     :few(pairs) => pairs.blockers.items_of(rule)
@@ -110,8 +111,6 @@ pub fn Conflicts.blocked_by<T: Owned + Copy + Equal>(
   rule: Size,
   end: Size,
 ) -> List<u32> {
-  proved require @are_of(rules)
-
   match self {
     :few(pairs) => pairs.blocked.items_of(rule).filter(other => other < end)
     :many(rivals) => list_of_rules(rivals.conflicts(rules, rule, end)).filter(other => other > rule)
@@ -119,9 +118,10 @@ pub fn Conflicts.blocked_by<T: Owned + Copy + Equal>(
 }
 
 fn Conflicts.blocker_set<T: Owned + Copy + Equal>(self, rules: [Rule<T>], rule: Size) -> BitSet {
-  proved require @are_of(rules)
-  claim every other: Int {
-    result.has(other) == (other < rule and conflict_at(rules, other, rule))
+  claim if @are_of(rules) {
+    every other: Int {
+      result.has(other) == (other < rule and conflict_at(rules, other, rule))
+    }
   }
 
   match self {

@@ -81,14 +81,13 @@ pub fn front_table<T: Owned + Copy + Equal>(list: RuleList<T>, capacity: Size) -
 }
 
 fn entries_of<T: Owned + Copy + Equal>(list: RuleList<T>, plan: Plan) -> List<Entry<T>> {
-  proved require plan.shields(list.rules)
-  claim is_shielded(result, list.rules)
+  claim if plan.shields(list.rules) { is_shielded(result, list.rules) }
 
   answers = plan.answers.sorted()
   guards = in_table_order(plan.guards)
   prove every at, position in answers {
     every blocker in 0..position {
-      if conflict_at(list.rules, blocker, position) {
+      if plan.shields(list.rules) and conflict_at(list.rules, blocker, position) {
         is_guarded(guards, blocker, position) or any done in 0..at { answers[done] == blocker }
       }
     }
@@ -96,11 +95,11 @@ fn entries_of<T: Owned + Copy + Equal>(list: RuleList<T>, plan: Plan) -> List<En
 
   var entries = List<Entry<T>>(), next: Size = 0
   for at, position in answers {
-    invariant is_shielded(entries, list.rules)
+    invariant if plan.shields(list.rules) { is_shielded(entries, list.rules) }
     invariant stand_for(entries, list.rules, answers[..at], guards[..next])
 
     while next < guards.size and guards[next].above <= position {
-      invariant is_shielded(entries, list.rules)
+      invariant if plan.shields(list.rules) { is_shielded(entries, list.rules) }
       invariant stand_for(entries, list.rules, answers[..at], guards[..next])
 
       add_guard(edit entries, list, guards[next].members)
@@ -133,12 +132,11 @@ fn add_answer<T: Owned + Copy + Equal>(
   rules: [Rule<T>],
   position: Size,
 ) {
-  proved require is_shielded(entries, rules)
-  proved require every blocker in 0..position {
-    if conflict_at(rules, blocker, position) { is_caught(entries, rules, blocker) }
+  spec is_ready = every blocker in 0..position {
+    if conflict_at(rules, blocker, position) { is_caught(old entries, rules, blocker) }
   }
 
-  claim is_shielded(entries, rules)
+  claim if is_ready and is_shielded(old entries, rules) { is_shielded(entries, rules) }
   claim every other: Int {
     if other == position or is_caught(old entries, rules, other) {
       is_caught(entries, rules, other)
@@ -159,8 +157,7 @@ fn add_guard<T: Owned + Copy + Equal>(
   list: RuleList<T>,
   members: [u32],
 ) {
-  proved require is_shielded(entries, list.rules)
-  claim is_shielded(entries, list.rules)
+  claim if is_shielded(old entries, list.rules) { is_shielded(entries, list.rules) }
   claim every rule: Int {
     if is_listed(members, rule) or is_caught(old entries, list.rules, rule) {
       is_caught(entries, list.rules, rule)

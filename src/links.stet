@@ -16,8 +16,9 @@ pub fn graph_of<T: Owned + Copy + Equal>(
   conflicts: Conflicts,
   most_links: Size,
 ) -> Graph? {
-  proved require conflicts.are_of(rules)
-  claim if result is some(graph) { bind(graph.links, rules, rules.size) }
+  claim if conflicts.are_of(rules) and result is some(graph) {
+    bind(graph.links, rules, rules.size)
+  }
 
   match conflicts {
     :many(rivals) => reduced_graph(rules, rivals, most_links)
@@ -26,12 +27,11 @@ pub fn graph_of<T: Owned + Copy + Equal>(
 }
 
 fn full_graph<T: Owned + Copy + Equal>(rules: [Rule<T>], pairs: Pairs, most_links: Size) -> Graph? {
-  proved require pairs.are_of(rules)
-  claim if result is some(graph) { bind(graph.links, rules, rules.size) }
+  claim if pairs.are_of(rules) and result is some(graph) { bind(graph.links, rules, rules.size) }
 
   var graph = Graph { node_count: rules.size }
   for rule in 0..rules.size {
-    invariant bind(graph.links, rules, rule)
+    invariant if pairs.are_of(rules) { bind(graph.links, rules, rule) }
 
     graph.link(pairs.blockers.items_of(rule), rule)
   }
@@ -44,14 +44,14 @@ fn reduced_graph<T: Owned + Copy + Equal>(
   rivals: Rivals,
   most_links: Size,
 ) -> Graph? {
-  proved require rivals.are_of(rules)
-  claim if result is some(graph) { bind(graph.links, rules, rules.size) }
+  claim if rivals.are_of(rules) and result is some(graph) { bind(graph.links, rules, rules.size) }
 
   var graph = Graph { node_count: rules.size }, junctions = Junctions()
   var ancestries = List<Ancestry>(), blocked = no_rules(rules.size)
   ancestries.reserve_exact(rules.size)
   for rule in 0..rules.size {
-    invariant bind(graph.links, rules, rule) and junctions.are_in(graph.links)
+    invariant if rivals.are_of(rules) { bind(graph.links, rules, rule) }
+    invariant junctions.are_in(graph.links)
     invariant ancestries.size == rule and bear_out(graph.links, ancestries)
 
     var parents = rivals.conflicts(rules, rule, rule)

@@ -63,8 +63,7 @@ pub fn Precedence.allows<T: Owned + Copy + Equal>(
   positions: [Size],
   list: RuleList<T>,
 ) -> Bool {
-  proved require @binds(list.rules)
-  claim if result {
+  claim if result and @binds(list.rules) {
     has_each_once(positions, list.rules.size) and keeps_conflicts_in_order(positions, list)
   }
 
@@ -76,7 +75,7 @@ pub fn Precedence.allows<T: Owned + Copy + Equal>(
 
   prove every later in 0..positions.size {
     every earlier in 0..later {
-      if is_allowed and positions[later] < positions[earlier] {
+      if is_allowed and @binds(list.rules) and positions[later] < positions[earlier] {
         not conflict_at(list.rules, positions[later], positions[earlier])
       }
     }

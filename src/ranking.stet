@@ -19,10 +19,9 @@ pub type Survey<T: Owned + Copy + Equal> {
   pub readonly families: Families,
   witnesses: Map<Size, List<u32>> = Map(),
 }
-  claim @conflicts.are_of(@rules)
 
 pub fn Survey.new(list: RuleList<T>) -> Survey<T> {
-  claim identical(result.rules, list.rules)
+  claim result.is_of(list.rules)
 
   var most_hits_first = List.filled_by(list.rules.size, rule => u32(rule))
   most_hits_first.retain(rule => list.rules[rule].hits > 0)
@@ -38,11 +37,19 @@ pub fn Survey.new(list: RuleList<T>) -> Survey<T> {
 fn Survey.blockers(self, rule: Size) -> List<u32> { @conflicts.blockers_of(@rules, rule) }
 
 pub fn Survey.try_add(edit self, edit plan: Plan, rule: Size) -> Bool {
-  proved require plan.shields(@rules)
-  claim plan.shields(@rules) and identical(@rules, old @rules)
+  claim @has_list_of(old self)
+  claim if @is_of(@rules) and (old plan).shields(@rules) { plan.shields(@rules) }
 
   blockers = @blockers(rule)
   plan.try_add(rule, blockers, edit @families)
+}
+
+pub spec fn Survey.is_of(self, rules: [Rule<T>]) -> Bool {
+  identical(@rules, rules) and @conflicts.are_of(rules)
+}
+
+pub spec fn Survey.has_list_of(self, other: Survey<T>) -> Bool {
+  identical(@rules, other.rules) and identical(@conflicts, other.conflicts)
 }
 
 // Until `is_exact`, the load's cost is only a lower bound.
@@ -118,7 +125,7 @@ fn Ranking.offer(edit self, rule: Size, hits: Int, growth: Int, is_exact: Bool) 
 
 // Returns the next best rule. The earlier one wins a tie.
 pub fn Ranking.next<T: Owned + Copy + Equal>(edit self, edit survey: Survey<T>) -> Size? {
-  claim identical(survey.rules, old survey.rules)
+  claim survey.has_list_of(old survey)
 
   loop {
     @admit_contenders(survey)

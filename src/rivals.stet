@@ -98,9 +98,12 @@ pub fn Rivals.conflicts<T: Owned + Copy + Equal>(
   position: Size,
   end: Size,
 ) -> List<u64> {
-  proved require @are_of(rules)
   claim every other: Int {
-    is_in(result, other) == (other < end and conflict_at(rules, other, position))
+    if is_in(result, other) { other < end }
+  }
+
+  claim if @are_of(rules) {
+    every other in 0..end { is_in(result, other) == conflict_at(rules, other, position) }
   }
 
   rule = rules[position]
@@ -126,31 +129,46 @@ fn keep_overlapping<T: Owned + Copy + Equal>(
   edit found: [u64],
   _rules: [Rule<T>],
 ) {
-  proved require are_of_fields(fields, _rules) and conditions.size == fields.size
-  proved require every other: Int {
-    if is_in(found, other) {
-      other < _rules.size and are_possible(_rules[other].conditions)
+  spec is_sound = are_of_fields(fields, _rules)
+    and conditions.size == fields.size
+    and every other: Int {
+      if is_in(old found, other) {
+        other < _rules.size and are_possible(_rules[other].conditions)
+      }
     }
-  }
 
   claim every other: Int {
-    is_in(found, other)
-      == (is_in(old found, other) and meet_in_each_field(_rules[other].conditions, conditions))
+    if is_in(found, other) { is_in(old found, other) }
+  }
+
+  claim if is_sound {
+    every other: Int {
+      is_in(found, other)
+        == (is_in(old found, other) and meet_in_each_field(_rules[other].conditions, conditions))
+    }
   }
 
   var scratch = no_rules(64 * found.size)
   for field, condition in conditions {
     invariant is_clear(scratch)
     invariant every other: Int {
-      is_in(found, other)
-        == (is_in(old found, other) and every done in 0..field {
-          meet(_rules[other].conditions[done].ranges, conditions[done].ranges)
-        })
+      if is_in(found, other) { is_in(old found, other) }
+    }
+
+    invariant if is_sound {
+      every other: Int {
+        is_in(found, other)
+          == (is_in(old found, other) and every done in 0..field {
+            meet(_rules[other].conditions[done].ranges, conditions[done].ranges)
+          })
+      }
     }
 
     if condition.is_anything() {
       prove every other in _rules {
-        if are_possible(other.conditions) { meet(other.conditions[field].ranges, condition.ranges) }
+        if is_sound and are_possible(other.conditions) {
+          meet(other.conditions[field].ranges, condition.ranges)
+        }
       } by {
         prove condition.holds(other.conditions[field].ranges[0].low)
       }
