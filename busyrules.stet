@@ -56,5 +56,13 @@ pub fn front_table<T: Owned + Copy + Equal>(list: RuleList<T>, capacity: Size) -
     }
   }
 
+  // A table is worth at least as much as the busiest rule that needs no guard.
+  claim result.answered_hits == front.hits_in(result.entries, list.rules)
+  claim every position, rule in list.rules {
+    if capacity > 0 and conflicts.is_unblocked(list.rules, position) {
+      result.answered_hits >= rule.hits
+    }
+  }
+
   front.front_table(list, capacity)
 }

@@ -1,9 +1,10 @@
 // Chooses the rules for a front table. This is a knapsack problem whose items share their costs, so
 // the choice is greedy, by hits per entry.
 
+import ./conflicts { is_unblocked }
 import ./plan { Plan }
-import ./ranking { Ranking, Survey }
-import ./rules { Count, RuleList }
+import ./ranking { Ranking, Survey, are_by_hits }
+import ./rules { Count, Rule, RuleList, hits_at }
 
 // Adding a rule changes what others cost, as they may share its guards. They're ranked again after
 // each part in this many of the room that's left.
@@ -11,25 +12,48 @@ const ranking_share = 4
 
 pub fn choose<T: Owned + Copy + Equal>(list: RuleList<T>, capacity: Size) -> Plan {
   claim result.shields(list.rules)
+  claim capacity == 0 or beats_unblocked(hits_of(result.answers, list.rules), list.rules)
 
   var survey = Survey<T>.new(list), greedy = Plan(survey.families, capacity)
   if capacity == 0 { return greedy }
   fill_greedily(edit greedy, edit survey)
 
   // Small rules can crowd out a much busier one that needs several guards, so try starting with it.
-  var other = Plan(survey.families, capacity)
-  for rule in copy survey.most_hits_first {
-    invariant other.shields(list.rules) and survey.is_of(list.rules)
-
-    if survey.try_add(edit other, rule) { break }
-  }
-
+  var other = with_busiest(edit survey, capacity)
   if other.answers.all(busiest => greedy.has(busiest)) { return greedy }
   fill_greedily(edit other, edit survey)
   if answered_hits(other, list) > answered_hits(greedy, list) { other } else { greedy }
 }
 
+// Returns a plan of just the busiest rule that fits.
+fn with_busiest<T: Owned + Copy + Equal>(edit survey: Survey<T>, capacity: Size) -> Plan {
+  spec rules = old survey.rules
+  spec is_sound = (old survey).is_of(rules) and are_by_hits(old survey.most_hits_first, rules)
+
+  claim survey.has_list_of(old survey)
+  claim if is_sound { result.shields(rules) }
+  claim every position, rule in rules {
+    if is_sound and capacity > 0 and rule.hits > 0 and is_unblocked(rules, position) {
+      any busiest in result.answers { hits_at(rules, busiest) >= rule.hits }
+    }
+  }
+
+  var plan = Plan(survey.families, capacity)
+  for at, rule in copy survey.most_hits_first {
+    invariant survey.has_list_of(old survey) and plan.answers == [] and plan.room == capacity
+    invariant every done in 0..at {
+      not (is_sound and capacity > 0 and is_unblocked(rules, survey.most_hits_first[done]))
+    }
+
+    if survey.try_add(edit plan, rule) { break }
+  }
+
+  plan
+}
+
 pub fn answered_hits<T: Owned + Copy + Equal>(plan: Plan, list: RuleList<T>) -> Count {
+  claim result == hits_of(plan.answers, list.rules)
+
   plan.answers.sum(rule => list.rules[rule].hits)
 }
 
@@ -58,5 +82,21 @@ fn add_best<T: Owned + Copy + Equal>(edit plan: Plan, edit survey: Survey<T>) {
 }
 
 spec fn has_grown<T: Owned + Copy + Equal>(plan: Plan, before: Plan, survey: Survey<T>) -> Bool {
-  if survey.is_of(survey.rules) and before.shields(survey.rules) { plan.shields(survey.rules) }
+  (every rule in before.answers { plan.answers.has(rule) })
+    and if survey.is_of(survey.rules) and before.shields(survey.rules) {
+      plan.shields(survey.rules)
+    }
+}
+
+pub spec fn hits_of<T: Owned + Copy + Equal>(positions: [Size], rules: [Rule<T>]) -> Int {
+  claim result >= 0 and every position in positions { hits_at(rules, position) <= result }
+
+  positions.sum(position => hits_at(rules, position))
+}
+
+// No rule that needs no guard has more hits than this.
+pub spec fn beats_unblocked<T: Owned + Copy + Equal>(hits: Int, rules: [Rule<T>]) -> Bool {
+  every position, rule in rules {
+    if is_unblocked(rules, position) { rule.hits <= hits }
+  }
 }

@@ -30,6 +30,11 @@ pub spec fn conflict_at<T: Owned + Copy + Equal>(rules: [Rule<T>], a: Int, b: In
   0 <= a < rules.size and 0 <= b < rules.size and conflict(rules[a], rules[b])
 }
 
+// No earlier rule conflicts with this one.
+pub spec fn is_unblocked<T: Owned + Copy + Equal>(rules: [Rule<T>], rule: Int) -> Bool {
+  every earlier in 0..rule { not conflict_at(rules, earlier, rule) }
+}
+
 pub spec fn lists_blockers<T: Owned + Copy + Equal>(
   blockers: [u32],
   rules: [Rule<T>],

@@ -90,6 +90,8 @@ pub fn Families.limit(self) -> Size { @is_seen.size }
 
 // Returns the last wanted rule of each family, from the end backward.
 pub fn Families.last_of_each(edit self, rules: [u32], is_wanted: fn(u32) -> Bool) -> List<u32> {
+  claim result.size <= rules.size
+
   var lasts = List<u32>()
   for rule in reverse rules {
     if not @is_seen[@numbers[rule]] and is_wanted(rule) {

@@ -1,12 +1,12 @@
 // A small table of busy rules, to try before the full list.
 
-import ./choice { answered_hits, choose }
+import ./choice { answered_hits, beats_unblocked, choose, hits_of }
 import ./conflicts { conflict, conflict_at, overlap }
 import ./indexing { Row, rows_of }
 import ./matcher { Matcher }
 import ./plain/front as plain
 import ./plan { Guard, Plan, is_guarded }
-import ./rules { Count, Rule, RuleList, accepts, all_hold, outcome_of, takes }
+import ./rules { Count, Rule, RuleList, accepts, all_hold, hits_at, outcome_of, takes }
 import ./values { Range, Values, covers }
 import ./words { is_listed }
 
@@ -46,6 +46,7 @@ internal fn FrontTable.new(
 ) -> FrontTable<T> {
   require entries.all(entry => entry.conditions.size == field_count)
   claim result.field_count == field_count and identical(result.entries, old entries)
+  claim result.answered_hits == answered_hits
 
   matcher = Matcher.new(entries)
   FrontTable { field_count, entries, answered_hits, matcher }
@@ -62,6 +63,8 @@ pub fn front_table<T: Owned + Copy + Equal>(list: RuleList<T>, capacity: Size) -
   claim result.field_count == list.field_count
   claim result.entries.size <= capacity
   claim is_shielded(result.entries, list.rules)
+  claim result.answered_hits == hits_in(result.entries, list.rules)
+  claim capacity == 0 or beats_unblocked(result.answered_hits, list.rules)
   claim every input: List<Int> {
     if verdict_of(result.entries, input) is :answer(outcome) {
       outcome_of(list.rules, input) == outcome
@@ -82,6 +85,7 @@ pub fn front_table<T: Owned + Copy + Equal>(list: RuleList<T>, capacity: Size) -
 
 fn entries_of<T: Owned + Copy + Equal>(list: RuleList<T>, plan: Plan) -> List<Entry<T>> {
   claim if plan.shields(list.rules) { is_shielded(result, list.rules) }
+  claim hits_in(result, list.rules) == hits_of(plan.answers, list.rules)
 
   answers = plan.answers.sorted()
   guards = in_table_order(plan.guards)
@@ -97,10 +101,12 @@ fn entries_of<T: Owned + Copy + Equal>(list: RuleList<T>, plan: Plan) -> List<En
   for at, position in answers {
     invariant if plan.shields(list.rules) { is_shielded(entries, list.rules) }
     invariant stand_for(entries, list.rules, answers[..at], guards[..next])
+    invariant hits_in(entries, list.rules) == hits_of(answers[..at], list.rules)
 
     while next < guards.size and guards[next].above <= position {
       invariant if plan.shields(list.rules) { is_shielded(entries, list.rules) }
       invariant stand_for(entries, list.rules, answers[..at], guards[..next])
+      invariant hits_in(entries, list.rules) == hits_of(answers[..at], list.rules)
 
       add_guard(edit entries, list, guards[next].members)
       next += 1
@@ -137,6 +143,7 @@ fn add_answer<T: Owned + Copy + Equal>(
   }
 
   claim if is_ready and is_shielded(old entries, rules) { is_shielded(entries, rules) }
+  claim hits_in(entries, rules) == hits_in(old entries, rules) + hits_at(rules, position)
   claim every other: Int {
     if other == position or is_caught(old entries, rules, other) {
       is_caught(entries, rules, other)
@@ -158,6 +165,7 @@ fn add_guard<T: Owned + Copy + Equal>(
   members: [u32],
 ) {
   claim if is_shielded(old entries, list.rules) { is_shielded(entries, list.rules) }
+  claim hits_in(entries, list.rules) == hits_in(old entries, list.rules)
   claim every rule: Int {
     if is_listed(members, rule) or is_caught(old entries, list.rules, rule) {
       is_caught(entries, list.rules, rule)
@@ -207,6 +215,17 @@ fn merged_values<T: Owned + Copy + Equal>(
 pub spec fn verdict_of<T: Owned + Copy + Equal>(entries: [Entry<T>], input: [Int]) -> Verdict<T> {
   first = entries.find_where(entry => accepts(entry.conditions, input)) else return :defer
   entries[first].verdict
+}
+
+// The hits of the rules that these entries answer for.
+pub spec fn hits_in<T: Owned + Copy + Equal>(entries: [Entry<T>], rules: [Rule<T>]) -> Int {
+  entries.sum(
+    entry => if entry.verdict is :answer(_) and entry.positions.first() is some(position) {
+      hits_at(rules, position)
+    } else {
+      0
+    }
+  )
 }
 
 pub spec fn is_wider(wide: [Values], narrow: [Values]) -> Bool {

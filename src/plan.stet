@@ -30,7 +30,7 @@ pub type Plan {
   claim are_members(@standings, @guards)
 
 pub fn Plan.new(families: Families, capacity: Size) -> Plan {
-  claim result.answers == []
+  claim result.answers == [] and result.room == capacity
 
   Plan {
     room: capacity,
@@ -39,7 +39,11 @@ pub fn Plan.new(families: Families, capacity: Size) -> Plan {
   }
 }
 
-pub fn Plan.has(self, rule: Size) -> Bool { @standings[rule] is :answered }
+pub fn Plan.has(self, rule: Size) -> Bool {
+  claim if result { @answers.has(rule) }
+
+  @standings[rule] is :answered
+}
 
 // Returns the numbers of a family's guards, oldest first.
 pub fn Plan.guards_of(self, family: u32) -> [u32] { @guard_lists[@list_numbers[family]] }
@@ -69,6 +73,8 @@ pub fn Plan.last_blockers(self, blockers: [u32], edit families: Families) -> Lis
 // Returns how much the table would grow with this rule and its guards. That's 0 or less if they
 // replace enough of the guards that are there. `lasts` comes from `last_blockers`.
 pub fn Plan.growth(self, rule: Size, blockers: [u32], lasts: [u32], families: Families) -> Int {
+  claim result <= 1 + lasts.size
+
   opened = lasts.count(last => @guard_between(families.numbers[last], last, rule) is none)
 
   // A guard is replaced if it's relieved of all its members, which tend to come in runs.
@@ -101,6 +107,8 @@ fn Plan.relieved_by(self, rule: Size, blockers: [u32]) -> List<(u32, u32)> {
 pub fn Plan.try_add(edit self, rule: Size, blockers: [u32], edit families: Families) -> Bool {
   require not @has(rule)
   claim @answers == if result { old @answers + [rule] } else { old @answers }
+  claim if blockers.size < old @room { result }
+  claim result or @room == old @room
   claim @catches_all_of(old self)
   claim if result {
     every blocker in blockers { @catches(blocker, rule) }

@@ -2,11 +2,12 @@
 // so a rule waits in the queue with the least that it could cost, and its blockers are only looked
 // up if it comes first even so.
 
-import ./conflicts { Conflicts }
+import ./conflicts { Conflicts, is_unblocked }
 import ./families { Families }
 import ./load { Load, is_busier }
 import ./plan { Plan }
-import ./rules { Rule, RuleList }
+import ./rules { Rule, RuleList, hits_at }
+import ./words { is_listed }
 
 const most_witnesses = 32
 
@@ -21,17 +22,29 @@ pub type Survey<T: Owned + Copy + Equal> {
 }
 
 pub fn Survey.new(list: RuleList<T>) -> Survey<T> {
-  claim result.is_of(list.rules)
+  claim result.is_of(list.rules) and are_by_hits(result.most_hits_first, list.rules)
 
-  var most_hits_first = List.filled_by(list.rules.size, rule => u32(rule))
-  most_hits_first.retain(rule => list.rules[rule].hits > 0)
-  most_hits_first.sort_by_int(rule => -list.rules[rule].hits)
   Survey {
     rules: list.rules,
-    most_hits_first,
+    most_hits_first: by_hits(list.rules),
     conflicts: Conflicts.new(list),
     families: Families(list),
   }
+}
+
+fn by_hits<T: Owned + Copy + Equal>(rules: [Rule<T>]) -> List<u32> {
+  claim are_by_hits(result, rules)
+
+  var busy = List<u32>()
+  for position, rule in rules {
+    invariant every listed in busy { listed < position }
+    invariant every done in 0..position { rules[done].hits == 0 or is_listed(busy, done) }
+
+    if rule.hits > 0 { busy.push(u32(position)) }
+  }
+
+  busy.sort_by_int(rule => -rules[rule].hits)
+  busy
 }
 
 fn Survey.blockers(self, rule: Size) -> List<u32> { @conflicts.blockers_of(@rules, rule) }
@@ -39,8 +52,12 @@ fn Survey.blockers(self, rule: Size) -> List<u32> { @conflicts.blockers_of(@rule
 pub fn Survey.try_add(edit self, edit plan: Plan, rule: Size) -> Bool {
   claim @has_list_of(old self)
   claim if @is_of(@rules) and (old plan).shields(@rules) { plan.shields(@rules) }
+  claim plan.answers == if result { old plan.answers + [rule] } else { old plan.answers }
+  claim if @is_of(@rules) and is_unblocked(@rules, rule) and old plan.room > 0 { result }
+  claim result or plan.room == old plan.room
 
   blockers = @blockers(rule)
+  prove blockers.size == 0 or is_listed(blockers, blockers[0])
   plan.try_add(rule, blockers, edit @families)
 }
 
@@ -49,7 +66,17 @@ pub spec fn Survey.is_of(self, rules: [Rule<T>]) -> Bool {
 }
 
 pub spec fn Survey.has_list_of(self, other: Survey<T>) -> Bool {
-  identical(@rules, other.rules) and identical(@conflicts, other.conflicts)
+  identical(@rules, other.rules)
+    and identical(@conflicts, other.conflicts)
+    and @most_hits_first == other.most_hits_first
+}
+
+// These are all the rules that have any hits, from the most to the fewest.
+pub spec fn are_by_hits<T: Owned + Copy + Equal>(busy: [u32], rules: [Rule<T>]) -> Bool {
+  (every position, rule in rules { rule.hits == 0 or is_listed(busy, position) })
+    and every later in 0..busy.size {
+      every earlier in 0..later { hits_at(rules, busy[earlier]) >= hits_at(rules, busy[later]) }
+    }
 }
 
 // Until `is_exact`, the load's cost is only a lower bound.

@@ -160,6 +160,10 @@ pub spec fn outcome_of<T: Owned + Copy + Equal>(rules: [Rule<T>], input: [Int]) 
   rules[try rules.find_where(rule => accepts(rule.conditions, input))].outcome
 }
 
+pub spec fn hits_at<T: Owned + Copy + Equal>(rules: [Rule<T>], position: Int) -> Int {
+  if 0 <= position < rules.size { rules[position].hits } else { 0 }
+}
+
 pub spec fn cost_of<T: Owned + Copy + Equal>(rules: [Rule<T>]) -> Int {
   last = rules.last() else return 0
   cost_of(rules[..rules.size - 1]) + last.hits * rules.sum(checked => checked.cost)
