@@ -5,7 +5,7 @@ import random { Rng }
 import ./rules { Rule, RuleList }
 import ./values { Range, Values }
 
-type Style = prefixes | points | narrow | wide | scattered | extremes
+type Style = prefixes | points | narrow | wide | scattered | extremes | key_edges
 type Counts = falling | tied | sparse | equal | huge
 
 data Field { style: Style, any_share: F64 }
@@ -18,6 +18,20 @@ const extremes: List<Int> = [
   1,
   Int.max_value() - 1,
   Int.max_value(),
+]
+
+// An outline holds values in 32 bits. These are at the ends and the middle of that range.
+pub const key_edges: List<Int> = [
+  -2,
+  -1,
+  0,
+  1,
+  0x7fff_ffff,
+  0x8000_0000,
+  0xffff_fffe,
+  0xffff_ffff,
+  1 << 32,
+  (1 << 32) + 1,
 ]
 
 fn pick<T: Copy>(choices: [T], edit rng: Rng) -> T { choices[rng.below(choices.size)] }
@@ -55,6 +69,7 @@ fn condition_of(field: Field, count: Size, edit rng: Rng) -> Values {
     :wide => Values.of_ranges([range_of(rng.below(10_000), rng.below(10_000))])
     :scattered => Values.one_of(List.filled_by(rng.below(8), _ => rng.below(8 * count)))
     :extremes => Values.of_ranges([range_of(pick(extremes, edit rng), pick(extremes, edit rng))])
+    :key_edges => Values.one_of(List.filled_by(1 + rng.below(3), _ => pick(key_edges, edit rng)))
   }
 }
 
