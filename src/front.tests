@@ -65,3 +65,9 @@ test "the table is the one that the plain code builds" (seed: u32, count: u8, ca
   list = varied_list(seed, count / 2)
   expect front_table(list, capacity / 4) == plain.front_table(list, capacity / 4)
 }
+
+test "so is the table of a longer list" (seed: u32, capacity: u8) {
+  set_time_limit(120s)
+  list = varied_list(seed, 128 + seed % 200)
+  expect front_table(list, capacity) == plain.front_table(list, capacity)
+}

@@ -1,7 +1,7 @@
 import ./plain/conflicts as plain_conflicts { find_blockers }
 import ./plain/precedence as plain
 import ./samples { span, spans }
-import ./varied { grid_list, varied_list }
+import ./varied { blocklist_above_rivals, grid_list, varied_list }
 
 fn binds_as_plain(list: RuleList<Int>, links_per_rule: Size, direction: Direction) -> Bool {
   model = plain.Precedence(find_blockers(list))
@@ -58,4 +58,12 @@ test "an order is refused if it swaps a conflict that's known only through junct
   expect precedence.allows(positions, list)
   positions.swap(599, 600)
   expect not precedence.allows(positions, list)
+}
+
+test "a rule under a long blocklist is still bound to its other blockers" {
+  var marks = List<u64>()
+  Precedence.new(blocklist_above_rivals(1200)).mark_bound([903], :forward, edit marks)
+  for rule in 0..1200 {
+    expect (marks[rule] == 1) == (rule < 600 or 900 <= rule <= 903)
+  }
 }

@@ -1,49 +1,13 @@
 // Times the package on long lists of several shapes, and checks its answers on sample inputs. Its
 // optional argument is the number of rules.
 
-import busyrules { Rule, RuleList, Values, find_blockers, front_table, reorder }
+import busyrules { find_blockers, front_table, reorder }
 import random
-
-// - firewall: hosts and ports of mixed widths
-// - disjoint: no rule overlaps another
-// - chain: each rule conflicts with the one before it
-// - grid: each rule in the first half blocks every rule in the second
-// - dense: wide ranges, of which nearly half overlap
-type Shape = firewall | disjoint | chain | grid | dense
-
-fn rule_of(shape: Shape, n: Int, count: Int, edit rng: random.Rng) -> Rule<Int> {
-  (x, y, outcome) = match shape {
-    :firewall => (block(24, edit rng), block(16, edit rng), rng.below(2))
-    :disjoint => (Values.anything(), Values.exactly(n), n)
-    :chain => (Values.between(n, n + 1), Values.between(n, n + 1), n)
-    :grid if n < count / 2 => (Values.exactly(2 * n), Values.between(0, count), 0)
-    :grid => (Values.between(0, count), Values.exactly(n), 1)
-    :dense => (wide_range(edit rng), wide_range(edit rng), rng.below(4))
-  }
-
-  Rule {
-    conditions: [x, y],
-    outcome,
-    hits: 1_000_000_000 / (1 + rng.below(count)),
-    cost: 1 + rng.below(4),
-  }
-}
-
-// The numbers of this many bits that have some prefix.
-fn block(bits: Int, edit rng: random.Rng) -> Values {
-  width = 1 << rng.below(bits + 1)
-  low = rng.below(1 << bits) / width * width
-  Values.between(low, low + width - 1)
-}
-
-fn wide_range(edit rng: random.Rng) -> Values {
-  (a, b) = (rng.below(1_000_000), rng.below(1_000_000))
-  Values.between(min(a, b), max(a, b))
-}
+import /bench/shapes { Shape, list_of }
 
 fn measure(shape: Shape, count: Size) {
   var rng = random.new(1)
-  list = RuleList<Int>.new(2, List.filled_by(count, n => rule_of(shape, n, count, edit rng)))
+  list = list_of(shape, count, edit rng)
 
   start = Clock.monotonic()
   conflict_count = find_blockers(list).sum(blockers => blockers.count())
