@@ -25,3 +25,9 @@ test "the blockers are those that comparing every pair finds" (seed: u32, count:
   expect find_blockers(list).map(set => set.list())
     == plain.find_blockers(list).map(set => set.list())
 }
+
+test "a condition with a gap doesn't overlap the rules in it, even if it reaches both ends" {
+  gapped = Values.one_of([Int.min_value(), Int.max_value()])
+  list = spans([span(5, 5, :deny), Rule { ..span(0, 0, :allow), conditions: [gapped] }])
+  expect Rivals(list).conflicts(list.rules, 1, 1) == [0]
+}

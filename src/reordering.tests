@@ -70,6 +70,22 @@ test "rules that don't conflict are sorted by hits per cost" (sketches: List<Ske
   }
 }
 
+test "a list comes back cheaper if swapping two neighbors would be" (sketches: List<Sketch>) {
+  // Each list is one swap away from a good order, so there's little else to find.
+  tuned = reorder(list_of(sketches)).positions.map(position => sketches[position])
+  for at in 1..min(tuned.size, 12) {
+    (busy, quiet) = (tuned[at - 1], tuned[at])
+    if model_conflict(busy, quiet) or Int(busy.hits) * quiet.cost <= Int(quiet.hits) * busy.cost {
+      continue
+    }
+
+    var swapped = copy tuned
+    swapped.swap(at - 1, at)
+    list = list_of(swapped)
+    expect reorder(list).list.estimated_cost() < list.estimated_cost()
+  }
+}
+
 // What a search for this input really costs.
 fn cost_to_decide(sketches: [Sketch], input: [Int]) -> Int {
   var cost = 0
