@@ -50,7 +50,6 @@ inline fn ancestors_of(rules: [u64], ancestries: [Ancestry], blocked: [u64]) -> 
     var left = rules[at] & blocked[at] & ~ancestors[at]
     spec var end = 64
     while left != 0 {
-      invariant 0 <= end <= 64 and ancestors.size == rules.size
       invariant are_brought_in(ancestors, rules, 64 * at + end, ancestries)
       invariant every bit in 0..64 {
         if has_bit(left, bit) {

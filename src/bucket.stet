@@ -92,7 +92,6 @@ pub inline fn Bucket.add_overlapping(self, ranges: [Range], edit rules: [u64]) {
     }
   } else {
     unite(edit rules, @filling[..rules.size])
-    proof first_words(@filling, rules.size)
     inside = ranges[..ranges.partition_point(range => range.low <= @values.high)]
     @add_pieces(inside, edit rules)
     prove every rule in 0..64 * rules.size {
@@ -134,7 +133,6 @@ inline fn Bucket.add_pack(self, number: Size, ranges: [Range], edit rules: [u64]
   (low, high) = (ranges[0].low, ranges[ranges.size - 1].high)
   var near = u64(bitmask_x16(lane => (lanes.lows[lane] <= high) & (low <= lanes.highs[lane])))
   while near != 0 {
-    invariant every lane in 16..64 { not has_bit(near, lane) }
     invariant every rule in 0..64 * rules.size {
       is_in(rules, rule)
         == (is_in(old rules, rule) or any at in 16 * number..16 * number + 16 {

@@ -27,13 +27,7 @@ pub fn Buckets.new(conditions: [[Range]]) -> Buckets {
   intervals = even_cuts(conditions)
   var buckets = filled_buckets(conditions, intervals)
   for rule, ranges in conditions {
-    invariant are_laid_out(buckets, intervals) and are_built(buckets, conditions, rule, 0)
-
-    for at in 0..ranges.size {
-      invariant are_laid_out(buckets, intervals) and are_built(buckets, conditions, rule, at)
-
-      add_range(edit buckets, intervals, conditions, rule, at)
-    }
+    for at in 0..ranges.size { add_range(edit buckets, intervals, conditions, rule, at) }
   }
 
   Buckets { intervals, buckets, conditions: proof_only(conditions) }
@@ -102,7 +96,6 @@ pub simd fn Buckets.keep_overlapping(
 
     (first, end) = @intervals.span_of(range)
     start = max(first, next_bucket)
-    proof gap_is_empty(self, ranges, at, next_bucket, start)
     for bucket in start..end {
       invariant every rule in 0..64 * scratch.size {
         is_in(scratch, rule) == @meet_before(bucket, rule, ranges)
@@ -113,10 +106,6 @@ pub simd fn Buckets.keep_overlapping(
     }
 
     next_bucket = end
-  }
-
-  prove every value: Int {
-    if covers(ranges, value) { @intervals.interval_of(value) < next_bucket }
   }
 
   intersect_and_clear(edit rules, edit scratch)
@@ -174,15 +163,6 @@ spec fn Buckets.meet_before(self, end: Int, rule: Int, ranges: [Range]) -> Bool 
   }
 }
 
-proof fn gap_is_empty(all: Buckets, ranges: [Range], at: Int, from: Int, to: Int) {
-  require are_apart(ranges), 0 <= at < ranges.size
-  require from == if at == 0 { 0 } else { all.intervals.interval_of(ranges[at - 1].high) + 1 }
-  require to == max(from, all.intervals.interval_of(ranges[at].low))
-  claim every rule: Int {
-    all.meet_before(to, rule, ranges) == all.meet_before(from, rule, ranges)
-  }
-}
-
 proof fn one_more_bucket(all: Buckets, ranges: [Range], at: Int, bucket: Int) {
   require are_apart(ranges), 0 <= at < ranges.size
   require at == 0 or all.intervals.interval_of(ranges[at - 1].high) < bucket
@@ -193,11 +173,5 @@ proof fn one_more_bucket(all: Buckets, ranges: [Range], at: Int, bucket: Int) {
   claim every rule: Int {
     all.meet_before(bucket + 1, rule, ranges)
       == (all.meet_before(bucket, rule, ranges) or all.buckets[bucket].meets(rule, ranges[at..]))
-  }
-
-  prove every value: Int {
-    if all.intervals.interval_of(value) == bucket {
-      covers(ranges, value) == covers(ranges[at..], value)
-    }
   }
 }

@@ -61,8 +61,6 @@ fn fill_greedily<T: Owned + Copy + Equal>(edit plan: Plan, edit survey: Survey<T
   claim survey.has_list_of(old survey) and has_grown(plan, old plan, survey)
 
   loop {
-    invariant survey.has_list_of(old survey) and has_grown(plan, old plan, survey)
-
     count_before = plan.answers.size
     add_best(edit plan, edit survey)
     if plan.answers.size == count_before { return }
@@ -75,8 +73,6 @@ fn add_best<T: Owned + Copy + Equal>(edit plan: Plan, edit survey: Survey<T>) {
   var ranking = Ranking(plan, survey)
   room_to_leave = plan.room - max(plan.room / ranking_share, 1)
   while ranking.next(edit survey) is some(rule) {
-    invariant survey.has_list_of(old survey) and has_grown(plan, old plan, survey)
-
     if survey.try_add(edit plan, rule) and plan.room <= room_to_leave { return }
   }
 }

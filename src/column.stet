@@ -54,8 +54,6 @@ fn sets_of(conditions: [[Range]], intervals: Intervals) -> (List<u32>, List<Bits
     }
 
     while next < changes.size and changes[next] < (interval + 1) * bit_count {
-      invariant next <= changes.size
-        and every at in 0..next { changes[at] < (interval + 1) * bit_count }
       invariant every bit, ranges in conditions {
         is_in(set, bit) == intervals.touch(ranges, interval)
           or any at in next..changes.size { changes[at] == interval * bit_count + bit }
@@ -105,13 +103,7 @@ inline fn add_changes(edit changes: List<Int>, bit: Size, ranges: [Range], inter
   claim every change in old changes { changes.has(change) }
   claim has_changes(changes, bit, ranges, intervals)
 
-  for at, range in ranges {
-    invariant every change in old changes { changes.has(change) }
-    invariant every done in ranges[..at] {
-      has_change(changes, intervals.interval_of(done.low), bit)
-        and has_change(changes, intervals.interval_of(done.high) + 1, bit)
-    }
-
+  for range in ranges {
     (first, end) = intervals.span_of(range)
     changes.push(first * bit_count + bit)
     changes.push(end * bit_count + bit)

@@ -16,7 +16,6 @@ pub fn Filing.new(entries: [Filed], key_count: Size) -> Filing {
   starts = starts_of(entries, key_count)
   var cursors = copy starts[..key_count], items = List.filled(entries.size, u32(0))
   for at, entry in entries {
-    invariant cursors.size == key_count and items.size == entries.size
     invariant every key in 0..key_count {
       starts[key] <= cursors[key]
         and cursors[key] + count_under(entries[at..], key) == starts[key + 1]
@@ -26,10 +25,6 @@ pub fn Filing.new(entries: [Filed], key_count: Size) -> Filing {
       every item: Int {
         is_between(items, starts[key], cursors[key], item) == is_filed(entries[..at], key, item)
       }
-    }
-
-    prove every key in 0..key_count {
-      count_under(entries[at..], key) == count_under(entries[at + 1..], key) + Int(entry.key == key)
     }
 
     prove every key in 0..key_count { not (starts[key] <= cursors[entry.key] < cursors[key]) }
@@ -49,18 +44,12 @@ fn starts_of(entries: [Filed], key_count: Size) -> List<u32> {
 
   var starts = List.filled(key_count + 1, u32(0))
   for at, entry in entries {
-    invariant starts.size == key_count + 1
     invariant every key in 0..key_count { starts[key + 1] == count_under(entries[..at], key) }
 
     starts[Int(entry.key) + 1] += 1
   }
 
-  for next in 0..key_count {
-    invariant every key in next..key_count { starts[key + 1] == count_under(entries, key) }
-    invariant every key in 0..next { starts[key + 1] == starts[key] + count_under(entries, key) }
-
-    starts[next + 1] += starts[next]
-  }
+  for next in 0..key_count { starts[next + 1] += starts[next] }
 
   starts
 }

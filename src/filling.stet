@@ -22,7 +22,6 @@ pub fn filling_rules(
   // At first, a set only says which rules differ from the interval before.
   var sets = List.filled(bounds.size, no_rules(conditions.size))
   for rule, ranges in conditions {
-    invariant sets.size == bounds.size
     invariant every at, set in sets {
       every done: Int {
         is_in(set, done) == (0 <= done < rule and change_at(conditions[done], bounds, at))
@@ -34,7 +33,6 @@ pub fn filling_rules(
 
   spec changes = sets
   for next in 1..sets.size {
-    invariant sets.size == bounds.size
     invariant every at in next..sets.size { sets[at] == changes[at] }
     invariant every at in 0..next {
       every rule: Int {
@@ -65,14 +63,6 @@ inline fn flip_changes(
   }
 
   for done, range in ranges {
-    invariant every at, set in sets {
-      every other: Int {
-        is_in(set, other)
-          == (is_in((old sets)[at], other)
-            != (other == rule and change_at(ranges[..done], bounds, at)))
-      }
-    }
-
     (first, end) = filled_span(range, intervals, bounds)
 
     // A rule's ranges are apart, so no two of them fill the same interval.

@@ -99,7 +99,6 @@ fn entries_of<T: Owned + Copy + Equal>(list: RuleList<T>, plan: Plan) -> List<En
 
   var entries = List<Entry<T>>(), next: Size = 0
   for at, position in answers {
-    invariant if plan.shields(list.rules) { is_shielded(entries, list.rules) }
     invariant stand_for(entries, list.rules, answers[..at], guards[..next])
     invariant hits_in(entries, list.rules) == hits_of(answers[..at], list.rules)
 

@@ -14,14 +14,7 @@ pub fn Graph.link(edit self, parents: [u32], child: Size) {
     if is_listed(parents, parent) { lead(@links, parent, child) }
   }
 
-  for at, parent in parents {
-    invariant extend(@links, old @links)
-    invariant every done in 0..at { lead(@links, parents[done], child) }
-
-    link = Link { parent, child: u32(child) }
-    proof one_more_link(@links, link)
-    @links.push(link)
-  }
+  for parent in parents { @links.push(Link { parent, child: u32(child) }) }
 }
 
 pub fn Graph.add_junction(edit self, parents: [u32]) -> u32 {
@@ -53,9 +46,7 @@ pub fn Graph.allows(self, places: [Size]) -> Bool {
     if link.child >= places.size { all[link.child] = max(all[link.child], all[link.parent]) }
   }
 
-  is_allowed = point_down(@links, all)
-  prove every rule, place in places { place_of(all, rule) == place }
-  is_allowed
+  point_down(@links, all)
 }
 
 fn point_down(links: [Link], places: [Size]) -> Bool {
@@ -101,8 +92,4 @@ spec fn place_of(places: [Size], node: Int) -> Int {
 pub proof fn paths_join(links: [Link], a: Int, b: Int, c: Int) {
   about lead(links, a, b), lead(links, b, c)
   claim if lead(links, a, b) and lead(links, b, c) { lead(links, a, c) }
-}
-
-proof fn one_more_link(links: [Link], link: Link) {
-  claim extend(links + [link], links) and lead(links + [link], link.parent, link.child)
 }

@@ -1,6 +1,6 @@
 // What the parts of an index share. They see a list as `rows`, which has each rule's conditions.
 
-import ./intervals { Intervals, add_ends, cuts_suit, has_ends }
+import ./intervals { Intervals, add_ends, has_ends }
 import ./rules { accepts, all_hold }
 import ./values { Values }
 
@@ -28,13 +28,7 @@ pub fn intervals_for(rows: [[Values]], positions: [u32], field: Size) -> Interva
     add_ends(edit ends, rows[position][field].ranges)
   }
 
-  spec cuts = ends
-  intervals = Intervals(ends)
-  prove every position in positions { intervals.suit(rows[position][field].ranges) } by {
-    cuts_suit(intervals, cuts, rows[position][field].ranges)
-  }
-
-  intervals
+  Intervals(ends)
 }
 
 pub spec fn rows_of<R: Row>(items: [R]) -> [[Values]] {

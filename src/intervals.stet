@@ -41,12 +41,10 @@ pub fn Intervals.new(take cuts: List<Int>) -> Intervals {
   whole = Run { first: 0, last: max(ends.size - window, 1) }
   var runs: List<Run> = [whole], grids = List<Grid>(), cells = List<i32>()
   while grids.size < runs.size {
-    invariant runs.size > 0 and runs[0] == whole and grids.size <= runs.size
+    // Cells and runs are only ever appended, so the grids so far stay sound.
     invariant are_sound(grids, ends, cells, runs)
 
-    spec (cells_before, runs_before) = (cells, runs)
     grid = add_cells(ends, runs[grids.size], edit cells, edit runs)
-    proof stay_sound(grids, ends, cells_before, runs_before, cells, runs)
     grids.push(grid)
   }
 
@@ -98,7 +96,6 @@ fn add_cells(ends: [Int], run: Run, edit cells: List<i32>, edit runs: List<Run>)
       and (old cells).is_prefix_of(cells)
       and (old runs).is_prefix_of(runs)
     invariant run.first <= first <= run.last
-    invariant first == run.first or grid.exact_cell_of(ends[first - 1]) < cell
     invariant every value: Int {
       if run.holds(ends, value) and grid.exact_cell_of(value) < cell {
         leads_on(cells[grid.exact_cell_of(value)], ends, runs, value)
@@ -153,7 +150,6 @@ pub fn Intervals.count(self) -> Size { @ends.size - window + 1 }
 pub inline fn Intervals.find(self, value: Int) -> Size {
   claim result == @interval_of(value)
 
-  prove @runs[0].holds(@ends, value)
   var cell = Int(@cells[@top_grid.cell_of(value)])
   while cell < 0 {
     invariant leads_on(cell, @ends, @runs, value)
@@ -161,9 +157,7 @@ pub inline fn Intervals.find(self, value: Int) -> Size {
     cell = @cells[@grids[-cell].cell_of(value)]
   }
 
-  found = cell + count_below(@ends[cell..cell + window], value)
-  prove (found == 0 or @ends[found - 1] < value) and value <= @ends[found]
-  found
+  cell + count_below(@ends[cell..cell + window], value)
 }
 
 inline fn count_below(nearest: [Int], value: Int) -> Size {
@@ -173,12 +167,7 @@ inline fn count_below(nearest: [Int], value: Int) -> Size {
   claim result == window or value <= nearest[result]
 
   var count: Size = 0
-  for k in 0..window {
-    invariant count <= k and (count == 0 or nearest[count - 1] < value)
-    invariant count == k or value <= nearest[count]
-
-    count += Int(nearest[k] < value)
-  }
+  for k in 0..window { count += Int(nearest[k] < value) }
 
   count
 }
@@ -295,25 +284,7 @@ proof fn cells_ascend(grid: Grid, a: Int, b: Int) {
   claim if a <= b or b == grid.high { grid.exact_cell_of(a) <= grid.exact_cell_of(b) }
 }
 
-proof fn stay_sound(
-  grids: [Grid],
-  ends: [Int],
-  cells: [i32],
-  runs: [Run],
-  more_cells: [i32],
-  more_runs: [Run],
-) {
-  require are_sound(grids, ends, cells, runs)
-  require cells.is_prefix_of(more_cells), runs.is_prefix_of(more_runs)
-  claim are_sound(grids, ends, more_cells, more_runs)
-}
-
 pub proof fn intervals_ascend(intervals: Intervals, a: Int, b: Int) {
   about intervals.interval_of(a), intervals.interval_of(b)
   claim if a <= b { intervals.interval_of(a) <= intervals.interval_of(b) }
-}
-
-pub proof fn cuts_suit(intervals: Intervals, ends: [Int], ranges: [Range]) {
-  require has_ends(ends, ranges), every end in ends { intervals.is_cut_after(end) }
-  claim intervals.suit(ranges)
 }

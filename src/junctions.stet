@@ -25,7 +25,6 @@ pub fn Junctions.nodes_for(edit self, rules: [u64], edit graph: Graph) -> List<u
 
   var nodes = List<u32>(), joined = List<u32>()
   for at, word in rules {
-    invariant @are_in(graph.links) and extend(graph.links, old graph.links)
     invariant every rule in 0..64 * at {
       if is_in(rules, rule) { is_listed(nodes, rule) or reaches(graph.links, rule, joined) }
     }

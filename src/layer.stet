@@ -95,9 +95,6 @@ fn split(positions: [u32], is_left_out: [Bool]) -> (List<u32>, List<u32>) {
 
   var members = List<u32>(), others = List<u32>()
   for at, position in positions {
-    invariant ascend(others) and every other in others { positions[..at].has(other) }
-    invariant every done in positions[..at] { members.has(done) or others.has(done) }
-
     if is_left_out[at] { others.push(position) } else { members.push(position) }
   }
 
@@ -135,14 +132,6 @@ fn filed(rows: [[Values]], members: [u32], field: Size, intervals: Intervals) ->
 
   var entries = List<Filed>()
   for number, position in members {
-    invariant every done in 0..number {
-      every value: Int {
-        if takes(rows, field, members[done], value) {
-          is_filed(entries, intervals.interval_of(value), done)
-        }
-      }
-    }
-
     file_ranges(edit entries, u32(number), rows[position][field].ranges, intervals)
   }
 
@@ -155,12 +144,7 @@ inline fn file_ranges(edit entries: List<Filed>, item: u32, ranges: [Range], int
     if covers(ranges, value) { is_filed(entries, intervals.interval_of(value), item) }
   }
 
-  for at, range in ranges {
-    invariant (old entries).is_prefix_of(entries)
-    invariant every value: Int {
-      if covers(ranges[..at], value) { is_filed(entries, intervals.interval_of(value), item) }
-    }
-
+  for range in ranges {
     (first, end) = intervals.span_of(range)
     spec before = entries
     for interval in first..end {
@@ -186,6 +170,8 @@ pub inline fn Layer.first_match<R: Row>(self, items: [R], input: [Int], limit: S
   }
 
   candidates = @candidates.items_of(@intervals.find(input[@field]))
+
+  // A rule that matches takes this field's value, so it's among the candidates.
   prove every number, outline in @outlines {
     if is_sound and is_match(rows, outline.position, input) {
       takes(rows, @field, outline.position, input[@field])

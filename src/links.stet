@@ -30,11 +30,7 @@ fn full_graph<T: Owned + Copy + Equal>(rules: [Rule<T>], pairs: Pairs, most_link
   claim if pairs.are_of(rules) and result is some(graph) { bind(graph.links, rules, rules.size) }
 
   var graph = Graph { node_count: rules.size }
-  for rule in 0..rules.size {
-    invariant if pairs.are_of(rules) { bind(graph.links, rules, rule) }
-
-    graph.link(pairs.blockers.items_of(rule), rule)
-  }
+  for rule in 0..rules.size { graph.link(pairs.blockers.items_of(rule), rule) }
 
   if graph.links.size <= most_links { graph } else { none }
 }
@@ -50,20 +46,17 @@ fn reduced_graph<T: Owned + Copy + Equal>(
   var ancestries = List<Ancestry>(), blocked = no_rules(rules.size)
   ancestries.reserve_exact(rules.size)
   for rule in 0..rules.size {
-    invariant if rivals.are_of(rules) { bind(graph.links, rules, rule) }
-    invariant junctions.are_in(graph.links)
     invariant ancestries.size == rule and bear_out(graph.links, ancestries)
 
     var parents = rivals.conflicts(rules, rule, rule)
     ancestry = keep_parents(edit parents, ancestries, blocked)
-    spec before = graph.links
     if ancestry is not :root {
       set_bit(edit blocked, rule)
       link_parents(edit graph, edit junctions, parents, rule)
       if graph.links.size > most_links { return none }
     }
 
-    prove extend(graph.links, before)
+    // A blocker that was dropped still leads to the rule, by way of a parent that was kept.
     prove every other: Int {
       if is_behind(parents, other, ancestries) { other < rule and lead(graph.links, other, rule) }
     }

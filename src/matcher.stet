@@ -40,7 +40,6 @@ fn layers_and_sieves(rows: [[Values]]) -> Matcher {
   var unsuitable = Set<Size>()
   while rest.size > sieve_size {
     invariant ascend(rest) and every position in rest { position < rows.size }
-    invariant every layer in layers { layer.indexes(rows) }
     invariant every position in 0..rows.size {
       is_in_layers(layers, position) or is_listed(rest, position)
     }
@@ -67,8 +66,6 @@ fn sieves_of(rows: [[Values]], positions: [u32]) -> List<Sieve> {
 
   var sieves = List<Sieve>(), done: Size = 0
   while done < positions.size {
-    invariant are_in_order(sieves) and every sieve in sieves { sieve.indexes(rows) }
-    invariant every position in positions[..done] { is_in_sieves(sieves, position) }
     invariant every sieve in sieves {
       done == positions.size or sieve.positions[0] < positions[done]
     }
@@ -101,11 +98,7 @@ pub inline fn Matcher.first_match<R: Row>(self, items: [R], input: [Int]) -> Siz
   var position: Size = 0
   match self {
     :scan => {
-      while position < items.size and not matches_at(items, position, input) {
-        invariant every earlier in 0..position { not is_match(rows, earlier, input) }
-
-        position += 1
-      }
+      while position < items.size and not matches_at(items, position, input) { position += 1 }
     }
     :one_field(winners) => position = winners.first_match(input[0])
     :several_fields(layers, sieves) => position = first_in(layers, sieves, items, input)
@@ -122,7 +115,6 @@ simd fn first_in<R: Row>(layers: [Layer], sieves: [Sieve], items: [R], input: [I
 
   var first = items.size
   for at, layer in layers {
-    invariant if is_sound { first == items.size or is_match(rows, first, input) }
     invariant every position in 0..first {
       if is_sound and is_match(rows, position, input) { not is_in_layers(layers[..at], position) }
     }

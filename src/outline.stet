@@ -50,13 +50,7 @@ fn layout_of(slots: [Size]) -> Layout {
   fields.sort()
   joined = u8(bitmask_x16(slot => slot + 1 < slot_count and fields[slot] == fields[slot + 1]))
   var first_untested: Size = 0
-  while fields.has(first_untested) {
-    invariant every field in 0..first_untested {
-      any tested in fields { tested == field }
-    }
-
-    first_untested += 1
-  }
+  while fields.has(first_untested) { first_untested += 1 }
 
   Layout { fields, joined, first_untested }
 }
@@ -66,17 +60,12 @@ pub fn Layout.outline_of(self, conditions: [Values], position: u32) -> Outline {
 
   var outline = Outline { position, is_exact: conditions.size <= @first_untested }, next: Size = 0
   for slot, field in @fields {
-    invariant outline.position == position
     invariant (next > 0) == (0 < slot < slot_count and @fields[slot - 1] == @fields[slot])
     invariant every done in 0..slot {
       @fields[done] < conditions.size and every at, range in conditions[@fields[done]].ranges {
         (slot < slot_count and @fields[done] == @fields[slot] and at >= next)
           or @takes_all(outline, slot, @fields[done], range)
       }
-    }
-
-    invariant if outline.is_exact {
-      conditions.size <= @first_untested and @takes_only(outline, slot, conditions)
     }
 
     ranges = conditions[field].ranges

@@ -52,11 +52,6 @@ fn overlapping_pairs<T: Owned + Copy + Equal>(rules: [Rule<T>], field: Size) -> 
   spec unsorted = pieces
   pieces.sort_by_int(piece => piece.values.low)
   proof order_is_ignored(unsorted, pieces)
-  prove every rule: Int {
-    every value: Int {
-      has_piece(pieces, rule, value) == takes(rules, field, rule, value)
-    }
-  }
 
   in_order(try sweep(pieces, most_pairs_per_rule * rules.size))
 }
@@ -72,12 +67,6 @@ fn pieces_of<T: Owned + Copy + Equal>(rules: [Rule<T>], field: Size) -> List<Pie
 
   var pieces = List<Piece>(), open_count = 0
   for position in 0..rules.size {
-    invariant every rule: Int {
-      every value: Int {
-        has_piece(pieces, rule, value) == (rule < position and takes(rules, field, rule, value))
-      }
-    }
-
     condition = rules[position].conditions[field]
     open_count += Int(condition.is_anything())
     if open_count > most_pairs_per_rule { return none }
@@ -95,17 +84,7 @@ inline fn add_pieces(edit pieces: List<Piece>, rule: u32, ranges: [Range]) {
     }
   }
 
-  for at, values in ranges {
-    invariant every other: Int {
-      every value: Int {
-        has_piece(pieces, other, value)
-          == (has_piece(old pieces, other, value)
-            or (other == rule and covers(ranges[..at], value)))
-      }
-    }
-
-    pieces.push(Piece { values, rule })
-  }
+  for values in ranges { pieces.push(Piece { values, rule }) }
 }
 
 // Returns the pairs of rules whose pieces overlap, or none if it finds more than `most_pairs`.
@@ -122,13 +101,9 @@ fn sweep(pieces: [Piece], most_pairs: Int) -> List<u64>? {
   var pairs = List<u64>()
   for at, piece in pieces {
     invariant are_overlaps(pairs, pieces)
-    invariant every done in 0..at { is_paired(pairs, pieces, done, pieces.size) }
 
     var next = at + 1
     while next < pieces.size and pieces[next].values.low <= piece.values.high {
-      invariant at < next <= pieces.size
-        and are_overlaps(pairs, pieces)
-        and is_paired(pairs, pieces, at, next)
       invariant every done in 0..at { is_paired(pairs, pieces, done, pieces.size) }
 
       other = pieces[next]

@@ -131,14 +131,9 @@ fn Plan.cover(edit self, rule: Size, blockers: [u32], families: [u32]) {
   claim every blocker in blockers { @catches(blocker, rule) }
 
   exposed = blockers.filter(blocker => @standings[blocker] is :absent)
-  for family in @unguarded_families(rule, exposed, families) {
-    invariant @catches_all_of(old self) and @answers == old @answers
-
-    @open_guard(family, rule)
-  }
+  for family in @unguarded_families(rule, exposed, families) { @open_guard(family, rule) }
 
   for at, blocker in exposed {
-    invariant @catches_all_of(old self) and @answers == old @answers
     invariant every done in 0..at { @catches(exposed[done], rule) }
 
     number = @guard_between(families[blocker], blocker, rule)
@@ -195,7 +190,6 @@ fn Plan.relieve(edit self, relieved: [(u32, u32)]) {
   }
 
   for at, (member, _) in relieved {
-    invariant @standings.size == old @standings.size
     invariant every done in 0..at {
       relieved[done].0 < @standings.size and @standings[relieved[done].0] is :absent
     }
@@ -211,9 +205,6 @@ fn Plan.relieve(edit self, relieved: [(u32, u32)]) {
   var numbers = relieved.map(pair => pair.1).sorted()
   numbers.dedup()
   for number in numbers {
-    invariant are_members(@standings, @guards) and @guards.size == old @guards.size
-    invariant every at, guard in @guards { guard.above == (old @guards)[at].above }
-
     edit guard = @guards[number]
     guard.members.retain(member => @standings[member] is not :absent)
     if guard.members.is_empty() {

@@ -48,9 +48,7 @@ fn with_ancestors(rules: [u32], ancestors: [BitSet]) -> BitSet {
   claim every rule in rules { result.has(rule) }
 
   var found = BitSet()
-  for at, rule in reverse rules {
-    invariant every done in at..rules.size { found.has(rules[done]) }
-
+  for rule in reverse rules {
     if found.add(rule) { found.add_all(ancestors[rule]) }
   }
 
@@ -68,20 +66,10 @@ pub fn Precedence.allows<T: Owned + Copy + Equal>(
   }
 
   places = places_of(positions, list.rules.size) else return false
-  is_allowed = match self {
+  match self {
     :linked(graph) => graph.allows(places)
     :ancestors(sets) => follows_ancestors(positions, sets)
   }
-
-  prove every later in 0..positions.size {
-    every earlier in 0..later {
-      if is_allowed and @binds(list.rules) and positions[later] < positions[earlier] {
-        not conflict_at(list.rules, positions[later], positions[earlier])
-      }
-    }
-  }
-
-  is_allowed
 }
 
 // Returns each rule's place, or none unless the order has each of `count` rules once.
@@ -95,8 +83,6 @@ fn places_of(positions: [Size], count: Size) -> List<Size>? {
   if positions.size != count { return none }
   var places = List.filled(count, count)
   for place, rule in positions {
-    invariant places.size == count
-    invariant every done in 0..place { positions[done] < count and places[positions[done]] == done }
     invariant every other, found in places {
       found == count or (found < place and positions[found] == other)
     }

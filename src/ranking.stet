@@ -37,7 +37,6 @@ fn by_hits<T: Owned + Copy + Equal>(rules: [Rule<T>]) -> List<u32> {
 
   var busy = List<u32>()
   for position, rule in rules {
-    invariant every listed in busy { listed < position }
     invariant every done in 0..position { rules[done].hits == 0 or is_listed(busy, done) }
 
     if rule.hits > 0 { busy.push(u32(position)) }
@@ -57,7 +56,6 @@ pub fn Survey.try_add(edit self, edit plan: Plan, rule: Size) -> Bool {
   claim result or plan.room == old plan.room
 
   blockers = @blockers(rule)
-  prove blockers.size == 0 or is_listed(blockers, blockers[0])
   plan.try_add(rule, blockers, edit @families)
 }
 

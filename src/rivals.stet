@@ -36,10 +36,6 @@ fn possible_rules<T: Owned + Copy + Equal>(rules: [Rule<T>]) -> List<u64> {
 
   var possible = no_rules(rules.size)
   for position, rule in rules {
-    invariant every done: Int {
-      is_in(possible, done) == (0 <= done < position and are_possible(rules[done].conditions))
-    }
-
     if rule.conditions.all(condition => not condition.ranges.is_empty()) {
       set_bit(edit possible, position)
     }
@@ -150,11 +146,6 @@ fn keep_overlapping<T: Owned + Copy + Equal>(
 
   var scratch = no_rules(64 * found.size)
   for field, condition in conditions {
-    invariant is_clear(scratch)
-    invariant every other: Int {
-      if is_in(found, other) { is_in(old found, other) }
-    }
-
     invariant if is_sound {
       every other: Int {
         is_in(found, other)

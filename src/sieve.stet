@@ -21,9 +21,6 @@ pub fn Sieve.new(rows: [[Values]], positions: [u32]) -> Sieve {
 
   var columns = List<Column>()
   for field in 0..rows[0].size {
-    invariant every column in columns { column.field < field and column.indexes(rows, positions) }
-    invariant every done in 0..field { is_tested(done, columns, rows, positions) }
-
     if positions.all(position => rows[position][field].is_anything()) { continue }
     columns.push(Column(rows, positions, field))
   }
@@ -118,6 +115,7 @@ pub proof fn sieve_finds_first(
   require ascend(sieve.positions)
   claim is_first_of(sieve.positions, rows, input, limit, found)
 
+  // A rule gets through every column exactly when it matches.
   prove every bit, position in sieve.positions {
     all_have(sieve.columns, bit, input) == is_match(rows, position, input)
   }

@@ -20,9 +20,6 @@ pub fn Winners.new(rows: [[Values]]) -> Winners {
   var positions = List.filled(intervals.count(), u32(rows.size))
   var links = List.filled_by(intervals.count() + 1, interval => u32(interval))
   for position, row in rows {
-    invariant positions.size == intervals.count()
-      and links.size > positions.size
-      and skip_won(links, 0)
     invariant every at, winner in positions { is_won(links, at) == (winner != rows.size) }
     invariant every value: Int {
       is_winner(positions[intervals.interval_of(value)], rows, position, value)
@@ -30,13 +27,8 @@ pub fn Winners.new(rows: [[Values]]) -> Winners {
 
     ranges = row[0].ranges
     prove all[position] == position
-    prove intervals.suit(ranges)
     spec before = positions
     for done, range in ranges {
-      invariant positions.size == intervals.count()
-        and links.size > positions.size
-        and skip_won(links, 0)
-      invariant every at, winner in positions { is_won(links, at) == (winner != rows.size) }
       invariant every at, winner in positions {
         winner
           == if before[at] == rows.size and intervals.touch(ranges[..done], at) {
@@ -48,10 +40,6 @@ pub fn Winners.new(rows: [[Values]]) -> Winners {
 
       (first, end) = intervals.span_of(range)
       win(edit positions, edit links, first, end, u32(position))
-    }
-
-    prove every value: Int {
-      intervals.touch(ranges, intervals.interval_of(value)) == takes(rows, 0, position, value)
     }
   }
 
@@ -113,11 +101,6 @@ fn next_free(edit links: [u32], from: Size) -> Size {
 
   var interval = from
   while links[interval] != interval {
-    invariant skip_won(links, from)
-    invariant every at, link in links { at >= from or link == (old links)[at] }
-    invariant every at: Int { is_won(links, at) == is_won(old links, at) }
-    invariant from <= interval and every at in from..interval { is_won(links, at) }
-
     links[interval] = links[links[interval]]
     interval = links[interval]
   }

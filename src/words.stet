@@ -98,10 +98,6 @@ pub inline fn intersect_and_clear(edit words: [u64], edit other: [u64]) -> Bool 
       other[done] == 0 and words[done] == (old words)[done] & (old other)[done]
     }
 
-    invariant every left in at..words.size {
-      other[left] == (old other)[left] and words[left] == (old words)[left]
-    }
-
     words[at] &= other[at]
     any_left |= words[at]
     other[at] = 0
@@ -158,13 +154,7 @@ pub fn list_of_rules(words: [u64]) -> List<u32> {
   claim every rule: Int { is_listed(result, rule) == is_in(words, rule) }
 
   var rules = List<u32>()
-  for at, word in words {
-    invariant every rule: Int {
-      is_listed(rules, rule) == (rule < 64 * at and is_in(words, rule))
-    }
-
-    list_word(edit rules, at, word)
-  }
+  for at, word in words { list_word(edit rules, at, word) }
 
   rules
 }
