@@ -22,7 +22,7 @@ fn rule_of(shape: Shape, n: Int, count: Int, edit rng: random.Rng) -> Rule<Int> 
     :chain => (Values.between(n, n + 1), Values.between(n, n + 1), n)
     :grid | :blocklist if n < count / 2 => (Values.exactly(2 * n), Values.between(0, count), 0)
     :grid => (Values.between(0, count), Values.exactly(n), 1)
-    :blocklist => (Values.between(0, count), Values.exactly(rng.below(count / 8 + 1)), 1 + n % 3)
+    :blocklist => (Values.between(0, count), Values.exactly(rng.below(count / 8 + 1)), n % 3)
     :dense => (wide_range(edit rng), wide_range(edit rng), rng.below(4))
   }
 

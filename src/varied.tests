@@ -104,14 +104,15 @@ pub fn grid_list(count: Size) -> RuleList<Int> {
   }))
 }
 
-// A grid in which each rule of the second half is also blocked by a few others of that half.
+// A grid in which each rule of the second half is also blocked by a few others of that half. The
+// first of those has the blocklist's outcome, and so isn't under it.
 pub fn blocklist_above_rivals(count: Size) -> RuleList<Int> {
   RuleList<Int>.new(2, List.filled_by(count, n => {
     hits = n * n % 101
     if n < count / 2 {
       Rule { conditions: [Values.exactly(n), Values.anything()], outcome: 0, hits }
     } else {
-      Rule { conditions: [Values.anything(), Values.exactly(n / 4)], outcome: 1 + n % 3, hits }
+      Rule { conditions: [Values.anything(), Values.exactly(n / 4)], outcome: n % 4, hits }
     }
   }))
 }
