@@ -1,7 +1,7 @@
 # busyrules
 A Stet package that moves the busy rules of a first-match list forward, and extracts a small front table of them, without changing any outcome. It suits firewalls, routers and other long lists in which the rule that catches most inputs sits near the bottom.
 
-Add it with `stet add DIR local/busyrules`, where DIR is this folder.
+Add it with `stet add DIR local/busyrules`, where DIR is this folder. Your program's first `stet prove` then takes about 15 s longer, as it proves some of the package's preconditions again for your outcome type.
 
 ```stet
 import local/busyrules { Rule, RuleList, Values, front_table, reorder }
@@ -66,37 +66,45 @@ bench/main.stet makes two long lists, reorders each, gives it a front table of a
 | A firewall of 20,000 rules | 4 ms | 310 ms | 31 ms | 150 ms |
 | 50,000 routes | 4 ms | 190 ms | 7 ms | 45 ms |
 
-Where many rules overlap, time and memory still grow with about the square of the list's length. On the lists in test/long_lists.stet, a call took up to 1.3 s and 210 MB for 50,000 rules.
+Where many rules overlap, time and memory still grow with about the square of the list's length. On the lists in bench/shapes.stet, which test/long_lists.stet times, a call took up to 1.3 s and 210 MB for 50,000 rules.
 
 ## The code
 src/plain has a slow, simple version of `find_blockers`, `reorder` and `front_table`, which only tests and claims use. The rest of src is written to give exactly the same answers.
 
 | Job | Modules | Why it's fast |
 |-|-|-|
-| Matching an input | matcher, winners, layer, outline, sieve, intervals | One field's value leaves a few candidates. Other rules are tried 1,024 at a time. |
-| Finding conflicts | conflicts, pairs, rivals, buckets | A sweep lists them if they're few. Otherwise sets of rules are intersected. |
-| Reordering | reordering, search, scout, order, block, panel, precedence, links | The totals of a block of rules usually show that a rule's best place isn't in it. |
+| Matching an input | matcher, winners, layer, outline, sieve, column, intervals, indexing | One field's value leaves a few candidates. Other rules are tried 1,024 at a time. |
+| Finding conflicts | conflicts, pairs, rivals, buckets, bucket, filling | A sweep lists them if they're few. Otherwise sets of rules are intersected. |
+| Reordering | reordering, search, scout, order, block, panel, precedence, links, graph, ancestry, junctions | The totals of a block of rules usually show that a rule's best place isn't in it. |
 | Filling a front table | front, choice, ranking, plan, families | A rule's cost is only worked out if it could be the next one chosen. |
 
 ## What's proved
-These hold whenever the call returns. The code is generic, and its proofs are checked for Int outcomes.
+These are about the calls that you make, and hold whenever the call returns. The code is generic, and its proofs are checked for Int outcomes.
 - A set of `Values` has just the numbers that it was made from, and `Rule.matches` is true exactly when each condition has the input's value.
 - `RuleList.new` keeps the rules that it's given, and fails only for the reasons above.
 - `estimated_cost` is exact.
-
-The following are proved for the plain version. **For the calls that you make, they're only tested.**
+- `first_match`, `decide` and `lookup` find the first rule or entry that matches, and find none only if none does.
 - `find_blockers` reports a pair exactly when some input matches both rules and their outcomes differ.
-- `reorder` never swaps such a pair, and it doesn't lose, repeat or alter a rule.
-- Every input's first matching rule has the same outcome after reordering, or there's still none.
-- The estimated cost never rises. In both versions that's checked on every call: a round of the search is kept only if it's cheaper.
-- A front table stays within its capacity, and its first matching entry gives the full list's answer or defers.
+- A front table gives the full list's answer or defers.
+- Its `answered_hits` is the total of its rules' hits. Unless the capacity is 0, that's at least the hits of the busiest rule that has no blockers.
+
+## What's checked on every call
+The following are proved too, but only because the call checks its own answer, and panics if it's wrong. The checks are proved to let no wrong answer through. Nothing is proved about the search for an order, or about how a table's room is counted.
+- `reorder` never swaps two rules that overlap and have different outcomes, and it doesn't lose, repeat or alter a rule.
+- So every input has the same outcome after reordering, or still has none.
+- The estimated cost never rises.
+- A front table stays within its capacity.
+
+An input's number of fields is checked as well, and the wrong number panics.
 
 ## What's only tested
-- That `find_blockers`, `reorder` and `front_table` return just what the plain versions do. They're compared on generated lists, and the last two on the benchmark's.
-- That `decide`, `first_match` and `lookup` find the first rule or entry that matches.
-- That the search finds good orders. Of 200 random lists of nine rules, at least 190 get the best order there is, and all are within 2% of it. Rules that don't conflict are sorted by hits per cost.
+- That calls end, and don't panic, even with the largest counts and costs. That includes passing the checks above.
+- That `reorder` and `front_table` return just what the plain versions do. They're compared on generated lists of up to a few hundred rules, on eight lists of 2,500 in test/rules_at_length.stet, and by a digest on the benchmark's.
+- That the search finds good orders. The proofs would allow it to change nothing.
+  - Of 200 random lists of nine rules, at least 190 get the best order there is, and all are within 2% of it. Of 100 lists of 16, at least 95 do, and all are within 1%.
+  - Three lists of 2,000 rules in separate chains come within 0.1% of the best.
+  - A list gets cheaper if swapping two neighbors would do that, and rules that don't conflict are sorted by hits per cost.
 - That replaying the counted traffic costs no more after reordering.
-- That a front table holds busy rules, and really answers all of its `answered_hits`.
-- That calls end, and don't panic, even with the largest counts and costs.
-
-An input's number of fields is checked at run time, and the wrong number panics.
+- That a front table holds busy rules, beyond the one bound above. Of 200 random lists of 12 rules over one field, at least 140 get the best table there is. Each gets at least 70% of the best one's hits, and together they get 97%.
+- That a front table really answers all of its `answered_hits`.
+- That a program which imports the package passes `stet prove`, even if its outcomes hold floats and Maps.

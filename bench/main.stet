@@ -1,4 +1,4 @@
-// Times the load in TICKET.md. Its answers go to standard output, so that two builds can be
+// Times the load in load.stet. Its answers go to standard output, so that two builds can be
 // compared, and its times go to the log.
 
 import ./load { run_both }
