@@ -23,6 +23,17 @@ test "a rule is left out if there's no room for its guard" {
   expect front.lookup([7]) == :defer and front.lookup([0]) == :answer(:deny)
 }
 
+test "a rule with no hits stays out once its guard stands for another rule too" {
+  list = spans([
+    span(5, 5, :deny),
+    span(25, 25, :deny),
+    span(0, 9, :allow, hits: 900),
+    span(50, 59, :allow, hits: 800),
+    span(20, 29, :allow, hits: 100),
+  ])
+  expect front_table(list, 12).entries.map(entry => entry.positions) == [[0, 1], [2], [3], [4]]
+}
+
 expect front_table(blocklist(), 0).lookup([7]) == :defer
 expect front_table(spans([]), 5).entries.is_empty()
 
