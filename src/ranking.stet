@@ -55,6 +55,9 @@ pub fn Survey.try_add(edit self, edit plan: Plan, rule: Size) -> Bool {
   claim if @is_of(@rules) and is_unblocked(@rules, rule) and old plan.room > 0 { result }
   claim result or plan.room == old plan.room
 
+  // Room is only ever spent on a rule that has hits.
+  claim hits_at(@rules, rule) > 0 or plan.room >= old plan.room
+
   blockers = @blockers(rule)
   plan.try_add(rule, blockers, edit @families)
 }
