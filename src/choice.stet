@@ -42,7 +42,8 @@ fn with_busiest<T: Owned + Copy + Equal>(edit survey: Survey<T>, capacity: Size)
   for at, rule in copy survey.most_hits_first {
     invariant survey.has_list_of(old survey) and plan.answers == [] and plan.room == capacity
     invariant every done in 0..at {
-      not (is_sound and capacity > 0 and is_unblocked(rules, survey.most_hits_first[done]))
+      tried = survey.most_hits_first[done]
+      not (is_sound and capacity > 0 and hits_at(rules, tried) > 0 and is_unblocked(rules, tried))
     }
 
     if survey.try_add(edit plan, rule) { break }

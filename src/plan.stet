@@ -103,11 +103,23 @@ fn Plan.relieved_by(self, rule: Size, blockers: [u32]) -> List<(u32, u32)> {
   relieved
 }
 
-// Adds a rule and the guards that it needs, if they fit.
-pub fn Plan.try_add(edit self, rule: Size, blockers: [u32], edit families: Families) -> Bool {
+// Returns how much the table may grow for a rule with these hits. One with none is only worth
+// having if it takes a guard's place.
+pub fn Plan.room_for(self, hits: Int) -> Int {
+  if hits > 0 { @room } else { 0 }
+}
+
+// Adds a rule and the guards that it needs, if there's room for them.
+pub fn Plan.try_add(
+  edit self,
+  rule: Size,
+  hits: Int,
+  blockers: [u32],
+  edit families: Families,
+) -> Bool {
   require not @has(rule)
   claim @answers == if result { old @answers + [rule] } else { old @answers }
-  claim if blockers.size < old @room { result }
+  claim if hits > 0 { result or blockers.size >= old @room } else { @room >= old @room }
   claim result or @room == old @room
   claim @catches_all_of(old self)
   claim if result {
@@ -116,7 +128,7 @@ pub fn Plan.try_add(edit self, rule: Size, blockers: [u32], edit families: Famil
 
   lasts = @last_blockers(blockers, edit families)
   growth = @growth(rule, blockers, lasts, families)
-  if growth > @room { return false }
+  if growth > @room_for(hits) { return false }
   @room -= growth
   @relieve(@relieved_by(rule, blockers))
   @cover(rule, blockers, families.numbers)

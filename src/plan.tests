@@ -14,7 +14,7 @@ test "a plan grows as the plain one does, whatever is added" (seed: u32, picks: 
     blockers = sets[rule].list().map(blocker => u32(blocker))
     lasts = plan.last_blockers(blockers, edit families)
     expect plan.growth(rule, blockers, lasts, families) == model.growth(rule)
-    expect plan.try_add(rule, blockers, edit families) == model.try_add(rule)
+    expect plan.try_add(rule, 1, blockers, edit families) == model.try_add(rule)
     expect plan.room == model.room()
 
     guards = plan.guards.filter(guard => not guard.members.is_empty())

@@ -52,14 +52,17 @@ pub fn Survey.try_add(edit self, edit plan: Plan, rule: Size) -> Bool {
   claim @has_list_of(old self)
   claim if @is_of(@rules) and (old plan).shields(@rules) { plan.shields(@rules) }
   claim plan.answers == if result { old plan.answers + [rule] } else { old plan.answers }
-  claim if @is_of(@rules) and is_unblocked(@rules, rule) and old plan.room > 0 { result }
+  claim if @is_of(@rules) and is_unblocked(@rules, rule) and hits_at(@rules, rule) > 0 {
+    result or old plan.room <= 0
+  }
+
   claim result or plan.room == old plan.room
 
   // Room is only ever spent on a rule that has hits.
   claim hits_at(@rules, rule) > 0 or plan.room >= old plan.room
 
   blockers = @blockers(rule)
-  plan.try_add(rule, blockers, edit @families)
+  plan.try_add(rule, @rules[rule].hits, blockers, edit @families)
 }
 
 pub spec fn Survey.is_of(self, rules: [Rule<T>]) -> Bool {
@@ -141,9 +144,8 @@ fn Ranking.admit<T: Owned + Copy + Equal>(edit self, rule: Size, refund: Int, su
   @offer(rule, survey.rules[rule].hits, 1 + (opened else 0) - refund, is_exact: false)
 }
 
-// A rule with no hits is only worth having if it takes a guard's place.
 fn Ranking.offer(edit self, rule: Size, hits: Int, growth: Int, is_exact: Bool) {
-  if growth <= 0 or (hits > 0 and growth <= @plan.room) {
+  if growth <= @plan.room_for(hits) {
     @queue.push(
       Candidate { rule, load: Load { hits, cost: max(growth, 0) }, is_exact },
       ranks_above,

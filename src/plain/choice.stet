@@ -48,6 +48,8 @@ fn add_best(edit plan: Plan, hits: [Count]) {
   ranked.sort_with((a, b) => is_busier(a.load, b.load))
   room_to_leave = plan.room() - max(plan.room() / ranking_share, 1)
   for candidate in ranked {
+    // The rules that were added before it may have changed what it costs.
+    if candidate.load.hits == 0 and plan.growth(candidate.rule) > 0 { continue }
     if plan.try_add(candidate.rule) and plan.room() <= room_to_leave { return }
   }
 }
