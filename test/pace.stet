@@ -1,0 +1,73 @@
+// Checks that no list makes a call far slower than it should be. Each check compares two times, so
+// the machine's speed doesn't matter.
+
+import busyrules { Rule, RuleList, Values, front_table }
+import random
+import /bench/lists { routes }
+
+// A busy machine can spoil a measurement, so a check only fails if every try does.
+const try_count = 3
+
+// An input that's this many times as large takes up to 200 times as long, as it outgrows the
+// processor's caches. If the time grew with its square, it would take about 1,000 times as long.
+const growth = 32
+const most_slowdown = 500
+
+// Short work is repeated, so that it meets as much of the machine's other load as long work does.
+fn time_of(work: fn()) -> Duration {
+  start = Clock.monotonic()
+  var count = 0
+  while count == 0 or Clock.monotonic() - start < 100ms {
+    work()
+    count += 1
+  }
+
+  (Clock.monotonic() - start) / count
+}
+
+// Says whether `slow` takes at most `limit` times as long as `fast`.
+fn keeps_pace(name: Str, limit: Int, fast: fn(), slow: fn()) -> Bool {
+  for _ in 0..try_count {
+    (usual, taken) = (time_of(fast), time_of(slow))
+    Console.print("{name}: {taken.micros() / usual.micros()} times as long, of {limit} allowed")
+    if taken <= usual * limit { return true }
+  }
+
+  false
+}
+
+fn fill_table(list: RuleList<Int>) { _ = front_table(list, list.rules.size / 4) }
+
+fn table_keeps_pace<E>(name: Str, list_of: fn(Size) -> RuleList<Int> fails E) -> Bool {
+  (short, long) = (list_of(8000), list_of(8000 * growth))
+  keeps_pace(
+    "front_table on {name}",
+    most_slowdown,
+    () => fill_table(short),
+    () => fill_table(long),
+  )
+}
+
+fn routes_with_busy_default(count: Size) -> RuleList<Int> {
+  var rng = random.new(1), rules = routes(count, edit rng)
+  rules[count - 1].hits = 20_000_000
+  RuleList<Int>.new(1, rules)
+}
+
+fn ranges_with_exceptions(count: Size) -> RuleList<Int> {
+  var rng = random.new(1)
+  RuleList<Int>.new(1, List.filled_by(count, n => Rule {
+    conditions: [Values.between(n / 2 * 10, n / 2 * 10 + n % 2 * 5)],
+    outcome: n % 2,
+    hits: n % 2 * 1_000_000_000 / (1 + rng.below(count)),
+  }))
+}
+
+fn main() -> u8 {
+  results = [
+    table_keeps_pace("routes with a busy default", routes_with_busy_default),
+    table_keeps_pace("ranges with exceptions", ranges_with_exceptions),
+  ]
+
+  if results.has(false) { 1 } else { 0 }
+}
