@@ -63,11 +63,40 @@ fn ranges_with_exceptions(count: Size) -> RuleList<Int> {
   }))
 }
 
+// Each rule overlaps only a few others, apart from a catch-all. The seed chooses how many, and how
+// the rules are ordered and their hits shared out.
+fn sparse_list(seed: Int, count: Size) -> RuleList<Int> {
+  var rng = random.new(seed)
+  (reach, outcome_count, idle_share) = (seed % 4, 2 + rng.below(3), F64(rng.below(3)) / 4.0)
+  (ordering, catch_all_rank) = (rng.below(3), [1, count / 8, count][rng.below(3)])
+  other_fields = List.filled(rng.below(2), Values.anything())
+
+  var rules = List.filled_by(count, n => Rule {
+    conditions: [Values.between(n, n + rng.below(reach + 1))] + other_fields,
+    outcome: rng.below(outcome_count),
+    hits: if rng.chance(idle_share) { 0 } else { 1_000_000_000 / (1 + rng.below(count)) },
+  })
+
+  if ordering == 1 { rng.shuffle(edit rules) }
+  if ordering == 2 { rules.sort_by(rule => rule.outcome) }
+  rules.push(Rule {
+    conditions: [Values.anything()] + other_fields,
+    outcome: 0,
+    hits: 1_000_000_000 / catch_all_rank,
+  })
+
+  RuleList<Int>.new(1 + other_fields.size, rules)
+}
+
 fn main() -> u8 {
-  results = [
+  var results: List<Bool> = [
     table_keeps_pace("routes with a busy default", routes_with_busy_default),
     table_keeps_pace("ranges with exceptions", ranges_with_exceptions),
   ]
+
+  for seed in 0..12 {
+    results.push(table_keeps_pace("sparse list {seed}", count => sparse_list(seed, count)))
+  }
 
   if results.has(false) { 1 } else { 0 }
 }
