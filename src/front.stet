@@ -88,7 +88,7 @@ fn entries_of<T: Owned + Copy + Equal>(list: RuleList<T>, plan: Plan) -> List<En
   claim hits_in(result, list.rules) == hits_of(plan.answers, list.rules)
 
   answers = plan.answers.sorted()
-  guards = in_table_order(plan.guards)
+  guards = in_table_order(plan.guards())
   prove every at, position in answers {
     every blocker in 0..position {
       if plan.shields(list.rules) and conflict_at(list.rules, blocker, position) {
@@ -171,7 +171,7 @@ fn add_guard<T: Owned + Copy + Equal>(
     }
   }
 
-  positions = members.map(member => Size(member)).sorted()
+  positions = members.map(member => Size(member))
   entries.push(Entry { conditions: merged_conditions(list, positions), verdict: :defer, positions })
 }
 

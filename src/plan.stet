@@ -10,16 +10,19 @@ import ./words { is_listed }
 // A guard sits just above one of the table's rules, and stands for some earlier rules of one family
 // that aren't in the table. It only catches inputs that those would have taken, so it costs the
 // rules below it none of their hits.
-pub data Guard { above: Size, family: u32, members: List<u32> }
+pub data Guard { above: Size, members: List<u32> }
+
+// A plan only counts a guard's members, so that one can leave a large guard in a single step.
+pub data Post { above: Size, family: u32, member_count: Int = 0 }
 
 type Standing = absent | answered | guarded(u32)
 
-// A guard that's been emptied stays in `guards`, so that the others keep their numbers.
+// A guard that's been emptied stays in `posts`, so that the others keep their numbers.
 // The rest are in their families' lists. Families that have never had a guard share list 0.
 pub type Plan {
   pub readonly room: Int,
   pub readonly answers: List<Size> = [],
-  pub readonly guards: List<Guard> = [],
+  pub readonly posts: List<Post> = [],
   standings: List<Standing>,
   list_numbers: List<u32>,
   guard_lists: List<List<u32>> = [[]],
@@ -27,7 +30,6 @@ pub type Plan {
   claim every rule, standing in @standings {
     if standing is :answered { @answers.has(rule) }
   }
-  claim are_members(@standings, @guards)
 
 pub fn Plan.new(families: Families, capacity: Size) -> Plan {
   claim result.answers == [] and result.room == capacity
@@ -50,18 +52,14 @@ pub fn Plan.guards_of(self, family: u32) -> [u32] { @guard_lists[@list_numbers[f
 
 // Returns the family's oldest guard that's below the blocker and above the rule.
 pub fn Plan.guard_between(self, family: u32, blocker: Size, rule: Size) -> u32? {
-  claim if result is some(number) { number < @guards.size and @guards[number].above <= rule }
+  claim if result is some(number) { number < @posts.size and @posts[number].above <= rule }
 
-  @guards_of(family).first_where(number => blocker < @guards[number].above <= rule)
+  @guards_of(family).first_where(number => blocker < @posts[number].above <= rule)
 }
 
 // Returns the guard that stands for `member`, if that's further down than the rule.
 fn Plan.guard_below(self, member: u32, rule: Size) -> u32? {
-  if @standings[member] is :guarded(number) and @guards[number].above > rule {
-    number
-  } else {
-    none
-  }
+  if @standings[member] is :guarded(number) and @posts[number].above > rule { number } else { none }
 }
 
 // Returns each family's last blocker that isn't in the table. A guard that's below that one is
@@ -83,7 +81,7 @@ pub fn Plan.growth(self, rule: Size, blockers: [u32], lasts: [u32], families: Fa
     relieved.get_or_insert(run[0].1, 0) += run.size
   }
 
-  replaced = relieved.count((number, count) => count == @guards[number].members.size)
+  replaced = relieved.count((number, count) => count == @posts[number].member_count)
   1 + opened - replaced
 }
 
@@ -160,14 +158,14 @@ inline fn Plan.join(edit self, number: u32, member: u32) {
     every rule: Int {
       @catches(other, rule)
         == if other == member {
-          (old @guards)[number].above <= rule
+          (old @posts)[number].above <= rule
         } else {
           (old self).catches(other, rule)
         }
     }
   }
 
-  @guards[number].members.push(member)
+  @posts[number].member_count += 1
   @standings[member] = :guarded(number)
 }
 
@@ -187,8 +185,8 @@ fn Plan.open_guard(edit self, family: u32, above: Size) {
     @guard_lists.push([])
   }
 
-  @guard_lists[@list_numbers[family]].push(u32(@guards.size))
-  @guards.push(Guard { above, family, members: [] })
+  @guard_lists[@list_numbers[family]].push(u32(@posts.size))
+  @posts.push(Post { above, family })
 }
 
 // Takes these members out of their guards, and drops the guards that this empties.
@@ -201,7 +199,7 @@ fn Plan.relieve(edit self, relieved: [(u32, u32)]) {
         and every rule: Int { @catches(other, rule) == (old self).catches(other, rule) })
   }
 
-  for at, (member, _) in relieved {
+  for at, (member, number) in relieved {
     invariant every done in 0..at {
       relieved[done].0 < @standings.size and @standings[relieved[done].0] is :absent
     }
@@ -212,17 +210,13 @@ fn Plan.relieve(edit self, relieved: [(u32, u32)]) {
     }
 
     @standings[member] = :absent
+    @posts[number].member_count -= 1
+    if @posts[number].member_count == 0 { @drop_guard(number) }
   }
+}
 
-  var numbers = relieved.map(pair => pair.1).sorted()
-  numbers.dedup()
-  for number in numbers {
-    edit guard = @guards[number]
-    guard.members.retain(member => @standings[member] is not :absent)
-    if guard.members.is_empty() {
-      @guard_lists[@list_numbers[guard.family]].retain(other => other != number)
-    }
-  }
+fn Plan.drop_guard(edit self, number: u32) {
+  @guard_lists[@list_numbers[@posts[number].family]].retain(other => other != number)
 }
 
 // Returns the families that need a new guard, because no guard above the rule can take all of their
@@ -232,28 +226,57 @@ fn Plan.unguarded_families(self, rule: Size, exposed: [u32], families: [u32]) ->
   var lasts = Map<u32, u32>()
   for blocker in exposed { lasts[families[blocker]] = blocker }
   covering = lasts.filter_map((family, last) => @guard_between(family, last, rule))
-  for number in covering.sorted() { lasts.swap_remove(@guards[number].family) }
+  for number in covering.sorted() { lasts.swap_remove(@posts[number].family) }
   lasts.keys()
 }
 
 // Returns the guards whose members all have another guard of their family below them, which is no
 // further down. A rule that they all block can replace such a guard without needing one in its
 // place.
-pub fn Plan.spare_guards(self) -> List<u32> {
+pub fn Plan.spare_guards(self, last_members: [u32]) -> List<u32> {
   var spare = List<u32>()
   for numbers in @guard_lists {
     if numbers.size < 2 { continue }
-    places = numbers.map(number => @guards[number].above).sorted()
+    places = numbers.map(number => @posts[number].above).sorted()
     for number in numbers {
-      guard = @guards[number]
-      before = places.partition_point(above => above <= guard.above) - 2
-      if places.get(before) is some(above) and guard.members.all(member => member < above) {
-        spare.push(number)
-      }
+      before = places.partition_point(above => above <= @posts[number].above) - 2
+      if places.get(before) is some(above) and last_members[number] < above { spare.push(number) }
     }
   }
 
   spare
+}
+
+// Returns each guard's greatest member, or 0 if it's been emptied.
+pub fn Plan.last_members(self) -> List<u32> {
+  var lasts = List.filled(@posts.size, u32(0))
+  for rule, standing in @standings {
+    if standing is :guarded(number) { lasts[number] = u32(rule) }
+  }
+
+  lasts
+}
+
+// Returns the guards by their numbers, each with its members in order.
+pub fn Plan.guards(self) -> List<Guard> {
+  claim every blocker: Int {
+    every rule: Int {
+      if @catches(blocker, rule) {
+        is_guarded(result, blocker, rule) or any answer in @answers { answer == blocker }
+      }
+    }
+  }
+
+  var guards = @posts.map(post => Guard { above: post.above, members: [] })
+  for rule, standing in @standings {
+    invariant guards.size == @posts.size
+      and every number, guard in guards { guard.above == @posts[number].above }
+    invariant are_members(@standings[..rule], guards)
+
+    if standing is :guarded(number) { guards[number].members.push(u32(rule)) }
+  }
+
+  guards
 }
 
 // The blocker is one of the table's rules, or has a guard above this rule.
@@ -263,7 +286,7 @@ pub spec fn Plan.catches(self, blocker: Int, rule: Int) -> Bool {
   0 <= blocker < @standings.size and match @standings[blocker] {
     :absent => false
     :answered => true
-    :guarded(number) => number < @guards.size and @guards[number].above <= rule
+    :guarded(number) => number < @posts.size and @posts[number].above <= rule
   }
 }
 
@@ -305,11 +328,4 @@ spec fn are_members(standings: [Standing], guards: [Guard]) -> Bool {
 
 pub spec fn is_guarded(guards: [Guard], blocker: Int, rule: Int) -> Bool {
   any guard in guards { guard.above <= rule and is_listed(guard.members, blocker) }
-}
-
-pub proof fn caught_by_an_entry(plan: Plan, blocker: Int, rule: Int) {
-  about plan.catches(blocker, rule)
-  claim if plan.catches(blocker, rule) {
-    is_guarded(plan.guards, blocker, rule) or any answer in plan.answers { answer == blocker }
-  }
 }

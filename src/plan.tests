@@ -17,8 +17,8 @@ test "a plan grows as the plain one does, whatever is added" (seed: u32, picks: 
     expect plan.try_add(rule, 1, blockers, edit families) == model.try_add(rule)
     expect plan.room == model.room()
 
-    guards = plan.guards.filter(guard => not guard.members.is_empty())
+    guards = plan.guards().filter(guard => not guard.members.is_empty())
     expect guards.map(guard => (guard.above, guard.members.map(member => Size(member))))
-      == model.guards.map(guard => (guard.above, guard.members))
+      == model.guards.map(guard => (guard.above, guard.members.sorted()))
   }
 }

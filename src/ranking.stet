@@ -101,7 +101,7 @@ pub type Ranking {
 }
 
 pub fn Ranking.new<T: Owned + Copy + Equal>(plan: Plan, survey: Survey<T>) -> Ranking {
-  last_members = plan.guards.map(guard => guard.members.max() else 0)
+  last_members = plan.last_members()
   var ranking = Ranking { plan, refunds: refunds_of(plan, last_members, survey), last_members }
   for entry in ranking.refunds.entry_list() { ranking.admit(entry.key, entry.value, survey) }
   ranking
@@ -115,13 +115,13 @@ fn refunds_of<T: Owned + Copy + Equal>(
   survey: Survey<T>,
 ) -> Map<Size, Int> {
   var refunds = Map<Size, Int>()
-  for number, guard in plan.guards {
-    if not guard.members.is_empty() { refunds.increment(last_members[number]) }
+  for number, post in plan.posts {
+    if post.member_count > 0 { refunds.increment(last_members[number]) }
   }
 
-  for number in plan.spare_guards() {
+  for number in plan.spare_guards(last_members) {
     last = last_members[number]
-    for rule in survey.conflicts.blocked_by(survey.rules, last, plan.guards[number].above) {
+    for rule in survey.conflicts.blocked_by(survey.rules, last, plan.posts[number].above) {
       refunds.increment(rule)
     }
   }
@@ -135,7 +135,7 @@ fn refunds_of<T: Owned + Copy + Equal>(
 fn Ranking.is_witness(self, blocker: u32, rule: Size, families: Families) -> Bool {
   if @plan.has(blocker) { return false }
   @plan.guards_of(families.numbers[blocker])
-    .all(number => @plan.guards[number].above <= blocker or @last_members[number] > rule)
+    .all(number => @plan.posts[number].above <= blocker or @last_members[number] > rule)
 }
 
 fn Ranking.admit<T: Owned + Copy + Equal>(edit self, rule: Size, refund: Int, survey: Survey<T>) {
