@@ -18,7 +18,8 @@ pub data Post { above: Size, family: u32, member_count: Int = 0 }
 type Standing = absent | answered | guarded(u32)
 
 // A guard that's been emptied stays in `posts`, so that the others keep their numbers.
-// The rest are in their families' lists. Families that have never had a guard share list 0.
+// The rest are in their families' lists, from the top of the table down. Families that have never
+// had a guard share list 0.
 pub type Plan {
   pub readonly room: Int,
   pub readonly answers: List<Size> = [],
@@ -47,14 +48,31 @@ pub fn Plan.has(self, rule: Size) -> Bool {
   @standings[rule] is :answered
 }
 
-// Returns the numbers of a family's guards, oldest first.
-pub fn Plan.guards_of(self, family: u32) -> [u32] { @guard_lists[@list_numbers[family]] }
+// Returns the numbers of a family's guards that are below this rule, from the top down.
+pub fn Plan.guards_below(self, family: u32, rule: Size) -> [u32] {
+  numbers = @guard_lists[@list_numbers[family]]
+  numbers[@count_above(numbers, rule)..]
+}
+
+fn Plan.count_above(self, numbers: [u32], rule: Size) -> Size {
+  numbers.partition_point(number => @posts[number].above <= rule)
+}
+
+fn Plan.has_guard_between(self, family: u32, blocker: Size, rule: Size) -> Bool {
+  @guards_below(family, blocker).first() is some(number) and @posts[number].above <= rule
+}
 
 // Returns the family's oldest guard that's below the blocker and above the rule.
-pub fn Plan.guard_between(self, family: u32, blocker: Size, rule: Size) -> u32? {
+fn Plan.guard_between(self, family: u32, blocker: Size, rule: Size) -> u32? {
   claim if result is some(number) { number < @posts.size and @posts[number].above <= rule }
 
-  @guards_of(family).first_where(number => blocker < @posts[number].above <= rule)
+  var oldest: u32? = none
+  for number in @guards_below(family, blocker) {
+    if @posts[number].above > rule { break }
+    oldest = min(number, oldest else number)
+  }
+
+  oldest
 }
 
 // Returns the guard that stands for `member`, if that's further down than the rule.
@@ -73,7 +91,7 @@ pub fn Plan.last_blockers(self, blockers: [u32], edit families: Families) -> Lis
 pub fn Plan.growth(self, rule: Size, blockers: [u32], lasts: [u32], families: Families) -> Int {
   claim result <= 1 + lasts.size
 
-  opened = lasts.count(last => @guard_between(families.numbers[last], last, rule) is none)
+  opened = lasts.count(last => not @has_guard_between(families.numbers[last], last, rule))
 
   // A guard is replaced if it's relieved of all its members, which tend to come in runs.
   var relieved = Map<u32, Int>()
@@ -143,11 +161,19 @@ fn Plan.cover(edit self, rule: Size, blockers: [u32], families: [u32]) {
   exposed = blockers.filter(blocker => @standings[blocker] is :absent)
   for family in @unguarded_families(rule, exposed, families) { @open_guard(family, rule) }
 
+  // The oldest guard for one blocker is also the oldest for the family's next, if it's below that.
+  var joined = Map<u32, u32>()
   for at, blocker in exposed {
     invariant every done in 0..at { @catches(exposed[done], rule) }
 
-    number = @guard_between(families[blocker], blocker, rule)
-      else panic("each unguarded family was given a guard")
+    family = families[blocker]
+    number = if joined.get(family) is some(last) and blocker < @posts[last].above <= rule {
+      last
+    } else {
+      @guard_between(family, blocker, rule) else panic("each unguarded family was given a guard")
+    }
+
+    joined[family] = number
     @join(number, blocker)
   }
 }
@@ -185,7 +211,9 @@ fn Plan.open_guard(edit self, family: u32, above: Size) {
     @guard_lists.push([])
   }
 
-  @guard_lists[@list_numbers[family]].push(u32(@posts.size))
+  list = @list_numbers[family]
+  place = @count_above(@guard_lists[list], above)
+  @guard_lists[list].insert(place, u32(@posts.size))
   @posts.push(Post { above, family })
 }
 
@@ -216,7 +244,12 @@ fn Plan.relieve(edit self, relieved: [(u32, u32)]) {
 }
 
 fn Plan.drop_guard(edit self, number: u32) {
-  @guard_lists[@list_numbers[@posts[number].family]].retain(other => other != number)
+  post = @posts[number]
+  list = @list_numbers[post.family]
+
+  // No two guards of a family are above the same rule.
+  place = @count_above(@guard_lists[list], post.above) - 1
+  @guard_lists[list].remove(place)
 }
 
 // Returns the families that need a new guard, because no guard above the rule can take all of their
@@ -236,11 +269,8 @@ fn Plan.unguarded_families(self, rule: Size, exposed: [u32], families: [u32]) ->
 pub fn Plan.spare_guards(self, last_members: [u32]) -> List<u32> {
   var spare = List<u32>()
   for numbers in @guard_lists {
-    if numbers.size < 2 { continue }
-    places = numbers.map(number => @posts[number].above).sorted()
-    for number in numbers {
-      before = places.partition_point(above => above <= @posts[number].above) - 2
-      if places.get(before) is some(above) and last_members[number] < above { spare.push(number) }
+    for at in 1..numbers.size {
+      if last_members[numbers[at]] < @posts[numbers[at - 1]].above { spare.push(numbers[at]) }
     }
   }
 
@@ -255,6 +285,18 @@ pub fn Plan.last_members(self) -> List<u32> {
   }
 
   lasts
+}
+
+// Returns, for each guard, the earliest last member that it or a lower one of its family has.
+pub fn Plan.earliest_last_members(self, last_members: [u32]) -> List<u32> {
+  var earliest = copy last_members
+  for numbers in @guard_lists {
+    for at in reverse 1..numbers.size {
+      earliest[numbers[at - 1]] = min(earliest[numbers[at - 1]], earliest[numbers[at]])
+    }
+  }
+
+  earliest
 }
 
 // Returns the guards by their numbers, each with its members in order.

@@ -91,10 +91,9 @@ fn ranks_above(a: Candidate, b: Candidate) -> Bool {
 }
 
 // `plan` is a copy, since rules are added to the real one as they come out of the ranking.
-// `last_members` has each guard's greatest member, or 0 if it's been emptied.
 pub type Ranking {
   plan: Plan,
-  last_members: List<u32>,
+  earliest_last_members: List<u32>,
   refunds: Map<Size, Int>,
   queue: Heap<Candidate> = Heap(),
   admitted_count: Size = 0,
@@ -102,7 +101,12 @@ pub type Ranking {
 
 pub fn Ranking.new<T: Owned + Copy + Equal>(plan: Plan, survey: Survey<T>) -> Ranking {
   last_members = plan.last_members()
-  var ranking = Ranking { plan, refunds: refunds_of(plan, last_members, survey), last_members }
+  var ranking = Ranking {
+    plan,
+    earliest_last_members: plan.earliest_last_members(last_members),
+    refunds: refunds_of(plan, last_members, survey),
+  }
+
   for entry in ranking.refunds.entry_list() { ranking.admit(entry.key, entry.value, survey) }
   ranking
 }
@@ -134,8 +138,8 @@ fn refunds_of<T: Owned + Copy + Equal>(
 // replaced.
 fn Ranking.is_witness(self, blocker: u32, rule: Size, families: Families) -> Bool {
   if @plan.has(blocker) { return false }
-  @plan.guards_of(families.numbers[blocker])
-    .all(number => @plan.posts[number].above <= blocker or @last_members[number] > rule)
+  nearest = @plan.guards_below(families.numbers[blocker], blocker).first() else return true
+  @earliest_last_members[nearest] > rule
 }
 
 fn Ranking.admit<T: Owned + Copy + Equal>(edit self, rule: Size, refund: Int, survey: Survey<T>) {
