@@ -1,9 +1,9 @@
 // Checks that no list makes a call far slower than it should be. Each check compares two times, so
 // the machine's speed doesn't matter.
 
-import busyrules { Rule, RuleList, Values, front_table }
+import busyrules { Rule, RuleList, Values, front_table, reorder }
 import random
-import /bench/lists { routes }
+import /bench/lists { firewall, routes }
 
 // A busy machine can spoil a measurement, so a check only fails if every try does.
 const try_count = 3
@@ -29,8 +29,9 @@ fn time_of(work: fn()) -> Duration {
 fn keeps_pace(name: Str, limit: Int, fast: fn(), slow: fn()) -> Bool {
   for _ in 0..try_count {
     (usual, taken) = (time_of(fast), time_of(slow))
-    Console.print("{name}: {taken.micros() / usual.micros()} times as long, of {limit} allowed")
-    if taken <= usual * limit { return true }
+    ratio = taken.float_seconds() / usual.float_seconds()
+    Console.print("{name}: {ratio.to_fixed(1)} times as long, of {limit} allowed")
+    if ratio <= F64(limit) { return true }
   }
 
   false
@@ -88,10 +89,59 @@ fn sparse_list(seed: Int, count: Size) -> RuleList<Int> {
   RuleList<Int>.new(1 + other_fields.size, rules)
 }
 
+// Where many rules overlap, time does grow with the square of their number. So such a list is
+// compared with the benchmark's firewall, at the same length.
+const crowded_count = 30_000
+const most_crowded_slowdown = 8
+
+fn tune(list: RuleList<Int>) {
+  _ = reorder(list)
+  _ = front_table(list, list.rules.size / 20)
+}
+
+fn tuning_keeps_pace(name: Str, list: RuleList<Int>) -> Bool {
+  var rng = random.new(1)
+  usual = RuleList<Int>.new(5, firewall(list.rules.size, 0.1, edit rng))
+  keeps_pace("tuning {name}", most_crowded_slowdown, () => tune(usual), () => tune(list))
+}
+
+fn firewall_with_denies_first() -> RuleList<Int> {
+  var rng = random.new(1), rules = firewall(crowded_count, 0.3, edit rng)
+  rules[..crowded_count - 1].sort_by(rule => rule.outcome)
+  RuleList<Int>.new(5, rules)
+}
+
+// An allowlist, a blocklist and some services, each of which looks at a field of its own.
+fn three_tiers() -> RuleList<Int> {
+  RuleList<Int>.new(3, List.filled_by(crowded_count, n => {
+    tier = 3 * n / crowded_count
+    var conditions = List.filled(3, Values.anything())
+    conditions[tier] = Values.exactly(n)
+    Rule { conditions, outcome: tier % 2, hits: n * n % 101 }
+  }))
+}
+
+// Each ban has its own range of ports, so no two can share a guard, and no service fits in a table.
+fn services_below_unlike_bans() -> RuleList<Int> {
+  var rng = random.new(1)
+  RuleList<Int>.new(2, List.filled_by(crowded_count, n => {
+    if n < crowded_count / 2 {
+      ports = Values.between(rng.below(1000), 1000 + rng.below(1000))
+      Rule { conditions: [Values.exactly(n), ports], outcome: 0, hits: rng.below(10) }
+    } else {
+      port = Values.exactly(500 + rng.below(1000))
+      Rule { conditions: [Values.anything(), port], outcome: 1, hits: 1000 + rng.below(1000) }
+    }
+  }))
+}
+
 fn main() -> u8 {
   var results: List<Bool> = [
     table_keeps_pace("routes with a busy default", routes_with_busy_default),
     table_keeps_pace("ranges with exceptions", ranges_with_exceptions),
+    tuning_keeps_pace("a firewall with its denies first", firewall_with_denies_first()),
+    tuning_keeps_pace("three tiers", three_tiers()),
+    tuning_keeps_pace("services below unlike bans", services_below_unlike_bans()),
   ]
 
   for seed in 0..12 {
