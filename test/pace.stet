@@ -94,15 +94,18 @@ fn sparse_list(seed: Int, count: Size) -> RuleList<Int> {
 const crowded_count = 30_000
 const most_crowded_slowdown = 8
 
+// With a third outcome, finding every rule's ancestors can take longer still, as README.md says.
+const most_stacked_slowdown = 15
+
 fn tune(list: RuleList<Int>) {
   _ = reorder(list)
   _ = front_table(list, list.rules.size / 20)
 }
 
-fn tuning_keeps_pace(name: Str, list: RuleList<Int>) -> Bool {
+fn tuning_keeps_pace(name: Str, list: RuleList<Int>, limit: Int = most_crowded_slowdown) -> Bool {
   var rng = random.new(1)
   usual = RuleList<Int>.new(5, firewall(list.rules.size, 0.1, edit rng))
-  keeps_pace("tuning {name}", most_crowded_slowdown, () => tune(usual), () => tune(list))
+  keeps_pace("tuning {name}", limit, () => tune(usual), () => tune(list))
 }
 
 fn firewall_with_denies_first() -> RuleList<Int> {
@@ -135,6 +138,27 @@ fn services_below_unlike_bans() -> RuleList<Int> {
   }))
 }
 
+// The seed chooses how wide the rules are, whether each outcome's are together, and whether the
+// rules together, and whether the later outcomes are the busier.
+fn crowded_list(seed: Int) -> RuleList<Int> {
+  var rng = random.new(seed)
+  (widest, is_grouped) = (1_000_000 >> rng.below(3), seed % 3 > 0)
+  (outcome_count, gain) = (2 + seed % 2, 1000 * rng.below(2))
+
+  var rules = List.filled_by(crowded_count, _ => {
+    lows = [rng.below(1_000_000), rng.below(1_000_000)]
+    outcome = rng.below(outcome_count)
+    Rule {
+      conditions: lows.map(low => Values.between(low, low + rng.below(widest))),
+      outcome,
+      hits: rng.below(10) + gain * outcome,
+    }
+  })
+
+  if is_grouped { rules.sort_by(rule => rule.outcome) }
+  RuleList<Int>.new(2, rules)
+}
+
 fn main() -> u8 {
   var results: List<Bool> = [
     table_keeps_pace("routes with a busy default", routes_with_busy_default),
@@ -146,6 +170,13 @@ fn main() -> u8 {
 
   for seed in 0..12 {
     results.push(table_keeps_pace("sparse list {seed}", count => sparse_list(seed, count)))
+  }
+
+  for seed in 0..6 {
+    list = crowded_list(seed)
+    is_stacked = list.rules.any(rule => rule.outcome == 2)
+    limit = if is_stacked { most_stacked_slowdown } else { most_crowded_slowdown }
+    results.push(tuning_keeps_pace("crowded list {seed}", list, limit))
   }
 
   if results.has(false) { 1 } else { 0 }
