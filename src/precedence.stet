@@ -5,6 +5,7 @@
 import bitset { BitSet }
 import ./conflicts { Conflicts, conflict_at }
 import ./graph { Graph, Link }
+import ./lineage { Lineage }
 import ./links { bind, graph_of }
 import ./reordering { has_each_once, keeps_conflicts_in_order }
 import ./rules { Rule, RuleList }
@@ -21,7 +22,7 @@ pub table Direction | step: Int {
   back              | 1
 }
 
-pub type Precedence = linked(Graph) | ancestors(List<BitSet>)
+pub type Precedence = linked(Graph) | stored(Lineage)
 
 pub fn Precedence.new<T: Owned + Copy + Equal>(
   list: RuleList<T>,
@@ -41,7 +42,7 @@ pub fn Precedence.new<T: Owned + Copy + Equal>(
     ancestors.push(with_ancestors(conflicts.blockers_of(list.rules, rule), ancestors))
   }
 
-  :ancestors(ancestors)
+  :stored(Lineage(ancestors))
 }
 
 fn with_ancestors(rules: [u32], ancestors: [BitSet]) -> BitSet {
@@ -68,7 +69,7 @@ pub fn Precedence.allows<T: Owned + Copy + Equal>(
   places = places_of(positions, list.rules.size) else return false
   match self {
     :linked(graph) => graph.allows(places)
-    :ancestors(sets) => follows_ancestors(positions, sets)
+    :stored(lineage) => follows_ancestors(positions, lineage.ancestors)
   }
 }
 
@@ -125,7 +126,8 @@ fn follows_ancestors(positions: [Size], ancestors: [BitSet]) -> Bool {
 pub spec fn Precedence.binds<T: Owned + Copy + Equal>(self, rules: [Rule<T>]) -> Bool {
   match self {
     :linked(graph) => bind(graph.links, rules, rules.size)
-    :ancestors(sets) => sets.size == rules.size and have_blockers(sets, rules)
+    :stored(lineage) =>
+      lineage.ancestors.size == rules.size and have_blockers(lineage.ancestors, rules)
   }
 }
 
@@ -145,14 +147,15 @@ pub fn Precedence.mark_bound(self, moved: [u32], direction: Direction, edit mark
   marks.grow_by(
     match self {
       :linked(graph) => graph.node_count
-      :ancestors(sets) => sets.size
+      :stored(lineage) => lineage.ancestors.size
     },
     0,
   )
   for lane, rule in moved { marks[rule] = bit_of(lane) }
   match self {
     :linked(graph) => follow_links(graph.links, direction, edit marks)
-    :ancestors(sets) => look_up_ancestors(sets, moved, direction, edit marks)
+    :stored(lineage) if direction is :forward => lineage.mark_ancestors(moved, edit marks)
+    :stored(lineage) => lineage.mark_descendants(moved, edit marks)
   }
 }
 
@@ -163,22 +166,13 @@ fn follow_links(links: [Link], direction: Direction, edit marks: [u64]) {
   }
 }
 
-fn look_up_ancestors(sets: [BitSet], moved: [u32], direction: Direction, edit marks: [u64]) {
-  for other, edit mark in marks {
-    for lane, rule in moved {
-      is_bound = if direction is :forward { sets[rule].has(other) } else { sets[other].has(rule) }
-      mark |= u64(Int(is_bound)) << lane
-    }
-  }
-}
-
 // Lists the bound rules of a rule that has few. A node's neighbors in one direction are
 // `neighbors[starts[node]..starts[node + 1]]`, and `steps` counts the paths from it, up to a limit.
 pub type Walker { starts: List<u32> = [], neighbors: List<u32> = [], steps: List<u8> }
 
 pub fn Walker.new(precedence: Precedence, direction: Direction) -> Walker {
   match precedence {
-    :ancestors(sets) => Walker { steps: List.filled(sets.size, most_steps) }
+    :stored(lineage) => Walker { steps: List.filled(lineage.ancestors.size, most_steps) }
     :linked(graph) => walker_of(graph, direction)
   }
 }
