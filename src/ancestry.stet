@@ -2,10 +2,14 @@
 
 import ./words { bit_of, is_clear, is_in, no_rules, only_rule, set_bit, subtract, unite }
 
-// A rule's ancestors. Most rules have one parent, and then borrow its set to save memory.
+// Only this many of a rule's blockers have their ancestors looked up, or the time could grow with
+// the cube of a list's length. An ancestor that's missed can only cost a link that wasn't needed.
+const most_lookups = 256
+
+// A rule's known ancestors. Most rules have one parent, and then borrow its set to save memory.
 pub type Ancestry = root | through(u32) | listed(List<u64>)
 
-// Drops each of a rule's blockers that's an ancestor of another, and returns the rule's ancestry.
+// Drops the blockers that are found to be ancestors of others, and returns the rule's ancestry.
 // `blocked` has the rules that have any ancestors.
 pub simd fn keep_parents(edit blockers: [u64], ancestries: [Ancestry], blocked: [u64]) -> Ancestry {
   proved require look_back(ancestries)
@@ -43,7 +47,7 @@ inline fn ancestors_of(rules: [u64], ancestries: [Ancestry], blocked: [u64]) -> 
   proved require look_back(ancestries)
   claim are_brought_in(result, rules, 0, ancestries)
 
-  var ancestors = no_rules(64 * rules.size)
+  var ancestors = no_rules(64 * rules.size), lookups_left = most_lookups
   for at in reverse 0..rules.size {
     invariant ancestors.size == rules.size and are_brought_in(ancestors, rules, 64 * at, ancestries)
 
@@ -57,6 +61,8 @@ inline fn ancestors_of(rules: [u64], ancestries: [Ancestry], blocked: [u64]) -> 
         }
       }
 
+      if lookups_left == 0 { return ancestors }
+      lookups_left -= 1
       bit = highest_bit(left)
       prove is_in(rules, 64 * at + bit) and not is_in(ancestors, 64 * at + bit)
       add_ancestors(edit ancestors, ancestries, 64 * at + bit)

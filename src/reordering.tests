@@ -1,7 +1,7 @@
 import ./samples {
   Sketch, all_inputs, counted, list_of, model_conflict, model_outcome, random_sketches, span, spans,
 }
-import ./varied { grid_list, varied_list }
+import ./varied { grid_list, tiered_list, varied_list }
 
 test "a busy rule moves forward, along with the rule that has to precede it" {
   list =
@@ -156,5 +156,10 @@ test "the order is the one that the plain code finds" (seed: u32, count: u8) {
 
 test "so is the order of a list that takes several batches" {
   list = each(varied_list(each(0..4), 600), grid_list(600))
+  expect reorder(list).positions == plain.reorder(list).positions
+}
+
+test "so is the order of a list whose links are only partly thinned" {
+  list = tiered_list(900)
   expect reorder(list).positions == plain.reorder(list).positions
 }

@@ -116,3 +116,18 @@ pub fn blocklist_above_rivals(count: Size) -> RuleList<Int> {
     }
   }))
 }
+
+// Each rule of the second third has a blocker of its own in the first, and the last third is
+// blocked by most of both. That's more parents than are looked up, if the list is long.
+pub fn tiered_list(count: Size) -> RuleList<Int> {
+  third = count / 3
+  RuleList<Int>.new(2, List.filled_by(count, n => {
+    conditions: List<Values> = if n < 2 * third {
+      [Values.exactly(n % third), Values.anything()]
+    } else {
+      [Values.between(n % 7, third), Values.exactly(n)]
+    }
+
+    Rule { conditions, outcome: min(n / third, 2), hits: n * n % 101 }
+  }))
+}
