@@ -11,14 +11,17 @@ import ./words { is_listed }
 
 const most_witnesses = 32
 
-// What's known of a list, whatever the plan. A rule's witnesses are some of its blockers, all of
-// different families, which are kept from the last time that it was looked up.
+// What's kept from the last time that a rule was looked up. Its blockers are of at least
+// `family_count` families, and `witnesses` are some of them, all of different families.
+data Sighting { family_count: Size, witnesses: List<u32> }
+
+// What's known of a list, whatever the plan.
 pub type Survey<T: Owned + Copy + Equal> {
   pub readonly rules: [Rule<T>],
   pub readonly most_hits_first: List<u32>,
   conflicts: Conflicts,
   pub readonly families: Families,
-  witnesses: Map<Size, List<u32>> = Map(),
+  sightings: Map<Size, Sighting> = Map(),
 }
 
 pub fn Survey.new(list: RuleList<T>) -> Survey<T> {
@@ -93,6 +96,7 @@ fn ranks_above(a: Candidate, b: Candidate) -> Bool {
 // `plan` is a copy, since rules are added to the real one as they come out of the ranking.
 pub type Ranking {
   plan: Plan,
+  entry_count: Size,
   earliest_last_members: List<u32>,
   refunds: Map<Size, Int>,
   queue: Heap<Candidate> = Heap(),
@@ -103,6 +107,7 @@ pub fn Ranking.new<T: Owned + Copy + Equal>(plan: Plan, survey: Survey<T>) -> Ra
   last_members = plan.last_members()
   var ranking = Ranking {
     plan,
+    entry_count: plan.answers.size + plan.posts.count(post => post.member_count > 0),
     earliest_last_members: plan.earliest_last_members(last_members),
     refunds: refunds_of(plan, last_members, survey),
   }
@@ -144,8 +149,14 @@ fn Ranking.is_witness(self, blocker: u32, rule: Size, families: Families) -> Boo
 
 fn Ranking.admit<T: Owned + Copy + Equal>(edit self, rule: Size, refund: Int, survey: Survey<T>) {
   if @plan.has(rule) { return }
-  opened = survey.witnesses.get(rule)?.count(blocker => @is_witness(blocker, rule, survey.families))
+  opened = survey.sightings.get(rule).map(seen => @fewest_guards(rule, seen, survey.families))
   @offer(rule, survey.rules[rule].hits, 1 + (opened else 0) - refund, is_exact: false)
+}
+
+// A family that has no entry in the table is sure to cost the rule one, and so is a witness's.
+fn Ranking.fewest_guards(self, rule: Size, seen: Sighting, families: Families) -> Int {
+  witnessed = seen.witnesses.count(blocker => @is_witness(blocker, rule, families))
+  max(seen.family_count - @entry_count, witnessed)
 }
 
 fn Ranking.offer(edit self, rule: Size, hits: Int, growth: Int, is_exact: Bool) {
@@ -170,7 +181,10 @@ pub fn Ranking.next<T: Owned + Copy + Equal>(edit self, edit survey: Survey<T>) 
     lasts = @plan.last_blockers(blockers, edit survey.families)
     @offer(rule, load.hits, @plan.growth(rule, blockers, lasts, survey.families), is_exact: true)
     witnesses = lasts.filter(blocker => @is_witness(blocker, rule, survey.families))
-    survey.witnesses[rule] = witnesses.first_items(most_witnesses)
+    survey.sightings[rule] = Sighting {
+      family_count: lasts.size,
+      witnesses: witnesses.first_items(most_witnesses),
+    }
   }
 }
 
