@@ -14,7 +14,7 @@ const growth = 32
 const most_slowdown = 500
 
 // Short work is repeated, so that it meets as much of the machine's other load as long work does.
-fn time_of(work: fn()) -> Duration {
+fn time_of<E>(work: fn() fails E) -> Duration {
   start = Clock.monotonic()
   var count = 0
   while count == 0 or Clock.monotonic() - start < 100ms {
@@ -26,7 +26,7 @@ fn time_of(work: fn()) -> Duration {
 }
 
 // Says whether `slow` takes at most `limit` times as long as `fast`.
-fn keeps_pace(name: Str, limit: Int, fast: fn(), slow: fn()) -> Bool {
+fn keeps_pace<E>(name: Str, limit: Int, fast: fn() fails E, slow: fn() fails E) -> Bool {
   for _ in 0..try_count {
     (usual, taken) = (time_of(fast), time_of(slow))
     ratio = taken.float_seconds() / usual.float_seconds()
@@ -159,6 +159,26 @@ fn crowded_list(seed: Int) -> RuleList<Int> {
   RuleList<Int>.new(2, rules)
 }
 
+// Wider rules, unlike more of them, should cost little more than their share.
+const most_wide_slowdown = 150
+
+// Each rule tests three fields for a yes or a no, as in a decision list.
+fn decision_list(field_count: Size) -> RuleList<Int> {
+  var rng = random.new(1)
+  RuleList<Int>.new(field_count, List.filled_by(1100, _ => {
+    var conditions = List.filled(field_count, Values.anything())
+    for _ in 0..3 {
+      conditions[rng.below(field_count)] = Values.exactly(rng.below(2))
+    }
+
+    Rule { conditions, outcome: rng.below(2), hits: rng.below(1000) }
+  }))
+}
+
+fn keeps_pace_when_wide<E>(name: Str, work: readonly fn(Size) fails E) -> Bool {
+  keeps_pace(name, most_wide_slowdown, () => work(1), () => work(growth))
+}
+
 fn main() -> u8 {
   var results: List<Bool> = [
     table_keeps_pace("routes with a busy default", routes_with_busy_default),
@@ -166,6 +186,7 @@ fn main() -> u8 {
     tuning_keeps_pace("a firewall with its denies first", firewall_with_denies_first()),
     tuning_keeps_pace("three tiers", three_tiers()),
     tuning_keeps_pace("services below unlike bans", services_below_unlike_bans()),
+    keeps_pace_when_wide("making a decision list", scale => { _ = decision_list(64 * scale) }),
   ]
 
   for seed in 0..12 {
