@@ -179,6 +179,22 @@ fn keeps_pace_when_wide<E>(name: Str, work: readonly fn(Size) fails E) -> Bool {
   keeps_pace(name, most_wide_slowdown, () => work(1), () => work(growth))
 }
 
+// The seed chooses whether `scale` multiplies the fields or the ranges in each condition, and how
+// many conditions are left open.
+fn wide_list(seed: Int, scale: Size) -> RuleList<Int> {
+  var rng = random.new(seed)
+  (field_count, range_count) = if seed % 2 == 0 { (32 * scale, 1) } else { (2, 8 * scale) }
+  any_share = [0.0, 0.5, 0.99][seed / 2 % 3]
+  RuleList<Int>.new(field_count, List.filled_by(1100, _ => Rule {
+    conditions: List.filled_by(field_count, _ => {
+      if rng.chance(any_share) { return Values.anything() }
+      Values.one_of(List.filled_by(range_count, _ => rng.below(1 << 30)))
+    }),
+    outcome: rng.below(2),
+    hits: rng.below(1000),
+  }))
+}
+
 fn main() -> u8 {
   var results: List<Bool> = [
     table_keeps_pace("routes with a busy default", routes_with_busy_default),
@@ -198,6 +214,10 @@ fn main() -> u8 {
     is_stacked = list.rules.any(rule => rule.outcome == 2)
     limit = if is_stacked { most_stacked_slowdown } else { most_crowded_slowdown }
     results.push(tuning_keeps_pace("crowded list {seed}", list, limit))
+  }
+
+  for seed in 0..6 {
+    results.push(keeps_pace_when_wide("wide list {seed}", scale => tune(wide_list(seed, scale))))
   }
 
   if results.has(false) { 1 } else { 0 }
