@@ -44,19 +44,41 @@ fn layers_and_sieves(rows: [[Values]]) -> Matcher {
       is_in_layers(layers, position) or is_listed(rest, position)
     }
 
-    sample = rest.chunks(rest.size.ceil_div(sample_size)).map(chunk => rows[chunk[0]])
-    fields = most_varied_first(sample)
-    field = fields.first_where(field => not unsuitable.has(field)) else break
-    (layer, others) = layer_of(rows, rest, field, Layout(sample, fields))
-    if rest.size - others.size < rest.size / layer_share {
-      unsuitable.add(field)
-    } else {
-      layers.push(layer)
-      rest = others
-    }
+    (layer, others) = next_layer(rows, rest, edit unsuitable) else break
+    layers.push(layer)
+    rest = others
   }
 
   :several_fields(layers, sieves_of(rows, rest))
+}
+
+// Returns a layer for the first field that suits these rules, and the positions that it leaves out.
+// A field that doesn't suit them isn't tried again.
+fn next_layer(
+  rows: [[Values]],
+  positions: [u32],
+  edit unsuitable: Set<Size>,
+) -> (Layer, List<u32>)? {
+  proved require ascend(positions)
+  claim if result is some((layer, others)) {
+    layer.indexes(rows)
+      and ascend(others)
+      and (every position in positions { layer.has(position) or others.has(position) })
+      and every position in others { positions.has(position) }
+  }
+
+  sample = positions.chunks(positions.size.ceil_div(sample_size)).map(chunk => rows[chunk[0]])
+  fields = most_varied_first(sample)
+  if fields.is_empty() { return none }
+  layout = Layout(sample, fields)
+  for field in fields {
+    if unsuitable.has(field) { continue }
+    (layer, others) = layer_of(rows, positions, field, layout)
+    if positions.size - others.size >= positions.size / layer_share { return (layer, others) }
+    unsuitable.add(field)
+  }
+
+  none
 }
 
 fn sieves_of(rows: [[Values]], positions: [u32]) -> List<Sieve> {
