@@ -54,7 +54,7 @@ Give `reorder` and `front_table` the list on which the hits were counted. Rules 
 
 `front_table` chooses rules by their hits per entry. A chosen rule's blockers that aren't in the table get guards. Blockers that differ in only one field, such as a list of banned hosts, can share a guard.
 
-Both problems are NP-hard, so neither result is sure to be the best.
+Both problems are NP-hard, so neither result is sure to be the best. A table can be far from it if many busy rules need the same long run of guards, since each is charged for them all. A larger capacity can also give a table that answers slightly fewer hits.
 
 `decide`, `first_match` and `lookup` search an index, and don't try the rules one by one. So their own speed depends little on the order, and the estimate describes a system that does check rules in turn. A list of up to four rules, or of more than eight million ranges, has no index.
 
@@ -66,7 +66,14 @@ bench/main.stet makes two long lists, reorders each, gives it a front table of a
 | A firewall of 20,000 rules | 4 ms | 310 ms | 31 ms | 150 ms |
 | 50,000 routes | 4 ms | 190 ms | 7 ms | 45 ms |
 
-Where many rules overlap, time and memory still grow with about the square of the list's length. On the lists in bench/shapes.stet, which test/long_lists.stet times, a call took up to 1.3 s and 210 MB for 50,000 rules.
+Where many rules overlap, time and memory grow with about the square of the list's length. For 50,000 rules, a call usually takes up to 2.5 s and 210 MB. These cases are known to take much more:
+
+| Call | List | Took |
+|-|-|-|
+| `reorder` | 50,000 wide rules of three outcomes, grouped by outcome, of which no two overlap just the same others. The time grows with the cube of the length. | 24 s |
+| `reorder` | A million routes | 50 s |
+| `front_table` | 50,000 rules, half of which need some 10,000 guards each, and a capacity of 10,000 or 20,000 | 13 s or 50 s |
+| `find_blockers` | 300,000 routes. A rule's set has a bit for every rule up to its last blocker, however few it has. | 2.3 GB |
 
 ## The code
 src/plain has a slow, simple version of `find_blockers`, `reorder` and `front_table`, which only tests and claims use. The rest of src is written to give exactly the same answers.
@@ -75,11 +82,11 @@ src/plain has a slow, simple version of `find_blockers`, `reorder` and `front_ta
 |-|-|-|
 | Matching an input | matcher, winners, layer, outline, sieve, column, intervals, indexing | One field's value leaves a few candidates. Other rules are tried 1,024 at a time. |
 | Finding conflicts | conflicts, pairs, rivals, buckets, bucket, filling | A sweep lists them if they're few. Otherwise sets of rules are intersected. |
-| Reordering | reordering, search, scout, order, block, panel, precedence, links, graph, ancestry, junctions | The totals of a block of rules usually show that a rule's best place isn't in it. |
+| Reordering | reordering, search, scout, order, block, panel, precedence, links, graph, ancestry, junctions, lineage | The totals of a block of rules usually show that a rule's best place isn't in it. |
 | Filling a front table | front, choice, ranking, plan, families | A rule's cost is only worked out if it could be the next one chosen. |
 
 ## What's proved
-These are about the calls that you make, and hold whenever the call returns. The code is generic, and its proofs are checked for Int outcomes.
+These are about the calls that you make, and hold whenever the call returns. The code is generic, and its proofs are checked for Int outcomes. "The same outcome" means equal by `==`, so 0.0 may replace -0.0, and a NaN conflicts even with another NaN.
 - A set of `Values` has just the numbers that it was made from, and `Rule.matches` is true exactly when each condition has the input's value.
 - `RuleList.new` keeps the rules that it's given, and fails only for the reasons above.
 - `estimated_cost` is exact.
@@ -106,5 +113,6 @@ An input's number of fields is checked as well, and the wrong number panics.
   - A list gets cheaper if swapping two neighbors would do that, and rules that don't conflict are sorted by hits per cost.
 - That replaying the counted traffic costs no more after reordering.
 - That a front table holds busy rules, beyond the one bound above. Of 200 random lists of 12 rules over one field, at least 140 get the best table there is. Each gets at least 70% of the best one's hits, and together they get 97%.
-- That a front table really answers all of its `answered_hits`.
+- That a front table really answers all of its `answered_hits`, and spends no entry on a rule with no hits.
+- That times grow as they should with a list's length, width and overlaps, in test/pace.stet.
 - That a program which imports the package passes `stet prove`, even if its outcomes hold floats and Maps.

@@ -138,8 +138,8 @@ fn services_below_unlike_bans() -> RuleList<Int> {
   }))
 }
 
-// The seed chooses how wide the rules are, whether each outcome's are together, and whether the
-// rules together, and whether the later outcomes are the busier.
+// The seed chooses how wide the rules are, how many outcomes there are, whether each outcome's
+// rules are together, and whether the later outcomes are the busier.
 fn crowded_list(seed: Int) -> RuleList<Int> {
   var rng = random.new(seed)
   (widest, is_grouped) = (1_000_000 >> rng.below(3), seed % 3 > 0)
