@@ -70,7 +70,7 @@ Where many rules overlap, time and memory grow with about the square of the list
 
 | Call | List | Took |
 |-|-|-|
-| `reorder` | 50,000 wide rules of three outcomes, grouped by outcome, of which no two overlap just the same others. The time grows with the cube of the length. | 24 s |
+| `reorder` | 50,000 wide, randomly placed rules, grouped by their three outcomes. The time grows with the cube of the length. | 24 s |
 | `reorder` | A million routes | 50 s |
 | `front_table` | 50,000 rules, half of which need some 10,000 guards each, and a capacity of 10,000 or 20,000 | 13 s or 50 s |
 | `find_blockers` | 300,000 routes. A rule's set has a bit for every rule up to its last blocker, however few it has. | 2.3 GB |
