@@ -39,7 +39,6 @@ fn layers_and_sieves(rows: [[Values]]) -> Matcher {
   var layers = List<Layer>(), rest = List.filled_by(rows.size, position => u32(position))
   var unsuitable = Set<Size>()
   while rest.size > sieve_size {
-    invariant ascend(rest) and every position in rest { position < rows.size }
     invariant every position in 0..rows.size {
       is_in_layers(layers, position) or is_listed(rest, position)
     }

@@ -227,16 +227,7 @@ fn Plan.relieve(edit self, relieved: [(u32, u32)]) {
         and every rule: Int { @catches(other, rule) == (old self).catches(other, rule) })
   }
 
-  for at, (member, number) in relieved {
-    invariant every done in 0..at {
-      relieved[done].0 < @standings.size and @standings[relieved[done].0] is :absent
-    }
-
-    invariant every other, standing in @standings {
-      standing == (old @standings)[other]
-        or (standing is :absent and any pair in relieved { pair.0 == other })
-    }
-
+  for (member, number) in relieved {
     @standings[member] = :absent
     @posts[number].member_count -= 1
     if @posts[number].member_count == 0 { @drop_guard(number) }
@@ -311,10 +302,6 @@ pub fn Plan.guards(self) -> List<Guard> {
 
   var guards = @posts.map(post => Guard { above: post.above, members: [] })
   for rule, standing in @standings {
-    invariant guards.size == @posts.size
-      and every number, guard in guards { guard.above == @posts[number].above }
-    invariant are_members(@standings[..rule], guards)
-
     if standing is :guarded(number) { guards[number].members.push(u32(rule)) }
   }
 
@@ -358,14 +345,6 @@ spec fn Plan.is_absent(self, rule: Int) -> Bool {
 // The blocker has no guard below the rule.
 spec fn Plan.is_settled(self, blocker: Int, rule: Int) -> Bool {
   @is_absent(blocker) or @catches(blocker, rule)
-}
-
-spec fn are_members(standings: [Standing], guards: [Guard]) -> Bool {
-  every rule, standing in standings {
-    if standing is :guarded(number) {
-      number < guards.size and is_listed(guards[number].members, rule)
-    }
-  }
 }
 
 pub spec fn is_guarded(guards: [Guard], blocker: Int, rule: Int) -> Bool {
