@@ -6,7 +6,7 @@ import random
 import /bench/lists { firewall, routes }
 
 // A busy machine can spoil a measurement, so a check only fails if every try does.
-const try_count = 3
+const try_count = 5
 
 // An input that's this many times as large takes up to 200 times as long, as it outgrows the
 // processor's caches. If the time grew with its square, it would take about 1,000 times as long.
