@@ -1,7 +1,7 @@
 # Notes
 
 ## Open questions
-- **How good does a front table have to be?** The spec sets no bar. Here rules are chosen one at a time, so guards that only pay off when many rules share them can be passed over. On a list made to show that, with 1,000 busy rules below the same 20 guards, a table of 200 answers 2,091 hits where 18,000 are possible. Trying more starting rules would help, and each would take about as long as a whole table does now.
+None.
 
 ## Rules that must always hold
 1. Every input gets the same outcome from my reordered list as from the one I gave, and an input that matched nothing still matches nothing.
@@ -20,5 +20,7 @@
 - A cost may be 0, as for a catch-all rule. Hits and costs can't be negative.
 - A condition may be an empty set. Its rule then matches nothing and overlaps nothing. `between` refuses a range that ends before it starts.
 - A front table aims to answer the most hits, and ignores checking costs. Its rules keep the full list's order.
+- Guards that many rules share are worth all the hits that they let in, and guards that don't pay stay out. README.md says how good a table has to be.
+- A front table never answers fewer hits than choosing its rules one at a time would.
 - A front table defers an input that matches no entry. It never answers "no rule matches".
 - A rule with no hits only enters a front table if that takes no more room, by replacing a guard.

@@ -1,10 +1,11 @@
 // Chooses the rules for a front table. This is a knapsack problem whose items share their costs, so
-// the choice is greedy, by hits per entry.
+// it's tried in two ways: greedily, by hits per entry, and by groups that share their guards.
 
 import ./conflicts { is_unblocked }
 import ./plan { Plan }
 import ./ranking { Ranking, Survey, are_by_hits }
 import ./rules { Count, Rule, RuleList, hits_at }
+import ./sharing { choose_by_groups }
 
 // Adding a rule changes what others cost, as they may share its guards. They're ranked again after
 // each part in this many of the room that's left.
@@ -14,7 +15,33 @@ pub fn choose<T: Owned + Copy + Equal>(list: RuleList<T>, capacity: Size) -> Pla
   claim result.shields(list.rules)
   claim capacity == 0 or beats_unblocked(hits_of(result.answers, list.rules), list.rules)
 
-  var survey = Survey<T>.new(list), greedy = Plan(survey.families, capacity)
+  var survey = Survey<T>.new(list)
+  single = choose_singly(list, edit survey, capacity)
+
+  // That charges a rule for all the guards that it opens, however many others would share them.
+  hits = answered_hits(single, list)
+  drafted = choose_by_groups(edit survey, capacity, hits) else return single
+  var shared = Plan(survey.families, capacity)
+  for rule in drafted { _ = survey.try_add(edit shared, rule) }
+  fill_greedily(edit shared, edit survey)
+  if answered_hits(shared, list) > hits { shared } else { single }
+}
+
+fn choose_singly<T: Owned + Copy + Equal>(
+  list: RuleList<T>,
+  edit survey: Survey<T>,
+  capacity: Size,
+) -> Plan {
+  spec is_sound =
+    (old survey).is_of(list.rules) and are_by_hits(old survey.most_hits_first, list.rules)
+
+  claim survey.has_list_of(old survey)
+  claim if is_sound { result.shields(list.rules) }
+  claim if is_sound and capacity > 0 {
+    beats_unblocked(hits_of(result.answers, list.rules), list.rules)
+  }
+
+  var greedy = Plan(survey.families, capacity)
   if capacity == 0 { return greedy }
   fill_greedily(edit greedy, edit survey)
 

@@ -1,3 +1,7 @@
+import ./plain/choice as plain
+import ./plain/conflicts as plain_conflicts { find_blockers }
+import ./plain/families as plain_families { find_families }
+import ./plain/plan as plain_plan
 import ./varied { varied_list }
 
 test "no rule without hits takes up room" (seed: u32, capacity: u8) {
@@ -13,4 +17,12 @@ test "no rule without hits takes up room" (seed: u32, capacity: u8) {
     expect survey.try_add(edit plan, rule)
     expect list.rules[rule].hits > 0 or plan.room >= room_before
   }
+}
+
+test "no table answers fewer hits than choosing one rule at a time" (seed: u32, capacity: u8) {
+  list = varied_list(seed, 60)
+  hits = list.rules.map(rule => rule.hits)
+  empty = plain_plan.Plan(find_blockers(list), find_families(list), capacity / 4)
+  expect answered_hits(choose(list, capacity / 4), list)
+    >= plain.answered_hits(plain.fill_singly(empty, hits), hits)
 }

@@ -80,7 +80,7 @@ fn hash_of(field: Size, condition: Values) -> u64 {
   hash
 }
 
-fn mixed(hash: u64, value: Int) -> u64 {
+pub fn mixed(hash: u64, value: Int) -> u64 {
   product = (hash +% u64.wrap(value)) *% 0x9e37_79b9_7f4a_7c15
   product ^ (product >> 32)
 }

@@ -51,6 +51,24 @@ fn by_hits<T: Owned + Copy + Equal>(rules: [Rule<T>]) -> List<u32> {
 
 fn Survey.blockers(self, rule: Size) -> List<u32> { @conflicts.blockers_of(@rules, rule) }
 
+// Returns the rule's last blocker in each family. Rules that have the same ones can share all their
+// guards.
+pub fn Survey.last_blockers(edit self, rule: Size) -> List<u32> {
+  claim @has_list_of(old self)
+
+  @families.last_of_each(@blockers(rule), _ => true)
+}
+
+// Returns the rule's blockers that have hits, and are its only ones in their families.
+pub fn Survey.lone_blockers(self, rule: Size) -> List<u32> {
+  blockers = @blockers(rule)
+  var counts = Map<u32, Int>()
+  for blocker in blockers { counts.increment(@families.numbers[blocker]) }
+  blockers.filter(
+    blocker => counts.get(@families.numbers[blocker]) == 1 and @rules[blocker].hits > 0
+  )
+}
+
 pub fn Survey.try_add(edit self, edit plan: Plan, rule: Size) -> Bool {
   claim @has_list_of(old self)
   claim if @is_of(@rules) and (old plan).shields(@rules) { plan.shields(@rules) }

@@ -36,7 +36,7 @@ fn busy_web() -> RuleList<Action> { firewall(denies(20) + services(1000, 443, 10
 test "twenty guards let in a table full of busy services" {
   front = front_table(busy_web(), 200)
   expect front.answered_hits == 18_001 and front.entries.size == 200
-  expect front.lookup([7, 1, 443]) == :defer
+  expect front.lookup([7, 1, 443]) is :defer | :answer(:deny)
   expect front.lookup([21, 1, 443]) == :answer(:allow)
 }
 
@@ -51,7 +51,7 @@ test "guards that leave no room for enough services stay out" {
 test "guards that too few services need stay out" {
   front = front_table(firewall(denies(100) + services(5, 443, 100)), 200)
   expect front.answered_hits == 2091
-  expect front.entries.all(entry => entry.verdict is not :defer)
+  expect front.entries.all(entry => entry.verdict == :answer(:allow))
 }
 
 test "two runs of denies each let in their own services" {

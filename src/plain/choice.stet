@@ -1,9 +1,11 @@
 // Chooses the rules for a front table. This is a knapsack problem whose items share their costs, so
-// the choice is greedy, by hits per entry. Plan keeps every choice safe.
+// it's tried in two ways: greedily, by hits per entry, and by groups that share their guards. Plan
+// keeps every choice safe.
 
 import ./load { Load, is_busier }
 import ./plan { Plan }
 import ../rules { Count }
+import ./sharing { choose_by_groups }
 
 // Adding a rule changes what others cost, as they may share its guards. Ranking them all again is
 // slow, so that's done after each part in this many of the room that's left.
@@ -12,6 +14,21 @@ const ranking_share = 4
 data Candidate { rule: Size, load: Load }
 
 pub fn fill(empty: Plan, hits: [Count]) -> Plan {
+  claim result.has_limits_of(empty)
+
+  single = fill_singly(empty, hits)
+
+  // That charges a rule for all the guards that it opens, however many others would share them.
+  to_beat = answered_hits(single, hits)
+  drafted = choose_by_groups(empty.blockers, empty.families, hits, empty.capacity, to_beat)
+    else return single
+  var shared = empty
+  for rule in drafted { _ = shared.try_add(rule) }
+  fill_greedily(edit shared, hits)
+  if answered_hits(shared, hits) > to_beat { shared } else { single }
+}
+
+pub fn fill_singly(empty: Plan, hits: [Count]) -> Plan {
   claim result.has_limits_of(empty)
 
   var greedy = empty

@@ -6,7 +6,7 @@ import ./guards { Guard, cover, exposed_blockers, is_guarded, relieve, unguarded
 
 pub type Plan {
   pub readonly blockers: List<BitSet>,
-  families: List<Size>,
+  pub readonly families: List<Size>,
   pub readonly capacity: Size,
   pub readonly answers: List<Size> = [],
   answered: BitSet = BitSet(),
