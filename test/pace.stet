@@ -12,6 +12,7 @@ const try_count = 5
 // processor's caches. If the time grew with its square, it would take about 1,000 times as long.
 const growth = 32
 const most_slowdown = 500
+const most_small_table_slowdown = 150
 
 // Short work is repeated, so that it meets as much of the machine's other load as long work does.
 fn time_of<E>(work: fn() fails E) -> Duration {
@@ -62,6 +63,35 @@ fn ranges_with_exceptions(count: Size) -> RuleList<Int> {
     outcome: n % 2,
     hits: n % 2 * 1_000_000_000 / (1 + rng.below(count)),
   }))
+}
+
+// Finding one service's guards takes time in proportion to the list, so a small table must only do
+// that for the busiest few.
+fn services_below_shared_guards(count: Size) -> RuleList<Int> {
+  var rng = random.new(1)
+  RuleList<Int>.new(3, List.filled_by(count, n => {
+    if n < 20 {
+      conditions: List<Values> = [Values.exactly(n), Values.anything(), Values.between(0, 1000 + n)]
+      return Rule { conditions, outcome: 0, hits: 0 }
+    }
+
+    (port, top_hits) = if n % 2 == 0 { (443, 1_000_000_000) } else { (8080, 200_000_000) }
+    Rule {
+      conditions: [Values.anything(), Values.exactly(n), Values.exactly(port)],
+      outcome: 1,
+      hits: top_hits / (1 + rng.below(count)),
+    }
+  }))
+}
+
+fn small_table_keeps_pace() -> Bool {
+  (short, long) = (services_below_shared_guards(8000), services_below_shared_guards(8000 * growth))
+  keeps_pace(
+    "a small front_table below shared guards",
+    most_small_table_slowdown,
+    () => { _ = front_table(short, 200) },
+    () => { _ = front_table(long, 200) },
+  )
 }
 
 // Each rule overlaps only a few others, apart from a catch-all. The seed chooses how many, and how
@@ -199,6 +229,7 @@ fn main() -> u8 {
   var results: List<Bool> = [
     table_keeps_pace("routes with a busy default", routes_with_busy_default),
     table_keeps_pace("ranges with exceptions", ranges_with_exceptions),
+    small_table_keeps_pace(),
     tuning_keeps_pace("a firewall with its denies first", firewall_with_denies_first()),
     tuning_keeps_pace("three tiers", three_tiers()),
     tuning_keeps_pace("services below unlike bans", services_below_unlike_bans()),

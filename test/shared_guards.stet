@@ -3,8 +3,12 @@
 
 import busyrules { Rule, RuleList, Values, front_table }
 import random { Rng }
+import /src/plain/front as plain
 
 const least_percentage = 90
+
+// The plain code is slow, so it only gets one list in this many.
+const plain_share = 10
 
 const deny = 0
 const allow = 1
@@ -105,12 +109,27 @@ fn list_of(firewall: Firewall, edit rng: Rng) -> RuleList<Int> {
   RuleList<Int>.new(3, rules + last)
 }
 
+// Puts a rule on top that blocks every deny, and is far busier than the rest. Its entry and its
+// hits are left aside, so that they can't hide a poor table.
+fn hits_below_exception(list: RuleList<Int>, capacity: Size) -> Int {
+  conditions: List<Values> = [Values.anything(), Values.exactly(-1), Values.anything()]
+  exception = Rule { conditions, outcome: allow, hits: 1 << 40 }
+  longer = RuleList<Int>.new(3, [exception] + list.rules)
+  front_table(longer, capacity + 1).answered_hits - exception.hits
+}
+
 fn is_good_enough(seed: Int) -> Bool {
   var rng = random.new(seed)
   firewall = draw_firewall(edit rng)
   longest = firewall.runs.map(run => run.denies.size).max() else panic("there's always a run")
   capacity = 4 * longest + rng.below(pick([1, longest, 4 * longest, 500], edit rng))
-  hits = front_table(list_of(firewall, edit rng), capacity).answered_hits
+  list = list_of(firewall, edit rng)
+  front = front_table(list, capacity)
+  if seed % plain_share == 0 and front != plain.front_table(list, capacity) {
+    panic("list {seed}: the table isn't the plain code's")
+  }
+
+  hits = min(front.answered_hits, hits_below_exception(list, capacity))
   most = most_hits(firewall, capacity)
   if 100 * hits >= least_percentage * most { return true }
   Console.print("list {seed}: a table of {capacity} answers {hits} hits, where {most} are possible")
