@@ -42,7 +42,7 @@ An input is a list of Ints, one for each field, so give numbers to things such a
 | `RuleList<T>.new(field_count, rules)` | Makes a list, and an index for searching it. It fails if a rule has the wrong number of conditions, or if the hits or the costs add up to more than an Int holds. |
 | `list.decide(input)`, `list.first_match(input)` | Returns the first matching rule's outcome or position, or none. Use the position to count hits. |
 | `list.estimated_cost()` | Charges each hit for its own rule and every rule above it. Divide by the total hits for an average. |
-| `find_blockers(list)` | Returns, for each rule, the earlier rules that overlap it and have another outcome. |
+| `find_blockers(list)` | Returns, for each rule, the earlier rules that overlap it and have another outcome. Each rule's `Blockers` has `has(position)`, `count()`, `is_empty()` and `list()`, which is in ascending order. |
 | `reorder(list)` | Returns the new `list`, and each of its rules' original `positions`. |
 | `front_table(list, capacity)` | Returns a table of at most `capacity` `entries`, guards included. Its `answered_hits` is the total of its rules' hits. |
 | `front.lookup(input)` | Returns `:answer(outcome)`, or `:defer` if the full list has to be asked. |
@@ -73,7 +73,6 @@ Where many rules overlap, time and memory grow with about the square of the list
 | `reorder` | 50,000 wide, randomly placed rules, grouped by their three outcomes. The time grows with the cube of the length. | 24 s |
 | `reorder` | A million routes | 50 s |
 | `front_table` | 50,000 rules, half of which need some 10,000 guards each, and a capacity of 10,000 or 20,000 | 13 s or 50 s |
-| `find_blockers` | 300,000 routes. A rule's set has a bit for every rule up to its last blocker, however few it has. | 2.3 GB |
 
 ## The code
 src/plain has a slow, simple version of `find_blockers`, `reorder` and `front_table`, which only tests and claims use. The rest of src is written to give exactly the same answers.

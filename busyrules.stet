@@ -3,7 +3,7 @@
 
 pub module
 
-import bitset { BitSet }
+import ./src/blockers
 import ./src/conflicts
 import ./src/front
 import ./src/reordering
@@ -19,6 +19,8 @@ pub type Rule<T: Owned + Copy + Equal> = rules.Rule<T>
 pub type RuleList<T: Owned + Copy + Equal> = rules.RuleList<T>
 pub type InvalidRules = rules.InvalidRules
 
+pub type Blockers = blockers.Blockers
+
 pub type Reordered<T: Owned + Copy + Equal> = reordering.Reordered<T>
 
 pub type FrontTable<T: Owned + Copy + Equal> = front.FrontTable<T>
@@ -27,7 +29,7 @@ pub type Verdict<T: Owned + Copy + Equal> = front.Verdict<T>
 
 // Returns, for each rule, the positions of the earlier rules that have to stay above it, because
 // they overlap it and have another outcome.
-pub fn find_blockers<T: Owned + Copy + Equal>(list: RuleList<T>) -> List<BitSet> {
+pub fn find_blockers<T: Owned + Copy + Equal>(list: RuleList<T>) -> List<Blockers> {
   claim conflicts.are_blockers(result, list.rules)
 
   conflicts.find_blockers(list)

@@ -1,12 +1,12 @@
 // Finds the rules that have to keep their order.
 
-import bitset { BitSet }
+import ./blockers { Blockers }
 import ./pairs { Pairs, find_pairs }
 import ./plain/conflicts as plain
 import ./rivals { Rivals }
 import ./rules { Rule, RuleList, accepts }
 import ./values { Values, meet, meeting_point }
-import ./words { bit_set_of, is_listed, list_of_rules }
+import ./words { is_listed, list_of_rules }
 
 // Two rules conflict if some input matches both, and their outcomes differ.
 pub spec fn conflict<T: Owned + Copy + Equal>(a: Rule<T>, b: Rule<T>) -> Bool {
@@ -68,7 +68,7 @@ spec fn shared_input(a: [Values], b: [Values], count: Int) -> [Int] {
   }
 }
 
-pub spec fn are_blockers<T: Owned + Copy + Equal>(blockers: [BitSet], rules: [Rule<T>]) -> Bool {
+pub spec fn are_blockers<T: Owned + Copy + Equal>(blockers: [Blockers], rules: [Rule<T>]) -> Bool {
   blockers.size == rules.size and every later in 0..rules.size {
     every earlier: Int {
       blockers[later].has(earlier)
@@ -122,7 +122,7 @@ pub fn Conflicts.blocked_by<T: Owned + Copy + Equal>(
   }
 }
 
-fn Conflicts.blocker_set<T: Owned + Copy + Equal>(self, rules: [Rule<T>], rule: Size) -> BitSet {
+fn Conflicts.blocker_set<T: Owned + Copy + Equal>(self, rules: [Rule<T>], rule: Size) -> Blockers {
   claim if @are_of(rules) {
     every other: Int {
       result.has(other) == (other < rule and conflict_at(rules, other, rule))
@@ -130,15 +130,16 @@ fn Conflicts.blocker_set<T: Owned + Copy + Equal>(self, rules: [Rule<T>], rule: 
   }
 
   match self {
-    :few(pairs) => BitSet.of(pairs.blockers.items_of(rule).map(blocker => Size(blocker)))
-    :many(rivals) => bit_set_of(rivals.conflicts(rules, rule, rule))
+    :few(pairs) => Blockers.of(pairs.blockers.items_of(rule))
+    :many(rivals) => Blockers.of_words(rivals.conflicts(rules, rule, rule))
   }
 }
 
 // Returns each rule's blockers: the positions of the earlier rules that it conflicts with.
-pub fn find_blockers<T: Owned + Copy + Equal>(list: RuleList<T>) -> List<BitSet> {
+pub fn find_blockers<T: Owned + Copy + Equal>(list: RuleList<T>) -> List<Blockers> {
   claim are_blockers(result, list.rules)
-  tested claim same as plain.find_blockers
+  tested claim result.map(blockers => blockers.list())
+    == plain.find_blockers(list).map(set => set.list())
 
   conflicts = Conflicts.new(list)
   List.filled_by(list.rules.size, rule => conflicts.blocker_set(list.rules, rule))

@@ -162,7 +162,6 @@ pub fn list_of_rules(words: [u64]) -> List<u32> {
 pub fn bit_set_of(take words: List<u64>) -> BitSet {
   claim every rule: Int { result.has(rule) == is_in(old words, rule) }
 
-  words.truncate((words.find_last_where(word => word != 0) else -1) + 1)
   words.shrink_to_fit()
   BitSet.of_words(words)
 }

@@ -19,7 +19,7 @@ type Route = hop(Text, F64) | split(Map<Text, Route>)
 fn main() {
   rule = Rule { conditions: [Values.exactly(80)], outcome: Route.hop("east", 0.5), hits: 30 }
   list = RuleList<Route>.new(1, [rule])
-  Console.print("{find_blockers(list).size}")
+  Console.print("{find_blockers(list)[0].list()}")
   Console.print("{reorder(list).list.decide([80]) is none}")
   Console.print("{front_table(list, 2).lookup([80]) is :defer}")
 }

@@ -1,8 +1,8 @@
 // Finds the rules that have to keep their order, by comparing every pair.
 
 import bitset { BitSet }
-import ../conflicts { are_blockers, conflict, overlap }
-import ../rules { RuleList, accepts }
+import ../conflicts { conflict, overlap }
+import ../rules { Rule, RuleList, accepts }
 import ../values { Values }
 
 // Returns each rule's blockers: the positions of the earlier rules that it conflicts with.
@@ -12,6 +12,15 @@ pub fn find_blockers<T: Owned + Copy + Equal>(list: RuleList<T>) -> List<BitSet>
   var blockers = List<BitSet>()
   for position in 0..list.rules.size { blockers.push(blockers_of(list, position)) }
   blockers
+}
+
+pub spec fn are_blockers<T: Owned + Copy + Equal>(blockers: [BitSet], rules: [Rule<T>]) -> Bool {
+  blockers.size == rules.size and every later in 0..rules.size {
+    every earlier: Int {
+      blockers[later].has(earlier)
+        == (0 <= earlier < later and conflict(rules[earlier], rules[later]))
+    }
+  }
 }
 
 fn blockers_of<T: Owned + Copy + Equal>(list: RuleList<T>, later: Size) -> BitSet {

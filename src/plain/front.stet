@@ -1,10 +1,9 @@
 // Builds a front table from every rule's blockers.
 
-import ../conflicts { are_blockers }
 import ../front { Entry, FrontTable, answer_is_right, is_shielded, verdict_of }
 import ../rules { RuleList, outcome_of }
 import ./choice { answered_hits, fill }
-import ./conflicts as plain_conflicts { find_blockers }
+import ./conflicts as plain_conflicts { are_blockers, find_blockers }
 import ./families { find_families, merged_conditions }
 import ./plan { Plan }
 
