@@ -54,7 +54,9 @@ Give `reorder` and `front_table` the list on which the hits were counted. Rules 
 
 `front_table` chooses rules by their hits per entry. A chosen rule's blockers that aren't in the table get guards. Blockers that differ in only one field, such as a list of banned hosts, can share a guard.
 
-Both problems are NP-hard, so neither result is sure to be the best. A table can be far from it if many busy rules need the same long run of guards, since each is charged for them all. A larger capacity can also give a table that answers slightly fewer hits.
+It also makes a second choice, in which rules that need the same guards are a group that pays for them once. It tries every choice among the six groups that are nearest to breaking even, and keeps that table if it answers more hits than the first.
+
+Both problems are NP-hard, so neither result is sure to be the best. Rules that share most of a long run of guards, but not all, are in separate groups, and so can still be passed over. A larger capacity can also give a table that answers slightly fewer hits.
 
 `decide`, `first_match` and `lookup` search an index, and don't try the rules one by one. So their own speed depends little on the order, and the estimate describes a system that does check rules in turn. A list of up to four rules, or of more than eight million ranges, has no index.
 
@@ -63,8 +65,10 @@ bench/main.stet makes two long lists, reorders each, gives it a front table of a
 
 | List | `new` | `reorder` | `front_table` | A million inputs |
 |-|-|-|-|-|
-| A firewall of 20,000 rules | 4 ms | 310 ms | 31 ms | 150 ms |
-| 50,000 routes | 4 ms | 190 ms | 7 ms | 45 ms |
+| A firewall of 20,000 rules | 4 ms | 310 ms | 35 ms | 150 ms |
+| 50,000 routes | 4 ms | 190 ms | 8 ms | 45 ms |
+
+Where blockers are few, the memory that `find_blockers` takes follows the number of rules and of pairs. A million routes, with three million pairs, add about 80 MB.
 
 Where many rules overlap, time and memory grow with about the square of the list's length. For 50,000 rules, a call usually takes up to 2.5 s and 210 MB. These cases are known to take much more:
 
@@ -80,9 +84,9 @@ src/plain has a slow, simple version of `find_blockers`, `reorder` and `front_ta
 | Job | Modules | Why it's fast |
 |-|-|-|
 | Matching an input | matcher, winners, layer, outline, sieve, column, intervals, indexing | One field's value leaves a few candidates. Other rules are tried 1,024 at a time. |
-| Finding conflicts | conflicts, pairs, rivals, buckets, bucket, filling | A sweep lists them if they're few. Otherwise sets of rules are intersected. |
+| Finding conflicts | conflicts, blockers, pairs, rivals, buckets, bucket, filling | A sweep lists them if they're few. Otherwise sets of rules are intersected. |
 | Reordering | reordering, search, scout, order, block, panel, precedence, links, graph, ancestry, junctions, lineage | The totals of a block of rules usually show that a rule's best place isn't in it. |
-| Filling a front table | front, choice, ranking, plan, families | A rule's cost is only worked out if it could be the next one chosen. |
+| Filling a front table | front, choice, ranking, sharing, plan, families | A rule's cost is only worked out if it could be the next one chosen, and its group only if the choice depends on it. |
 
 ## What's proved
 These are about the calls that you make, and hold whenever the call returns. The code is generic, and its proofs are checked for Int outcomes. "The same outcome" means equal by `==`, so 0.0 may replace -0.0, and a NaN conflicts even with another NaN.
@@ -90,7 +94,7 @@ These are about the calls that you make, and hold whenever the call returns. The
 - `RuleList.new` keeps the rules that it's given, and fails only for the reasons above.
 - `estimated_cost` is exact.
 - `first_match`, `decide` and `lookup` find the first rule or entry that matches, and find none only if none does.
-- `find_blockers` reports a pair exactly when some input matches both rules and their outcomes differ.
+- `find_blockers` reports a pair exactly when some input matches both rules and their outcomes differ. `has` and `list` give the same positions, and `list` gives them in ascending order.
 - A front table gives the full list's answer or defers.
 - Its `answered_hits` is the total of its rules' hits. Unless the capacity is 0, that's at least the hits of the busiest rule that has no blockers.
 
@@ -112,6 +116,9 @@ An input's number of fields is checked as well, and the wrong number panics.
   - A list gets cheaper if swapping two neighbors would do that, and rules that don't conflict are sorted by hits per cost.
 - That replaying the counted traffic costs no more after reordering.
 - That a front table holds busy rules, beyond the one bound above. Of 200 random lists of 12 rules over one field, at least 140 get the best table there is. Each gets at least 70% of the best one's hits, and together they get 97%.
+- That guards which many rules share are worth all the hits that they let in. test/shared_guards.stet draws 10,000 firewalls with one to five runs of unlike denies, each with services that need all of its guards and no others, and with rules that need none. Hits are drawn evenly or with a long tail, and the capacity is at least four times the longest run. Each table answers at least 90% of what the best choice of runs and rules would.
+- That no table answers fewer hits than choosing its rules one at a time would.
 - That a front table really answers all of its `answered_hits`, and spends no entry on a rule with no hits.
+- That `count` and `is_empty` agree with `list`, and that blockers take no more memory than they should, in test/blocker_memory.stet and test/drawn_memory.sh.
 - That times grow as they should with a list's length, width and overlaps, in test/pace.stet.
 - That a program which imports the package passes `stet prove`, even if its outcomes hold floats and Maps.
