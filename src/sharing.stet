@@ -92,6 +92,7 @@ fn Groups.best_loads<T: Owned + Copy + Equal>(self, known: [u32], rules: [Rule<T
   loads
 }
 
+// The groups that rank above the tried ones are always chosen, and those below them never are.
 fn Groups.best_draft<T: Owned + Copy + Equal>(
   self,
   busy: [u32],
@@ -101,6 +102,8 @@ fn Groups.best_draft<T: Owned + Copy + Equal>(
   loads = @best_loads(busy[..known_count], rules)
   var ranked = List.filled_by(loads.size, number => Size(number))
   ranked.sort_with((a, b) => is_busier(loads[a], loads[b]))
+
+  // A group pays if it's busier than every rule that it and the groups before it would crowd out.
   paying_count = ranked.size.partition_point(at => {
     @draft(ranked[..at + 1], busy, rules) is some(draft)
       and is_busier(loads[ranked[at]], Load { hits: draft.price, cost: 1 })
