@@ -10,10 +10,13 @@ None.
 4. The cost estimated from my counts never rises.
 5. The front table never has more entries than I allowed, guards included.
 6. The front table either gives the full list's answer or defers to it.
+7. A row table never has more rows than I allowed, guards included, and every row is one that my layout can hold.
+8. A row table's rows, tried in turn, give the full list's answer or defer.
+9. A row table answers every input within the layout whose first match is a held rule.
 
 ## Other rules
 - Hits are first-match counts in the order that was supplied. They stay with their rule, even if a rule with the same outcome moves ahead and takes some of those inputs. So a wide rule with no hits isn't brought forward for the traffic of others.
-- A table's capacity counts entries, however many ranges they hold.
+- A front table's capacity counts entries, however many ranges they hold.
 - There's no limit on a list's length.
 - A rule only moves if that lowers the estimate, alone or as part of a group. A list in which everything ties comes back as it was.
 - Two overlapping rules with different outcomes keep their order even if an earlier rule hides all of their overlap. Rules that can never match first are kept too.
@@ -24,3 +27,7 @@ None.
 - A front table never answers fewer hits than choosing its rules one at a time would.
 - A front table defers an input that matches no entry. It never answers "no rule matches".
 - A rule with no hits only enters a front table if that takes no more room, by replacing a guard.
+- A row table's guards are those of a blocker's own rows that meet a held rule. They aren't narrowed, and only equal ones are merged. Each sits just above the first held rule that needs it, and is left out if an equal row is already above that.
+- A row table never holds a rule with no hits, even in place of its guards.
+- A range field has no prefix length, even where its range happens to be a prefix.
+- If a layout has the wrong number of fields and a bad width too, the failure gives the number. Of several bad widths, it gives the first.
