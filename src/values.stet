@@ -156,6 +156,11 @@ fn Values.value_in(self, range: Range) -> Int? {
   if nearest.low <= range.high { max(nearest.low, range.low) } else { none }
 }
 
+// Returns the first range that has this value or a greater one.
+internal fn Values.range_from(self, value: Int) -> Range? {
+  @ranges.get(@ranges.partition_point(range => range.high < value))
+}
+
 pub inline fn any_overlaps(ranges: [Range], low: Int, high: Int) -> Bool {
   proved require are_apart(ranges)
   claim result == any range in ranges { range.low <= high and low <= range.high }
