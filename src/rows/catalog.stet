@@ -1,0 +1,103 @@
+// Finds the rows that each rule needs, whatever else a table holds. Regions are numbered, so that
+// equal ones can be shared. That's slow, so it's only done for the rules that are asked about.
+
+import ../conflicts { Conflicts }
+import ../load { Load, is_busier }
+import ../rules { Rule, RuleList }
+import ../values { Range }
+import ./layout { Field }
+import ./regions { region_count, regions_of }
+
+// Regions, by their numbers. One that's both the rule's own and a guard is only in `guards`.
+internal data Needs { own: List<u32>, guards: List<u32> }
+
+// A rule is `excluded` if it has no hits or no rows, or doesn't fit with its guards.
+internal type Standing = unknown | excluded | fits(Needs)
+
+// `loads` has each rule's hits and its own rows, and `busiest_first` is in order of hits per row.
+// A region's `users` are the rule that it was first seen in, and those that are known to need it.
+internal type Catalog<T: Owned + Copy + Equal> {
+  rules: [Rule<T>],
+  conflicts: read Conflicts,
+  layout: [Field],
+  pub readonly capacity: Size,
+  pub readonly loads: List<Load>,
+  pub readonly busiest_first: List<u32>,
+  pub readonly standings: List<Standing>,
+  pub readonly users: List<List<u32>> = [],
+  numbers: Map<List<Range>, u32> = Map(),
+}
+
+internal fn Catalog.new(
+  list: RuleList<T>,
+  conflicts: Conflicts,
+  layout: [Field],
+  capacity: Size,
+) -> Catalog<T> {
+  loads = list.rules.map(rule => Load {
+    hits: rule.hits,
+    cost: region_count(layout, rule.conditions, rule.conditions),
+  })
+
+  standings = loads.map(load => {
+    if load.hits > 0 and 1 <= load.cost <= capacity { Standing.unknown } else { Standing.excluded }
+  })
+
+  var busiest_first = List.filled_by(loads.size, rule => u32(rule))
+  busiest_first.retain(rule => standings[rule] is :unknown)
+  busiest_first.sort_with((a, b) => is_busier(loads[a], loads[b]))
+  Catalog { rules: list.rules, conflicts, layout, capacity, loads, busiest_first, standings }
+}
+
+// Settles the rule's standing.
+internal fn Catalog.look_up(edit self, rule: u32) {
+  if @standings[rule] is not :unknown { return }
+  guards = @guards_of(rule) else {
+    @standings[rule] = :excluded
+    return
+  }
+
+  own = @numbered(rule, rule).filter(region => not guards.has(region))
+  needs = Needs { own, guards: guards.keys() }
+  for region in needs.own + needs.guards {
+    if @users[region].first() != rule { @users[region].push(rule) }
+  }
+
+  @standings[rule] = :fits(needs)
+}
+
+// Returns none if there's no room for them beside the rule's own rows.
+fn Catalog.guards_of(edit self, rule: u32) -> Set<u32>? {
+  room = @capacity - @loads[rule].cost
+  blockers = @conflicts.blockers_of(@rules, rule)
+  if blockers.any(blocker => @overflows(blocker, rule, room)) { return none }
+
+  var guards = Set<u32>()
+  for blocker in blockers {
+    guards.extend(@numbered(blocker, rule))
+    if guards.size > room { return none }
+  }
+
+  guards
+}
+
+// Says whether one blocker's guards alone are too many, without listing them.
+fn Catalog.overflows(self, blocker: u32, rule: u32, room: Int) -> Bool {
+  @loads[blocker].cost > room
+    and region_count(@layout, @rules[blocker].conditions, @rules[rule].conditions) > room
+}
+
+// Returns the numbers of the owner's regions that meet the rule.
+fn Catalog.numbered(edit self, owner: u32, rule: u32) -> List<u32> {
+  regions = regions_of(@layout, @rules[owner].conditions, @rules[rule].conditions)
+  regions.map(region => {
+    number = @numbers.get_or_insert(region, u32(@users.size))
+    if number == @users.size { @users.push([owner]) }
+    number
+  })
+}
+
+// Returns how many rows a table of just this rule has at least, by what's known so far.
+internal fn Catalog.fewest_rows(self, rule: Size) -> Int {
+  @loads[rule].cost + if @standings[rule] is :fits(needs) { needs.guards.size } else { 0 }
+}
