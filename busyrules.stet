@@ -7,6 +7,9 @@ import ./src/blockers
 import ./src/conflicts
 import ./src/front
 import ./src/reordering
+import ./src/rows/layout as layouts
+import ./src/rows/row_table as row_tables
+import ./src/rows/writing
 import ./src/rules
 import ./src/values
 
@@ -26,6 +29,14 @@ pub type Reordered<T: Owned + Copy + Equal> = reordering.Reordered<T>
 pub type FrontTable<T: Owned + Copy + Equal> = front.FrontTable<T>
 pub type Entry<T: Owned + Copy + Equal> = front.Entry<T>
 pub type Verdict<T: Owned + Copy + Equal> = front.Verdict<T>
+
+pub type Field = layouts.Field
+pub type FieldKind = layouts.FieldKind
+pub type InvalidLayout = layouts.InvalidLayout
+pub type FieldCounts = layouts.FieldCounts
+pub type BadWidth = layouts.BadWidth
+pub type RowTable<T: Owned + Copy + Equal> = row_tables.RowTable<T>
+pub type Row<T: Owned + Copy + Equal> = writing.Row<T>
 
 // Returns, for each rule, the positions of the earlier rules that have to stay above it, because
 // they overlap it and have another outcome.
@@ -67,4 +78,14 @@ pub fn front_table<T: Owned + Copy + Equal>(list: RuleList<T>, capacity: Size) -
   }
 
   front.front_table(list, capacity)
+}
+
+// Returns a front table for a switch, whose rows each hold one range or one prefix in every field.
+// It has at most `capacity` rows, guards included. Give it the list on which the hits were counted.
+pub fn row_table<T: Owned + Copy + Equal>(
+  list: RuleList<T>,
+  layout: [Field],
+  capacity: Size,
+) -> RowTable<T> fails InvalidLayout {
+  row_tables.row_table(list, layout, capacity)
 }

@@ -1,12 +1,15 @@
 // A front table that fits a switch's rows.
 
+import ../conflicts { Conflicts }
 import ../front { Verdict }
 import ../indexing
 import ../matcher { Matcher }
-import ../rules { Count }
+import ../rules { Count, RuleList }
 import ../values { Values }
-import ./layout { Field }
-import ./writing { Row }
+import ./catalog { Catalog }
+import ./choice { choose }
+import ./layout { Field, InvalidLayout, check_layout }
+import ./writing { Row, write_rows }
 
 // The first row that matches decides. `held` has the positions of the table's rules, in order, and
 // `answered_hits` is the total of their hits.
@@ -50,4 +53,22 @@ pub fn RowTable.lookup(self, input: [Int]) -> Verdict<T> {
 // whole field, the field's width for a single value, and none in a range field.
 pub fn RowTable.prefix_length(self, row: Row<T>, field: Size) -> Int? {
   @layout[field].prefix_length(row.ranges[field])
+}
+
+pub fn row_table<T: Owned + Copy + Equal>(
+  list: RuleList<T>,
+  layout: [Field],
+  capacity: Size,
+) -> RowTable<T> fails InvalidLayout {
+  check_layout(layout, list.field_count)
+  conflicts = Conflicts.new(list)
+  held = choose(Catalog<T>.new(list, conflicts, layout, capacity))
+  rows = write_rows(list.rules, conflicts, layout, held)
+
+  // Nothing is proved about how a draft counts its room, so the total is checked.
+  if rows.size > capacity {
+    panic("the chosen rules took more rows than they were given")
+  }
+
+  RowTable<T>.new(layout, rows, held, held.sum(position => list.rules[position].hits))
 }
