@@ -1,7 +1,7 @@
-// Draws firewalls with one to five runs of denies, and compares each one's front table with the
-// best choice of runs and rules. Its optional argument is the number of lists.
+// Draws firewalls with one to five runs of denies, and compares each one's front table and row
+// table with the best choice of runs and rules. Its optional argument is the number of lists.
 
-import busyrules { Rule, RuleList, Values, front_table }
+import busyrules { Field, Rule, RuleList, Values, front_table, row_table }
 import random { Rng }
 import /src/plain/front as plain
 
@@ -12,6 +12,8 @@ const plain_share = 10
 
 const deny = 0
 const allow = 1
+
+const layout: List<Field> = [32, 32, 16].map(bits => Field { bits, kind: :range })
 
 // The hits of each rule. The services need a guard for each of their own run's denies, and no
 // other.
@@ -109,13 +111,13 @@ fn list_of(firewall: Firewall, edit rng: Rng) -> RuleList<Int> {
   RuleList<Int>.new(3, rules + last)
 }
 
+const exception_hits = 1 << 40
+
 // Puts a rule on top that blocks every deny, and is far busier than the rest. Its entry and its
-// hits are left aside, so that they can't hide a poor table.
-fn hits_below_exception(list: RuleList<Int>, capacity: Size) -> Int {
-  conditions: List<Values> = [Values.anything(), Values.exactly(-1), Values.anything()]
-  exception = Rule { conditions, outcome: allow, hits: 1 << 40 }
-  longer = RuleList<Int>.new(3, [exception] + list.rules)
-  front_table(longer, capacity + 1).answered_hits - exception.hits
+// hits are to be left aside, so that they can't hide a poor table.
+fn below_exception(list: RuleList<Int>, server: Int) -> RuleList<Int> {
+  conditions: List<Values> = [Values.anything(), Values.exactly(server), Values.anything()]
+  RuleList<Int>.new(3, [Rule { conditions, outcome: allow, hits: exception_hits }] + list.rules)
 }
 
 fn is_good_enough(seed: Int) -> Bool {
@@ -129,10 +131,19 @@ fn is_good_enough(seed: Int) -> Bool {
     panic("list {seed}: the table isn't the plain code's")
   }
 
-  hits = min(front.answered_hits, hits_below_exception(list, capacity))
+  hits = min(
+    front.answered_hits,
+    front_table(below_exception(list, -1), capacity + 1).answered_hits - exception_hits,
+  )
+
+  row_hits = min(
+    row_table(list, layout, capacity).answered_hits,
+    row_table(below_exception(list, 1 << 31), layout, capacity + 1).answered_hits - exception_hits,
+  )
+
   most = most_hits(firewall, capacity)
-  if 100 * hits >= least_percentage * most { return true }
-  Console.print("list {seed}: a table of {capacity} answers {hits} hits, where {most} are possible")
+  if 100 * min(hits, row_hits) >= least_percentage * most { return true }
+  Console.print("list {seed}: {capacity} entries answer {hits} of {most} hits, and rows {row_hits}")
   false
 }
 
@@ -151,6 +162,6 @@ fn main() -> u8 {
   }
 
   poor_count = List.filled_by(count, seed => is_good_enough(seed)).count(is_good => not is_good)
-  Console.print("{poor_count} of {count} tables answer under {least_percentage}% of the best")
+  Console.print("{poor_count} of {count} lists get a table under {least_percentage}% of the best")
   u8(poor_count > 0)
 }

@@ -1,7 +1,7 @@
 // Firewalls whose services are below runs of unlike denies, and so all need the same guards. The
 // fields are the source, the server and the port.
 
-import busyrules { Rule, RuleList, Values, front_table }
+import busyrules { Field, FieldKind, Rule, RuleList, Values, front_table, row_table }
 
 type Action = allow | deny
 
@@ -58,4 +58,29 @@ test "two runs of denies each let in their own services" {
   first = denies(20) + services(50, 443, 100)
   second = denies(20, first_source: 101, first_port: 2000) + services(50, 2443, 100)
   expect front_table(firewall(first + second), 150).answered_hits == 10_191
+}
+
+fn hits_in_rows(list: RuleList<Action>, kind: FieldKind, capacity: Size) -> Int {
+  row_table(list, [32, 32, 16].map(bits => Field { bits, kind }), capacity).answered_hits
+}
+
+// Only one prefix of each deny's ports meets port 443, so the kind of field makes no difference.
+test "a row table has shared guards just where they pay" {
+  (capacity, hits) = each((200, 18_001), (40, 2001), (21, 301))
+  expect hits_in_rows(busy_web(), each(FieldKind.all), capacity) == hits
+}
+
+test "guards that too few services need stay out of a row table" {
+  expect hits_in_rows(firewall(denies(100) + services(5, 443, 100)), :prefix, 200) == 2091
+}
+
+test "services share a run of guards in a row table, though each also has one of its own" {
+  bans = List.filled_by(100, n => Rule {
+    conditions: [Values.exactly(500), Values.exactly(n + 1), Values.exactly(443)],
+    outcome: Action.deny,
+    hits: 0,
+  })
+
+  list = firewall(denies(20) + bans + services(100, 443, 100))
+  expect hits_in_rows(list, :prefix, 201) == 101 + 90 * 100
 }
