@@ -12,6 +12,7 @@ const tried_count = 6
 // Returns their positions in ascending order.
 internal fn choose<T: Owned + Copy + Equal>(take catalog: Catalog<T>) -> List<Size> {
   var best = fill(edit catalog, [])
+  if catalog.busiest_first.all(rule => best.held.has(rule)) { return best.held.list() }
   try_leaders(edit best, edit catalog, find_leaders(catalog))
 
   // Small rules can crowd out a much busier one that takes many rows, so try starting with it.

@@ -1,30 +1,19 @@
 // Fills a draft greedily, by hits for each row that a rule would add. A rule waits in the queue
 // with the least that it could cost, and is only looked up if it comes first even so.
 
-import ../load { Load, is_busier }
-import ./catalog { Catalog, Needs }
+import ../load { Load }
+import ./catalog { Catalog }
 import ./draft { Draft }
+import ./queue { Candidate, Queue, ranks_above }
 
-data Candidate { rule: u32, load: Load }
-
-// The earlier rule wins a tie.
-fn ranks_above(a: Candidate, b: Candidate) -> Bool {
-  if a.rule < b.rule { not is_busier(b.load, a.load) } else { is_busier(a.load, b.load) }
-}
-
-// A rule is queued again whenever its cost changes, and only the latest of those counts.
-type Filler {
-  draft: Draft,
-  costs: List<Int>,
-  queue: Heap<Candidate> = Heap(),
-  admitted_count: Size = 0,
-}
+type Filler { draft: Draft, costs: List<Int>, queue: Queue, admitted_count: Size = 0 }
 
 // Starts with those of the leaders that there's room for. They have to have been looked up.
 internal fn fill<T: Owned + Copy + Equal>(edit catalog: Catalog<T>, leaders: [u32]) -> Draft {
   var filler = Filler {
     draft: Draft(catalog.capacity),
     costs: List.filled_by(catalog.loads.size, rule => catalog.fewest_rows(rule)),
+    queue: Queue(catalog.loads.size),
   }
 
   for rule in leaders { filler.try_add(rule, filler.draft.room, catalog) }
@@ -39,8 +28,8 @@ internal fn fill<T: Owned + Copy + Equal>(edit catalog: Catalog<T>, leaders: [u3
 fn Filler.next<T: Owned + Copy + Equal>(edit self, catalog: Catalog<T>) -> u32? {
   loop {
     @admit_contenders(catalog)
-    Candidate { rule, load } = try @queue.pop(ranks_above)
-    if load.cost == @costs[rule] and @may_take(rule) { return rule }
+    first = try @queue.pop()
+    if @may_take(first.rule) { return first.rule }
   }
 }
 
@@ -48,7 +37,7 @@ fn Filler.next<T: Owned + Copy + Equal>(edit self, catalog: Catalog<T>) -> u32? 
 fn Filler.admit_contenders<T: Owned + Copy + Equal>(edit self, catalog: Catalog<T>) {
   while @draft.room > 0 and catalog.busiest_first.get(@admitted_count) is some(rule) {
     at_best = Candidate { rule, load: catalog.loads[rule] }
-    if @queue.peek() is some(first) and ranks_above(first, at_best) { return }
+    if @queue.first() is some(first) and ranks_above(first, at_best) { return }
     @offer(rule, catalog)
     @admitted_count += 1
   }
@@ -61,7 +50,7 @@ fn Filler.may_take(self, rule: u32) -> Bool {
 fn Filler.offer<T: Owned + Copy + Equal>(edit self, rule: u32, catalog: Catalog<T>) {
   if @may_take(rule) and catalog.standings[rule] is not :excluded {
     load = Load { hits: catalog.loads[rule].hits, cost: @costs[rule] }
-    @queue.push(Candidate { rule, load }, ranks_above)
+    @queue.offer(Candidate { rule, load })
   }
 }
 
@@ -80,21 +69,12 @@ fn Filler.try_add<T: Owned + Copy + Equal>(
     return
   }
 
-  cheaper = @discount(needs, catalog.users)
+  opened = (needs.own + needs.guards).filter(region => not @draft.has_row(region))
   @draft.add(rule, catalog.loads[rule], needs)
-  for other in cheaper { @offer(other, catalog) }
-}
-
-// A region that's about to get its first row will cost its users one less. Returns those users.
-fn Filler.discount(edit self, needs: Needs, users: [List<u32>]) -> Set<u32> {
-  var cheaper = Set<u32>()
-  for region in needs.own + needs.guards {
-    if @draft.has_row(region) { continue }
-    for user in users[region] {
+  for region in opened {
+    for user in catalog.users[region] {
       @costs[user] -= 1
-      cheaper.add(user)
+      @offer(user, catalog)
     }
   }
-
-  cheaper
 }
