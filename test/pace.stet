@@ -1,7 +1,7 @@
 // Checks that no list makes a call far slower than it should be. Each check compares two times, so
 // the machine's speed doesn't matter.
 
-import busyrules { Rule, RuleList, Values, front_table, reorder }
+import busyrules { Field, Rule, RuleList, Values, front_table, reorder, row_table }
 import random
 import /bench/lists { firewall, routes }
 
@@ -225,11 +225,28 @@ fn wide_list(seed: Int, scale: Size) -> RuleList<Int> {
   }))
 }
 
+fn fill_rows(list: RuleList<Int>, capacity: Size) {
+  _ = row_table(list, List.filled(list.field_count, Field { bits: 32, kind: :prefix }), capacity)
+}
+
+fn rows_keep_pace<E>(name: Str, list_of: fn(Size) -> RuleList<Int> fails E) -> Bool {
+  (short, long) = (list_of(2000), list_of(2000 * growth))
+  keeps_pace(
+    "row_table on {name}",
+    most_slowdown,
+    () => fill_rows(short, 100),
+    () => fill_rows(long, 100 * growth),
+  )
+}
+
 fn main() -> u8 {
   var results: List<Bool> = [
     table_keeps_pace("routes with a busy default", routes_with_busy_default),
     table_keeps_pace("ranges with exceptions", ranges_with_exceptions),
     small_table_keeps_pace(),
+    rows_keep_pace("routes with a busy default", routes_with_busy_default),
+    rows_keep_pace("ranges with exceptions", ranges_with_exceptions),
+    rows_keep_pace("services below shared guards", services_below_shared_guards),
     tuning_keeps_pace("a firewall with its denies first", firewall_with_denies_first()),
     tuning_keeps_pace("three tiers", three_tiers()),
     tuning_keeps_pace("services below unlike bans", services_below_unlike_bans()),

@@ -6,7 +6,7 @@ import ../load { Load, is_busier }
 import ../rules { Rule, RuleList }
 import ../values { Range }
 import ./layout { Field }
-import ./regions { region_count, regions_of }
+import ./regions { meets, region_count, regions_of }
 
 // Regions, by their numbers. One that's both the rule's own and a guard is only in `guards`.
 internal data Needs { own: List<u32>, guards: List<u32> }
@@ -16,6 +16,7 @@ internal type Standing = unknown | excluded | fits(Needs)
 
 // `loads` has each rule's hits and its own rows, and `busiest_first` is in order of hits per row.
 // A region's `users` are the rule that it was first seen in, and those that are known to need it.
+// Most blockers have just one region, and `only_regions` remembers its number.
 internal type Catalog<T: Owned + Copy + Equal> {
   rules: [Rule<T>],
   conflicts: read Conflicts,
@@ -26,6 +27,7 @@ internal type Catalog<T: Owned + Copy + Equal> {
   pub readonly standings: List<Standing>,
   pub readonly users: List<List<u32>> = [],
   numbers: Map<List<Range>, u32> = Map(),
+  only_regions: List<u32?>,
 }
 
 internal fn Catalog.new(
@@ -46,7 +48,16 @@ internal fn Catalog.new(
   var busiest_first = List.filled_by(loads.size, rule => u32(rule))
   busiest_first.retain(rule => standings[rule] is :unknown)
   busiest_first.sort_with((a, b) => is_busier(loads[a], loads[b]))
-  Catalog { rules: list.rules, conflicts, layout, capacity, loads, busiest_first, standings }
+  Catalog {
+    rules: list.rules,
+    conflicts,
+    layout,
+    capacity,
+    loads,
+    busiest_first,
+    standings,
+    only_regions: List<u32?>.filled(loads.size, none),
+  }
 }
 
 // Settles the rule's standing.
@@ -74,7 +85,12 @@ fn Catalog.guards_of(edit self, rule: u32) -> Set<u32>? {
 
   var guards = Set<u32>()
   for blocker in blockers {
-    guards.extend(@numbered(blocker, rule))
+    if @only_regions[blocker] is some(only) {
+      if meets(@numbers.key_at(only), @rules[rule].conditions) { guards.add(only) }
+    } else {
+      guards.extend(@numbered(blocker, rule))
+    }
+
     if guards.size > room { return none }
   }
 
@@ -93,6 +109,7 @@ fn Catalog.numbered(edit self, owner: u32, rule: u32) -> List<u32> {
   regions.map(region => {
     number = @numbers.get_or_insert(region, u32(@users.size))
     if number == @users.size { @users.push([owner]) }
+    if @loads[owner].cost == 1 { @only_regions[owner] = number }
     number
   })
 }

@@ -7,7 +7,10 @@ import ./greedy { fill }
 import ./groups { find_leaders }
 
 // Every choice is tried among this many leaders, which are those nearest to breaking even.
-const tried_count = 6
+const most_tried = 6
+
+// Fewer are tried if their drafts could take more than this many steps, which is a second or two.
+const most_steps = 1 << 28
 
 // Returns their positions in ascending order.
 internal fn choose<T: Owned + Copy + Equal>(take catalog: Catalog<T>) -> List<Size> {
@@ -26,6 +29,8 @@ internal fn choose<T: Owned + Copy + Equal>(take catalog: Catalog<T>) -> List<Si
 // The leaders that rank above the tried ones are always chosen, and those below them never are.
 fn try_leaders<T: Owned + Copy + Equal>(edit best: Draft, edit catalog: Catalog<T>, ranked: [u32]) {
   paying_count = count_paying(edit best, edit catalog, ranked)
+  steps = catalog.users.sum(users => users.size)
+  tried_count = most_tried.partition_point(count => steps <= most_steps >> (count + 1))
   start = max(min(paying_count - tried_count / 2, ranked.size - tried_count), 0)
   tried = ranked[start..].first_items(tried_count)
   for choice in 1..1 << tried.size {

@@ -1,6 +1,6 @@
 // The rows that a rule takes. What one row matches is a region, which is a range for each field.
 
-import ../values { Range, Values }
+import ../values { Range, Values, any_overlaps }
 import ./layout { Field }
 
 // Returns those of a rule's regions that meet the wanted conditions. Count them first, as there may
@@ -37,4 +37,8 @@ internal fn region_count(layout: [Field], conditions: [Values], wanted: [Values]
   }
 
   count
+}
+
+internal fn meets(region: [Range], wanted: [Values]) -> Bool {
+  region.size.all_below(at => any_overlaps(wanted[at].ranges, region[at].low, region[at].high))
 }
