@@ -8,10 +8,17 @@ import ../values { Range }
 import ./layout { Field }
 import ./regions { meets, region_count, regions_of }
 
+// A vast blocker can have thousands of guards for each rule, and others for the next. So once there
+// are enough regions to fill several tables, a rule is passed over if one blocker gives it many.
+const spare_tables = 4
+const spare_regions = 1 << 18
+const few_guards = 16
+
 // Regions, by their numbers. One that's both the rule's own and a guard is only in `guards`.
 internal data Needs { own: List<u32>, guards: List<u32> }
 
-// A rule is `excluded` if it has no hits or no rows, or doesn't fit with its guards.
+// A rule is `excluded` if it has no hits or no rows, doesn't fit with its guards, or is passed
+// over.
 internal type Standing = unknown | excluded | fits(Needs)
 
 // `loads` has each rule's hits and its own rows, and `busiest_first` is in order of hits per row.
@@ -81,7 +88,9 @@ internal fn Catalog.look_up(edit self, rule: u32) {
 fn Catalog.guards_of(edit self, rule: u32) -> Set<u32>? {
   room = @capacity - @loads[rule].cost
   blockers = @conflicts.blockers_of(@rules, rule)
-  if blockers.any(blocker => @overflows(blocker, rule, room)) { return none }
+  has_plenty = @numbers.size > spare_tables * @capacity + spare_regions
+  room_for_each = if has_plenty { min(room, few_guards) } else { room }
+  if blockers.any(blocker => @overflows(blocker, rule, room_for_each)) { return none }
 
   var guards = Set<u32>()
   for blocker in blockers {
