@@ -12,7 +12,9 @@ cd "$folder/app"
 stet add "$package" local/busyrules
 rm -f src/*.tests
 cat > src/main.stet <<'PROGRAM'
-import local/busyrules { Rule, RuleList, Values, find_blockers, front_table, reorder }
+import local/busyrules {
+  Field, Rule, RuleList, Values, find_blockers, front_table, reorder, row_table,
+}
 
 type Route = hop(Text, F64) | split(Map<Text, Route>)
 
@@ -22,6 +24,7 @@ fn main() {
   Console.print("{find_blockers(list)[0].list()}")
   Console.print("{reorder(list).list.decide([80]) is none}")
   Console.print("{front_table(list, 2).lookup([80]) is :defer}")
+  Console.print("{row_table(list, [Field { bits: 16, kind: :prefix }], 2).lookup([80]) is :defer}")
 }
 PROGRAM
 

@@ -78,6 +78,27 @@ test "a quiet blocker takes the place of its own guards" {
   expect row_table(list, fields(:prefix, [8]), 3).held == [0, 1]
 }
 
+test "so it does if its guard also stands for another blocker" {
+  list = list_of([
+    rule([Values.one_of([3, 200])], :deny, 0),
+    rule([Values.exactly(3)], :deny, 1),
+    rule([Values.between(0, 7)], :allow, 900),
+    rule([Values.exactly(9)], :allow, 50),
+  ])
+
+  expect row_table(list, fields(:prefix, [8]), 2).held == [1, 2]
+}
+
+test "a rule that blocks nothing can replace an equal guard" {
+  list = list_of([
+    rule([Values.exactly(3)], :allow, 1),
+    rule([Values.exactly(3)], :deny, 0),
+    rule([Values.between(0, 7)], :allow, 900),
+  ])
+
+  expect row_table(list, fields(:prefix, [8]), 2).held == [0, 2]
+}
+
 test "only values within the layout count" {
   list =
     list_of([rule([Values.between(300, 400)], :deny, 500), rule([Values.anything()], :allow, 10)])

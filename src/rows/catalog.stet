@@ -22,8 +22,9 @@ internal data Needs { own: List<u32>, guards: List<u32> }
 internal type Standing = unknown | excluded | fits(Needs)
 
 // `loads` has each rule's hits and its own rows, and `busiest_first` is in order of hits per row.
-// A region's `users` are the rule that it was first seen in, and those that are known to need it.
-// Most blockers have just one region, and `only_regions` remembers its number.
+// A region's `users` are the rules that are known to need it. A blocker is one before it's looked
+// up, since it may take its guards' place, and `owned` has each such rule and region. Most blockers
+// have just one region, and `only_regions` remembers its number.
 internal type Catalog<T: Owned + Copy + Equal> {
   rules: [Rule<T>],
   conflicts: read Conflicts,
@@ -34,6 +35,7 @@ internal type Catalog<T: Owned + Copy + Equal> {
   pub readonly standings: List<Standing>,
   pub readonly users: List<List<u32>> = [],
   numbers: Map<List<Range>, u32> = Map(),
+  owned: Set<(u32, u32)> = Set(),
   only_regions: List<u32?>,
 }
 
@@ -75,13 +77,12 @@ internal fn Catalog.look_up(edit self, rule: u32) {
     return
   }
 
-  own = @numbered(rule, rule).filter(region => not guards.has(region))
-  needs = Needs { own, guards: guards.keys() }
-  for region in needs.own + needs.guards {
-    if @users[region].first() != rule { @users[region].push(rule) }
+  own = Set.of(@numbered(rule, rule))
+  for region in guards {
+    if not own.has(region) { @users[region].push(rule) }
   }
 
-  @standings[rule] = :fits(needs)
+  @standings[rule] = :fits(Needs { own: own.difference(guards).keys(), guards: guards.keys() })
 }
 
 // Returns none if there's no room for them beside the rule's own rows.
@@ -117,7 +118,8 @@ fn Catalog.numbered(edit self, owner: u32, rule: u32) -> List<u32> {
   regions = regions_of(@layout, @rules[owner].conditions, @rules[rule].conditions)
   regions.map(region => {
     number = @numbers.get_or_insert(region, u32(@users.size))
-    if number == @users.size { @users.push([owner]) }
+    if number == @users.size { @users.push([]) }
+    if @standings[owner] is :unknown and @owned.add((owner, number)) { @users[number].push(owner) }
     if @loads[owner].cost == 1 { @only_regions[owner] = number }
     number
   })

@@ -14,6 +14,11 @@ const most_steps = 1 << 28
 
 // Returns their positions in ascending order.
 internal fn choose<T: Owned + Copy + Equal>(take catalog: Catalog<T>) -> List<Size> {
+  // If every rule might fit, their costs have to be exact, or one that's free could be missed.
+  if catalog.busiest_first.sum(rule => i128(catalog.loads[rule].cost)) <= catalog.capacity {
+    for rule in copy catalog.busiest_first { catalog.look_up(rule) }
+  }
+
   var best = fill(edit catalog, [])
   if catalog.busiest_first.all(rule => best.held.has(rule)) { return best.held.list() }
   try_leaders(edit best, edit catalog, find_leaders(catalog))

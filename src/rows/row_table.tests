@@ -1,4 +1,7 @@
-import ./model { model_rows, small_inputs, small_switch, try_in_turn }
+import ../varied { edge_inputs, varied_list }
+import ./model { drawn_layout, is_fair, model_rows, small_inputs, small_switch, try_in_turn }
+
+type Capacity = Int where 0 <= it <= 24
 
 test "a lookup gives what trying the rows in turn does" (seed: u32) {
   (list, layout) = small_switch(seed, 8)
@@ -6,3 +9,53 @@ test "a lookup gives what trying the rows in turn does" (seed: u32) {
   front = RowTable<Int>.new(layout, model_rows(list.rules, layout, held), held, 0)
   for input in small_inputs { expect front.lookup(input) == try_in_turn(front.rows, input) }
 }
+
+fn expect_good_rows(front: RowTable<Int>, list: RuleList<Int>, capacity: Size) {
+  expect front.rows.size <= capacity
+  expect front.rows == model_rows(list.rules, front.layout, front.held)
+  expect front.held.is_sorted() and front.held.all(position => list.rules[position].hits > 0)
+  answering = front.rows.filter(row => row.verdict is not :defer).flat_map(row => row.positions)
+  expect front.held == Set.of(answering).keys()
+  expect front.answered_hits == front.held.sum(position => list.rules[position].hits)
+}
+
+test "a table fits, and treats every input fairly" (seed: u32, capacity: Capacity) {
+  (list, layout) = small_switch(seed, 8)
+  front = row_table(list, layout, capacity)
+  expect_good_rows(front, list, capacity)
+  for input in small_inputs {
+    expect is_fair(front.lookup(input), input, list.rules, layout, front.held)
+  }
+}
+
+test "so does a table with wide fields or huge counts" (seed: u32, count: u8, capacity: u8) {
+  list = varied_list(seed, count / 16)
+  layout = drawn_layout(seed, list.field_count)
+  front = row_table(list, layout, capacity / 4)
+  expect_good_rows(front, list, capacity / 4)
+  for input in edge_inputs(list, 30) {
+    expect front.lookup(input) == try_in_turn(front.rows, input)
+    expect is_fair(front.lookup(input), input, list.rules, layout, front.held)
+  }
+}
+
+test "a table is worth any one rule that fits with its guards" (seed: u32, capacity: Capacity) {
+  (list, layout) = small_switch(seed, 8)
+  hits = row_table(list, layout, capacity).answered_hits
+  for position, rule in list.rules {
+    if 1 <= model_rows(list.rules, layout, [position]).size <= capacity { expect hits >= rule.hits }
+  }
+}
+
+fn expect_all_held(seed: u32) {
+  (list, layout) = small_switch(seed, 8)
+  busy = List.filled_by(8, n => Size(n)).filter(position => list.rules[position].hits > 0)
+  rows = model_rows(list.rules, layout, busy)
+  expect row_table(list, layout, each(rows.size, Size.largest())).rows == rows
+}
+
+test "with just enough room, a table holds every rule that has hits" (seed: u32) {
+  expect_all_held(seed)
+}
+
+test "even one whose row was first seen in another rule" { expect_all_held(1_916_298_764) }
