@@ -99,6 +99,17 @@ test "a rule that blocks nothing can replace an equal guard" {
   expect row_table(list, fields(:prefix, [8]), 2).held == [0, 2]
 }
 
+test "two rules share a guard, though an equal row is further down" {
+  list = list_of([
+    rule([Values.exactly(3)], :deny, 0),
+    rule([Values.between(2, 3)], :allow, 20),
+    rule([Values.between(0, 7)], :allow, 10),
+    rule([Values.one_of([3, 9])], :deny, 900),
+  ])
+
+  expect row_table(list, fields(:prefix, [8]), 5).held == [1, 2, 3]
+}
+
 test "only values within the layout count" {
   list =
     list_of([rule([Values.between(300, 400)], :deny, 500), rule([Values.anything()], :allow, 10)])

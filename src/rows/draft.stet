@@ -11,6 +11,12 @@ data Usage { first_owner: u32 = nobody, first_guarded: u32 = nobody }
 
 fn Usage.has_guard(self) -> Bool { @first_guarded < @first_owner }
 
+// A guard that's there can move up to serve the rule, and an earlier rule's row serves it too.
+fn Usage.needs_guard_for(self, rule: u32) -> Bool { not @has_guard() and rule < @first_owner }
+
+// A rule's own row replaces an equal guard that's only needed further down.
+fn Usage.is_replaced_by(self, rule: u32) -> Bool { @has_guard() and rule < @first_guarded }
+
 // `usages` is by the regions' numbers, and may end before the ones that aren't used.
 internal type Draft {
   pub readonly room: Int,
@@ -23,21 +29,17 @@ internal fn Draft.new(capacity: Size) -> Draft { Draft { room: capacity } }
 
 fn Draft.usage(self, region: u32) -> Usage { @usages.get(region) else Usage {} }
 
-// Says whether any row has the region.
-internal fn Draft.has_row(self, region: u32) -> Bool { @usage(region) != Usage {} }
-
-// Returns how many rows the rule would add. A guard that's there can move up to serve it, and its
-// own rows replace equal guards that are only needed further down.
+// Returns how many rows the rule would add.
 internal fn Draft.growth(self, rule: u32, load: Load, needs: Needs) -> Int {
-  opened = needs.guards.count(region => {
-    not @usage(region).has_guard() and rule < @usage(region).first_owner
-  })
-
-  replaced = needs.own.count(region => {
-    @usage(region).has_guard() and rule < @usage(region).first_guarded
-  })
-
+  opened = needs.guards.count(region => @usage(region).needs_guard_for(rule))
+  replaced = needs.own.count(region => @usage(region).is_replaced_by(rule))
   load.cost + opened - replaced
+}
+
+// Returns the regions that would get a new row, which other rules might then do without.
+internal fn Draft.gains(self, rule: u32, needs: Needs) -> List<u32> {
+  needs.guards.filter(region => @usage(region).needs_guard_for(rule))
+    + needs.own.filter(region => not @usage(region).is_replaced_by(rule))
 }
 
 internal fn Draft.add(edit self, rule: u32, load: Load, needs: Needs) {

@@ -69,11 +69,12 @@ fn Filler.try_add<T: Owned + Copy + Equal>(
     return
   }
 
-  opened = (needs.own + needs.guards).filter(region => not @draft.has_row(region))
+  gains = @draft.gains(rule, needs)
   @draft.add(rule, catalog.loads[rule], needs)
-  for region in opened {
+  for region in gains {
     for user in catalog.users[region] {
-      @costs[user] -= 1
+      // An equal row may have saved it this one already, but no rule ever frees any room.
+      @costs[user] = max(@costs[user] - 1, 0)
       @offer(user, catalog)
     }
   }
