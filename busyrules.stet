@@ -4,9 +4,11 @@
 pub module
 
 import ./src/blockers
+import ./src/choice
 import ./src/conflicts
 import ./src/front
 import ./src/reordering
+import ./src/rows/fairness
 import ./src/rows/layout as layouts
 import ./src/rows/row_table as row_tables
 import ./src/rows/writing
@@ -87,5 +89,32 @@ pub fn row_table<T: Owned + Copy + Equal>(
   layout: [Field],
   capacity: Size,
 ) -> RowTable<T> fails InvalidLayout {
+  claim succeeds
+    == (layout.size == list.field_count and every field in layout { 1 <= field.bits <= 63 })
+  claim if succeeds { result.layout == layout and result.rows.size <= capacity }
+  claim if succeeds {
+    every row in result.rows { layouts.can_hold(layout, row.ranges) }
+  }
+
+  claim if succeeds {
+    result.answered_hits == choice.hits_of(result.held, list.rules)
+  }
+
+  // An answer is the full list's, and is only given within the layout.
+  claim every input: List<Int> {
+    if succeeds and fairness.verdict_of(result.rows, input) is :answer(outcome) {
+      rules.outcome_of(list.rules, input) == outcome and layouts.is_within(layout, input)
+    }
+  }
+
+  // No input within the layout is deferred if its first match is held.
+  claim every input: List<Int> {
+    if succeeds
+        and layouts.is_within(layout, input)
+        and fairness.verdict_of(result.rows, input) is :defer {
+      every position in result.held { not rules.is_first_match(list.rules, input, position) }
+    }
+  }
+
   row_tables.row_table(list, layout, capacity)
 }

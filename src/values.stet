@@ -158,6 +158,16 @@ fn Values.value_in(self, range: Range) -> Int? {
 
 // Returns the first range that has this value or a greater one.
 internal fn Values.range_from(self, value: Int) -> Range? {
+  claim if result is some(range) {
+    value <= range.high
+      and (every other in range.low..=range.high { @holds(other) })
+      and every other in value..range.low { not @holds(other) }
+  }
+
+  claim if result is none {
+    every other: Int { other < value or not @holds(other) }
+  }
+
   @ranges.get(@ranges.partition_point(range => range.high < value))
 }
 

@@ -1,6 +1,6 @@
 // What a switch's rows can hold in each field, and how a condition is split to suit that.
 
-import ../values { Range, Values }
+import ../values { Range, Values, covers }
 
 const most_bits = 63
 
@@ -39,9 +39,21 @@ pub fn check_layout(layout: [Field], field_count: Size) fails InvalidLayout {
 // A condition's pieces are the fewest ranges or prefixes that make up its values within the field.
 // Returns those that have a wanted value, in order, without visiting the rest.
 internal fn Field.pieces(self, condition: Values, wanted: Values) -> List<Range> {
+  require 1 <= @bits <= most_bits
+  claim every piece in result { @can_hold(piece) and is_part_of(piece, condition) }
+  claim every value: Int {
+    if @has(value) and condition.holds(value) and wanted.holds(value) { covers(result, value) }
+  }
+
   largest = Int.max_value() >> (most_bits - @bits)
   var pieces = List<Range>(), from = 0
   while condition.range_from(from) is some(own) and wanted.range_from(from) is some(other) {
+    invariant from >= 0
+    invariant every piece in pieces { @can_hold(piece) and is_part_of(piece, condition) }
+    invariant every value in 0..from {
+      if @has(value) and condition.holds(value) and wanted.holds(value) { covers(pieces, value) }
+    }
+
     from = max(from, max(own.low, other.low))
     if from > largest { break }
     if from > min(own.high, other.high) { continue }
@@ -63,16 +75,71 @@ internal fn Field.pieces(self, condition: Values, wanted: Values) -> List<Range>
 // Returns the widest prefix that has the value and lies within the range. It has to keep the first
 // bit in which the value differs from each of the two numbers just outside the range.
 fn widest_prefix(value: Int, range: Range) -> Range {
+  require 0 <= range.low <= value <= range.high
+  claim range.low <= result.low <= value <= result.high <= range.high
+  claim is_prefix(result)
+
   (below, above) = (u64(range.low) -% 1, u64(range.high) + 1)
-  nearest = min(u64(value) ^ below, u64(value) ^ above)
-  free = Int.max_value() >> nearest.leading_zeros()
+  prefix_of(value, max(shared_bits(value, below), shared_bits(value, above)))
+}
+
+// Counts the leading bits that two numbers share, out of 64.
+fn shared_bits(value: Int, other: u64) -> Int {
+  require value >= 0 and u64(value) != other
+  claim 0 <= result <= 63
+  claim every length in 0..64 {
+    if length >= result {
+      not (prefix_of(value, length).low <= other <= prefix_of(value, length).high)
+    }
+  }
+
+  (u64(value) ^ other).leading_zeros()
+}
+
+// The length is as if the field had 63 bits.
+fn prefix_of(value: Int, length: Int) -> Range {
+  require value >= 0 and 0 <= length <= most_bits
+  claim 0 <= result.low <= value <= result.high and is_prefix(result)
+
+  free = Int.max_value() >> length
   Range { low: value & ~free, high: value | free }
 }
 
 // Returns how many leading bits a prefix's values share, or none if this is a range field.
 internal fn Field.prefix_length(self, piece: Range) -> Int? {
+  claim (result is none) == (@kind is :range)
+  claim if @can_hold(piece) and result is some(length) {
+    0 <= length <= @bits and piece.high - piece.low + 1 == 1 << (@bits - length)
+  }
+
   match @kind {
     :range => none
     :prefix => @bits - (piece.high - piece.low).bit_width()
   }
+}
+
+// The claims about row tables are written in terms of these definitions.
+
+pub spec fn Field.has(self, value: Int) -> Bool { 1 <= @bits <= 63 and 0 <= value < 1 << @bits }
+
+pub spec fn Field.can_hold(self, range: Range) -> Bool {
+  @has(range.low) and @has(range.high) and (@kind is :range or is_prefix(range))
+}
+
+pub spec fn is_within(layout: [Field], input: [Int]) -> Bool {
+  input.size == layout.size and every at, field in layout { field.has(input[at]) }
+}
+
+pub spec fn can_hold(layout: [Field], region: [Range]) -> Bool {
+  region.size == layout.size and every at, field in layout { field.can_hold(region[at]) }
+}
+
+spec fn is_prefix(range: Range) -> Bool {
+  any power in 0..64 {
+    range.high - range.low + 1 == 1 << power and range.low % (1 << power) == 0
+  }
+}
+
+internal spec fn is_part_of(piece: Range, condition: Values) -> Bool {
+  every value: Int { condition.holds(value) or not piece.holds(value) }
 }

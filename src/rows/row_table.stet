@@ -1,14 +1,17 @@
 // A front table that fits a switch's rows.
 
+import ../choice as front_choice { hits_of }
 import ../conflicts { Conflicts }
 import ../front { Verdict }
-import ../indexing
+import ../indexing { rows_of }
 import ../matcher { Matcher }
-import ../rules { Count, RuleList }
-import ../values { Values }
+import ../rules { Count, RuleList, accepts, is_first_match, outcome_of }
+import ../values { Range, Values }
 import ./catalog { Catalog }
 import ./choice { choose }
-import ./layout { Field, InvalidLayout, check_layout }
+import ./fairness { verdict_of }
+import ./layout { Field, InvalidLayout, can_hold, check_layout, is_within }
+import ./regions { encloses }
 import ./writing { Row, write_rows }
 
 // The first row that matches decides. `held` has the positions of the table's rules, in order, and
@@ -21,6 +24,10 @@ pub type RowTable<T: Owned + Copy + Equal> {
   patterns: List<Pattern>,
   matcher: Matcher,
 }
+  claim @patterns.size == @rows.size and every at, row in @rows {
+    row.ranges.size == @layout.size and @patterns[at].is_of(row.ranges)
+  }
+  claim @matcher.indexes(rows_of(@patterns))
 
 pub RowTable is Equal
 
@@ -31,20 +38,36 @@ Pattern is indexing.Row {
   fn row(self) -> [Values] { @conditions }
 }
 
+fn Pattern.new(ranges: [Range]) -> Pattern {
+  claim result.is_of(ranges)
+
+  Pattern { conditions: ranges.map(range => Values.of_ranges([range])) }
+}
+
+spec fn Pattern.is_of(self, ranges: [Range]) -> Bool {
+  @conditions.size == ranges.size and every at, range in ranges {
+    every value: Int { @conditions[at].holds(value) == range.holds(value) }
+  }
+}
+
 fn RowTable.new(
   take layout: List<Field>,
   take rows: List<Row<T>>,
   take held: List<Size>,
   answered_hits: Count,
 ) -> RowTable<T> {
-  patterns =
-    rows.map(row => Pattern { conditions: row.ranges.map(range => Values.of_ranges([range])) })
+  require rows.all(row => row.ranges.size == layout.size)
+  claim result.layout == old layout and identical(result.rows, old rows)
+  claim result.held == old held and result.answered_hits == answered_hits
+
+  patterns = rows.map(row => Pattern(row.ranges))
   matcher = Matcher.new(patterns)
   RowTable { layout, rows, held, answered_hits, patterns, matcher }
 }
 
 pub fn RowTable.lookup(self, input: [Int]) -> Verdict<T> {
   require input.size == @layout.size
+  claim result == verdict_of(@rows, input)
 
   @rows[@matcher.first_match(@patterns, input) else return :defer].verdict
 }
@@ -60,6 +83,29 @@ pub fn row_table<T: Owned + Copy + Equal>(
   layout: [Field],
   capacity: Size,
 ) -> RowTable<T> fails InvalidLayout {
+  claim succeeds
+    == (layout.size == list.field_count and every field in layout { 1 <= field.bits <= 63 })
+  claim if succeeds { result.layout == layout and result.rows.size <= capacity }
+  claim if succeeds {
+    every row in result.rows { can_hold(layout, row.ranges) }
+  }
+
+  claim if succeeds { result.answered_hits == hits_of(result.held, list.rules) }
+
+  // An answer is the full list's, and is only given within the layout.
+  claim every input: List<Int> {
+    if succeeds and verdict_of(result.rows, input) is :answer(outcome) {
+      outcome_of(list.rules, input) == outcome and is_within(layout, input)
+    }
+  }
+
+  // No input within the layout is deferred if its first match is held.
+  claim every input: List<Int> {
+    if succeeds and is_within(layout, input) and verdict_of(result.rows, input) is :defer {
+      every position in result.held { not is_first_match(list.rules, input, position) }
+    }
+  }
+
   check_layout(layout, list.field_count)
   conflicts = Conflicts.new(list)
   held = choose(Catalog<T>.new(list, conflicts, layout, capacity))

@@ -1,11 +1,15 @@
 // Writes out the rows of some held rules, and of the guards that they need.
 
+import bitset { BitSet }
 import ../conflicts { Conflicts }
 import ../front { Verdict }
-import ../rules { Rule }
-import ../values { Range }
-import ./layout { Field }
-import ./regions { regions_of }
+import ../rules { Rule, accepts }
+import ../values { Range, Values }
+import ./fairness {
+  answers_are_fair, are_fair, are_guarded, catch_input, catch_rules, extend, guards_are_fair,
+}
+import ./layout { Field, can_hold, is_within }
+import ./regions { encloses, regions_of }
 
 // A row has a range for each field. It's either part of one held rule, or else a guard, whose
 // verdict is `defer`. `positions` says which of the full list's rules it stands for, in order.
@@ -17,6 +21,7 @@ pub data Row<T: Owned + Copy + Equal> {
 
 // The rows so far, and where to find the first with each region.
 type Sheet<T: Owned + Copy + Equal> { rows: List<Row<T>>, firsts: Map<List<Range>, Size> }
+  claim every region, first in @firsts { first < @rows.size and @rows[first].ranges == region }
 
 // `held` is in ascending order. A guard is one of a blocker's own regions, and goes just above the
 // first held rule that meets it. So it only catches inputs whose first match is an earlier rule,
@@ -27,40 +32,94 @@ internal fn write_rows<T: Owned + Copy + Equal>(
   layout: [Field],
   held: [Size],
 ) -> List<Row<T>> {
+  spec is_sound = conflicts.are_of(rules) and held.is_sorted()
+
+  claim every row in result { can_hold(layout, row.ranges) }
+  claim if is_sound {
+    are_fair(result, rules, held) and catch_rules(result, layout, rules, held)
+  }
+
+  is_held = BitSet.of(held)
   var sheet = Sheet<T> { rows: [], firsts: Map() }
-  var is_written = List.filled(rules.size, false)
-  for position in held {
-    rule = rules[position]
-    for blocker in conflicts.blockers_of(rules, position) {
-      if is_written[blocker] { continue }
-      for region in regions_of(layout, rules[blocker].conditions, rule.conditions) {
-        sheet.guard(region, blocker)
-      }
-    }
+  for at, position in held {
+    invariant every row in sheet.rows { can_hold(layout, row.ranges) }
+    invariant catch_rules(sheet.rows, layout, rules, held[..at])
+    invariant if is_sound { are_fair(sheet.rows, rules, held) }
 
-    for ranges in regions_of(layout, rule.conditions, rule.conditions) {
-      sheet.add(Row { ranges, verdict: :answer(rule.outcome), positions: [position] })
+    blockers = conflicts.blockers_of(rules, position).filter(blocker => not is_held.has(blocker))
+    spec before = sheet.rows
+    sheet.guard_all(layout, rules, blockers, position)
+    spec guarded = sheet.rows
+    sheet.answer(layout, rules[position], position)
+    proof if is_sound {
+      guards_are_fair(before, guarded, layout, rules, held, at, blockers)
+      answers_are_fair(guarded, sheet.rows, layout, rules, held, position)
     }
-
-    is_written[position] = true
   }
 
   sheet.rows
 }
 
+fn Sheet.answer(edit self, layout: [Field], rule: Rule<T>, position: Size) {
+  claim extend(@rows, old @rows, layout, :answer(rule.outcome))
+  claim every input: List<Int> {
+    catch_input(@rows, input)
+      == (catch_input(old @rows, input)
+        or (is_within(layout, input) and accepts(rule.conditions, input)))
+  }
+
+  regions = regions_of(layout, rule.conditions, rule.conditions)
+  for at, ranges in regions {
+    invariant extend(@rows, old @rows, layout, :answer(rule.outcome))
+    invariant every input: List<Int> {
+      catch_input(@rows, input)
+        == (catch_input(old @rows, input) or any done in 0..at { encloses(regions[done], input) })
+    }
+
+    @add(Row { ranges, verdict: :answer(rule.outcome), positions: [position] })
+  }
+}
+
+fn Sheet.guard_all(edit self, layout: [Field], rules: [Rule<T>], blockers: [u32], position: Size) {
+  claim are_guarded(@rows, old @rows, layout, rules, blockers, position)
+
+  for at, blocker in blockers {
+    invariant are_guarded(@rows, old @rows, layout, rules, blockers[..at], position)
+
+    @guard(layout, rules[blocker].conditions, rules[position].conditions, blocker)
+  }
+}
+
+fn Sheet.guard(edit self, layout: [Field], conditions: [Values], wanted: [Values], blocker: Size) {
+  claim extend(@rows, old @rows, layout, :defer)
+  claim every input: List<Int> {
+    if catch_input(@rows, input) {
+      catch_input(old @rows, input) or (is_within(layout, input) and accepts(conditions, input))
+    } else {
+      not (is_within(layout, input) and accepts(conditions, input) and accepts(wanted, input))
+    }
+  }
+
+  regions = regions_of(layout, conditions, wanted)
+  for at, ranges in regions {
+    invariant extend(@rows, old @rows, layout, :defer)
+    invariant every input: List<Int> {
+      catch_input(@rows, input)
+        == (catch_input(old @rows, input) or any done in 0..at { encloses(regions[done], input) })
+    }
+
+    // A row that already has the region catches all of its inputs, whatever that row's verdict is.
+    if @firsts.get(ranges) is some(first) {
+      if @rows[first].verdict is :defer { insert_once(edit @rows[first].positions, blocker) }
+    } else {
+      @add(Row { ranges, verdict: :defer, positions: [blocker] })
+    }
+  }
+}
+
 fn Sheet.add(edit self, take row: Row<T>) {
   _ = @firsts.get_or_insert(row.ranges, @rows.size)
   @rows.push(row)
-}
-
-// A row that already has the region catches all of its inputs, whatever that row's verdict is.
-fn Sheet.guard(edit self, region: List<Range>, blocker: Size) {
-  first = @firsts.get(region) else {
-    @add(Row { ranges: region, verdict: :defer, positions: [blocker] })
-    return
-  }
-
-  if @rows[first].verdict is :defer { insert_once(edit @rows[first].positions, blocker) }
 }
 
 fn insert_once(edit positions: List<Size>, position: Size) {
