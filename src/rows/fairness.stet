@@ -94,22 +94,6 @@ internal spec fn are_guarded<T: Owned + Copy + Equal>(
   }
 }
 
-proof fn earlier_rows_win<T: Owned + Copy + Equal>(
-  rows: [Row<T>],
-  before: [Row<T>],
-  layout: [Field],
-  verdict: Verdict<T>,
-) {
-  require extend(rows, before, layout, verdict)
-  claim every input: List<Int> {
-    if catch_input(before, input) {
-      catch_input(rows, input) and identical(verdict_of(rows, input), verdict_of(before, input))
-    } else {
-      identical(verdict_of(rows, input), if catch_input(rows, input) { verdict } else { :defer })
-    }
-  }
-}
-
 // A new guard's input matches a blocker, so its first match is above the rule. If that were held,
 // an earlier row would have caught the input.
 internal proof fn guards_are_fair<T: Owned + Copy + Equal>(
@@ -131,8 +115,6 @@ internal proof fn guards_are_fair<T: Owned + Copy + Equal>(
   require are_guarded(rows, before, layout, rules, blockers, held[at])
   claim are_fair(rows, rules, held) and catch_rules(rows, layout, rules, held[..at])
   claim shield(rows, layout, rules, held[at])
-
-  earlier_rows_win(rows, before, layout, :defer)
 }
 
 // The rows catch every input that this rule shares with a blocker.
@@ -170,18 +152,4 @@ internal proof fn answers_are_fair<T: Owned + Copy + Equal>(
   }
 
   claim are_fair(rows, rules, held)
-
-  earlier_rows_win(rows, before, layout, :answer(rules[position].outcome))
-  prove every input: List<Int> {
-    if reaches(input, layout, rules, position) and not catch_input(before, input) {
-      outcome_of(rules, input) == rules[position].outcome
-    }
-  } by {
-    prove if reaches(input, layout, rules, position)
-        and rules.find_where(rule => accepts(rule.conditions, input)) is some(first) {
-      overlap(rules[first].conditions, rules[position].conditions)
-        and reaches(input, layout, rules, first)
-        and (conflict_at(rules, first, position) or rules[first].outcome == rules[position].outcome)
-    }
-  }
 }

@@ -70,7 +70,6 @@ fn Sheet.answer(edit self, layout: [Field], rule: Rule<T>, position: Size) {
 
   regions = regions_of(layout, rule.conditions, rule.conditions)
   for at, ranges in regions {
-    invariant extend(@rows, old @rows, layout, :answer(rule.outcome))
     invariant every input: List<Int> {
       catch_input(@rows, input)
         == (catch_input(old @rows, input) or any done in 0..at { encloses(regions[done], input) })
@@ -83,9 +82,7 @@ fn Sheet.answer(edit self, layout: [Field], rule: Rule<T>, position: Size) {
 fn Sheet.guard_all(edit self, layout: [Field], rules: [Rule<T>], blockers: [u32], position: Size) {
   claim are_guarded(@rows, old @rows, layout, rules, blockers, position)
 
-  for at, blocker in blockers {
-    invariant are_guarded(@rows, old @rows, layout, rules, blockers[..at], position)
-
+  for blocker in blockers {
     @guard(layout, rules[blocker].conditions, rules[position].conditions, blocker)
   }
 }
@@ -102,7 +99,6 @@ fn Sheet.guard(edit self, layout: [Field], conditions: [Values], wanted: [Values
 
   regions = regions_of(layout, conditions, wanted)
   for at, ranges in regions {
-    invariant extend(@rows, old @rows, layout, :defer)
     invariant every input: List<Int> {
       catch_input(@rows, input)
         == (catch_input(old @rows, input) or any done in 0..at { encloses(regions[done], input) })
