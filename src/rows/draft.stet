@@ -11,8 +11,8 @@ data Usage { first_owner: u32 = nobody, first_guarded: u32 = nobody }
 
 fn Usage.has_guard(self) -> Bool { @first_guarded < @first_owner }
 
-// A guard that's there can move up to serve the rule, and an earlier rule's row serves it too.
-fn Usage.needs_guard_for(self, rule: u32) -> Bool { not @has_guard() and rule < @first_owner }
+// No row could serve as this rule's guard. An earlier rule's would, and a guard could move up.
+fn Usage.is_new_for(self, rule: u32) -> Bool { not @has_guard() and rule < @first_owner }
 
 // A rule's own row replaces an equal guard that's only needed further down.
 fn Usage.is_replaced_by(self, rule: u32) -> Bool { @has_guard() and rule < @first_guarded }
@@ -31,15 +31,15 @@ fn Draft.usage(self, region: u32) -> Usage { @usages.get(region) else Usage {} }
 
 // Returns how many rows the rule would add.
 internal fn Draft.growth(self, rule: u32, load: Load, needs: Needs) -> Int {
-  opened = needs.guards.count(region => @usage(region).needs_guard_for(rule))
+  opened = needs.guards.count(region => @usage(region).is_new_for(rule))
   replaced = needs.own.count(region => @usage(region).is_replaced_by(rule))
   load.cost + opened - replaced
 }
 
-// Returns the regions that would get a new row, which other rules might then do without.
+// Returns the regions in which the rule's new rows could save other rules a row. A row below an
+// equal one saves nothing, and nor does one that has an equal guard.
 internal fn Draft.gains(self, rule: u32, needs: Needs) -> List<u32> {
-  needs.guards.filter(region => @usage(region).needs_guard_for(rule))
-    + needs.own.filter(region => not @usage(region).is_replaced_by(rule))
+  (needs.guards + needs.own).filter(region => @usage(region).is_new_for(rule))
 }
 
 internal fn Draft.add(edit self, rule: u32, load: Load, needs: Needs) {
