@@ -45,9 +45,49 @@ An input is a list of Ints, one for each field, so give numbers to things such a
 | `find_blockers(list)` | Returns, for each rule, the earlier rules that overlap it and have another outcome. Each rule's `Blockers` has `has(position)`, `count()`, `is_empty()` and `list()`, which is in ascending order. |
 | `reorder(list)` | Returns the new `list`, and each of its rules' original `positions`. |
 | `front_table(list, capacity)` | Returns a table of at most `capacity` `entries`, guards included. Its `answered_hits` is the total of its rules' hits. |
+| `row_table(list, layout, capacity)` | Returns a table of at most `capacity` `rows`, guards included, that a switch can load. See below. |
 | `front.lookup(input)` | Returns `:answer(outcome)`, or `:defer` if the full list has to be asked. |
 
-Give `reorder` and `front_table` the list on which the hits were counted. Rules with the same outcome may swap and take each other's hits, so count again before you tune a reordered list. Stale counts can only cost speed.
+Give `reorder`, `front_table` and `row_table` the list on which the hits were counted. Rules with the same outcome may swap and take each other's hits, so count again before you tune a reordered list. Stale counts can only cost speed.
+
+## Tables for switches
+Use `front_table` where an entry can hold any sets, as in software. One of its guards can then stand for a whole blocklist. Use `row_table` where the room is counted in rows that hold one range or one prefix in each field, as in a switch.
+
+```stet
+import local/busyrules { Field, Rule, RuleList, Values, row_table }
+
+type Action = allow | deny
+
+fn main() {
+  list = RuleList<Action>.new(1, [
+    Rule { conditions: [Values.one_of([23, 8080])], outcome: :deny, hits: 5 },
+    Rule { conditions: [Values.between(0, 1535)], outcome: :allow, hits: 900 },
+  ])
+
+  front = row_table(list, [Field { bits: 16, kind: :prefix }], 3)
+  for row in front.rows {
+    length = front.prefix_length(row, 0) else panic("field 0 holds prefixes")
+    Console.print("{row.ranges[0].low}/{length} {row.verdict} {row.positions}")
+  }
+  // 23/16 defer [0]
+  // 0/6 answer(allow) [1]
+  // 1024/7 answer(allow) [1]
+
+  Console.print("{front.held} {front.answered_hits}")  // [1] 900
+  Console.print("{front.lookup([443])}")  // answer(allow)
+}
+```
+
+A layout has a `Field` for each of the list's fields, which holds 0 to 2^`bits` − 1. Its `kind` is `:range` or `:prefix`. `row_table` fails with an `InvalidLayout` if there's the wrong number of fields, or a width isn't 1 to 63. Conditions are cut to the layout, and an input outside it is deferred.
+
+| Of a row table | What it is |
+|-|-|
+| `front.rows` | The rows, in order. The first that matches decides, and an input that matches none is deferred. |
+| `row.ranges`, `row.verdict`, `row.positions` | The row's `low` and `high` in each field, its `:answer(outcome)` or `:defer`, and the rules that it stands for. |
+| `front.prefix_length(row, field)` | 0 for the whole field, its width for a single value, and none in a range field. |
+| `front.held`, `front.answered_hits` | The positions of the table's rules, in order, and the total of their hits. |
+
+A rule is held whole or not at all. Each condition is split into the fewest ranges or prefixes, and the rule takes a row for every combination. Its guards are those of its blockers' rows that meet it.
 
 ## How it works
 `reorder` slides each rule to the place that saves the most, pushing along the rules that it isn't allowed to pass. It repeats that until a round saves less than 0.1%.
@@ -57,6 +97,8 @@ Give `reorder` and `front_table` the list on which the hits were counted. Rules 
 It also makes a second choice, in which rules that need the same guards are a group that pays for them once. It tries every choice among the six groups that are nearest to breaking even, and keeps that table if it answers more hits than the first.
 
 Both problems are NP-hard, so neither result is sure to be the best. Rules that share most of a long run of guards, but not all, are in separate groups, and so can still be passed over. A larger capacity can also give a table that answers slightly fewer hits.
+
+`row_table` chooses rules by their hits for each row that they'd add, so guards that are already there are free. It also groups the rules that need much the same guards, tries starting with the busiest rules of various groups, and keeps the best table. That needn't be the best there is either. To save memory, once it has seen over 260,000 different rows, and four more for each that fits, it passes over any further rule that needs more than 16 guards for one blocker.
 
 `decide`, `first_match` and `lookup` search an index, and don't try the rules one by one. So their own speed depends little on the order, and the estimate describes a system that does check rules in turn. A list of up to four rules, or of more than eight million ranges, has no index.
 
@@ -78,8 +120,16 @@ Where many rules overlap, time and memory grow with about the square of the list
 | `reorder` | A million routes | 50 s |
 | `front_table` | 50,000 rules, half of which need some 10,000 guards each, and a capacity of 10,000 or 20,000 | 13 s or 50 s |
 
+`row_table` takes under 0.1 s on either of the benchmark's lists. With 1,000 rows, it answers 43% of the firewall's hits, or 48% if the ports are range fields. Its time and memory follow the number of guards that the busier rules need, counted for each rule. A rule that's too large for the table is never written out, but one that fits is, so don't give it a capacity that your memory couldn't hold. These are the slowest cases known:
+
+| List | Capacity | Took |
+|-|-|-|
+| A million routes | 50,000 | 7 s |
+| The benchmark's firewall at 50,000 rules, with half of its addresses open | 2,500 or 10,000 | 7 s or 27 s |
+| 50,000 rules with similar hits, whose shared guards fill a quarter of the table | 2,500 or 10,000 | 5 s and 320 MB, or 21 s and 1.1 GB |
+
 ## The code
-src/plain has a slow, simple version of `find_blockers`, `reorder` and `front_table`, which only tests and claims use. The rest of src is written to give exactly the same answers.
+src/plain has a slow, simple version of `find_blockers`, `reorder` and `front_table`, which only tests and claims use. The rest of src is written to give exactly the same answers. Row tables have a slow model of their rows, in src/rows/model.tests.
 
 | Job | Modules | Why it's fast |
 |-|-|-|
@@ -87,23 +137,27 @@ src/plain has a slow, simple version of `find_blockers`, `reorder` and `front_ta
 | Finding conflicts | conflicts, blockers, pairs, rivals, buckets, bucket, filling | A sweep lists them if they're few. Otherwise sets of rules are intersected. |
 | Reordering | reordering, search, scout, order, block, panel, precedence, links, graph, ancestry, junctions, lineage | The totals of a block of rules usually show that a rule's best place isn't in it. |
 | Filling a front table | front, choice, ranking, sharing, plan, families | A rule's cost is only worked out if it could be the next one chosen, and its group only if the choice depends on it. |
+| Filling a row table | Those in src/rows | Rows are counted before they're listed, and a rule's guards are only listed if it could be the next one chosen. |
 
 ## What's proved
 These are about the calls that you make, and hold whenever the call returns. The code is generic, and its proofs are checked for Int outcomes. "The same outcome" means equal by `==`, so 0.0 may replace -0.0, and a NaN conflicts even with another NaN.
 - A set of `Values` has just the numbers that it was made from, and `Rule.matches` is true exactly when each condition has the input's value.
 - `RuleList.new` keeps the rules that it's given, and fails only for the reasons above.
 - `estimated_cost` is exact.
-- `first_match`, `decide` and `lookup` find the first rule or entry that matches, and find none only if none does.
+- `first_match`, `decide` and `lookup` find the first rule, entry or row that matches, and find none only if none does.
 - `find_blockers` reports a pair exactly when some input matches both rules and their outcomes differ. `has` and `list` give the same positions, and `list` gives them in ascending order.
 - A front table gives the full list's answer or defers.
 - Its `answered_hits` is the total of its rules' hits. Unless the capacity is 0, that's at least the hits of the busiest rule that has no blockers.
+- `row_table` fails only for the reasons above. Each of its rows is one that the layout can hold, and `prefix_length` is exact.
+- A row table's rows give the full list's answer or defer. They answer every input within the layout whose first match is a held rule, and none outside it.
+- Its `answered_hits` is the total of its held rules' hits. Nothing is proved about which rules it holds, so the proofs would allow it to hold none.
 
 ## What's checked on every call
 The following are proved too, but only because the call checks its own answer, and panics if it's wrong. The checks are proved to let no wrong answer through. Nothing is proved about the search for an order, or about how a table's room is counted.
 - `reorder` never swaps two rules that overlap and have different outcomes, and it doesn't lose, repeat or alter a rule.
 - So every input has the same outcome after reordering, or still has none.
 - The estimated cost never rises.
-- A front table stays within its capacity.
+- A front table or a row table stays within its capacity.
 
 An input's number of fields is checked as well, and the wrong number panics.
 
@@ -116,9 +170,14 @@ An input's number of fields is checked as well, and the wrong number panics.
   - A list gets cheaper if swapping two neighbors would do that, and rules that don't conflict are sorted by hits per cost.
 - That replaying the counted traffic costs no more after reordering.
 - That a front table holds busy rules, beyond the one bound above. Of 200 random lists of 12 rules over one field, at least 140 get the best table there is. Each gets at least 70% of the best one's hits, and together they get 97%.
-- That guards which many rules share are worth all the hits that they let in. test/shared_guards.stet draws 10,000 firewalls with one to five runs of unlike denies, each with services that need all of its guards and no others, and with rules that need none. Hits are drawn evenly or with a long tail, and the capacity is at least four times the longest run. Each table answers at least 90% of what the best choice of runs and rules would.
-- That no table answers fewer hits than choosing its rules one at a time would.
+- That guards which many rules share are worth all the hits that they let in. test/shared_guards.stet draws 10,000 firewalls with one to five runs of unlike denies, each with services that need all of its guards and no others, and with rules that need none. Hits are drawn evenly or with a long tail, and the capacity is at least four times the longest run. Each front table, and each row table with range fields, answers at least 90% of what the best choice of runs and rules would.
+- That no front table answers fewer hits than choosing its rules one at a time would.
 - That a front table really answers all of its `answered_hits`, and spends no entry on a rule with no hits.
+- That a row table has just the model's rows for the rules that it holds. So it uses the fewest ranges or prefixes, keeps the list's order, gives the right `positions`, and has no guard twice or where it meets no held rule.
+- That a row table holds busy rules, each of them once, and none that has no hits or nothing within the layout.
+  - It answers at least the hits of the busiest rule that fits and needs no guard, and holds every rule with hits if they all fit.
+  - Of 200 random lists of ten rules, at least 180 get the best choice of rules there is. Each gets at least 70% of the best one's hits, and together they get 99%.
+  - test/row_load.stet checks its hits and times on the benchmark's lists, and that it's the same each time. test/vast_rules.stet times it below a rule of 124^12 rows.
 - That `count` and `is_empty` agree with `list`, and that blockers take no more memory than they should, in test/blocker_memory.stet and test/drawn_memory.sh.
 - That times grow as they should with a list's length, width and overlaps, in test/pace.stet.
 - That a program which imports the package passes `stet prove`, even if its outcomes hold floats and Maps.

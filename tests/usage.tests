@@ -1,6 +1,8 @@
 // Calls the package as its users do.
 
-import busyrules { Range, Rule, RuleList, Values, find_blockers, front_table, reorder }
+import busyrules {
+  Field, Range, Rule, RuleList, Values, find_blockers, front_table, reorder, row_table,
+}
 
 test "the example in README.md, with text for outcomes" {
   list = RuleList<Text>.new(1, [
@@ -15,6 +17,19 @@ test "the example in README.md, with text for outcomes" {
   expect reordered.positions == [1, 2, 3, 0]
   expect list.estimated_cost() == 4549 and reordered.list.estimated_cost() == 3763
   front = front_table(list, 2)
+  expect front.lookup([443]) == :answer("allow") and front.lookup([23]) == :defer
+}
+
+test "the row table in README.md" {
+  list = RuleList<Text>.new(1, [
+    Rule { conditions: [Values.one_of([23, 8080])], outcome: "deny", hits: 5 },
+    Rule { conditions: [Values.between(0, 1535)], outcome: "allow", hits: 900 },
+  ])
+
+  front = row_table(list, [Field { bits: 16, kind: :prefix }], 3)
+  expect front.rows.map(row => row.ranges[0].low) == [23, 0, 1024]
+  expect front.rows.filter_map(row => front.prefix_length(row, 0)) == [16, 6, 7]
+  expect front.held == [1] and front.answered_hits == 900
   expect front.lookup([443]) == :answer("allow") and front.lookup([23]) == :defer
 }
 
