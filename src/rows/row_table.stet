@@ -75,6 +75,11 @@ pub fn RowTable.lookup(self, input: [Int]) -> Verdict<T> {
 // Returns the length of the prefix that one of the table's rows has in a field. That's 0 for the
 // whole field, the field's width for a single value, and none in a range field.
 pub fn RowTable.prefix_length(self, row: Row<T>, field: Size) -> Int? {
+  claim (result is none) == (@layout[field].kind is :range)
+  claim if can_hold(@layout, row.ranges) and result is some(length) {
+    row.ranges[field].high - row.ranges[field].low + 1 == 1 << (@layout[field].bits - length)
+  }
+
   @layout[field].prefix_length(row.ranges[field])
 }
 
