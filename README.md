@@ -120,7 +120,7 @@ Where many rules overlap, time and memory grow with about the square of the list
 | `reorder` | A million routes | 50 s |
 | `front_table` | 50,000 rules, half of which need some 10,000 guards each, and a capacity of 10,000 or 20,000 | 13 s or 50 s |
 
-`row_table` takes under 0.1 s on either of the benchmark's lists. With 1,000 rows, it answers 43% of the firewall's hits, or 48% if the ports are range fields. Its time and memory follow the number of guards that the busier rules need, counted for each rule. A rule that's too large for the table is never written out, but one that fits is, so don't give it a capacity that your memory couldn't hold. These are the slowest cases known:
+`row_table` takes about a quarter as long as `reorder` on either of the benchmark's lists. With 1,000 rows, it answers 43% of the firewall's hits, or 48% if the ports are range fields. Its time and memory follow the number of guards that the busier rules need, counted for each rule. A rule that's too large for the table is never written out, but one that fits is, so don't give it a capacity that your memory couldn't hold. These are the slowest cases known:
 
 | List | Capacity | Took |
 |-|-|-|
