@@ -1,5 +1,6 @@
 // Checks that no list makes a call far slower than it should be. Each check compares two times, so
-// the machine's speed doesn't matter.
+// the machine's speed doesn't matter. The limits are for a plain build, which slow/pace.sh makes. A
+// development build slows some loops far more than others.
 
 import busyrules { Field, Rule, RuleList, Values, front_table, reorder, row_table }
 import random
