@@ -170,7 +170,7 @@ An input's number of fields is checked as well, and the wrong number panics.
   - A list gets cheaper if swapping two neighbors would do that, and rules that don't conflict are sorted by hits per cost.
 - That replaying the counted traffic costs no more after reordering.
 - That a front table holds busy rules, beyond the one bound above. Of 200 random lists of 12 rules over one field, at least 140 get the best table there is. Each gets at least 70% of the best one's hits, and together they get 97%.
-- That guards which many rules share are worth all the hits that they let in. test/shared_guards.stet draws 10,000 firewalls with one to five runs of unlike denies, each with services that need all of its guards and no others, and with rules that need none. Hits are drawn evenly or with a long tail, and the capacity is at least four times the longest run. Each front table, and each row table with range fields, answers at least 90% of what the best choice of runs and rules would.
+- That guards which many rules share are worth all the hits that they let in. test/shared_guards.sh draws 10,000 firewalls with one to five runs of unlike denies, each with services that need all of its guards and no others, and with rules that need none. Hits are drawn evenly or with a long tail, and the capacity is at least four times the longest run. Each front table, and each row table with range fields, answers at least 90% of what the best choice of runs and rules would.
 - That no front table answers fewer hits than choosing its rules one at a time would.
 - That a front table really answers all of its `answered_hits`, and spends no entry on a rule with no hits.
 - That a row table has just the model's rows for the rules that it holds. So it uses the fewest ranges or prefixes, keeps the list's order, gives the right `positions`, and has no guard twice or where it meets no held rule.
