@@ -13,6 +13,8 @@ None.
 7. A row table never has more rows than I allowed, guards included, and every row is one that my layout can hold.
 8. A row table's rows, tried in turn, give the full list's answer or defer.
 9. A row table answers every input within the layout whose first match is a held rule.
+10. Releasing a rule never raises a row table's number of rows.
+11. After a release, every other held rule is still held, with the same rows in the same order.
 
 ## Other rules
 - Hits are first-match counts in the order that was supplied. They stay with their rule, even if a rule with the same outcome moves ahead and takes some of those inputs. So a wide rule with no hits isn't brought forward for the traffic of others.
@@ -29,5 +31,7 @@ None.
 - A rule with no hits only enters a front table if that takes no more room, by replacing a guard.
 - A row table's guards are those of a blocker's own rows that meet a held rule. They aren't narrowed, and only equal ones are merged. Each sits just above the first held rule that needs it, and is left out if an equal row is already above that.
 - A row table never holds a rule with no hits, even in place of its guards.
+- A release places the guards afresh, by the rule above for any row table. So a shared guard moves down to the first rule that still needs it. Only a held rule's own rows are sure to keep their order.
+- A released rule's inputs may still be answered, by the rows of a later held rule with the same outcome. Its hits aren't counted even so.
 - A range field has no prefix length, even where its range happens to be a prefix.
 - If a layout has the wrong number of fields and a bad width too, the failure gives the number. Of several bad widths, it gives the first.
