@@ -39,6 +39,7 @@ pub type FieldCounts = layouts.FieldCounts
 pub type BadWidth = layouts.BadWidth
 pub type RowTable<T: Owned + Copy + Equal> = row_tables.RowTable<T>
 pub type Row<T: Owned + Copy + Equal> = writing.Row<T>
+pub type InvalidRelease = row_tables.InvalidRelease
 
 // Returns, for each rule, the positions of the earlier rules that have to stay above it, because
 // they overlap it and have another outcome.

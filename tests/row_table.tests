@@ -1,7 +1,8 @@
 // Makes row tables as the package's users do.
 
 import busyrules {
-  BadWidth, Count, Field, FieldCounts, FieldKind, Range, Rule, RuleList, Values, row_table,
+  BadWidth, Count, Field, FieldCounts, FieldKind, InvalidRelease, Range, RowTable, Rule, RuleList,
+  Values, row_table,
 }
 
 type Action = allow | deny
@@ -169,4 +170,91 @@ test "a list may have no rules, no fields or the most hits" {
   bare = list_of([rule([], :deny, 1), rule([], :allow, Int.max_value() - 1)])
   front = row_table(bare, [], 2)
   expect front.answered_hits == Int.max_value() and front.lookup([]) == :answer(:deny)
+}
+
+fn services() -> RuleList<Action> {
+  list_of([
+    rule([Values.exactly(23)], :deny, 0),
+    rule([Values.between(0, 1535)], :allow, 900),
+    rule([Values.exactly(8080)], :allow, 30),
+    rule([Values.exactly(3389)], :deny, 20),
+  ])
+}
+
+fn service_table(capacity: Size) -> RowTable<Action> {
+  row_table(services(), fields(:prefix, [16]), capacity)
+}
+
+test "a release gives a table without the rule, and leaves the old one as it was" {
+  front = service_table(5)
+  smaller = front.release(services(), 2)
+  expect smaller.rows.size == 4 and smaller.held == [1, 3] and smaller.answered_hits == 920
+  expect smaller.lookup([8080]) == :defer and smaller.lookup([23]) == :defer
+  expect smaller.lookup([443]) == :answer(:allow) and smaller.lookup([3389]) == :answer(:deny)
+  expect front.rows.size == 5 and front.held == [1, 2, 3] and front.answered_hits == 950
+  expect front.lookup([8080]) == :answer(:allow)
+}
+
+test "a release frees the guards that only its rule needed" {
+  smaller = service_table(5).release(services(), 1)
+  expect smaller.rows.map(row => row.ranges[0].low) == [8080, 3389]
+  expect smaller.rows.filter_map(row => smaller.prefix_length(row, 0)) == [16, 16]
+  expect smaller.answered_hits == 50 and smaller.lookup([each(443, 23)]) == :defer
+}
+
+test "releasing every rule, in any order, leaves nothing" {
+  var front = service_table(5)
+  order = each([1, 2, 3], [1, 3, 2], [2, 1, 3], [2, 3, 1], [3, 1, 2], [3, 2, 1])
+  for position in order { front = front.release(services(), position) }
+  expect front.rows.is_empty() and front.held.is_empty() and front.answered_hits == 0
+}
+
+test "only a held rule can be released" {
+  (list, front) = (services(), service_table(5))
+  position = each(0, 4, -1, Int.max_value())
+  expect front.release(list, position) fails InvalidRelease.not_held(position)
+  smaller = front.release(list, 2)
+  expect smaller.release(list, 2) fails :not_held(2)
+}
+
+test "no rule comes in to use a released rule's room" {
+  front = service_table(4)
+  expect front.held == [1, 2] and front.answered_hits == 930
+  smaller = front.release(services(), 2)
+  expect smaller.rows.size == 3 and smaller.answered_hits == 900
+  expect smaller.lookup([3389]) == :defer
+}
+
+test "a shared guard stays until the last rule that needs it is released" {
+  list = list_of([
+    rule([Values.exactly(7), Values.anything()], :deny, 0),
+    rule([Values.anything(), Values.exactly(80)], :allow, 500),
+    rule([Values.anything(), Values.exactly(443)], :allow, 400),
+  ])
+
+  smaller = row_table(list, fields(:prefix, [32, 16]), 3).release(list, 1)
+  expect smaller.rows.size == 2 and smaller.answered_hits == 400
+  expect smaller.lookup([8, 443]) == :answer(:allow)
+  expect smaller.lookup([8, 80]) == :defer and smaller.lookup([7, 443]) == :defer
+  expect smaller.release(list, 2).rows.is_empty()
+}
+
+test "a released blocker is guarded where it meets a held rule" {
+  list =
+    list_of([rule([Values.one_of([3, 200])], :deny, 5), rule([Values.between(0, 7)], :allow, 900)])
+
+  smaller = row_table(list, fields(:prefix, [8]), 3).release(list, 0)
+  expect smaller.rows.map(row => row.positions) == [[0], [1]]
+  expect smaller.lookup([each(3, 200)]) == :defer and smaller.lookup([4]) == :answer(:allow)
+}
+
+test "a guard comes back when the rule that replaced it is released" {
+  list = list_of([
+    rule([Values.exactly(3)], :allow, 1),
+    rule([Values.exactly(3)], :deny, 0),
+    rule([Values.between(0, 7)], :allow, 900),
+  ])
+
+  smaller = row_table(list, fields(:prefix, [8]), 2).release(list, 0)
+  expect smaller.rows.map(row => row.positions) == [[1], [2]] and smaller.lookup([3]) == :defer
 }

@@ -31,6 +31,17 @@ pub type RowTable<T: Owned + Copy + Equal> {
 
 pub RowTable is Equal
 
+// `not_held` has the position that was asked for.
+pub type InvalidRelease = not_held(Int)
+
+InvalidRelease is Shown {
+  fn text(self) -> Text {
+    match self {
+      :not_held(position) => "the table doesn't hold rule {position}"
+    }
+  }
+}
+
 // A row's ranges, in the form that the index takes.
 data Pattern { conditions: List<Values> }
 
@@ -81,6 +92,18 @@ pub fn RowTable.prefix_length(self, row: Row<T>, field: Size) -> Int? {
   }
 
   @layout[field].prefix_length(row.ranges[field])
+}
+
+// Returns a table of the other held rules, with just the guards that they need. `list` is the one
+// that this table was made from.
+pub fn RowTable.release(self, list: RuleList<T>, position: Int) -> RowTable<T>
+    fails InvalidRelease {
+  place = @held.find_where(other => other == position) else fail :not_held(position)
+  held = @held[..place] + @held[place + 1..]
+
+  // Dropping the rule's rows wouldn't do, as they may be serving as guards for the rules below.
+  rows = write_rows(list.rules, Conflicts.new(list), @layout, held)
+  RowTable<T>.new(@layout, rows, held, @answered_hits - list.rules[position].hits)
 }
 
 pub fn row_table<T: Owned + Copy + Equal>(

@@ -1,3 +1,4 @@
+import random
 import ../varied { edge_inputs, varied_list }
 import ./model { drawn_layout, is_fair, model_rows, small_inputs, small_switch, try_in_turn }
 
@@ -59,3 +60,42 @@ test "with just enough room, a table holds every rule that has hits" (seed: u32)
 }
 
 test "even one whose row was first seen in another rule" { expect_all_held(1_916_298_764) }
+
+// Releases every held rule, in a drawn order.
+fn expect_good_releases(
+  take front: RowTable<Int>,
+  list: RuleList<Int>,
+  inputs: [List<Int>],
+  seed: u32,
+) {
+  var rng = random.new(seed), order = copy front.held
+  rng.shuffle(edit order)
+  for position in order {
+    smaller = front.release(list, position)
+    expect smaller.layout == front.layout
+    expect smaller.held == front.held.filter(other => other != position)
+    expect smaller.rows.filter(row => row.verdict is not :defer)
+      == front.rows.filter(row => row.verdict is not :defer and row.positions != [position])
+    expect_good_rows(smaller, list, front.rows.size)
+    for input in inputs {
+      expect is_fair(smaller.lookup(input), input, list.rules, front.layout, smaller.held)
+    }
+
+    front = smaller
+  }
+}
+
+test "a release adds no row, and leaves the other rules just what they need" (
+  seed: u32,
+  capacity: Capacity,
+) {
+  (list, layout) = small_switch(seed, 8)
+  inputs = small_inputs.map(input => copy input[..])
+  expect_good_releases(row_table(list, layout, capacity), list, inputs, seed)
+}
+
+test "so does a release with wide fields or huge counts" (seed: u32, count: u8, capacity: u8) {
+  list = varied_list(seed, count / 16)
+  front = row_table(list, drawn_layout(seed, list.field_count), capacity / 4)
+  expect_good_releases(front, list, edge_inputs(list, 30), seed)
+}
