@@ -1,4 +1,5 @@
 // Gives the benchmark's lists row tables, and checks their hits, their answers and their times.
+// Then it does the same for the release of a rule from each.
 
 import busyrules { Field, FieldKind, RowTable, RuleList, Verdict, reorder, row_table }
 import random
@@ -38,6 +39,28 @@ fn check_answers(front: RowTable<Int>, list: RuleList<Int>) {
   }
 }
 
+fn check_release(front: RowTable<Int>, list: RuleList<Int>, capacity: Size) {
+  last = front.held.last() else panic("no rule is held")
+  smaller = front.release(list, last)
+  if smaller.rows.size > front.rows.size { panic("a release added rows") }
+  if smaller.held + [last] != front.held { panic("a release changed the other rules") }
+  if smaller.answered_hits != front.answered_hits - list.rules[last].hits { panic("wrong hits") }
+  check_answers(smaller, list)
+
+  for _ in 0..try_count {
+    start = Clock.monotonic()
+    _ = row_table(list, front.layout, capacity)
+    made_at = Clock.monotonic()
+    again = front.release(list, last)
+    (usual, taken) = (made_at - start, Clock.monotonic() - made_at)
+    Console.print("  a release takes {taken.ms()} ms, where the table takes {usual.ms()} ms")
+    if again != smaller { panic("the same release gave another table") }
+    if taken < usual { return }
+  }
+
+  panic("a release is too slow")
+}
+
 fn check(name: Str, list: RuleList<Int>, layout: [Field], capacity: Size, least_percentage: Int) {
   front = row_table(list, layout, capacity)
   total = list.rules.sum(rule => rule.hits)
@@ -46,6 +69,7 @@ fn check(name: Str, list: RuleList<Int>, layout: [Field], capacity: Size, least_
   if front.rows.size > capacity { panic("too many rows") }
   if 100 * front.answered_hits < least_percentage * total { panic("too few hits") }
   check_answers(front, list)
+  check_release(front, list, capacity)
 
   for _ in 0..try_count {
     start = Clock.monotonic()
@@ -53,7 +77,7 @@ fn check(name: Str, list: RuleList<Int>, layout: [Field], capacity: Size, least_
     reordered_at = Clock.monotonic()
     again = row_table(list, layout, capacity)
     (usual, taken) = (reordered_at - start, Clock.monotonic() - reordered_at)
-    Console.print("  in {taken.ms()} ms, where reordering takes {usual.ms()} ms")
+    Console.print("  made in {taken.ms()} ms, where reordering takes {usual.ms()} ms")
     if again != front { panic("the same arguments gave another table") }
     if taken <= usual * most_slowdown { return }
   }
