@@ -33,5 +33,6 @@ None.
 - A row table never holds a rule with no hits, even in place of its guards.
 - A release places the guards afresh, by the rule above for any row table. So a shared guard moves down to the first rule that still needs it. Only a held rule's own rows are sure to keep their order.
 - A released rule's inputs may still be answered, by the rows of a later held rule with the same outcome. Its hits aren't counted even so.
+- If a release is given a position that isn't held and the wrong list too, the failure gives the position.
 - A range field has no prefix length, even where its range happens to be a prefix.
 - If a layout has the wrong number of fields and a bad width too, the failure gives the number. Of several bad widths, it gives the first.

@@ -93,6 +93,7 @@ pub fn row_table<T: Owned + Copy + Equal>(
   claim succeeds
     == (layout.size == list.field_count and every field in layout { 1 <= field.bits <= 63 })
   claim if succeeds { result.layout == layout and result.rows.size <= capacity }
+  claim if succeeds { result.is_from(list) }  // So `release` accepts the list.
   claim if succeeds {
     every row in result.rows { layouts.can_hold(layout, row.ranges) }
   }

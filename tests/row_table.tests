@@ -258,3 +258,28 @@ test "a guard comes back when the rule that replaced it is released" {
   smaller = row_table(list, fields(:prefix, [8]), 2).release(list, 0)
   expect smaller.rows.map(row => row.positions) == [[1], [2]] and smaller.lookup([3]) == :defer
 }
+
+test "a release refuses a list that wouldn't give the table's rows and hits" {
+  rules = services().rules
+  other = each(
+    list_of(rules.reversed()),
+    list_of(rules[..3]),
+    list_of(rules.map(own => Rule { ..own, conditions: own.conditions + [Values.anything()] })),
+    list_of(rules.map(own => Rule { ..own, hits: own.hits + 1 })),
+    list_of(rules[..3] + [rule([Values.exactly(3389)], :allow, 20)]),
+    list_of([rule([Values.exactly(23)], :allow, 0)] + rules[1..]),
+    list_of([rule([Values.exactly(22)], :deny, 0)] + rules[1..]),
+  )
+
+  expect service_table(5).release(other, 2) fails :wrong_list
+}
+
+test "a rule can be released though its outcome doesn't equal itself" {
+  list = RuleList<F64>.new(1, [
+    Rule { conditions: [Values.exactly(3)], outcome: 0.0 / 0.0, hits: 5 },
+    Rule { conditions: [Values.between(0, 7)], outcome: 0.0 / 0.0, hits: 900 },
+  ])
+
+  smaller = row_table(list, fields(:prefix, [8]), 2).release(list, 0)
+  expect smaller.held == [1] and smaller.lookup([3]) == :defer
+}

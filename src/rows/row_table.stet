@@ -5,7 +5,7 @@ import ../conflicts { Conflicts }
 import ../front { Verdict }
 import ../indexing { rows_of }
 import ../matcher { Matcher }
-import ../rules { Count, RuleList, accepts, is_first_match, outcome_of }
+import ../rules { Count, RuleList, accepts, hits_at, is_first_match, outcome_of }
 import ../values { Range, Values }
 import ./catalog { Catalog }
 import ./choice { choose }
@@ -28,16 +28,18 @@ pub type RowTable<T: Owned + Copy + Equal> {
     row.ranges.size == @layout.size and @patterns[at].is_of(row.ranges)
   }
   claim @matcher.indexes(rows_of(@patterns))
+  claim ascend(@held)
 
 pub RowTable is Equal
 
 // `not_held` has the position that was asked for.
-pub type InvalidRelease = not_held(Int)
+pub type InvalidRelease = not_held(Int) | wrong_list
 
 InvalidRelease is Shown {
   fn text(self) -> Text {
     match self {
       :not_held(position) => "the table doesn't hold rule {position}"
+      :wrong_list => "the table wasn't made from this list"
     }
   }
 }
@@ -68,6 +70,7 @@ fn RowTable.new(
   answered_hits: Count,
 ) -> RowTable<T> {
   require rows.all(row => row.ranges.size == layout.size)
+  proved require ascend(held)
   claim result.layout == old layout and identical(result.rows, old rows)
   claim result.held == old held and result.answered_hits == answered_hits
 
@@ -98,12 +101,67 @@ pub fn RowTable.prefix_length(self, row: Row<T>, field: Size) -> Int? {
 // that this table was made from.
 pub fn RowTable.release(self, list: RuleList<T>, position: Int) -> RowTable<T>
     fails InvalidRelease {
-  place = @held.find_where(other => other == position) else fail :not_held(position)
-  held = @held[..place] + @held[place + 1..]
+  claim succeeds == ((any other in @held { other == position }) and @is_from(list))
+  claim if every other in @held { other != position } { fails InvalidRelease.not_held(position) }
+  claim if succeeds { result.layout == @layout and result.is_from(list) }
+  claim if succeeds { result.held == @held.filter(other => other != position) }
+  claim if succeeds {
+    result.answered_hits == @answered_hits - hits_at(list.rules, position)
+  }
+
+  // The rest is what `row_table` claims of its rows.
+  claim if succeeds {
+    every row in result.rows { can_hold(@layout, row.ranges) }
+  }
+
+  claim every input: List<Int> {
+    if succeeds and verdict_of(result.rows, input) is :answer(outcome) {
+      outcome_of(list.rules, input) == outcome and is_within(@layout, input)
+    }
+  }
+
+  claim every input: List<Int> {
+    if succeeds and is_within(@layout, input) and verdict_of(result.rows, input) is :defer {
+      every other in result.held { not is_first_match(list.rules, input, other) }
+    }
+  }
+
+  if @held.all(other => other != position) { fail :not_held(position) }
+  conflicts = Conflicts.new(list)
+  if not @agrees_with(list, conflicts) { fail :wrong_list }
 
   // Dropping the rule's rows wouldn't do, as they may be serving as guards for the rules below.
-  rows = write_rows(list.rules, Conflicts.new(list), @layout, held)
+  held = @held.filter(other => other != position)
+  rows = write_rows(list.rules, conflicts, @layout, held)
   RowTable<T>.new(@layout, rows, held, @answered_hits - list.rules[position].hits)
+}
+
+// The list gives the held rules just this table's hits and rows.
+pub spec fn RowTable.is_from(self, list: RuleList<T>) -> Bool {
+  list.field_count == @layout.size
+    and (every position in @held { position < list.rules.size })
+    and hits_of(@held, list.rules) == @answered_hits
+    and write_rows(list.rules, Conflicts.new(list), @layout, @held) == @rows
+}
+
+fn RowTable.agrees_with(self, list: RuleList<T>, conflicts: Conflicts) -> Bool {
+  list.field_count == @layout.size
+    and @held.all(position => position < list.rules.size)
+    and @held.sum(position => list.rules[position].hits) == @answered_hits
+    and are_alike(write_rows(list.rules, conflicts, @layout, @held), @rows)
+}
+
+// This is `==`, but for outcomes such as NaN, which don't equal themselves.
+fn are_alike<T: Owned + Copy + Equal>(rows: [Row<T>], others: [Row<T>]) -> Bool {
+  claim result == (rows == others)
+
+  rows.size == others.size and rows.size.all_below(at => {
+    a = rows[at]
+    b = others[at]
+    a.ranges == b.ranges
+      and a.positions == b.positions
+      and (a.verdict == b.verdict or (a.verdict != a.verdict and b.verdict != b.verdict))
+  })
 }
 
 pub fn row_table<T: Owned + Copy + Equal>(
@@ -114,6 +172,7 @@ pub fn row_table<T: Owned + Copy + Equal>(
   claim succeeds
     == (layout.size == list.field_count and every field in layout { 1 <= field.bits <= 63 })
   claim if succeeds { result.layout == layout and result.rows.size <= capacity }
+  claim if succeeds { result.is_from(list) }
   claim if succeeds {
     every row in result.rows { can_hold(layout, row.ranges) }
   }
@@ -145,4 +204,10 @@ pub fn row_table<T: Owned + Copy + Equal>(
   }
 
   RowTable<T>.new(layout, rows, held, held.sum(position => list.rules[position].hits))
+}
+
+spec fn ascend(positions: [Size]) -> Bool {
+  every later in 0..positions.size {
+    every earlier in 0..later { positions[earlier] < positions[later] }
+  }
 }
