@@ -12,6 +12,7 @@ import ./choice { choose }
 import ./fairness { verdict_of }
 import ./layout { Field, InvalidLayout, can_hold, check_layout, is_within }
 import ./regions { encloses }
+import ./thrift { answers_in, apart_from, others_keep_rows }
 import ./writing { Row, write_rows }
 
 // The first row that matches decides. `held` has the positions of the table's rules, in order, and
@@ -28,7 +29,7 @@ pub type RowTable<T: Owned + Copy + Equal> {
     row.ranges.size == @layout.size and @patterns[at].is_of(row.ranges)
   }
   claim @matcher.indexes(rows_of(@patterns))
-  claim ascend(@held)
+  claim ascend(@held) and every field in @layout { 1 <= field.bits <= 63 }
 
 pub RowTable is Equal
 
@@ -70,7 +71,7 @@ fn RowTable.new(
   answered_hits: Count,
 ) -> RowTable<T> {
   require rows.all(row => row.ranges.size == layout.size)
-  proved require ascend(held)
+  proved require ascend(held) and every field in layout { 1 <= field.bits <= 63 }
   claim result.layout == old layout and identical(result.rows, old rows)
   claim result.held == old held and result.answered_hits == answered_hits
 
@@ -109,6 +110,11 @@ pub fn RowTable.release(self, list: RuleList<T>, position: Int) -> RowTable<T>
     result.answered_hits == @answered_hits - hits_at(list.rules, position)
   }
 
+  // The other rules keep their rows, in order, and no row answers for this one.
+  claim if succeeds {
+    answers_in(result.rows) == apart_from(answers_in(@rows), position)
+  }
+
   // The rest is what `row_table` claims of its rows.
   claim if succeeds {
     every row in result.rows { can_hold(@layout, row.ranges) }
@@ -133,6 +139,7 @@ pub fn RowTable.release(self, list: RuleList<T>, position: Int) -> RowTable<T>
   // Dropping the rule's rows wouldn't do, as they may be serving as guards for the rules below.
   held = @held.filter(other => other != position)
   rows = write_rows(list.rules, conflicts, @layout, held)
+  proof others_keep_rows(@layout, list.rules, @held, position)
   RowTable<T>.new(@layout, rows, held, @answered_hits - list.rules[position].hits)
 }
 

@@ -10,6 +10,7 @@ import ./fairness {
 }
 import ./layout { Field, can_hold, is_within }
 import ./regions { encloses, regions_of }
+import ./thrift { answers_in, as_rows, own_rows }
 
 // A row has a range for each field. It's either part of one held rule, or else a guard, whose
 // verdict is `defer`. `positions` says which of the full list's rules it stands for, in order.
@@ -35,6 +36,7 @@ internal fn write_rows<T: Owned + Copy + Equal>(
   spec is_sound = conflicts.are_of(rules) and held.is_sorted()
 
   claim every row in result { can_hold(layout, row.ranges) }
+  claim answers_in(result) == own_rows(layout, rules, held)
   claim if is_sound {
     are_fair(result, rules, held) and catch_rules(result, layout, rules, held)
   }
@@ -43,6 +45,7 @@ internal fn write_rows<T: Owned + Copy + Equal>(
   var sheet = Sheet<T> { rows: [], firsts: Map() }
   for at, position in held {
     invariant every row in sheet.rows { can_hold(layout, row.ranges) }
+    invariant answers_in(sheet.rows) == own_rows(layout, rules, held[..at])
     invariant catch_rules(sheet.rows, layout, rules, held[..at])
     invariant if is_sound { are_fair(sheet.rows, rules, held) }
 
@@ -62,6 +65,9 @@ internal fn write_rows<T: Owned + Copy + Equal>(
 
 fn Sheet.answer(edit self, layout: [Field], rule: Rule<T>, position: Size) {
   claim extend(@rows, old @rows, layout, :answer(rule.outcome))
+  claim answers_in(@rows)
+    == answers_in(old @rows)
+      + as_rows(regions_of(layout, rule.conditions, rule.conditions), rule, position)
   claim every input: List<Int> {
     catch_input(@rows, input)
       == (catch_input(old @rows, input)
@@ -70,6 +76,7 @@ fn Sheet.answer(edit self, layout: [Field], rule: Rule<T>, position: Size) {
 
   regions = regions_of(layout, rule.conditions, rule.conditions)
   for at, ranges in regions {
+    invariant answers_in(@rows) == answers_in(old @rows) + as_rows(regions[..at], rule, position)
     invariant every input: List<Int> {
       catch_input(@rows, input)
         == (catch_input(old @rows, input) or any done in 0..at { encloses(regions[done], input) })
@@ -80,6 +87,7 @@ fn Sheet.answer(edit self, layout: [Field], rule: Rule<T>, position: Size) {
 }
 
 fn Sheet.guard_all(edit self, layout: [Field], rules: [Rule<T>], blockers: [u32], position: Size) {
+  claim answers_in(@rows) == answers_in(old @rows)
   claim are_guarded(@rows, old @rows, layout, rules, blockers, position)
 
   for blocker in blockers {
@@ -89,6 +97,7 @@ fn Sheet.guard_all(edit self, layout: [Field], rules: [Rule<T>], blockers: [u32]
 
 fn Sheet.guard(edit self, layout: [Field], conditions: [Values], wanted: [Values], blocker: Size) {
   claim extend(@rows, old @rows, layout, :defer)
+  claim answers_in(@rows) == answers_in(old @rows)
   claim every input: List<Int> {
     if catch_input(@rows, input) {
       catch_input(old @rows, input) or (is_within(layout, input) and accepts(conditions, input))
