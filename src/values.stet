@@ -164,6 +164,7 @@ internal fn Values.range_from(self, value: Int) -> Range? {
       and every other in value..range.low { not @holds(other) }
   }
 
+  claim if result is some(range) { not @holds(range.low - 1) and not @holds(range.high + 1) }
   claim if result is none {
     every other: Int { other < value or not @holds(other) }
   }

@@ -45,11 +45,16 @@ internal fn Field.pieces(self, condition: Values, wanted: Values) -> List<Range>
     if @has(value) and condition.holds(value) and wanted.holds(value) { covers(result, value) }
   }
 
+  claim every piece: Range {
+    result.has(piece) == (@is_piece(piece, condition) and has_any_of(piece, wanted))
+  }
+
   largest = Int.max_value() >> (most_bits - @bits)
   var pieces = List<Range>(), from = 0
   while condition.range_from(from) is some(own) and wanted.range_from(from) is some(other) {
     invariant from >= 0
     invariant every piece in pieces { @can_hold(piece) and is_part_of(piece, condition) }
+    invariant every piece in pieces { @is_piece(piece, condition) and has_any_of(piece, wanted) }
     invariant every value in 0..from {
       if @has(value) and condition.holds(value) and wanted.holds(value) { covers(pieces, value) }
     }
@@ -64,6 +69,8 @@ internal fn Field.pieces(self, condition: Values, wanted: Values) -> List<Range>
       :prefix => widest_prefix(from, cut)
     }
 
+    proof widest_is_piece(self, condition, cut, piece)
+    prove piece.holds(from) and wanted.holds(from)
     pieces.push(piece)
     if piece.high == largest { break }
     from = piece.high + 1
@@ -78,9 +85,23 @@ fn widest_prefix(value: Int, range: Range) -> Range {
   require 0 <= range.low <= value <= range.high
   claim range.low <= result.low <= value <= result.high <= range.high
   claim is_prefix(result)
+  claim every other: Range {
+    if is_prefix(other) and range.contains(other) and other.overlaps(result) {
+      result.contains(other)
+    }
+  }
 
   (below, above) = (u64(range.low) -% 1, u64(range.high) + 1)
-  prefix_of(value, max(shared_bits(value, below), shared_bits(value, above)))
+  length = max(shared_bits(value, below), shared_bits(value, above))
+  prove every other: Range {
+    if is_prefix(other) and range.contains(other) and other.overlaps(prefix_of(value, length)) {
+      prefix_of(value, length).contains(other)
+    }
+  } by {
+    prefixes_nest(other, value, length)
+  }
+
+  prefix_of(value, length)
 }
 
 // Counts the leading bits that two numbers share, out of 64.
@@ -92,6 +113,9 @@ fn shared_bits(value: Int, other: u64) -> Int {
       not (prefix_of(value, length).low <= other <= prefix_of(value, length).high)
     }
   }
+
+  claim result == 0
+    or prefix_of(value, result - 1).low <= other <= prefix_of(value, result - 1).high
 
   (u64(value) ^ other).leading_zeros()
 }
@@ -142,4 +166,70 @@ spec fn is_prefix(range: Range) -> Bool {
 
 internal spec fn is_part_of(piece: Range, condition: Values) -> Bool {
   every value: Int { condition.holds(value) or not piece.holds(value) }
+}
+
+// The field can hold this part of the condition, and every other such part that overlaps it lies
+// within it. So no two pieces overlap.
+internal spec fn Field.is_piece(self, piece: Range, condition: Values) -> Bool {
+  opaque
+
+  @can_hold(piece) and is_part_of(piece, condition) and every other: Range {
+    if @can_hold(other) and is_part_of(other, condition) and other.overlaps(piece) {
+      piece.contains(other)
+    }
+  }
+}
+
+internal spec fn has_any_of(piece: Range, wanted: Values) -> Bool {
+  any value: Int { piece.holds(value) and wanted.holds(value) }
+}
+
+// `cut` is a whole run of the condition's values within the field.
+proof fn widest_is_piece(field: Field, condition: Values, cut: Range, piece: Range) {
+  require not (field.has(cut.low - 1) and condition.holds(cut.low - 1))
+  require not (field.has(cut.high + 1) and condition.holds(cut.high + 1))
+  require field.can_hold(piece) and is_part_of(piece, condition) and cut.contains(piece)
+  require every other: Range {
+    if field.can_hold(other) and cut.contains(other) and other.overlaps(piece) {
+      piece.contains(other)
+    }
+  }
+
+  claim field.is_piece(piece, condition)
+}
+
+// A prefix that sticks out of another has all of that one's parent.
+proof fn prefixes_nest(other: Range, value: Int, length: Int) {
+  require 0 <= value <= Int.max_value() and 0 <= length <= most_bits
+  claim if other.low >= 0 and is_prefix(other) and other.overlaps(prefix_of(value, length)) {
+    prefix_of(value, length).contains(other)
+      or (length > 0 and other.contains(prefix_of(value, length - 1)))
+  }
+
+  prove every power in 0..64 {
+    if other.low >= 0
+        and other.high - other.low + 1 == 1 << power
+        and other.low % (1 << power) == 0
+        and other.overlaps(prefix_of(value, length)) {
+      prefix_of(value, length).contains(other)
+        or (length > 0 and other.contains(prefix_of(value, length - 1)))
+    }
+  } by {
+    block_is_prefix(other.low, power)
+    prefixes_of_nest(other.low, most_bits - power, value, length)
+  }
+}
+
+proof fn block_is_prefix(low: Int, power: Int) {
+  require 0 <= low <= Int.max_value() and 0 <= power <= most_bits and low % (1 << power) == 0
+  claim prefix_of(low, most_bits - power).low == low
+    and prefix_of(low, most_bits - power).high == low + (1 << power) - 1 by bits
+}
+
+proof fn prefixes_of_nest(a: Int, a_length: Int, b: Int, length: Int) {
+  require 0 <= a <= Int.max_value() and 0 <= a_length <= most_bits
+  require 0 <= b <= Int.max_value() and 0 <= length <= most_bits
+  claim not prefix_of(a, a_length).overlaps(prefix_of(b, length))
+    or prefix_of(b, length).contains(prefix_of(a, a_length))
+    or (length > 0 and prefix_of(a, a_length).contains(prefix_of(b, length - 1))) by bits
 }

@@ -2,7 +2,7 @@
 
 import ../rules { accepts }
 import ../values { Range, Values, any_overlaps, covers }
-import ./layout { Field, can_hold, is_part_of, is_within }
+import ./layout { Field, can_hold, has_any_of, is_part_of, is_within }
 
 // Returns those of a rule's regions that meet the wanted conditions. Count them first, as there may
 // be more than memory holds.
@@ -19,6 +19,10 @@ internal fn regions_of(
     }
   }
 
+  claim every region: List<Range> {
+    result.has(region) == (is_region_of(region, layout, conditions) and touches(region, wanted))
+  }
+
   pieces = List.filled_by(layout.size, at => layout[at].pieces(conditions[at], wanted[at]))
 
   // The fields before an empty one could have any number of combinations.
@@ -32,6 +36,12 @@ internal fn regions_of(
     invariant every input: List<Int> {
       if input.size >= at and (every done in 0..at { covers(pieces[done], input[done]) }) {
         any region in regions { encloses_start(region, input) }
+      }
+    }
+
+    invariant every region: List<Range> {
+      if region.size == at and (every done in 0..at { pieces[done].has(region[done]) }) {
+        regions.has(region)
       }
     }
 
@@ -51,6 +61,14 @@ fn add_field(edit regions: List<List<Range>>, choices: [Range]) {
   claim every start in old regions {
     every choice in choices {
       any region in regions { region == start + [choice] }
+    }
+  }
+
+  claim every region: List<Range> {
+    if region.last() is some(last)
+        and choices.has(last)
+        and (old regions).has(region[..region.size - 1]) {
+      regions.has(region)
     }
   }
 
@@ -87,4 +105,19 @@ spec fn encloses_start(region: [Range], input: [Int]) -> Bool {
 
 internal spec fn lies_in(region: [Range], conditions: [Values]) -> Bool {
   region.size == conditions.size and every at, range in region { is_part_of(range, conditions[at]) }
+}
+
+// The region is one of those that a rule with these conditions takes.
+pub spec fn is_region_of(region: [Range], layout: [Field], conditions: [Values]) -> Bool {
+  opaque
+
+  region.size == layout.size
+    and region.size == conditions.size
+    and every at, range in region { layout[at].is_piece(range, conditions[at]) }
+}
+
+pub spec fn touches(region: [Range], wanted: [Values]) -> Bool {
+  opaque
+
+  region.size <= wanted.size and every at, range in region { has_any_of(range, wanted[at]) }
 }
