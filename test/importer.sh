@@ -24,7 +24,9 @@ fn main() {
   Console.print("{find_blockers(list)[0].list()}")
   Console.print("{reorder(list).list.decide([80]) is none}")
   Console.print("{front_table(list, 2).lookup([80]) is :defer}")
-  Console.print("{row_table(list, [Field { bits: 16, kind: :prefix }], 2).lookup([80]) is :defer}")
+  front = row_table(list, [Field { bits: 16, kind: :prefix }], 2)
+  Console.print("{front.lookup([80]) is :defer}")
+  Console.print("{front.release(list, 0).lookup([80]) is :defer}")
 }
 PROGRAM
 

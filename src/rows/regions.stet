@@ -121,3 +121,12 @@ pub spec fn touches(region: [Range], wanted: [Values]) -> Bool {
 
   region.size <= wanted.size and every at, range in region { has_any_of(range, wanted[at]) }
 }
+
+proof fn own_region_touches(region: [Range], layout: [Field], conditions: [Values]) {
+  about is_region_of(region, layout, conditions)
+  claim if is_region_of(region, layout, conditions) { touches(region, conditions) }
+
+  if is_region_of(region, layout, conditions) {
+    prove every at, range in region { range.holds(range.low) and conditions[at].holds(range.low) }
+  }
+}

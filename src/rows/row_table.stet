@@ -12,7 +12,9 @@ import ./choice { choose }
 import ./fairness { verdict_of }
 import ./layout { Field, InvalidLayout, can_hold, check_layout, is_within }
 import ./regions { encloses }
-import ./thrift { answers_in, apart_from, others_keep_rows }
+import ./thrift {
+  answers_in, apart_from, ascend, has_needed_guards, others_keep_rows, release_adds_no_row,
+}
 import ./writing { Row, write_rows }
 
 // The first row that matches decides. `held` has the positions of the table's rules, in order, and
@@ -115,6 +117,11 @@ pub fn RowTable.release(self, list: RuleList<T>, position: Int) -> RowTable<T>
     answers_in(result.rows) == apart_from(answers_in(@rows), position)
   }
 
+  claim if succeeds { result.rows.size <= @rows.size }
+  claim if succeeds {
+    has_needed_guards(result.rows, @layout, list.rules, result.held)
+  }
+
   // The rest is what `row_table` claims of its rows.
   claim if succeeds {
     every row in result.rows { can_hold(@layout, row.ranges) }
@@ -140,6 +147,7 @@ pub fn RowTable.release(self, list: RuleList<T>, position: Int) -> RowTable<T>
   held = @held.filter(other => other != position)
   rows = write_rows(list.rules, conflicts, @layout, held)
   proof others_keep_rows(@layout, list.rules, @held, position)
+  proof release_adds_no_row(rows, @rows, @layout, list.rules, @held, position)
   RowTable<T>.new(@layout, rows, held, @answered_hits - list.rules[position].hits)
 }
 
@@ -211,10 +219,4 @@ pub fn row_table<T: Owned + Copy + Equal>(
   }
 
   RowTable<T>.new(layout, rows, held, held.sum(position => list.rules[position].hits))
-}
-
-spec fn ascend(positions: [Size]) -> Bool {
-  every later in 0..positions.size {
-    every earlier in 0..later { positions[earlier] < positions[later] }
-  }
 }

@@ -1,16 +1,22 @@
 // Writes out the rows of some held rules, and of the guards that they need.
 
+part sheet_thrift
+
 import bitset { BitSet }
-import ../conflicts { Conflicts }
+import ../conflicts { Conflicts, conflict_at }
 import ../front { Verdict }
 import ../rules { Rule, accepts }
 import ../values { Range, Values }
+import ../words { is_listed }
 import ./fairness {
   answers_are_fair, are_fair, are_guarded, catch_input, catch_rules, extend, guards_are_fair,
 }
 import ./layout { Field, can_hold, is_within }
-import ./regions { encloses, regions_of }
-import ./thrift { answers_in, as_rows, own_rows }
+import ./regions { encloses, is_region_of, regions_of, touches }
+import ./thrift {
+  answers_in, as_rows, ascend, belongs_to, blocks, guards_in, has_needed_guards, holds_whole,
+  stands_for, needs_guard, own_rows,
+}
 
 // A row has a range for each field. It's either part of one held rule, or else a guard, whose
 // verdict is `defer`. `positions` says which of the full list's rules it stands for, in order.
@@ -41,6 +47,11 @@ internal fn write_rows<T: Owned + Copy + Equal>(
     are_fair(result, rules, held) and catch_rules(result, layout, rules, held)
   }
 
+  claim if is_sound and ascend(held) {
+    has_needed_guards(result, layout, rules, held)
+      and every position in held { holds_whole(answers_in(result), layout, rules, position) }
+  }
+
   is_held = BitSet.of(held)
   var sheet = Sheet<T> { rows: [], firsts: Map() }
   for at, position in held {
@@ -48,15 +59,19 @@ internal fn write_rows<T: Owned + Copy + Equal>(
     invariant answers_in(sheet.rows) == own_rows(layout, rules, held[..at])
     invariant catch_rules(sheet.rows, layout, rules, held[..at])
     invariant if is_sound { are_fair(sheet.rows, rules, held) }
+    invariant if is_sound and ascend(held) { sheet.is_thrifty(layout, rules, held[..at]) }
 
     blockers = conflicts.blockers_of(rules, position).filter(blocker => not is_held.has(blocker))
-    spec before = sheet.rows
+    spec before = sheet
     sheet.guard_all(layout, rules, blockers, position)
-    spec guarded = sheet.rows
+    spec guarded = sheet
     sheet.answer(layout, rules[position], position)
     proof if is_sound {
-      guards_are_fair(before, guarded, layout, rules, held, at, blockers)
-      answers_are_fair(guarded, sheet.rows, layout, rules, held, position)
+      guards_are_fair(before.rows, guarded.rows, layout, rules, held, at, blockers)
+      answers_are_fair(guarded.rows, sheet.rows, layout, rules, held, position)
+      if ascend(held) {
+        stays_thrifty(before, guarded, sheet, layout, rules, held, at, blockers)
+      }
     }
   }
 
@@ -65,6 +80,7 @@ internal fn write_rows<T: Owned + Copy + Equal>(
 
 fn Sheet.answer(edit self, layout: [Field], rule: Rule<T>, position: Size) {
   claim extend(@rows, old @rows, layout, :answer(rule.outcome))
+  claim @adds_answers(old self, layout, rule.conditions, position)
   claim answers_in(@rows)
     == answers_in(old @rows)
       + as_rows(regions_of(layout, rule.conditions, rule.conditions), rule, position)
@@ -76,6 +92,11 @@ fn Sheet.answer(edit self, layout: [Field], rule: Rule<T>, position: Size) {
 
   regions = regions_of(layout, rule.conditions, rule.conditions)
   for at, ranges in regions {
+    invariant guards_in(@rows) == guards_in(old @rows)
+    invariant every region: List<Range> {
+      @firsts.has(region) == ((old @firsts).has(region) or regions[..at].has(region))
+    }
+
     invariant answers_in(@rows) == answers_in(old @rows) + as_rows(regions[..at], rule, position)
     invariant every input: List<Int> {
       catch_input(@rows, input)
@@ -84,19 +105,38 @@ fn Sheet.answer(edit self, layout: [Field], rule: Rule<T>, position: Size) {
 
     @add(Row { ranges, verdict: :answer(rule.outcome), positions: [position] })
   }
+
+  prove every region: List<Range> {
+    regions.has(region) == is_region_of(region, layout, rule.conditions)
+  }
+
+  prove every at, region in regions {
+    row = answers_in(@rows)[answers_in(old @rows).size + at]
+    row.ranges == region and stands_for(row, position)
+  }
 }
 
 fn Sheet.guard_all(edit self, layout: [Field], rules: [Rule<T>], blockers: [u32], position: Size) {
   claim answers_in(@rows) == answers_in(old @rows)
   claim are_guarded(@rows, old @rows, layout, rules, blockers, position)
+  claim @adds_guards(old self, region => is_of_blocker(region, layout, rules, blockers, position))
 
-  for blocker in blockers {
+  for at, blocker in blockers {
+    invariant @adds_guards(
+      old self,
+      region => is_of_blocker(region, layout, rules, blockers[..at], position),
+    )
+
     @guard(layout, rules[blocker].conditions, rules[position].conditions, blocker)
   }
 }
 
 fn Sheet.guard(edit self, layout: [Field], conditions: [Values], wanted: [Values], blocker: Size) {
   claim extend(@rows, old @rows, layout, :defer)
+  claim @adds_guards(
+    old self,
+    region => is_region_of(region, layout, conditions) and touches(region, wanted),
+  )
   claim answers_in(@rows) == answers_in(old @rows)
   claim every input: List<Int> {
     if catch_input(@rows, input) {
@@ -108,17 +148,33 @@ fn Sheet.guard(edit self, layout: [Field], conditions: [Values], wanted: [Values
 
   regions = regions_of(layout, conditions, wanted)
   for at, ranges in regions {
+    invariant @adds_guards(old self, region => regions[..at].has(region))
     invariant every input: List<Int> {
       catch_input(@rows, input)
         == (catch_input(old @rows, input) or any done in 0..at { encloses(regions[done], input) })
     }
 
-    // A row that already has the region catches all of its inputs, whatever that row's verdict is.
-    if @firsts.get(ranges) is some(first) {
-      if @rows[first].verdict is :defer { insert_once(edit @rows[first].positions, blocker) }
-    } else {
-      @add(Row { ranges, verdict: :defer, positions: [blocker] })
-    }
+    @add_guard(ranges, blocker)
+  }
+}
+
+fn Sheet.add_guard(edit self, ranges: List<Range>, blocker: Size) {
+  spec is_new = not (old @firsts).has(ranges)
+
+  claim answers_in(@rows) == answers_in(old @rows)
+  claim guards_in(@rows)
+    == if is_new { guards_in(old @rows) + [ranges] } else { guards_in(old @rows) }
+  claim every region: List<Range> {
+    @firsts.has(region) == ((old @firsts).has(region) or region == ranges)
+  }
+
+  claim @guards_once() or not (old self).guards_once()
+
+  // A row that already has the region catches all of its inputs, whatever that row's verdict is.
+  if @firsts.get(ranges) is some(first) {
+    if @rows[first].verdict is :defer { insert_once(edit @rows[first].positions, blocker) }
+  } else {
+    @add(Row { ranges, verdict: :defer, positions: [blocker] })
   }
 }
 
