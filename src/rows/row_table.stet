@@ -12,9 +12,7 @@ import ./choice { choose }
 import ./fairness { verdict_of }
 import ./layout { Field, InvalidLayout, can_hold, check_layout, is_within }
 import ./regions { encloses }
-import ./thrift {
-  answers_in, apart_from, ascend, has_needed_guards, others_keep_rows, release_adds_no_row,
-}
+import ./thrift { answers_in, apart_from, has_needed_guards, others_keep_rows, release_adds_no_row }
 import ./writing { Row, write_rows }
 
 // The first row that matches decides. `held` has the positions of the table's rules, in order, and
@@ -73,7 +71,8 @@ fn RowTable.new(
   answered_hits: Count,
 ) -> RowTable<T> {
   require rows.all(row => row.ranges.size == layout.size)
-  proved require ascend(held) and every field in layout { 1 <= field.bits <= 63 }
+  require held.is_sorted() and held.size.all_below(at => at == 0 or held[at - 1] != held[at])
+  require layout.all(field => 1 <= field.bits <= 63)
   claim result.layout == old layout and identical(result.rows, old rows)
   claim result.held == old held and result.answered_hits == answered_hits
 
@@ -219,4 +218,10 @@ pub fn row_table<T: Owned + Copy + Equal>(
   }
 
   RowTable<T>.new(layout, rows, held, held.sum(position => list.rules[position].hits))
+}
+
+spec fn ascend(positions: [Size]) -> Bool {
+  every later in 0..positions.size {
+    every earlier in 0..later { positions[earlier] < positions[later] }
+  }
 }

@@ -73,7 +73,7 @@ proof fn stays_thrifty<T: Owned + Copy + Equal>(
   at: Int,
   blockers: [u32],
 ) {
-  require 0 <= at < held.size and ascend(held)
+  require 0 <= at < held.size <= Size.max_items() and held.is_sorted()
   require every blocker in blockers { blocker < held[at] and conflict_at(rules, blocker, held[at]) }
   require every other in 0..held[at] {
     if conflict_at(rules, other, held[at]) { is_listed(blockers, other) or held.has(other) }

@@ -39,6 +39,21 @@ internal spec fn as_rows<T: Owned + Copy + Equal>(
   regions.map(ranges => Row { ranges, verdict: :answer(rule.outcome), positions: [position] })
 }
 
+internal proof fn one_more_rule<T: Owned + Copy + Equal>(
+  layout: [Field],
+  rules: [Rule<T>],
+  held: [Size],
+  at: Int,
+) {
+  require 0 <= at < held.size and held[at] < rules.size
+  require rules[held[at]].conditions.size == layout.size
+
+  spec rule = rules[held[at]]
+  claim own_rows(layout, rules, held[..at + 1])
+    == own_rows(layout, rules, held[..at])
+      + as_rows(regions_of(layout, rule.conditions, rule.conditions), rule, held[at])
+}
+
 internal proof fn others_keep_rows<T: Owned + Copy + Equal>(
   layout: [Field],
   rules: [Rule<T>],
@@ -170,10 +185,4 @@ internal proof fn release_adds_no_row<T: Owned + Copy + Equal>(
 
 proof fn rows_add_up<T: Owned + Copy + Equal>(rows: [Row<T>]) {
   claim rows.size == answers_in(rows).size + guards_in(rows).size
-}
-
-internal spec fn ascend(positions: [Size]) -> Bool {
-  every later in 0..positions.size {
-    every earlier in 0..later { positions[earlier] < positions[later] }
-  }
 }

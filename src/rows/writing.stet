@@ -14,8 +14,8 @@ import ./fairness {
 import ./layout { Field, can_hold, is_within }
 import ./regions { encloses, is_region_of, regions_of, touches }
 import ./thrift {
-  answers_in, as_rows, ascend, belongs_to, blocks, guards_in, has_needed_guards, holds_whole,
-  stands_for, needs_guard, own_rows,
+  answers_in, as_rows, belongs_to, blocks, guards_in, has_needed_guards, holds_whole, needs_guard,
+  one_more_rule, own_rows, stands_for,
 }
 
 // A row has a range for each field. It's either part of one held rule, or else a guard, whose
@@ -47,7 +47,7 @@ internal fn write_rows<T: Owned + Copy + Equal>(
     are_fair(result, rules, held) and catch_rules(result, layout, rules, held)
   }
 
-  claim if is_sound and ascend(held) {
+  claim if is_sound {
     has_needed_guards(result, layout, rules, held)
       and every position in held { holds_whole(answers_in(result), layout, rules, position) }
   }
@@ -59,19 +59,18 @@ internal fn write_rows<T: Owned + Copy + Equal>(
     invariant answers_in(sheet.rows) == own_rows(layout, rules, held[..at])
     invariant catch_rules(sheet.rows, layout, rules, held[..at])
     invariant if is_sound { are_fair(sheet.rows, rules, held) }
-    invariant if is_sound and ascend(held) { sheet.is_thrifty(layout, rules, held[..at]) }
+    invariant if is_sound { sheet.is_thrifty(layout, rules, held[..at]) }
 
     blockers = conflicts.blockers_of(rules, position).filter(blocker => not is_held.has(blocker))
     spec before = sheet
     sheet.guard_all(layout, rules, blockers, position)
     spec guarded = sheet
     sheet.answer(layout, rules[position], position)
+    proof one_more_rule(layout, rules, held, at)
     proof if is_sound {
       guards_are_fair(before.rows, guarded.rows, layout, rules, held, at, blockers)
       answers_are_fair(guarded.rows, sheet.rows, layout, rules, held, position)
-      if ascend(held) {
-        stays_thrifty(before, guarded, sheet, layout, rules, held, at, blockers)
-      }
+      stays_thrifty(before, guarded, sheet, layout, rules, held, at, blockers)
     }
   }
 
