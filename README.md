@@ -179,5 +179,5 @@ An input's number of fields is checked as well, and the wrong number panics.
   - Of 200 random lists of ten rules, at least 180 get the best choice of rules there is. Each gets at least 70% of the best one's hits, and together they get 99%.
   - test/row_load.stet checks its hits and times on the benchmark's lists, and that it's the same each time. test/vast_rules.stet times it below a rule of 124^12 rows.
 - That `count` and `is_empty` agree with `list`, and that blockers take no more memory than they should, in test/blocker_memory.stet and test/drawn_memory.sh.
-- That times grow as they should with a list's length, width and overlaps, in slow/pace.sh. That takes 60 to 90 s, so `stet test --scripts` doesn't run it. Run it by hand after a change to src.
+- That times grow as they should with a list's length, width and overlaps, in test/pace.sh, which takes about 35 s. The five slowest checks, of `reorder` and `front_table` on crowded lists, would nearly double that. They're in slow/pace.sh, which `stet test --scripts` doesn't run, so run it by hand after a change to src.
 - That a program which imports the package passes `stet prove`, even if its outcomes hold floats and Maps.

@@ -1,6 +1,7 @@
 // Checks that no list makes a call far slower than it should be. Each check compares two times, so
-// the machine's speed doesn't matter. The limits are for a plain build, which slow/pace.sh makes. A
-// development build slows some loops far more than others.
+// the machine's speed doesn't matter. The limits are for a plain build, as a development build
+// slows some loops far more than others. test/pace.sh runs the quick checks, and slow/pace.sh the
+// rest.
 
 import busyrules { Field, Rule, RuleList, Values, front_table, reorder, row_table }
 import random
@@ -240,7 +241,14 @@ fn rows_keep_pace<E>(name: Str, list_of: fn(Size) -> RuleList<Int> fails E) -> B
   )
 }
 
-fn main() -> u8 {
+fn crowded_list_keeps_pace(seed: Int) -> Bool {
+  list = crowded_list(seed)
+  is_stacked = list.rules.any(rule => rule.outcome == 2)
+  limit = if is_stacked { most_stacked_slowdown } else { most_crowded_slowdown }
+  tuning_keeps_pace("crowded list {seed}", list, limit)
+}
+
+fn run_quick_checks() -> List<Bool> {
   var results: List<Bool> = [
     table_keeps_pace("routes with a busy default", routes_with_busy_default),
     table_keeps_pace("ranges with exceptions", ranges_with_exceptions),
@@ -250,7 +258,8 @@ fn main() -> u8 {
     rows_keep_pace("services below shared guards", services_below_shared_guards),
     tuning_keeps_pace("a firewall with its denies first", firewall_with_denies_first()),
     tuning_keeps_pace("three tiers", three_tiers()),
-    tuning_keeps_pace("services below unlike bans", services_below_unlike_bans()),
+    crowded_list_keeps_pace(0),
+    crowded_list_keeps_pace(3),
     keeps_pace_when_wide("making a decision list", scale => { _ = decision_list(64 * scale) }),
   ]
 
@@ -259,14 +268,26 @@ fn main() -> u8 {
   }
 
   for seed in 0..6 {
-    list = crowded_list(seed)
-    is_stacked = list.rules.any(rule => rule.outcome == 2)
-    limit = if is_stacked { most_stacked_slowdown } else { most_crowded_slowdown }
-    results.push(tuning_keeps_pace("crowded list {seed}", list, limit))
+    results.push(keeps_pace_when_wide("wide list {seed}", scale => tune(wide_list(seed, scale))))
   }
 
-  for seed in 0..6 {
-    results.push(keeps_pace_when_wide("wide list {seed}", scale => tune(wide_list(seed, scale))))
+  results
+}
+
+// Each of these takes over three seconds, and together they take as long as all the others.
+fn run_slow_checks() -> List<Bool> {
+  [tuning_keeps_pace("services below unlike bans", services_below_unlike_bans())]
+    + [1, 2, 4, 5].map(seed => crowded_list_keeps_pace(seed))
+}
+
+fn main() -> u8 {
+  results = match Env.args() {
+    ["quick"] => run_quick_checks()
+    ["slow"] => run_slow_checks()
+    else => {
+      Log.line("usage: pace quick|slow")
+      return 2
+    }
   }
 
   if results.has(false) { 1 } else { 0 }
