@@ -1,7 +1,7 @@
 # busyrules
 A Stet package that moves the busy rules of a first-match list forward, and extracts a small front table of them, without changing any outcome. It suits firewalls, routers and other long lists in which the rule that catches most inputs sits near the bottom.
 
-Add it with `stet add DIR local/busyrules`, where DIR is this folder. Your program's first `stet prove` then takes about 15 s longer, as it proves some of the package's preconditions again for your outcome type.
+Add it with `stet add DIR local/busyrules`, where DIR is this folder. Your program's first `stet prove` then takes about 25 s longer, as it proves some of the package's preconditions again for your outcome type.
 
 ```stet
 import local/busyrules { Rule, RuleList, Values, front_table, reorder }
@@ -89,6 +89,19 @@ A layout has a `Field` for each of the list's fields, which holds 0 to 2^`bits` 
 
 A rule is held whole or not at all. Each condition is split into the fewest ranges or prefixes, and the rule takes a row for every combination. Its guards are those of its blockers' rows that meet it.
 
+### Releasing a rule
+To hand some rows back, release a held rule by its position. Pass the list that the table was made from, with the same hits. Continuing the example above:
+
+```stet
+smaller = front.release(list, 1)
+Console.print("{smaller.rows.size} {smaller.held}")  // 0 [], as the rule's guard is freed too
+Console.print("{front.lookup([443])}")  // answer(allow), as the old table is unchanged
+```
+
+The other rules keep their rows, in order, and no rule comes in. Guards are placed afresh, so one may move down. If the released rule blocks a held one, those of its rows that meet that rule stay as guards, so a release may free no rows at all.
+
+`release` fails with an `InvalidRelease`. That's `:not_held(position)`, or `:wrong_list` if the list doesn't give the held rules just the table's rows, guards and total hits. To find that out it may write out their rows, however many the wrong list would give them.
+
 ## How it works
 `reorder` slides each rule to the place that saves the most, pushing along the rules that it isn't allowed to pass. It repeats that until a round saves less than 0.1%.
 
@@ -128,6 +141,8 @@ Where many rules overlap, time and memory grow with about the square of the list
 | The benchmark's firewall at 50,000 rules, with half of its addresses open | 2,500 or 10,000 | 7 s or 27 s |
 | 50,000 rules with similar hits, whose shared guards fill a quarter of the table | 2,500 or 10,000 | 5 s and 320 MB, or 21 s and 1.1 GB |
 
+`release` writes out the whole table again, but doesn't search. It takes about an eighth as long as `row_table` on the benchmark's firewall, and up to a quarter as long in those slow cases.
+
 ## The code
 src/plain has a slow, simple version of `find_blockers`, `reorder` and `front_table`, which only tests and claims use. The rest of src is written to give exactly the same answers. Row tables have a slow model of their rows, in src/rows/model.tests.
 
@@ -151,6 +166,9 @@ These are about the calls that you make, and hold whenever the call returns. The
 - `row_table` fails only for the reasons above. Each of its rows is one that the layout can hold, and `prefix_length` is exact.
 - A row table's rows give the full list's answer or defer. They answer every input within the layout whose first match is a held rule, and none outside it.
 - Its `answered_hits` is the total of its held rules' hits. Nothing is proved about which rules it holds, so the proofs would allow it to hold none.
+- `release` fails only for the reasons above, and accepts the list that the table was made from, even after other releases. The new table has the same layout, and what's said above of a row table's rows and hits holds of it too.
+- A release never raises the number of rows. The new table holds just the other rules, with the same rows in the same order. It has no row that answers for the released rule, and loses just that rule's hits.
+- After a release, each guard is a blocker's row that meets a held rule, and no held rule above that one has an equal row. No guard is there twice.
 
 ## What's checked on every call
 The following are proved too, but only because the call checks its own answer, and panics if it's wrong. The checks are proved to let no wrong answer through. Nothing is proved about the search for an order, or about how a table's room is counted.
@@ -173,11 +191,12 @@ An input's number of fields is checked as well, and the wrong number panics.
 - That guards which many rules share are worth all the hits that they let in. test/shared_guards.sh draws 10,000 firewalls with one to five runs of unlike denies, each with services that need all of its guards and no others, and with rules that need none. Hits are drawn evenly or with a long tail, and the capacity is at least four times the longest run. Each front table, and each row table with range fields, answers at least 90% of what the best choice of runs and rules would.
 - That no front table answers fewer hits than choosing its rules one at a time would.
 - That a front table really answers all of its `answered_hits`, and spends no entry on a rule with no hits.
-- That a row table has just the model's rows for the rules that it holds. So it uses the fewest ranges or prefixes, keeps the list's order, gives the right `positions`, and has no guard twice or where it meets no held rule.
+- That a row table has just the model's rows for the rules that it holds, before and after a release. So it uses the fewest ranges or prefixes, keeps the list's order, gives the right `positions`, and has no guard twice or where it meets no held rule.
 - That a row table holds busy rules, each of them once, and none that has no hits or nothing within the layout.
   - It answers at least the hits of the busiest rule that fits and needs no guard, and holds every rule with hits if they all fit.
   - Of 200 random lists of ten rules, at least 180 get the best choice of rules there is. Each gets at least 70% of the best one's hits, and together they get 99%.
   - test/row_load.stet checks its hits and times on the benchmark's lists, and that it's the same each time. test/vast_rules.stet times it below a rule of 124^12 rows.
+- That a release takes less time than making the table, in test/row_load.stet.
 - That `count` and `is_empty` agree with `list`, and that blockers take no more memory than they should, in test/blocker_memory.stet and test/drawn_memory.sh.
 - That times grow as they should with a list's length, width and overlaps, in test/pace.sh, which takes about 35 s. The five slowest checks, of `reorder` and `front_table` on crowded lists, would nearly double that. They're in slow/pace.sh, which `stet test --scripts` doesn't run, so run it by hand after a change to src.
 - That a program which imports the package passes `stet prove`, even if its outcomes hold floats and Maps.
