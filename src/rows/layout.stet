@@ -52,7 +52,6 @@ internal fn Field.pieces(self, condition: Values, wanted: Values) -> List<Range>
   largest = Int.max_value() >> (most_bits - @bits)
   var pieces = List<Range>(), from = 0
   while condition.range_from(from) is some(own) and wanted.range_from(from) is some(other) {
-    invariant from >= 0
     invariant every piece in pieces { @can_hold(piece) and is_part_of(piece, condition) }
     invariant every piece in pieces { @is_piece(piece, condition) and has_any_of(piece, wanted) }
     invariant every value in 0..from {
@@ -215,15 +214,8 @@ proof fn prefixes_nest(other: Range, value: Int, length: Int) {
         or (length > 0 and other.contains(prefix_of(value, length - 1)))
     }
   } by {
-    block_is_prefix(other.low, power)
     prefixes_of_nest(other.low, most_bits - power, value, length)
   }
-}
-
-proof fn block_is_prefix(low: Int, power: Int) {
-  require 0 <= low <= Int.max_value() and 0 <= power <= most_bits and low % (1 << power) == 0
-  claim prefix_of(low, most_bits - power).low == low
-    and prefix_of(low, most_bits - power).high == low + (1 << power) - 1 by bits
 }
 
 proof fn prefixes_of_nest(a: Int, a_length: Int, b: Int, length: Int) {
