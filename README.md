@@ -155,20 +155,31 @@ src/plain has a slow, simple version of `find_blockers`, `reorder` and `front_ta
 | Filling a row table | Those in src/rows | Rows are counted before they're listed, and a rule's guards are only listed if it could be the next one chosen. |
 
 ## What's proved
-These are about the calls that you make, and hold whenever the call returns. The code is generic, and its proofs are checked for Int outcomes. "The same outcome" means equal by `==`, so 0.0 may replace -0.0, and a NaN conflicts even with another NaN.
+These are about the calls that you make, and hold whenever the call returns. They're proved for Int outcomes. Other types run the same code, and "the same outcome" means equal by `==`. So 0.0 may replace -0.0, and a NaN conflicts even with another NaN.
+
+Lists:
 - A set of `Values` has just the numbers that it was made from, and `Rule.matches` is true exactly when each condition has the input's value.
 - `RuleList.new` keeps the rules that it's given, and fails only for the reasons above.
 - `estimated_cost` is exact.
-- `first_match`, `decide` and `lookup` find the first rule, entry or row that matches, and find none only if none does.
+- `first_match` and `decide` find the first rule that matches, and find none only if none does.
 - `find_blockers` reports a pair exactly when some input matches both rules and their outcomes differ. `has` and `list` give the same positions, and `list` gives them in ascending order.
-- A front table gives the full list's answer or defers.
-- Its `answered_hits` is the total of its rules' hits. Unless the capacity is 0, that's at least the hits of the busiest rule that has no blockers.
-- `row_table` fails only for the reasons above. Each of its rows is one that the layout can hold, and `prefix_length` is exact.
-- A row table's rows give the full list's answer or defer. They answer every input within the layout whose first match is a held rule, and none outside it.
-- Its `answered_hits` is the total of its held rules' hits. Nothing is proved about which rules it holds, so the proofs would allow it to hold none.
-- `release` fails only for the reasons above, and accepts the list that the table was made from, even after other releases. The new table has the same layout, and what's said above of a row table's rows and hits holds of it too.
-- A release never raises the number of rows. The new table holds just the other rules, with the same rows in the same order. It has no row that answers for the released rule, and loses just that rule's hits.
-- After a release, each guard is a blocker's row that meets a held rule, and no held rule above that one has an equal row. No guard is there twice.
+
+Tables:
+- Either kind of table gives the full list's answer or defers. `lookup` gives just what trying its entries or rows in turn would.
+- A table's `answered_hits` is the total of its rules' hits.
+- A front table's total is at least the hits of the busiest rule that has no blockers, unless the capacity is 0. That it really answers those hits, and doesn't defer them, is only tested.
+- A row table answers every input within the layout whose first match is a held rule, and defers every input outside the layout. That it holds busy rules, or any at all, is only tested.
+- `row_table` fails only for the reasons above. Each row is one that the layout can hold, and `prefix_length` is exact.
+
+Releasing a rule:
+- Given the list that the table was made from, `release` succeeds for any held rule, even after other releases. Any other position fails with `:not_held`.
+- The new table has the same layout, and what's said above of a row table holds of it too.
+- A release never raises the number of rows.
+- The new table holds just the other rules, and each keeps its own rows, in the same order. Guards may move.
+- It loses just the released rule's hits, and no row answers for that rule. A later held rule with the same outcome may still answer its inputs.
+- Every guard that's left is there for a held rule. It overlaps that rule, is a row of one of its blockers, and isn't also a row of an earlier held rule. No guard is there twice, but one may stay although a wider row above it catches all its inputs.
+
+The answers and hits after a release are those of the list that you pass, and `:wrong_list` doesn't catch every wrong one. It compares only the total of the held rules' hits, and takes any two outcomes that hold a NaN to be the same.
 
 ## What's checked on every call
 The following are proved too, but only because the call checks its own answer, and panics if it's wrong. The checks are proved to let no wrong answer through. Nothing is proved about the search for an order, or about how a table's room is counted.
