@@ -1,0 +1,30 @@
+// Firewalls of the kinds that users have reported. Every cost is 1.
+
+import busyrules { Range, Rule, RuleList, Values }
+
+pub const deny = 0
+pub const allow = 1
+
+pub fn deny_all(field_count: Size, hits: Int = 1) -> Rule<Int> {
+  Rule { conditions: List.filled(field_count, Values.anything()), outcome: deny, hits }
+}
+
+// Blocks of 256 addresses, which start this far apart.
+pub fn subnets(count: Size, step: Int, first: Int = 0) -> Values {
+  Values.of_ranges(List.filled_by(count, k => {
+    Range { low: first + step * k, high: first + step * k + 255 }
+  }))
+}
+
+// Allows a country's blocks to 5,000 services. The fields are the source, the server and the port.
+pub fn one_address_group() -> RuleList<Int> {
+  group = subnets(1000, 65_536)
+  var rules = List.filled_by(5000, n => Rule {
+    conditions: [group, Values.exactly(n / 40), Values.exactly(n % 40)],
+    outcome: allow,
+    hits: n + 1,
+  })
+
+  rules.push(deny_all(3))
+  RuleList<Int>.new(3, rules)
+}

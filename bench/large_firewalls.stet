@@ -1,0 +1,48 @@
+// Checks the answers for one large firewall, and what they take to find. Its argument names the
+// firewall. The limits are for a plain build.
+
+import busyrules { find_blockers, front_table, reorder }
+import ./firewalls { one_address_group }
+
+fn check(holds: Bool, statement: Str) {
+  if holds { return }
+  Log.line("it isn't true that {statement}")
+  panic("a check failed")
+}
+
+fn timed<R: Owned, E>(name: Str, limit: Duration, work: fn() -> R fails E) -> R {
+  start = Clock.monotonic()
+  answer = work()
+  taken = Clock.monotonic() - start
+  Console.print("{name}: {taken.ms()} ms, of {limit.ms()} allowed")
+  check(taken < limit, "{name} is quick enough")
+  answer
+}
+
+fn check_address_group() {
+  list = one_address_group()
+  blockers = timed("find_blockers", 5s, () => find_blockers(list))
+  check(blockers[..5000].all(set => set.is_empty()), "no allow has a blocker")
+  check(blockers[5000].count() == 5000, "every allow blocks the last rule")
+
+  reordered = timed("reorder", 5s, () => reorder(list))
+  reversed = List.filled_by(5000, n => Size(4999 - n))
+  check(reordered.positions == reversed + [5000], "the allows are reversed")
+  check(list.estimated_cost() == 41_679_172_501, "the old cost is right")
+  check(reordered.list.estimated_cost() == 20_845_840_001, "the new cost is right")
+
+  front = timed("front_table", 5s, () => front_table(list, 100))
+  check(front.answered_hits == 495_050, "the table has the busiest rules")
+}
+
+fn main() -> u8 {
+  match Env.args() {
+    ["address_group"] => check_address_group()
+    else => {
+      Log.line("usage: large_firewalls address_group")
+      return 2
+    }
+  }
+
+  0
+}

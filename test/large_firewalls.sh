@@ -1,0 +1,9 @@
+#!/bin/sh
+# Checks some large firewalls on a plain build, each in a process of its own.
+set -eu
+
+folder=$(mktemp -d)
+trap 'rm -rf "$folder"' EXIT
+
+stet build bench/large_firewalls.stet -o "$folder/check"
+"$folder/check" address_group
