@@ -3,8 +3,9 @@
 // slows some loops far more than others. test/pace.sh runs the quick checks, and slow/pace.sh the
 // rest.
 
-import busyrules { Field, Rule, RuleList, Values, front_table, reorder, row_table }
+import busyrules { Field, Rule, RuleList, Values, find_blockers, front_table, reorder, row_table }
 import random
+import /bench/firewalls { deny_all, subnets }
 import /bench/lists { firewall, routes }
 
 // A busy machine can spoil a measurement, so a check only fails if every try does.
@@ -227,6 +228,42 @@ fn wide_list(seed: Int, scale: Size) -> RuleList<Int> {
   }))
 }
 
+// A call may sort all of a list's ranges a few times, but mustn't go through them for each rule.
+const most_group_slowdown = 25
+
+// The seed chooses how many address groups there are, whether they overlap, how many sources and
+// servers name one, and how many ports there are to tell the rules apart.
+fn rules_with_groups(seed: Int) -> List<Rule<Int>> {
+  var rng = random.new(seed)
+  (gap, port_count) = ([100, 1000][seed % 2], [3, 40, 1000][seed % 3])
+  groups = List.filled_by([1, 2, 5, 30][seed % 4], n => subnets(300, 65_536, first: gap * n))
+  shares = [[0.5, 1.0][rng.below(2)], [0.0, 0.5][rng.below(2)]]
+  List.filled_by(3000, _ => {
+    addresses = shares.map(share => {
+      if rng.chance(share) { return groups[rng.below(groups.size)] }
+      subnets(1, 0, first: rng.below(300) << 16)
+    })
+
+    port = Values.exactly(rng.below(port_count))
+    Rule { conditions: addresses + [port], outcome: rng.below(2), hits: rng.below(1000) }
+  }) + [deny_all(3)]
+}
+
+fn groups_keep_pace(seed: Int) -> Bool {
+  list = RuleList<Int>.new(3, rules_with_groups(seed))
+  keeps_pace(
+    "address groups {seed}",
+    most_group_slowdown,
+    () => {
+      _ = Values.union_of(list.rules.flat_map(rule => rule.conditions))
+    },
+    () => {
+      _ = find_blockers(list)
+      tune(list)
+    },
+  )
+}
+
 fn fill_rows(list: RuleList<Int>, capacity: Size) {
   _ = row_table(list, List.filled(list.field_count, Field { bits: 32, kind: :prefix }), capacity)
 }
@@ -269,6 +306,7 @@ fn run_quick_checks() -> List<Bool> {
 
   for seed in 0..6 {
     results.push(keeps_pace_when_wide("wide list {seed}", scale => tune(wide_list(seed, scale))))
+    results.push(groups_keep_pace(seed))
   }
 
   results
