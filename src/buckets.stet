@@ -5,8 +5,8 @@ import sorted/numbers { sort_ints }
 import ./bucket { Bucket }
 import ./filling { filling_rules }
 import ./intervals { Intervals, add_ends }
-import ./values { Range, Values, are_apart, covers, meet }
-import ./words { intersect_and_clear, is_clear, is_in }
+import ./values { Range, are_apart, covers, meet }
+import ./words { is_clear, is_in }
 
 const most_cuts = 96
 const fewest_ends_per_cut = 16
@@ -67,48 +67,34 @@ inline fn add_range(
   if end - 1 > first { buckets[end - 1].add(range, rule) }
 }
 
-// Keeps only the rules that overlap the condition, and returns false if that leaves none. `rules`
-// may stop short of the list's end.
-pub simd fn Buckets.keep_overlapping(
-  self,
-  condition: Values,
-  edit rules: [u64],
-  edit scratch: [u64],
-) -> Bool {
-  require scratch.size == rules.size
-  proved require is_clear(scratch)
-  claim is_clear(scratch) and (result or is_clear(rules))
-  claim every rule: Int {
-    is_in(rules, rule)
-      == (is_in(old rules, rule)
-        and 0 <= rule < @conditions.size
-        and meet(@conditions[rule], condition.ranges))
+// Finds the rules that overlap these ranges. `found` may stop short of the list's end.
+pub simd fn Buckets.find_overlapping(self, ranges: [Range], edit found: [u64]) {
+  proved require are_apart(ranges) and is_clear(found)
+  claim every rule in 0..64 * found.size {
+    is_in(found, rule) == (rule < @conditions.size and meet(@conditions[rule], ranges))
   }
 
-  ranges = condition.ranges
   var next_bucket = 0
   for at, range in ranges {
     invariant next_bucket
       == if at == 0 { 0 } else { @intervals.interval_of(ranges[at - 1].high) + 1 }
-    invariant every rule in 0..64 * scratch.size {
-      is_in(scratch, rule) == @meet_before(next_bucket, rule, ranges)
+    invariant every rule in 0..64 * found.size {
+      is_in(found, rule) == @meet_before(next_bucket, rule, ranges)
     }
 
     (first, end) = @intervals.span_of(range)
     start = max(first, next_bucket)
     for bucket in start..end {
-      invariant every rule in 0..64 * scratch.size {
-        is_in(scratch, rule) == @meet_before(bucket, rule, ranges)
+      invariant every rule in 0..64 * found.size {
+        is_in(found, rule) == @meet_before(bucket, rule, ranges)
       }
 
       proof one_more_bucket(self, ranges, at, bucket)
-      @buckets[bucket].add_overlapping(ranges[at..], edit scratch)
+      @buckets[bucket].add_overlapping(ranges[at..], edit found)
     }
 
     next_bucket = end
   }
-
-  intersect_and_clear(edit rules, edit scratch)
 }
 
 spec fn are_laid_out(buckets: [Bucket], intervals: Intervals) -> Bool {

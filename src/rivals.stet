@@ -1,8 +1,8 @@
 // Works out one rule's conflicts when it's asked, for lists that have too many to store.
 
 import masks { clear_first_set_bit, first_set_bit }
-import ./buckets { Buckets }
 import ./conflicts { conflict_at, meet_in_each_field, overlap_by_field }
+import ./overlaps { Overlaps }
 import ./rules { Rule, RuleList }
 import ./values { Values, meet }
 import ./words { bit_of, clear_bit, is_clear, is_in, no_rules, rules_before, set_bit }
@@ -12,20 +12,20 @@ const most_known_outcomes = 32
 
 // `opposed[kinds[rule]]` has the rules that can match something, and have another outcome. For a
 // rule whose outcome has no set of its own, it has all that can match something.
-pub type Rivals { fields: List<Buckets>, kinds: List<u8>, opposed: List<List<u64>> }
+pub type Rivals { fields: List<Overlaps>, kinds: List<u8>, opposed: List<List<u64>> }
 
 pub fn Rivals.new<T: Owned + Copy + Equal>(list: RuleList<T>) -> Rivals {
   claim result.are_of(list.rules)
 
-  fields = List.filled_by(list.field_count, field => buckets_of(list.rules, field))
+  fields = List.filled_by(list.field_count, field => overlaps_of(list.rules, field))
   (kinds, opposed) = sorted_by_outcome(list.rules)
   Rivals { fields, kinds, opposed }
 }
 
-fn buckets_of<T: Owned + Copy + Equal>(rules: [Rule<T>], field: Size) -> Buckets {
+fn overlaps_of<T: Owned + Copy + Equal>(rules: [Rule<T>], field: Size) -> Overlaps {
   claim are_of_field(result, rules, field)
 
-  Buckets(rules.map(rule => rule.conditions[field].ranges[..]))
+  Overlaps(rules.map(rule => rule.conditions[field].ranges[..]))
 }
 
 fn possible_rules<T: Owned + Copy + Equal>(rules: [Rule<T>]) -> List<u64> {
@@ -105,7 +105,7 @@ pub fn Rivals.conflicts<T: Owned + Copy + Equal>(
   rule = rules[position]
   kind = @kinds[position]
   var found = rules_before(@opposed[kind], end)
-  keep_overlapping(@fields, rule.conditions, edit found, rules)
+  keep_overlapping(@fields, position, rule.conditions, edit found, rules)
   if kind == most_known_outcomes { drop_alike(edit found, rules, rule.outcome) }
 
   prove every other in 0..rules.size {
@@ -120,13 +120,15 @@ pub fn Rivals.conflicts<T: Owned + Copy + Equal>(
 }
 
 fn keep_overlapping<T: Owned + Copy + Equal>(
-  fields: [Buckets],
+  fields: [Overlaps],
+  position: Size,
   conditions: [Values],
   edit found: [u64],
   _rules: [Rule<T>],
 ) {
   spec is_sound = are_of_fields(fields, _rules)
-    and conditions.size == fields.size
+    and position < _rules.size
+    and identical(conditions, _rules[position].conditions)
     and every other: Int {
       if is_in(old found, other) {
         other < _rules.size and are_possible(_rules[other].conditions)
@@ -167,7 +169,7 @@ fn keep_overlapping<T: Owned + Copy + Equal>(
       continue
     }
 
-    if not fields[field].keep_overlapping(condition, edit found, edit scratch) { return }
+    if not fields[field].keep_overlapping(position, condition, edit found, edit scratch) { return }
   }
 }
 
@@ -217,19 +219,19 @@ pub spec fn Rivals.are_of<T: Owned + Copy + Equal>(self, rules: [Rule<T>]) -> Bo
   are_of_fields(@fields, rules) and are_sorted_out(@kinds, @opposed, rules)
 }
 
-spec fn are_of_fields<T: Owned + Copy + Equal>(fields: [Buckets], rules: [Rule<T>]) -> Bool {
+spec fn are_of_fields<T: Owned + Copy + Equal>(fields: [Overlaps], rules: [Rule<T>]) -> Bool {
   (every rule in rules { rule.conditions.size == fields.size })
-    and every field, buckets in fields { are_of_field(buckets, rules, field) }
+    and every field, overlaps in fields { are_of_field(overlaps, rules, field) }
 }
 
 spec fn are_of_field<T: Owned + Copy + Equal>(
-  buckets: Buckets,
+  overlaps: Overlaps,
   rules: [Rule<T>],
   field: Int,
 ) -> Bool {
-  buckets.conditions.size == rules.size and every position, rule in rules {
+  overlaps.conditions.size == rules.size and every position, rule in rules {
     0 <= field < rule.conditions.size
-      and buckets.conditions[position] == rule.conditions[field].ranges
+      and overlaps.conditions[position] == rule.conditions[field].ranges
   }
 }
 

@@ -19,6 +19,12 @@ pub fn bit_of(rule: Size) -> u64 {
   u64(1) << (rule % 64)
 }
 
+pub inline fn has_rule(words: [u64], rule: Size) -> Bool {
+  claim result == is_in(words, rule)
+
+  rule / 64 < words.size and words[rule / 64] & bit_of(rule) != 0
+}
+
 pub inline fn set_bit(edit words: [u64], rule: Size) {
   claim every other: Int {
     is_in(words, other) == (other == rule or is_in(old words, other))
@@ -51,6 +57,16 @@ pub inline fn unite(edit words: [u64], other: [u64]) {
   }
 
   for at in 0..other.size { words[at] |= other[at] }
+}
+
+// `other` may have more words, which are left out.
+pub inline fn unite_start(edit words: [u64], other: [u64]) {
+  claim every rule in 0..64 * words.size {
+    is_in(words, rule) == (is_in(old words, rule) or is_in(other, rule))
+  }
+
+  unite(edit words, other[..words.size])
+  proof first_words(other, words.size)
 }
 
 pub inline fn subtract(edit words: [u64], other: [u64]) {
