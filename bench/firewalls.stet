@@ -28,3 +28,16 @@ pub fn one_address_group() -> RuleList<Int> {
   rules.push(deny_all(3))
   RuleList<Int>.new(3, rules)
 }
+
+// One server's rules, with these hits. Each deny is for one source, and each allow is for one port.
+pub fn section(server: Int, denies: [Int], allows: [Int]) -> List<Rule<Int>> {
+  List.filled_by(denies.size, source => Rule {
+    conditions: [Values.exactly(source), Values.exactly(server), Values.anything()],
+    outcome: deny,
+    hits: denies[source],
+  }) + List.filled_by(allows.size, port => Rule {
+    conditions: [Values.anything(), Values.exactly(server), Values.exactly(port)],
+    outcome: allow,
+    hits: allows[port],
+  })
+}
