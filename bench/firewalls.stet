@@ -35,9 +35,10 @@ pub fn section(server: Int, denies: [Int], allows: [Int]) -> List<Rule<Int>> {
     conditions: [Values.exactly(source), Values.exactly(server), Values.anything()],
     outcome: deny,
     hits: denies[source],
-  }) + List.filled_by(allows.size, port => Rule {
-    conditions: [Values.anything(), Values.exactly(server), Values.exactly(port)],
-    outcome: allow,
-    hits: allows[port],
   })
+    + List.filled_by(allows.size, port => Rule {
+      conditions: [Values.anything(), Values.exactly(server), Values.exactly(port)],
+      outcome: allow,
+      hits: allows[port],
+    })
 }

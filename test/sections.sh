@@ -1,0 +1,9 @@
+#!/bin/sh
+# Checks the orders of 600 drawn firewalls, on a plain build.
+set -eu
+
+folder=$(mktemp -d)
+trap 'rm -rf "$folder"' EXIT
+
+stet build bench/sections.stet -o "$folder/sections"
+"$folder/sections"
