@@ -105,6 +105,8 @@ The other rules keep their rows, in order, and no rule comes in. Guards are plac
 ## How it works
 `reorder` slides each rule to the place that saves the most, pushing along the rules that it isn't allowed to pass. It repeats that until a round saves less than 0.1%.
 
+It then divides the list into sections, whose rules conflict with no other section's, apart from a last rule that may join them all. It orders each section by itself, interleaves them in the best way, and keeps that order if it's cheaper. So a busy section comes forward even if no one of its rules is worth moving.
+
 `front_table` chooses rules by their hits per entry. A chosen rule's blockers that aren't in the table get guards. Blockers that differ in only one field, such as a list of banned hosts, can share a guard.
 
 It also makes a second choice, in which rules that need the same guards are a group that pays for them once. It tries every choice among the six groups that are nearest to breaking even, and keeps that table if it answers more hits than the first.
@@ -149,8 +151,8 @@ src/plain has a slow, simple version of `find_blockers`, `reorder` and `front_ta
 | Job | Modules | Why it's fast |
 |-|-|-|
 | Matching an input | matcher, winners, layer, outline, sieve, column, intervals, indexing | One field's value leaves a few candidates. Other rules are tried 1,024 at a time. |
-| Finding conflicts | conflicts, blockers, pairs, rivals, buckets, bucket, filling | A sweep lists them if they're few. Otherwise sets of rules are intersected. |
-| Reordering | reordering, search, scout, order, block, panel, precedence, links, graph, ancestry, junctions, lineage | The totals of a block of rules usually show that a rule's best place isn't in it. |
+| Finding conflicts | conflicts, blockers, pairs, rivals, overlaps, buckets, bucket, filling | A sweep lists them if they're few. Otherwise sets of rules are intersected, and a large set that many rules name is only searched for once. |
+| Reordering | reordering, search, scout, order, block, panel, precedence, links, graph, ancestry, junctions, lineage, sections, merging | The totals of a block of rules usually show that a rule's best place isn't in it. |
 | Filling a front table | front, choice, ranking, sharing, plan, families | A rule's cost is only worked out if it could be the next one chosen, and its group only if the choice depends on it. |
 | Filling a row table | Those in src/rows | Rows are counted before they're listed, and a rule's guards are only listed if it could be the next one chosen. |
 
@@ -196,6 +198,7 @@ An input's number of fields is checked as well, and the wrong number panics.
 - That the search finds good orders. The proofs would allow it to change nothing.
   - Of 200 random lists of nine rules, at least 190 get the best order there is, and all are within 2% of it. Of 100 lists of 16, at least 95 do, and all are within 1%.
   - Three lists of 2,000 rules in separate chains come within 0.1% of the best.
+  - A firewall of sections that don't overlap comes within 1% of the best order, with or without a last rule that denies everything. Each section has denies and then allows, and each of its denies overlaps all of its allows. test/sections.sh draws 600, with 2 to 20 sections of 0 to 200 denies and 1 to 50 allows.
   - A list gets cheaper if swapping two neighbors would do that, and rules that don't conflict are sorted by hits per cost.
 - That replaying the counted traffic costs no more after reordering.
 - That a front table holds busy rules, beyond the one bound above. Of 200 random lists of 12 rules over one field, at least 140 get the best table there is. Each gets at least 70% of the best one's hits, and together they get 97%.

@@ -17,3 +17,14 @@ pub fn Load.minus(self, other: Load) -> Load {
 }
 
 pub fn Load.is_zero(self) -> Bool { @hits | @cost == 0 }
+
+// What the hits of these rules cost, if they are checked in this order.
+pub fn cost_of(positions: [Size], loads: [Load]) -> i128 {
+  var total: i128 = 0, to_reach = 0
+  for rule in positions {
+    to_reach += loads[rule].cost
+    total += i128(loads[rule].hits) * to_reach
+  }
+
+  total
+}

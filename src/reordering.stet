@@ -2,6 +2,7 @@
 
 import ./conflicts { conflict, overlap }
 import ./load { Load }
+import ./merging { merge_sections }
 import ./plain/reordering as plain
 import ./precedence { Precedence }
 import ./rules { RuleList, accepts, cost_of, is_arranged, outcome_of }
@@ -35,7 +36,7 @@ fn cheaper_positions<T: Owned + Copy + Equal>(list: RuleList<T>) -> List<Size> {
 
   precedence = Precedence.new(list)
   loads = list.rules.map(rule => Load { hits: rule.hits, cost: rule.cost })
-  positions = cheaper_order(loads, precedence)
+  positions = merge_sections(cheaper_order(loads, precedence), loads, precedence)
   if not precedence.allows(positions, list) {
     panic("the search lost a rule or swapped a conflict")
   }

@@ -2,7 +2,7 @@
 // local search, which slides one rule at a time to its best place.
 
 import ./amount { Amount }
-import ./load { Load, is_busier }
+import ./load { Load, cost_of, is_busier }
 import ./order { Crossing, Group, Order }
 import ./panel { Panel, lane_count }
 import ./precedence { Direction, Precedence, Walker }
@@ -49,16 +49,6 @@ fn search<N: Amount + Plain + Ordered>(loads: [Load], precedence: Precedence) ->
     if best_cost - cost < best_cost / worthwhile_share { return next }
     (best, best_cost) = (next, cost)
   }
-}
-
-fn cost_of(positions: [Size], loads: [Load]) -> i128 {
-  var total: i128 = 0, to_reach = 0
-  for rule in positions {
-    to_reach += loads[rule].cost
-    total += i128(loads[rule].hits) * to_reach
-  }
-
-  total
 }
 
 // Gives each rule in turn a chance to move.

@@ -4,8 +4,8 @@ import /bench/load { run_both }
 
 // The plain code gave these, in over two minutes.
 const expected: List<Text> = [
-  "cost 1800639746159, 850886 deferred, digest 767e55f4008d2eb8",
-  "cost 540241261211, 381007 deferred, digest 9d38c0c071b2794f",
+  "cost 1800639615026, 850886 deferred, digest bea564e32f6a3c6e",
+  "cost 540198566021, 381007 deferred, digest 5e91cd01a695489b",
 ]
 
 fn main() -> u8 {

@@ -2,6 +2,7 @@
 
 import busyrules { Rule, RuleList, Values, find_blockers, front_table, reorder }
 import random { Rng }
+import /bench/firewalls { deny_all, section }
 
 // Ranges over one field, so that any rules can share a guard.
 fn random_ranges(count: Size, edit rng: Rng) -> RuleList<Int> {
@@ -110,6 +111,21 @@ test "lists of 16 rules mostly get the best order there is" {
   }
 
   expect best_count >= 95
+}
+
+test "short lists of sections get the best order there is" (seed: u32) {
+  var rng = random.new(seed), rules = List<Rule<Int>>()
+  for server in 0..1 + rng.below(3) {
+    rules.append(section(server, List.filled(rng.below(3), 0), List.filled(rng.below(3), 0)))
+  }
+
+  if rng.chance(0.5) { rules.push(deny_all(3)) }
+  for edit rule in rules {
+    (rule.hits, rule.cost) = (rng.below(3) * rng.below(20), rng.below(4))
+  }
+
+  list = RuleList<Int>.new(3, rules)
+  expect reorder(list).list.estimated_cost() == least_cost(list)
 }
 
 // Some rules of a chain that are best checked one after another.

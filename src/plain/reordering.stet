@@ -1,4 +1,4 @@
-// Reorders a rule list, by trying every place for every rule.
+// Reorders a rule list, by trying every place for every rule, and then merging its sections.
 
 import ../conflicts { conflict }
 import ../reordering { Reordered, keeps_conflicts_in_order, outcome_is_unchanged }
@@ -7,7 +7,8 @@ import ./conflicts as plain_conflicts { find_blockers }
 import ./load { Load }
 import ./order { Order }
 import ./precedence { Precedence }
-import ./search { improve }
+import ./search { improve, move_into }
+import ./sections { merged_sections }
 
 // The search ends with the first round that saves less than one part in this many. Rounds all take
 // about as long, and the later ones save very little.
@@ -33,10 +34,15 @@ pub fn reorder<T: Owned + Copy + Equal>(list: RuleList<T>) -> Reordered<T> {
     improve(edit order, loads)
     next = arrange(list, order)
     cost = next.list.estimated_cost()
-    if cost >= best_cost { return best }
-    if best_cost - cost < best_cost / worthwhile_share { return next }
+    if cost >= best_cost { break }
+    is_last = best_cost - cost < best_cost / worthwhile_share
     (best, best_cost) = (next, cost)
+    if is_last { break }
   }
+
+  move_into(edit order, merged_sections(best.positions, find_blockers(list), loads))
+  merged = arrange(list, order)
+  if merged.list.estimated_cost() < best_cost { merged } else { best }
 }
 
 fn precedence_of<T: Owned + Copy + Equal>(list: RuleList<T>) -> Precedence {

@@ -30,6 +30,13 @@ pub fn improve(edit order: Order, loads: [Load]) {
   }
 }
 
+// Brings each rule in turn forward to its place in `wanted`.
+pub fn move_into(edit order: Order, wanted: [Size]) {
+  claim identical(order.precedence, old order.precedence)
+
+  for place, rule in wanted { order.move_forward(place_of(order, rule), place) }
+}
+
 fn place_of(order: Order, rule: Size) -> Size {
   order.rules.find(rule) else panic("an order has every rule")
 }
