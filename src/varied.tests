@@ -131,3 +131,24 @@ pub fn tiered_list(count: Size) -> RuleList<Int> {
     Rule { conditions, outcome: min(n / third, 2), hits: n * n % 101 }
   }))
 }
+
+// Bans of a few sources, and services for any source, each on some ports. The seed chooses how
+// alike the bans are, whether they have hits, and whether they all come first.
+pub fn banned_services(seed: Int, count: Size) -> RuleList<Int> {
+  var rng = random.new(seed)
+  spans = List.filled_by(1 + rng.below(12), _ => range_of(rng.below(20), rng.below(20)))
+  most_ban_hits = pick([0, 1, 30, 1000], edit rng)
+  var rules = List.filled_by(count, _ => {
+    if rng.chance(0.5) {
+      ports = Values.one_of(List.filled_by(1 + rng.below(2), _ => rng.below(20)))
+      return Rule { conditions: [Values.anything(), ports], outcome: 1, hits: rng.below(1000) }
+    }
+
+    ports = Values.of_ranges([pick(spans, edit rng)])
+    hits = rng.below(most_ban_hits + 1)
+    Rule { conditions: [Values.exactly(rng.below(count)), ports], outcome: 0, hits }
+  })
+
+  if rng.chance(0.5) { rules.sort_by(rule => rule.outcome) }
+  RuleList<Int>.new(2, rules)
+}
