@@ -2,9 +2,9 @@
 // with the least that it could cost, and is only looked up if it comes first even so.
 
 import ../load { Load }
+import ../queue { Candidate, Queue, ranks_above }
 import ./catalog { Catalog }
 import ./draft { Draft }
-import ./queue { Candidate, Queue, ranks_above }
 
 type Filler { draft: Draft, costs: List<Int>, queue: Queue, admitted_count: Size = 0 }
 

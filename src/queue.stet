@@ -1,25 +1,26 @@
-// Rules in order of their hits per row. This is a binary heap that knows where each rule is, so
-// that a rule whose cost falls can move up. A Heap would need a new entry each time.
+// Rules in order of their hits for the room that they take. This is a binary heap that knows where
+// each rule is, so that a rule whose cost falls can move up. A Heap would need a new entry each
+// time.
 
-import ../load { Load, is_busier }
+import ./load { Load, is_busier }
 
-internal data Candidate { rule: u32, load: Load }
+pub data Candidate { rule: u32, load: Load }
 
 // The earlier rule wins a tie.
-internal fn ranks_above(a: Candidate, b: Candidate) -> Bool {
+pub fn ranks_above(a: Candidate, b: Candidate) -> Bool {
   if a.rule < b.rule { not is_busier(b.load, a.load) } else { is_busier(a.load, b.load) }
 }
 
-internal type Queue { heap: List<Candidate> = [], places: List<u32?> }
+pub type Queue { heap: List<Candidate> = [], places: List<u32?> }
 
-internal fn Queue.new(rule_count: Size) -> Queue {
+pub fn Queue.new(rule_count: Size) -> Queue {
   Queue { places: List<u32?>.filled(rule_count, none) }
 }
 
-internal fn Queue.first(self) -> Candidate? { @heap.first() }
+pub fn Queue.first(self) -> Candidate? { @heap.first() }
 
 // Adds the rule, or moves it up. If it's there already, its cost mustn't have risen.
-internal fn Queue.offer(edit self, candidate: Candidate) {
+pub fn Queue.offer(edit self, candidate: Candidate) {
   var place = Int(@places[candidate.rule] else u32(@heap.size))
   if place == @heap.size { @heap.push(candidate) }
   while place > 0 and ranks_above(candidate, @heap[(place - 1) / 2]) {
@@ -30,7 +31,7 @@ internal fn Queue.offer(edit self, candidate: Candidate) {
   @put(place, candidate)
 }
 
-internal fn Queue.pop(edit self) -> Candidate? {
+pub fn Queue.pop(edit self) -> Candidate? {
   if @heap.is_empty() { return none }
   first = @heap.swap_remove(0)
   @places[first.rule] = none
