@@ -15,6 +15,7 @@ None.
 9. A row table answers every input within the layout whose first match is a held rule.
 10. Releasing a rule never raises a row table's number of rows.
 11. After a release, every other held rule is still held, with the same rows in the same order.
+12. A front table never answers fewer hits than choosing its rules one at a time would. That means adding, at every step, the rule that still fits and has the most hits for each entry that it would add to the table as it then stands. One that adds no entry comes first.
 
 ## Other rules
 - Hits are first-match counts in the order that was supplied. They stay with their rule, even if a rule with the same outcome moves ahead and takes some of those inputs. So a wide rule with no hits isn't brought forward for the traffic of others.
@@ -26,7 +27,7 @@ None.
 - A condition may be an empty set. Its rule then matches nothing and overlaps nothing. `between` refuses a range that ends before it starts.
 - A front table aims to answer the most hits, and ignores checking costs. Its rules keep the full list's order.
 - Guards that many rules share are worth all the hits that they let in, and guards that don't pay stay out. README.md says how good a table has to be.
-- A front table never answers fewer hits than choosing its rules one at a time would.
+- In choosing one rule at a time, the earlier rule wins a tie, and all the rules that add no entry tie. A rule with no hits only counts as fitting if it adds no entry. Rule 12 holds whether such rules come first or last.
 - A front table defers an input that matches no entry. It never answers "no rule matches".
 - A rule with no hits only enters a front table if that takes no more room, by replacing a guard.
 - A row table's guards are those of a blocker's own rows that meet a held rule. They aren't narrowed, and only equal ones are merged. Each sits just above the first held rule that needs it, and is left out if an equal row is already above that.

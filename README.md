@@ -111,6 +111,8 @@ It then divides the list into sections, whose rules conflict with no other secti
 
 It also makes a second choice, in which rules that need the same guards are a group that pays for them once. It tries every choice among the six groups that are nearest to breaking even, and keeps that table if it answers more hits than the first.
 
+Those choices only rank the rules now and then, so a third takes them strictly one at a time, and is kept if it does better still. At every step it adds the rule that fits and has the most hits for each entry that it would add to the table as it then stands. One that adds no entry comes first, and the earlier rule wins a tie.
+
 Both problems are NP-hard, so neither result is sure to be the best. Rules that share most of a long run of guards, but not all, are in separate groups, and so can still be passed over. A larger capacity can also give a table that answers slightly fewer hits.
 
 `row_table` chooses rules by their hits for each row that they'd add, so guards that are already there are free. It also groups the rules that need much the same guards, tries starting with the busiest rules of various groups, and keeps the best table. That needn't be the best there is either. To save memory, once it has seen over 260,000 different rows, and four more for each that fits, it passes over any further rule that needs more than 16 guards for one blocker.
@@ -153,7 +155,7 @@ src/plain has a slow, simple version of `find_blockers`, `reorder` and `front_ta
 | Matching an input | matcher, winners, layer, outline, sieve, column, intervals, indexing | One field's value leaves a few candidates. Other rules are tried 1,024 at a time. |
 | Finding conflicts | conflicts, blockers, pairs, rivals, overlaps, buckets, bucket, filling | A sweep lists them if they're few. Otherwise sets of rules are intersected, and a large set that many rules name is only searched for once. |
 | Reordering | reordering, search, scout, order, block, panel, precedence, links, graph, ancestry, junctions, lineage, sections, merging | The totals of a block of rules usually show that a rule's best place isn't in it. |
-| Filling a front table | front, choice, ranking, sharing, plan, families | A rule's cost is only worked out if it could be the next one chosen, and its group only if the choice depends on it. |
+| Filling a front table | front, choice, ranking, sharing, stepwise, watches, rosters, plan, families | A rule's cost is only worked out if it could be the next one chosen, and its group only if the choice depends on it. |
 | Filling a row table | Those in src/rows | Rows are counted before they're listed, and a rule's guards are only listed if it could be the next one chosen. |
 
 ## What's proved

@@ -1,11 +1,13 @@
 // Chooses the rules for a front table. This is a knapsack problem whose items share their costs, so
-// it's tried in two ways: greedily, by hits per entry, and by groups that share their guards.
+// it's tried in three ways: by hits per entry in a few rounds, by groups that share their guards,
+// and strictly one rule at a time. None of them always does best.
 
 import ./conflicts { is_unblocked }
 import ./plan { Plan }
 import ./ranking { Ranking, Survey, are_by_hits }
 import ./rules { Count, Rule, RuleList, hits_at }
 import ./sharing { choose_by_groups }
+import ./stepwise { IdleRules, choose_stepwise }
 
 // Adding a rule changes what others cost, as they may share its guards. They're ranked again after
 // each part in this many of the room that's left.
@@ -16,15 +18,40 @@ pub fn choose<T: Owned + Copy + Equal>(list: RuleList<T>, capacity: Size) -> Pla
   claim capacity == 0 or beats_unblocked(hits_of(result.answers, list.rules), list.rules)
 
   var survey = Survey<T>.new(list)
-  single = choose_singly(list, edit survey, capacity)
+  var best = choose_singly(list, edit survey, capacity)
 
   // That charges a rule for all the guards that it opens, however many others would share them.
-  hits = answered_hits(single, list)
-  drafted = choose_by_groups(edit survey, capacity, hits) else return single
-  var shared = Plan(survey.families, capacity)
-  for rule in drafted { _ = survey.try_add(edit shared, rule) }
-  fill_greedily(edit shared, edit survey)
-  if answered_hits(shared, list) > hits { shared } else { single }
+  if choose_by_groups(edit survey, capacity, answered_hits(best, list)) is some(drafted) {
+    var shared = plan_of(drafted, edit survey, capacity)
+    fill_greedily(edit shared, edit survey)
+    if answered_hits(shared, list) > answered_hits(best, list) { best = shared }
+  }
+
+  // A rule with no hits may help by taking a guard's place, or may stop others from sharing it.
+  for idle_rules in IdleRules.all {
+    chosen = choose_stepwise(survey, capacity, idle_rules)
+    if chosen.sum(rule => list.rules[rule].hits) > answered_hits(best, list) {
+      stepwise = plan_of(chosen, edit survey, capacity)
+      if answered_hits(stepwise, list) > answered_hits(best, list) { best = stepwise }
+    }
+
+    if chosen.all(rule => list.rules[rule].hits > 0) { break }
+  }
+
+  best
+}
+
+fn plan_of<T: Owned + Copy + Equal>(
+  chosen: [Size],
+  edit survey: Survey<T>,
+  capacity: Size,
+) -> Plan {
+  claim survey.has_list_of(old survey)
+  claim if survey.is_of(survey.rules) { result.shields(survey.rules) }
+
+  var plan = Plan(survey.families, capacity)
+  for rule in chosen { _ = survey.try_add(edit plan, rule) }
+  plan
 }
 
 fn choose_singly<T: Owned + Copy + Equal>(

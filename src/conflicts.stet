@@ -13,6 +13,12 @@ pub spec fn conflict<T: Owned + Copy + Equal>(a: Rule<T>, b: Rule<T>) -> Bool {
   a.outcome != b.outcome and overlap(a.conditions, b.conditions)
 }
 
+pub fn are_in_conflict<T: Owned + Copy + Equal>(a: Rule<T>, b: Rule<T>) -> Bool {
+  a.outcome != b.outcome and a.conditions.size.all_below(field => {
+    a.conditions[field].shared_value(b.conditions[field]) is not none
+  })
+}
+
 pub spec fn overlap(a: [Values], b: [Values]) -> Bool {
   any input: List<Int> { accepts(a, input) and accepts(b, input) }
 }

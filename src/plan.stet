@@ -48,6 +48,11 @@ pub fn Plan.has(self, rule: Size) -> Bool {
   @standings[rule] is :answered
 }
 
+// Returns the number of the guard that stands for the rule.
+pub fn Plan.guard_of(self, rule: u32) -> u32? {
+  if @standings[rule] is :guarded(number) { number } else { none }
+}
+
 // Returns the numbers of a family's guards that are below this rule, from the top down.
 pub fn Plan.guards_below(self, family: u32, rule: Size) -> [u32] {
   numbers = @guard_lists[@list_numbers[family]]
@@ -58,7 +63,7 @@ fn Plan.count_above(self, numbers: [u32], rule: Size) -> Size {
   numbers.partition_point(number => @posts[number].above <= rule)
 }
 
-fn Plan.has_guard_between(self, family: u32, blocker: Size, rule: Size) -> Bool {
+pub fn Plan.has_guard_between(self, family: u32, blocker: Size, rule: Size) -> Bool {
   @guards_below(family, blocker).first() is some(number) and @posts[number].above <= rule
 }
 
@@ -105,7 +110,7 @@ pub fn Plan.growth(self, rule: Size, blockers: [u32], lasts: [u32], families: Fa
 
 // Once a rule is in the table, it and its blockers need no guard further down. Returns each one
 // that has such a guard, in order, with that guard's number.
-fn Plan.relieved_by(self, rule: Size, blockers: [u32]) -> List<(u32, u32)> {
+pub fn Plan.relieved_by(self, rule: Size, blockers: [u32]) -> List<(u32, u32)> {
   claim every pair in result {
     (pair.0 == rule or is_listed(blockers, pair.0)) and not @catches(pair.0, rule)
   }

@@ -49,7 +49,16 @@ fn by_hits<T: Owned + Copy + Equal>(rules: [Rule<T>]) -> List<u32> {
   busy
 }
 
-fn Survey.blockers(self, rule: Size) -> List<u32> { @conflicts.blockers_of(@rules, rule) }
+pub fn Survey.blockers(self, rule: Size) -> List<u32> { @conflicts.blockers_of(@rules, rule) }
+
+pub fn Survey.blocked_by(self, rule: Size, end: Size) -> List<u32> {
+  @conflicts.blocked_by(@rules, rule, end)
+}
+
+// Returns how many entries a table with this rule has at least, by what's been seen so far.
+pub fn Survey.fewest_entries(self, rule: Size) -> Int {
+  1 + (@sightings.get(rule)?.family_count else 0)
+}
 
 // Returns the rule's last blocker in each family. Rules that have the same ones can share all their
 // guards.
@@ -148,9 +157,7 @@ fn refunds_of<T: Owned + Copy + Equal>(
 
   for number in plan.spare_guards(last_members) {
     last = last_members[number]
-    for rule in survey.conflicts.blocked_by(survey.rules, last, plan.posts[number].above) {
-      refunds.increment(rule)
-    }
+    for rule in survey.blocked_by(last, plan.posts[number].above) { refunds.increment(rule) }
   }
 
   refunds

@@ -56,12 +56,10 @@ pub fn Watches.take_across(edit self, family: u32, above: Size) -> List<Watch> {
 }
 
 fn Watches.take_under(edit self, node: Int, above: Size, edit taken: List<Watch>) {
-  max_depth 64
-
   if @reaches[node] < above { return }
   if node < @heaps.size {
-    @take_under(2 * node, above, edit taken)
-    @take_under(2 * node + 1, above, edit taken)
+    // allow(may-not-terminate): each call is a level further down the tree
+    for child in [2 * node, 2 * node + 1] { @take_under(child, above, edit taken) }
     @reaches[node] = max(@reaches[2 * node], @reaches[2 * node + 1])
     return
   }

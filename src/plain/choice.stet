@@ -1,11 +1,12 @@
 // Chooses the rules for a front table. This is a knapsack problem whose items share their costs, so
-// it's tried in two ways: greedily, by hits per entry, and by groups that share their guards. Plan
-// keeps every choice safe.
+// it's tried in three ways: by hits per entry in a few rounds, by groups that share their guards,
+// and strictly one rule at a time. Plan keeps every choice safe.
 
 import ./load { Load, is_busier }
 import ./plan { Plan }
 import ../rules { Count }
 import ./sharing { choose_by_groups }
+import ../stepwise { IdleRules }
 
 // Adding a rule changes what others cost, as they may share its guards. Ranking them all again is
 // slow, so that's done after each part in this many of the room that's left.
@@ -16,17 +17,54 @@ data Candidate { rule: Size, load: Load }
 pub fn fill(empty: Plan, hits: [Count]) -> Plan {
   claim result.has_limits_of(empty)
 
-  single = fill_singly(empty, hits)
+  var best = fill_singly(empty, hits)
 
   // That charges a rule for all the guards that it opens, however many others would share them.
-  to_beat = answered_hits(single, hits)
-  drafted = choose_by_groups(empty.blockers, empty.families, hits, empty.capacity, to_beat)
-    else return single
-  var shared = empty
-  for rule in drafted { _ = shared.try_add(rule) }
-  fill_greedily(edit shared, hits)
-  if answered_hits(shared, hits) > to_beat { shared } else { single }
+  to_beat = answered_hits(best, hits)
+  if choose_by_groups(empty.blockers, empty.families, hits, empty.capacity, to_beat)
+      is some(drafted) {
+    var shared = empty
+    for rule in drafted { _ = shared.try_add(rule) }
+    fill_greedily(edit shared, hits)
+    if answered_hits(shared, hits) > to_beat { best = shared }
+  }
+
+  for idle_rules in IdleRules.all {
+    stepwise = fill_stepwise(empty, hits, idle_rules)
+    if answered_hits(stepwise, hits) > answered_hits(best, hits) { best = stepwise }
+    if not hits.has(0) { break }
+  }
+
+  best
 }
+
+// Ranks all the rules again after each one.
+pub fn fill_stepwise(empty: Plan, hits: [Count], idle_rules: IdleRules) -> Plan {
+  claim result.has_limits_of(empty)
+
+  var plan = empty
+  while best_rule(plan, hits, idle_rules) is some(rule) { _ = plan.try_add(rule) }
+  plan
+}
+
+fn best_rule(plan: Plan, hits: [Count], idle_rules: IdleRules) -> Size? {
+  var best: Candidate? = none
+  for rule, count in hits {
+    // A rule that replaces no guard takes at least one entry.
+    if plan.has(rule)
+        or (not beats(Load { hits: count, cost: 1 }, best) and plan.replaced_count(rule) == 0) {
+      continue
+    }
+
+    candidate = candidate_of(plan, rule, count) else continue
+    if idle_rules is :first and candidate.load.cost == 0 { return rule }
+    if beats(candidate.load, best) { best = candidate }
+  }
+
+  best?.rule
+}
+
+fn beats(load: Load, best: Candidate?) -> Bool { is_busier(load, (best else return true).load) }
 
 pub fn fill_singly(empty: Plan, hits: [Count]) -> Plan {
   claim result.has_limits_of(empty)
@@ -71,18 +109,19 @@ fn add_best(edit plan: Plan, hits: [Count]) {
   }
 }
 
-// Returns the rules that fit. One with no hits is only worth having if it takes a guard's place.
+// Returns the rules that fit.
 fn candidates(plan: Plan, hits: [Count]) -> List<Candidate> {
   var found = List<Candidate>()
   for rule, count in hits {
-    if plan.has(rule) { continue }
-    growth = plan.growth(rule)
-    if growth <= 0 {
-      found.push(Candidate { rule, load: Load { hits: count, cost: 0 } })
-    } else if count > 0 and growth <= plan.room() {
-      found.push(Candidate { rule, load: Load { hits: count, cost: growth } })
-    }
+    if not plan.has(rule) and candidate_of(plan, rule, count) is some(next) { found.push(next) }
   }
 
   found
+}
+
+// A rule with no hits is only worth having if it takes a guard's place.
+fn candidate_of(plan: Plan, rule: Size, hits: Count) -> Candidate? {
+  growth = plan.growth(rule)
+  if growth > 0 and (hits == 0 or growth > plan.room()) { return none }
+  Candidate { rule, load: Load { hits, cost: max(growth, 0) } }
 }

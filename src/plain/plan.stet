@@ -38,7 +38,11 @@ pub fn Plan.has(self, rule: Size) -> Bool { @answered.has(rule) }
 pub fn Plan.growth(self, rule: Size) -> Int {
   exposed = exposed_blockers(@guards, @answered, rule, @blockers[rule])
   opened = unguarded_families(@guards, rule, exposed, @families)
-  1 + opened.size - @guards.count(guard => guard.is_replaced_by(rule, @blockers[rule]))
+  1 + opened.size - @replaced_count(rule)
+}
+
+pub fn Plan.replaced_count(self, rule: Size) -> Size {
+  @guards.count(guard => guard.is_replaced_by(rule, @blockers[rule]))
 }
 
 // Adds a rule and the guards that it needs, if they fit.
