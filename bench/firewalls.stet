@@ -42,3 +42,22 @@ pub fn section(server: Int, denies: [Int], allows: [Int]) -> List<Rule<Int>> {
       hits: allows[port],
     })
 }
+
+pub fn even_numbers(first: Int, count: Size) -> Values {
+  Values.one_of(List.filled_by(count, k => first + 2 * k))
+}
+
+// Each of 20,000 allows takes 2,000 rows, and one guard. The fields are the source, the server and
+// the port.
+pub fn large_rules_below_a_deny() -> RuleList<Int> {
+  var first = deny_all(3, hits: 0)
+  first.conditions[0] = Values.exactly(0)
+  RuleList<Int>.new(
+    3,
+    [first] + List.filled_by(20_000, n => Rule {
+      conditions: [subnets(20, 512), even_numbers(20 * n, 10), even_numbers(8000, 10)],
+      outcome: allow,
+      hits: 100,
+    }),
+  )
+}

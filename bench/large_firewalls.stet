@@ -1,12 +1,13 @@
 // Checks the answers for one large firewall, and what they take to find. Its argument names the
 // firewall. The limits are for a plain build.
 
-import busyrules { find_blockers, front_table, reorder }
-import ./firewalls { one_address_group }
+import busyrules { Field, RowTable, RuleList, find_blockers, front_table, reorder, row_table }
+import unix { Process }
+import ./firewalls { large_rules_below_a_deny, one_address_group }
 
 fn check(holds: Bool, statement: Str) {
   if holds { return }
-  Log.line("it isn't true that {statement}")
+  Console.print("it isn't true that {statement}")
   panic("a check failed")
 }
 
@@ -35,11 +36,34 @@ fn check_address_group() {
   check(front.answered_hits == 495_050, "the table has the busiest rules")
 }
 
+fn peak_memory() -> Int {
+  :ok(_, _, bytes) = Process.resource_usage() else panic("the system didn't say")
+  bytes
+}
+
+fn thrifty_table(list: RuleList<Int>, capacity: Size) -> RowTable<Int> {
+  (layout, before) = ([32, 32, 16].map(bits => Field { bits, kind: :prefix }), peak_memory())
+  front = timed("row_table", 3s, () => row_table(list, layout, capacity))
+  added = (peak_memory() - before) / 1_000_000
+  Console.print("  and {added} MB, of 200 allowed")
+  check(added < 200, "the table takes little memory")
+  front
+}
+
+fn check_large_rules() {
+  list = large_rules_below_a_deny()
+  one = thrifty_table(list, 4000)
+  check((one.held.size, one.rows.size, one.answered_hits) == (1, 2001, 100), "one rule is held")
+  two = thrifty_table(list, 4001)
+  check((two.held.size, two.rows.size, two.answered_hits) == (2, 4001, 200), "two rules are held")
+}
+
 fn main() -> u8 {
   match Env.args() {
     ["address_group"] => check_address_group()
+    ["large_rules"] => check_large_rules()
     else => {
-      Log.line("usage: large_firewalls address_group")
+      Log.line("usage: large_firewalls address_group | large_rules")
       return 2
     }
   }

@@ -7,3 +7,4 @@ trap 'rm -rf "$folder"' EXIT
 
 stet build bench/large_firewalls.stet -o "$folder/check"
 "$folder/check" address_group
+"$folder/check" large_rules
