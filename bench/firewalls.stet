@@ -1,6 +1,7 @@
 // Firewalls of the kinds that users have reported. Every cost is 1.
 
 import busyrules { Range, Rule, RuleList, Values }
+import random { Rng }
 
 pub const deny = 0
 pub const allow = 1
@@ -58,6 +59,42 @@ pub fn large_rules_below_a_deny() -> RuleList<Int> {
       conditions: [subnets(20, 512), even_numbers(20 * n, 10), even_numbers(8000, 10)],
       outcome: allow,
       hits: 100,
+    }),
+  )
+}
+
+// Some sources and ports that take about a thousand rows together. They may be short lists, single
+// ranges of many prefixes, or a long list of such ranges.
+fn sources_and_ports(shape: Int, edit rng: Rng) -> (Values, Values) {
+  match shape {
+    0 => (subnets(40, 512, first: rng.below(8) << 9), even_numbers(8000, 25))
+    1 => (Values.between(1, (1 << 20) - 2 - rng.below(2)), Values.between(1, 16_382))
+    else => {
+      ranges = List.filled_by(30, k => Range { low: (k << 20) + 1, high: (k << 20) + 262_142 })
+      (Values.of_ranges(ranges), Values.exactly(443))
+    }
+  }
+}
+
+// The seed chooses the shape of 20,000 large rules, and whether their hits tie or nearly tie. Each
+// needs one guard, which is either its own or everyone's. If it's shared, their rows may be too.
+pub fn drawn_large_rules(seed: Int) -> RuleList<Int> {
+  var rng = random.new(seed)
+  (server_count, deny_count) = [(20_000, 1), (20_000, 20_000), (10, 1)][seed / 3 % 3]
+  denies = List.filled_by(deny_count, n => {
+    servers = if deny_count == 1 { Values.anything() } else { Values.exactly(n) }
+    Rule { conditions: [Values.exactly(4096), servers, Values.anything()], outcome: deny, hits: 0 }
+  })
+
+  RuleList<Int>.new(
+    3,
+    denies + List.filled_by(20_000, n => {
+      (sources, ports) = sources_and_ports(seed % 3, edit rng)
+      Rule {
+        conditions: [sources, Values.exactly(n % server_count), ports],
+        outcome: allow,
+        hits: 1_000_000 + seed % 2 * rng.below(500),
+      }
     }),
   )
 }

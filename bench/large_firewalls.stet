@@ -1,9 +1,9 @@
 // Checks the answers for one large firewall, and what they take to find. Its argument names the
-// firewall. The limits are for a plain build.
+// firewall, or is a seed from which to draw one with large rules. The limits are for a plain build.
 
 import busyrules { Field, RowTable, RuleList, find_blockers, front_table, reorder, row_table }
 import unix { Process }
-import ./firewalls { large_rules_below_a_deny, one_address_group }
+import ./firewalls { drawn_large_rules, large_rules_below_a_deny, one_address_group }
 
 fn check(holds: Bool, statement: Str) {
   if holds { return }
@@ -58,12 +58,17 @@ fn check_large_rules() {
   check((two.held.size, two.rows.size, two.answered_hits) == (2, 4001, 200), "two rules are held")
 }
 
+fn check_drawn_rules(seed: Int) {
+  check(not thrifty_table(drawn_large_rules(seed), 4000).held.is_empty(), "a rule is held")
+}
+
 fn main() -> u8 {
   match Env.args() {
     ["address_group"] => check_address_group()
     ["large_rules"] => check_large_rules()
+    [argument] if argument.to_int() is some(seed) => check_drawn_rules(seed)
     else => {
-      Log.line("usage: large_firewalls address_group | large_rules")
+      Log.line("usage: large_firewalls address_group | large_rules | SEED")
       return 2
     }
   }

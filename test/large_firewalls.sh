@@ -8,3 +8,6 @@ trap 'rm -rf "$folder"' EXIT
 stet build bench/large_firewalls.stet -o "$folder/check"
 "$folder/check" address_group
 "$folder/check" large_rules
+for seed in $(seq 0 8); do
+  "$folder/check" "$seed"
+done
