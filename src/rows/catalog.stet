@@ -1,11 +1,13 @@
 // Finds the rows that each rule needs, whatever else a table holds. Regions are numbered, so that
 // equal ones can be shared. That's slow, so it's only done for the rules that are asked about.
 
+import bitset { BitSet }
 import ../conflicts { Conflicts }
 import ../load { Load, is_busier }
 import ../rules { Rule, RuleList }
 import ../values { Range }
 import ./layout { Field }
+import ./owners { Owners }
 import ./regions { meets, region_count, regions_of }
 
 // A vast blocker can have thousands of guards for each rule, and others for the next. So once there
@@ -14,7 +16,13 @@ const spare_tables = 4
 const spare_regions = 1 << 18
 const few_guards = 16
 
-// Regions, by their numbers. One that's both the rule's own and a guard is only in `guards`.
+// Thousands of large rules may be looked up for each one that's chosen. So once this many rows have
+// been listed, the rules that have more than a few are indexed instead.
+const most_listed_rows = 1 << 17
+const few_rows = 16
+
+// Regions, by their numbers. One that's both the rule's own and a guard is only in `guards`. Until
+// `list_rows` is called, `own` may leave out those that are no rule's guards.
 internal data Needs { own: List<u32>, guards: List<u32> }
 
 // A rule is `excluded` if it has no hits or no rows, doesn't fit with its guards, or is passed
@@ -37,6 +45,19 @@ internal type Catalog<T: Owned + Copy + Equal> {
   numbers: Map<List<Range>, u32> = Map(),
   owned: Set<(u32, u32)> = Set(),
   only_regions: List<u32?>,
+  guard_regions: BitSet = BitSet(),
+  large: LargeRules? = none,
+}
+
+// `guards_owned` has the own regions that are some rule's guards, for each of the `indexed` rules
+// that hasn't been looked up. The others are `unlisted` until a draft takes them, and `uncounted`
+// until it matters how many regions there are.
+data LargeRules {
+  owners: Owners,
+  indexed: BitSet,
+  guards_owned: Map<u32, List<u32>> = Map(),
+  unlisted: BitSet = BitSet(),
+  uncounted: List<u32> = [],
 }
 
 internal fn Catalog.new(
@@ -77,7 +98,15 @@ internal fn Catalog.look_up(edit self, rule: u32) {
     return
   }
 
-  own = Set.of(@numbered(rule, rule))
+  if @large is none and @owned.size > most_listed_rows and @loads[rule].cost > few_rows {
+    @index_rules(few_rows)
+  }
+
+  for region in guards {
+    if @guard_regions.add(region) { @find_owners(region) }
+  }
+
+  own = Set.of(@own_regions(rule))
   for region in guards {
     if not own.has(region) { @users[region].push(rule) }
   }
@@ -85,12 +114,63 @@ internal fn Catalog.look_up(edit self, rule: u32) {
   @standings[rule] = :fits(Needs { own: own.difference(guards).keys(), guards: guards.keys() })
 }
 
+// Indexes the rules that have more rows than this, and haven't been looked up.
+internal fn Catalog.index_rules(edit self, most_rows: Int) {
+  positions = @busiest_first
+    .filter(rule => @standings[rule] is :unknown and @loads[rule].cost > most_rows)
+    .sorted()
+  indexed = BitSet.of(positions.map(rule => Size(rule)))
+  @large = LargeRules { owners: Owners(@rules, @layout, positions), indexed }
+  for region in @guard_regions.list() { @find_owners(u32(region)) }
+}
+
+fn Catalog.find_owners(edit self, guard: u32) {
+  edit large = @large else return
+  for owner in large.owners.of(@numbers.key_at(guard), @rules, @layout) {
+    if edit @standings[owner] is :fits(needs) {
+      if large.unlisted.has(owner) { needs.own.push(guard) }
+      if @owned.add((owner, guard)) { @users[guard].push(owner) }
+    } else if @standings[owner] is :unknown {
+      large.guards_owned.get_or_insert(owner, []).push(guard)
+    }
+  }
+}
+
+// Makes the rule a user of its own regions, or if it's indexed, of those that are guards.
+fn Catalog.own_regions(edit self, rule: u32) -> List<u32> {
+  if edit @large is some(large) and large.indexed.has(rule) {
+    large.unlisted.add(rule)
+    large.uncounted.push(rule)
+    regions = large.guards_owned.swap_remove(rule) else []
+    for region in regions {
+      if @owned.add((rule, region)) { @users[region].push(rule) }
+    }
+
+    return regions
+  }
+
+  @numbered(rule, rule)
+}
+
+// Completes the needs of a rule that fits.
+internal fn Catalog.list_rows(edit self, rule: u32) {
+  edit large = @large else return
+  if not large.unlisted.remove(rule) { return }
+  own = Set.of(@numbered(rule, rule))
+  if edit @standings[rule] is :fits(needs) {
+    needs.own = own.difference(Set.of(needs.guards)).keys()
+  }
+}
+
 // Returns none if there's no room for them beside the rule's own rows.
 fn Catalog.guards_of(edit self, rule: u32) -> Set<u32>? {
   room = @capacity - @loads[rule].cost
   blockers = @conflicts.blockers_of(@rules, rule)
-  has_plenty = @numbers.size > spare_tables * @capacity + spare_regions
-  room_for_each = if has_plenty { min(room, few_guards) } else { room }
+  if @has_uncounted() and blockers.any(blocker => @overflows(blocker, rule, few_guards)) {
+    @count_regions()
+  }
+
+  room_for_each = if @has_plenty() { min(room, few_guards) } else { room }
   if blockers.any(blocker => @overflows(blocker, rule, room_for_each)) { return none }
 
   var guards = Set<u32>()
@@ -105,6 +185,21 @@ fn Catalog.guards_of(edit self, rule: u32) -> Set<u32>? {
   }
 
   guards
+}
+
+fn Catalog.has_plenty(self) -> Bool { @numbers.size > spare_tables * @capacity + spare_regions }
+
+fn Catalog.has_uncounted(self) -> Bool {
+  not @has_plenty() and @large is some(large) and not large.uncounted.is_empty()
+}
+
+// Numbers the regions of the indexed rules that have been looked up, until there are plenty.
+fn Catalog.count_regions(edit self) {
+  while not @has_plenty() {
+    edit large = @large else return
+    rule = large.uncounted.pop() else return
+    _ = @numbered(rule, rule)
+  }
 }
 
 // Says whether one blocker's guards alone are too many, without listing them.
@@ -123,6 +218,17 @@ fn Catalog.numbered(edit self, owner: u32, rule: u32) -> List<u32> {
     if @loads[owner].cost == 1 { @only_regions[owner] = number }
     number
   })
+}
+
+// Counts every region's users, as if no rule were indexed.
+internal fn Catalog.use_count(self) -> Int {
+  listed = @users.sum(users => users.size)
+  large = @large else return listed
+  fitting = large.indexed.list().filter(rule => @standings[rule] is :fits(_))
+  is_fitting = BitSet.of(fitting)
+  listed
+    - @owned.count(((owner, _)) => is_fitting.has(owner))
+    + fitting.sum(rule => @loads[rule].cost)
 }
 
 // Returns how many rows a table of just this rule has at least, by what's known so far.

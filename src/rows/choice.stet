@@ -34,7 +34,7 @@ internal fn choose<T: Owned + Copy + Equal>(take catalog: Catalog<T>) -> List<Si
 // The leaders that rank above the tried ones are always chosen, and those below them never are.
 fn try_leaders<T: Owned + Copy + Equal>(edit best: Draft, edit catalog: Catalog<T>, ranked: [u32]) {
   paying_count = count_paying(edit best, edit catalog, ranked)
-  steps = catalog.users.sum(users => users.size)
+  steps = catalog.use_count()
   tried_count = most_tried.partition_point(count => steps <= most_steps >> (count + 1))
   start = max(min(paying_count - tried_count / 2, ranked.size - tried_count), 0)
   tried = ranked[start..].first_items(tried_count)

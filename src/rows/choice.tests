@@ -34,3 +34,24 @@ test "short lists mostly get the best choice there is" {
 
   expect best_count >= 180 and total >= best_total * 99 / 100
 }
+
+test "indexing the large rules changes no choice, whenever it's done" (
+  seed: u32,
+  capacity: u8,
+  earlier: u8,
+) {
+  (list, layout) = small_switch(seed, 30)
+  conflicts = Conflicts.new(list)
+  var listed = Catalog<Int>.new(list, conflicts, layout, capacity / 4)
+  for rule in 0..earlier % 8 { listed.look_up(u32(4 * rule)) }
+  var indexed = copy listed
+  indexed.index_rules(1)
+  expect choose(indexed) == choose(listed)
+
+  for rule in 0..30 {
+    listed.look_up(u32(rule))
+    indexed.look_up(u32(rule))
+  }
+
+  expect indexed.use_count() == listed.use_count()
+}

@@ -16,10 +16,10 @@ internal fn fill<T: Owned + Copy + Equal>(edit catalog: Catalog<T>, leaders: [u3
     queue: Queue(catalog.loads.size),
   }
 
-  for rule in leaders { filler.try_add(rule, filler.draft.room, catalog) }
+  for rule in leaders { filler.try_add(rule, filler.draft.room, edit catalog) }
   while filler.next(catalog) is some(rule) {
     catalog.look_up(rule)
-    filler.try_add(rule, filler.costs[rule], catalog)
+    filler.try_add(rule, filler.costs[rule], edit catalog)
   }
 
   filler.draft
@@ -59,7 +59,7 @@ fn Filler.try_add<T: Owned + Copy + Equal>(
   edit self,
   rule: u32,
   most_rows: Int,
-  catalog: Catalog<T>,
+  edit catalog: Catalog<T>,
 ) {
   :fits(needs) = catalog.standings[rule] else return
   growth = @draft.growth(rule, catalog.loads[rule], needs)
@@ -69,6 +69,12 @@ fn Filler.try_add<T: Owned + Copy + Equal>(
     return
   }
 
+  catalog.list_rows(rule)
+  @add(rule, catalog)
+}
+
+fn Filler.add<T: Owned + Copy + Equal>(edit self, rule: u32, catalog: Catalog<T>) {
+  :fits(needs) = catalog.standings[rule] else panic("only a rule that fits is added")
   gains = @draft.gains(rule, needs)
   @draft.add(rule, catalog.loads[rule], needs)
   for region in gains {
