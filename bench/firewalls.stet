@@ -98,3 +98,18 @@ pub fn drawn_large_rules(seed: Int) -> RuleList<Int> {
     }),
   )
 }
+
+// A blocklist, and then an allow for each of these counts of hits. Each is for a port of its own,
+// and either for 443 or for a second one of its own. The fields are the source and the port.
+pub fn two_port_services(source_count: Size, hits: [Int], have_443: Bool) -> List<Rule<Int>> {
+  var first = deny_all(2, hits: 0)
+  first.conditions[0] = even_numbers(0, source_count)
+  [first] + List.filled_by(hits.size, n => Rule {
+    conditions: [
+      Values.anything(),
+      Values.one_of([if have_443 { 443 } else { 30_001 + n }, 1001 + n]),
+    ],
+    outcome: allow,
+    hits: hits[n],
+  })
+}

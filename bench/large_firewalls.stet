@@ -3,7 +3,9 @@
 
 import busyrules { Field, RowTable, RuleList, find_blockers, front_table, reorder, row_table }
 import unix { Process }
-import ./firewalls { drawn_large_rules, large_rules_below_a_deny, one_address_group }
+import ./firewalls {
+  drawn_large_rules, large_rules_below_a_deny, one_address_group, two_port_services,
+}
 
 fn check(holds: Bool, statement: Str) {
   if holds { return }
@@ -62,13 +64,44 @@ fn check_drawn_rules(seed: Int) {
   check(not thrifty_table(drawn_large_rules(seed), 4000).held.is_empty(), "a rule is held")
 }
 
+// A busy machine can spoil a measurement, so a comparison of times only fails if every try does.
+const try_count = 3
+
+// The list has 1,000 sources and 5,000 services for each unit of `scale`.
+fn time_two_ports(scale: Size, hits: Int, have_443: Bool) -> Duration {
+  rules = two_port_services(1000 * scale, List.filled_by(5000 * scale, n => n + 1), have_443)
+  (list, start) = (RuleList<Int>.new(2, rules), Clock.monotonic())
+  front = row_table(list, [32, 16].map(bits => Field { bits, kind: :prefix }), 8000 * scale)
+  taken = Clock.monotonic() - start
+
+  busiest = List.filled_by(3500 * scale, n => Size(1500 * scale + 1 + n))
+  check(front.held == busiest and front.answered_hits == hits, "the busiest rules are held")
+  check(front.rows.size == 8000 * scale, "the table is full")
+  taken
+}
+
+fn check_common_port(scale: Size, hits: Int) {
+  for _ in 0..try_count {
+    usual = time_two_ports(scale, hits, have_443: false)
+    taken = time_two_ports(scale, hits, have_443: true)
+    Console.print("a common port: {taken.ms()} ms, against {usual.ms()} without")
+    if taken <= usual * 3 { return }
+  }
+
+  panic("a common port makes the table too slow")
+}
+
 fn main() -> u8 {
   match Env.args() {
     ["address_group"] => check_address_group()
     ["large_rules"] => check_large_rules()
+    ["common_port"] => {
+      check_common_port(1, hits: 11_376_750)
+      check_common_port(2, hits: 45_503_500)
+    }
     [argument] if argument.to_int() is some(seed) => check_drawn_rules(seed)
     else => {
-      Log.line("usage: large_firewalls address_group | large_rules | SEED")
+      Log.line("usage: large_firewalls address_group | large_rules | common_port | SEED")
       return 2
     }
   }

@@ -8,6 +8,7 @@ trap 'rm -rf "$folder"' EXIT
 stet build bench/large_firewalls.stet -o "$folder/check"
 "$folder/check" address_group
 "$folder/check" large_rules
+"$folder/check" common_port
 for seed in $(seq 0 8); do
   "$folder/check" "$seed"
 done
