@@ -5,7 +5,7 @@
 
 import busyrules { Field, Rule, RuleList, Values, find_blockers, front_table, reorder, row_table }
 import random
-import /bench/firewalls { deny_all, subnets }
+import /bench/firewalls { deny, deny_all, subnets, two_port_services }
 import /bench/lists { firewall, routes }
 
 // A busy machine can spoil a measurement, so a check only fails if every try does.
@@ -278,6 +278,33 @@ fn rows_keep_pace<E>(name: Str, list_of: fn(Size) -> RuleList<Int> fails E) -> B
   )
 }
 
+// Rules that have a row in common should take about as long as those that don't.
+const most_common_row_slowdown = 3
+
+// The seed chooses the order of the hits and the blocklist's length, and whether a last rule needs
+// the common row as a guard.
+fn services_with_port(seed: Int, have_443: Bool) -> RuleList<Int> {
+  var rng = random.new(seed)
+  hits = List.filled_by(2000, n => 1 + [n, n + rng.below(200), 2000 - n, rng.below(2000)][seed % 4])
+  var rules = two_port_services([300, 1, 0][seed % 3], hits, have_443)
+  if seed / 4 % 2 == 1 {
+    conditions: List<Values> = [Values.exactly(1), Values.between(0, 1023)]
+    rules.push(Rule { conditions, outcome: deny, hits: 1500 })
+  }
+
+  RuleList<Int>.new(2, rules)
+}
+
+fn common_row_keeps_pace(seed: Int) -> Bool {
+  (apart, common) = (services_with_port(seed, false), services_with_port(seed, true))
+  keeps_pace(
+    "a common port {seed}",
+    most_common_row_slowdown,
+    () => fill_rows(apart, 3000),
+    () => fill_rows(common, 3000),
+  )
+}
+
 fn crowded_list_keeps_pace(seed: Int) -> Bool {
   list = crowded_list(seed)
   is_stacked = list.rules.any(rule => rule.outcome == 2)
@@ -302,6 +329,7 @@ fn run_quick_checks() -> List<Bool> {
 
   for seed in 0..12 {
     results.push(table_keeps_pace("sparse list {seed}", count => sparse_list(seed, count)))
+    results.push(common_row_keeps_pace(seed))
   }
 
   for seed in 0..6 {
