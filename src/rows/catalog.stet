@@ -29,10 +29,14 @@ internal data Needs { own: List<u32>, guards: List<u32> }
 // over.
 internal type Standing = unknown | excluded | fits(Needs)
 
+// The rules that are known to need a region. Those that fit have it among their `guards` or their
+// `own`. A blocker needs it before it's looked up, since it may take its guards' place.
+internal data Users { guarded: List<u32> = [], owners: List<u32> = [], blockers: List<u32> = [] }
+
 // `loads` has each rule's hits and its own rows, and `busiest_first` is in order of hits per row.
-// A region's `users` are the rules that are known to need it. A blocker is one before it's looked
-// up, since it may take its guards' place, and `owned` has each such rule and region. Most blockers
-// have just one region, and `only_regions` remembers its number.
+// `blocking` has each rule and region that have been among `Users.blockers`. Most blockers have
+// just one region, and `only_regions` remembers its number. The rules that fit have `row_count`
+// rows of their own, and `guard_count` others as guards.
 internal type Catalog<T: Owned + Copy + Equal> {
   rules: [Rule<T>],
   conflicts: read Conflicts,
@@ -41,11 +45,12 @@ internal type Catalog<T: Owned + Copy + Equal> {
   pub readonly loads: List<Load>,
   pub readonly busiest_first: List<u32>,
   pub readonly standings: List<Standing>,
-  pub readonly users: List<List<u32>> = [],
+  pub readonly users: List<Users> = [],
   numbers: Map<List<Range>, u32> = Map(),
-  owned: Set<(u32, u32)> = Set(),
+  blocking: Set<(u32, u32)> = Set(),
   only_regions: List<u32?>,
-  guard_regions: BitSet = BitSet(),
+  row_count: i128 = 0,
+  guard_count: Int = 0,
   large: LargeRules? = none,
 }
 
@@ -98,20 +103,21 @@ internal fn Catalog.look_up(edit self, rule: u32) {
     return
   }
 
-  if @large is none and @owned.size > most_listed_rows and @loads[rule].cost > few_rows {
+  if @large is none and @row_count > most_listed_rows and @loads[rule].cost > few_rows {
     @index_rules(few_rows)
   }
 
   for region in guards {
-    if @guard_regions.add(region) { @find_owners(region) }
+    if @users[region].guarded.is_empty() { @find_owners(region) }
+    @users[region].guarded.push(rule)
   }
 
-  own = Set.of(@own_regions(rule))
-  for region in guards {
-    if not own.has(region) { @users[region].push(rule) }
-  }
-
-  @standings[rule] = :fits(Needs { own: own.difference(guards).keys(), guards: guards.keys() })
+  regions = @own_regions(rule)
+  own = regions.filter(region => not guards.has(region))
+  for region in own { @users[region].owners.push(rule) }
+  @row_count += @loads[rule].cost
+  @guard_count += guards.size - (regions.size - own.size)
+  @standings[rule] = :fits(Needs { own, guards: guards.keys() })
 }
 
 // Indexes the rules that have more rows than this, and haven't been looked up.
@@ -121,7 +127,9 @@ internal fn Catalog.index_rules(edit self, most_rows: Int) {
     .sorted()
   indexed = BitSet.of(positions.map(rule => Size(rule)))
   @large = LargeRules { owners: Owners(@rules, @layout, positions), indexed }
-  for region in @guard_regions.list() { @find_owners(u32(region)) }
+  for region in 0..@users.size {
+    if not @users[region].guarded.is_empty() { @find_owners(u32(region)) }
+  }
 }
 
 fn Catalog.find_owners(edit self, guard: u32) {
@@ -129,24 +137,19 @@ fn Catalog.find_owners(edit self, guard: u32) {
   for owner in large.owners.of(@numbers.key_at(guard), @rules, @layout) {
     if edit @standings[owner] is :fits(needs) {
       if large.unlisted.has(owner) { needs.own.push(guard) }
-      if @owned.add((owner, guard)) { @users[guard].push(owner) }
+      @users[guard].owners.push(owner)
     } else if @standings[owner] is :unknown {
       large.guards_owned.get_or_insert(owner, []).push(guard)
     }
   }
 }
 
-// Makes the rule a user of its own regions, or if it's indexed, of those that are guards.
+// Returns the rule's own regions, or if it's indexed, just those that are guards.
 fn Catalog.own_regions(edit self, rule: u32) -> List<u32> {
   if edit @large is some(large) and large.indexed.has(rule) {
     large.unlisted.add(rule)
     large.uncounted.push(rule)
-    regions = large.guards_owned.swap_remove(rule) else []
-    for region in regions {
-      if @owned.add((rule, region)) { @users[region].push(rule) }
-    }
-
-    return regions
+    return large.guards_owned.swap_remove(rule) else []
   }
 
   @numbered(rule, rule)
@@ -213,22 +216,26 @@ fn Catalog.numbered(edit self, owner: u32, rule: u32) -> List<u32> {
   regions = regions_of(@layout, @rules[owner].conditions, @rules[rule].conditions)
   regions.map(region => {
     number = @numbers.get_or_insert(region, u32(@users.size))
-    if number == @users.size { @users.push([]) }
-    if @standings[owner] is :unknown and @owned.add((owner, number)) { @users[number].push(owner) }
+    if number == @users.size { @users.push(Users {}) }
+    if owner != rule and @standings[owner] is :unknown and @blocking.add((owner, number)) {
+      @users[number].blockers.push(owner)
+    }
+
     if @loads[owner].cost == 1 { @only_regions[owner] = number }
     number
   })
 }
 
-// Counts every region's users, as if no rule were indexed.
-internal fn Catalog.use_count(self) -> Int {
-  listed = @users.sum(users => users.size)
-  large = @large else return listed
-  fitting = large.indexed.list().filter(rule => @standings[rule] is :fits(_))
-  is_fitting = BitSet.of(fitting)
-  listed
-    - @owned.count(((owner, _)) => is_fitting.has(owner))
-    + fitting.sum(rule => @loads[rule].cost)
+// Returns those of a region's blockers that still haven't been looked up, and forgets the rest.
+internal fn Catalog.unknown_blockers(edit self, region: u32) -> List<u32> {
+  edit blockers = @users[region].blockers
+  blockers.retain(blocker => @standings[blocker] is :unknown)
+  blockers
+}
+
+// Counts the rules that have been found to need each region, whether or not it's been listed.
+internal fn Catalog.use_count(self) -> i128 {
+  @row_count + @guard_count + @blocking.count(((rule, _)) => @standings[rule] is not :fits(_))
 }
 
 // Returns how many rows a table of just this rule has at least, by what's known so far.

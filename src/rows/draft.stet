@@ -36,10 +36,14 @@ internal fn Draft.growth(self, rule: u32, load: Load, needs: Needs) -> Int {
   load.cost + opened - replaced
 }
 
-// Returns the regions in which the rule's new rows could save other rules a row. A row below an
+// Returns those of a rule's regions in which its row could save other rules one. A row below an
 // equal one saves nothing, and nor does one that has an equal guard.
-internal fn Draft.gains(self, rule: u32, needs: Needs) -> List<u32> {
-  (needs.guards + needs.own).filter(region => @usage(region).is_new_for(rule))
+internal fn Draft.gains(self, rule: u32, regions: [u32]) -> List<u32> {
+  regions.filter(region => @lacks_guard(rule, region))
+}
+
+internal fn Draft.lacks_guard(self, rule: u32, region: u32) -> Bool {
+  @usage(region).is_new_for(rule)
 }
 
 internal fn Draft.add(edit self, rule: u32, load: Load, needs: Needs) {

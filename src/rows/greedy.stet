@@ -70,18 +70,40 @@ fn Filler.try_add<T: Owned + Copy + Equal>(
   }
 
   catalog.list_rows(rule)
-  @add(rule, catalog)
+  @add(rule, edit catalog)
 }
 
-fn Filler.add<T: Owned + Copy + Equal>(edit self, rule: u32, catalog: Catalog<T>) {
+// A rule whose cost falls has to be costed again, so this only lowers those that the new rows help.
+fn Filler.add<T: Owned + Copy + Equal>(edit self, rule: u32, edit catalog: Catalog<T>) {
   :fits(needs) = catalog.standings[rule] else panic("only a rule that fits is added")
-  gains = @draft.gains(rule, needs)
-  @draft.add(rule, catalog.loads[rule], needs)
-  for region in gains {
-    for user in catalog.users[region] {
-      // An equal row may have saved it this one already, but no rule ever frees any room.
-      @costs[user] = max(@costs[user] - 1, 0)
-      @offer(user, catalog)
+  (new_guards, new_rows) = (@draft.gains(rule, needs.guards), @draft.gains(rule, needs.own))
+
+  // A guard can move up to serve an earlier rule, or give way to an earlier rule's own row.
+  for region in new_guards {
+    for user in catalog.users[region].guarded {
+      if @draft.lacks_guard(user, region) { @cheapen(user, catalog) }
+    }
+
+    for user in catalog.users[region].owners {
+      if user < rule { @cheapen(user, catalog) }
     }
   }
+
+  // A rule's own row only serves as a guard for later rules.
+  for region in new_rows {
+    for user in catalog.users[region].guarded {
+      if user > rule and @draft.lacks_guard(user, region) { @cheapen(user, catalog) }
+    }
+  }
+
+  @draft.add(rule, catalog.loads[rule], needs)
+  for region in new_guards + new_rows {
+    for blocker in catalog.unknown_blockers(region) { @cheapen(blocker, catalog) }
+  }
+}
+
+// An equal row may have saved it this one already, but no rule ever frees any room.
+fn Filler.cheapen<T: Owned + Copy + Equal>(edit self, rule: u32, catalog: Catalog<T>) {
+  @costs[rule] = max(@costs[rule] - 1, 0)
+  @offer(rule, catalog)
 }

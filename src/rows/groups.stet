@@ -36,7 +36,10 @@ internal fn find_leaders<T: Owned + Copy + Equal>(catalog: Catalog<T>) -> List<u
 }
 
 fn is_shared<T: Owned + Copy + Equal>(region: u32, rule: u32, catalog: Catalog<T>) -> Bool {
-  catalog.users[region].any(user => user != rule and catalog.standings[user] is not :excluded)
+  users = catalog.users[region]
+  users.guarded.any(user => user != rule)
+    or not users.owners.is_empty()
+    or users.blockers.any(user => catalog.standings[user] is :unknown)
 }
 
 fn Group.offer(edit self, follower: Load, capacity: Size) {
