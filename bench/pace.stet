@@ -232,7 +232,8 @@ fn wide_list(seed: Int, scale: Size) -> RuleList<Int> {
 const most_group_slowdown = 25
 
 // The seed chooses how many address groups there are, whether they overlap, how many sources and
-// servers name one, and how many ports there are to tell the rules apart.
+// servers name one, and how many ports there are to tell the rules apart. From 6 on, a rule names
+// hosts of its own beside the group.
 fn rules_with_groups(seed: Int) -> List<Rule<Int>> {
   var rng = random.new(seed)
   (gap, port_count) = ([100, 1000][seed % 2], [3, 40, 1000][seed % 3])
@@ -240,8 +241,9 @@ fn rules_with_groups(seed: Int) -> List<Rule<Int>> {
   shares = [[0.5, 1.0][rng.below(2)], [0.0, 0.5][rng.below(2)]]
   List.filled_by(3000, _ => {
     addresses = shares.map(share => {
-      if rng.chance(share) { return groups[rng.below(groups.size)] }
-      subnets(1, 0, first: rng.below(300) << 16)
+      if not rng.chance(share) { return subnets(1, 0, first: rng.below(300) << 16) }
+      hosts = List.filled_by(seed / 6, _ => rng.below(1 << 25))
+      Values.union_of([groups[rng.below(groups.size)], Values.one_of(hosts)])
     })
 
     port = Values.exactly(rng.below(port_count))
@@ -334,8 +336,9 @@ fn run_quick_checks() -> List<Bool> {
 
   for seed in 0..6 {
     results.push(keeps_pace_when_wide("wide list {seed}", scale => tune(wide_list(seed, scale))))
-    results.push(groups_keep_pace(seed))
   }
+
+  for seed in 0..10 { results.push(groups_keep_pace(seed)) }
 
   results
 }

@@ -34,7 +34,7 @@ test "a condition with a gap doesn't overlap the rules in it, even if it reaches
 }
 
 // Its large sets are close enough to overlap in some lists and not in others. Some are named by
-// many rules, and some by only one or two.
+// many rules, and some by only one or two. A rule may add a value of its own.
 fn list_with_groups(seed: Int, count: Size) -> RuleList<Int> {
   var rng = random.new(seed)
   groups = List.filled_by(1 + rng.below(40), _ => {
@@ -45,6 +45,7 @@ fn list_with_groups(seed: Int, count: Size) -> RuleList<Int> {
     conditions: List.filled_by(2, _ => match rng.below(5) {
       0 => Values.anything()
       1 => Values.exactly(rng.below(200))
+      2 => Values.union_of([groups[rng.below(groups.size)], Values.exactly(rng.below(300))])
       else => groups[rng.below(1 + rng.below(groups.size))]
     }),
     outcome: rng.below(3),
