@@ -233,7 +233,7 @@ const most_group_slowdown = 25
 
 // The seed chooses how many address groups there are, whether they overlap, how many sources and
 // servers name one, and how many ports there are to tell the rules apart. From 6 on, a rule names
-// hosts of its own beside the group.
+// hosts of its own beside the group, and from 12 on, a second group that they all name.
 fn rules_with_groups(seed: Int) -> List<Rule<Int>> {
   var rng = random.new(seed)
   (gap, port_count) = ([100, 1000][seed % 2], [3, 40, 1000][seed % 3])
@@ -243,7 +243,8 @@ fn rules_with_groups(seed: Int) -> List<Rule<Int>> {
     addresses = shares.map(share => {
       if not rng.chance(share) { return subnets(1, 0, first: rng.below(300) << 16) }
       hosts = List.filled_by(seed / 6, _ => rng.below(1 << 25))
-      Values.union_of([groups[rng.below(groups.size)], Values.one_of(hosts)])
+      common = subnets(seed / 12 * 300, 65_536, first: 50_000)
+      Values.union_of([groups[rng.below(groups.size)], Values.one_of(hosts), common])
     })
 
     port = Values.exactly(rng.below(port_count))
@@ -338,7 +339,7 @@ fn run_quick_checks() -> List<Bool> {
     results.push(keeps_pace_when_wide("wide list {seed}", scale => tune(wide_list(seed, scale))))
   }
 
-  for seed in 0..10 { results.push(groups_keep_pace(seed)) }
+  for seed in [0, 1, 2, 3, 4, 5, 6, 7, 8, 9, 18] { results.push(groups_keep_pace(seed)) }
 
   results
 }

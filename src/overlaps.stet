@@ -1,90 +1,46 @@
-// Finds the rules that overlap a rule in one field. Many rules may name the same large set, such as
-// an address group. Only the first of them is put in the buckets, and only it is searched for.
+// Finds the rules that overlap a rule in one field. A core that many rules share is only indexed
+// once, and only searched for once.
 
 import ./buckets { Buckets }
+import ./cores { Cores }
 import ./values { Range, Values, are_apart, meet }
 import ./words {
-  has_rule, intersect_and_clear, is_clear, is_in, no_rules, set_bit, unite_start, words_for,
+  intersect_and_clear, is_clear, is_in, is_listed, list_of_rules, no_rules, set_bit, unite_start,
 }
 
-// A set with fewer ranges is quick to search for, however many rules name it.
-const fewest_group_ranges = 8
-
-// `conditions` has each rule's ranges, and `leaders` has the first rule of its group, or the rule
-// itself if it's in none. The other sets are filed under their groups' leaders.
+// `conditions` has each rule's ranges, and `answers` has the rules that overlap each core.
 pub type Overlaps {
-  buckets: Buckets,
-  leaders: List<u32>,
-  followers: Map<u32, List<u64>>,
-  answers: Map<u32, List<u64>>,
+  index: Index,
+  answers: List<List<u64>>,
   pub readonly conditions: ProofOnly<List<List<Range>>>,
 }
-  claim are_grouped(@conditions, @leaders, @followers, @buckets)
-  claim are_answers(@answers, @conditions)
+  claim @index.is_of(@conditions)
+  claim @answers.size == @index.cores.sets.size
+  claim every core, set in @answers {
+    are_meeting(set, @conditions, @index.cores.sets[core].ranges)
+  }
+
+// `by_rule` has the ranges that aren't in cores, and `sharers` has the rules that have each core.
+data Index { cores: Cores, by_rule: Buckets, by_core: Buckets, sharers: List<List<u64>> }
 
 pub fn Overlaps.new(conditions: [[Range]]) -> Overlaps {
   proved require every ranges in conditions { are_apart(ranges) }
   claim result.conditions == conditions
 
-  leaders = leaders_of(conditions)
-  followers = followers_of(leaders)
-  buckets = Buckets(List.filled_by(conditions.size, rule => {
-    if leaders[rule] == rule { conditions[rule] } else { conditions[rule][..0] }
-  }))
-
-  var answers = Map<u32, List<u64>>()
-  for leader in followers.keys() {
-    invariant are_answers(answers, conditions)
-
-    var found = no_rules(conditions.size)
-    buckets.find_overlapping(conditions[leader], edit found)
-    add_followers(edit found, followers, leaders)
-    answers[leader] = found
-  }
-
-  Overlaps { buckets, leaders, followers, answers, conditions: proof_only(conditions) }
-}
-
-// Rules are only grouped if their ranges take more memory than the group's two sets would.
-fn leaders_of(conditions: [[Range]]) -> List<u32> {
-  claim are_leaders(result, conditions)
-
-  firsts = first_equals(conditions)
-  var range_counts = List.filled(conditions.size, 0)
-  for rule, first in firsts { range_counts[first] += conditions[rule].size }
-  List.filled_by(conditions.size, rule => {
-    if range_counts[firsts[rule]] >= words_for(conditions.size) { firsts[rule] } else { u32(rule) }
-  })
-}
-
-// Returns the first rule that has each rule's set, or the rule itself if the set is small.
-fn first_equals(conditions: [[Range]]) -> List<u32> {
-  claim are_leaders(result, conditions)
-
-  var firsts = List<u32>(), seen = Map<[Range], u32>()
-  for rule, ranges in conditions {
-    invariant are_leaders(firsts, conditions[..rule])
-    invariant every set, first in seen {
-      first < rule and firsts[first] == first and conditions[first] == set
+  index = Index(conditions)
+  var answers = List<List<u64>>()
+  for core, set in index.cores.sets {
+    invariant answers.size == core
+    invariant every done, answer in answers {
+      are_meeting(answer, conditions, index.cores.sets[done].ranges)
     }
 
-    is_large = ranges.size >= fewest_group_ranges
-    firsts.push(if is_large { seen.get_or_insert(ranges, u32(rule)) } else { u32(rule) })
+    var found = no_rules(conditions.size)
+    index.search(set, edit found, proof_only(conditions))
+    answers.push(found)
   }
 
-  firsts
-}
-
-fn followers_of(leaders: [u32]) -> Map<u32, List<u64>> {
-  claim are_followers(result, leaders)
-
-  var followers = Map<u32, List<u64>>()
-  for rule, leader in leaders {
-    if leader == rule { continue }
-    set_bit(edit followers.get_or_insert_by(leader, () => no_rules(leaders.size)), rule)
-  }
-
-  followers
+  Overlaps { index, answers, conditions: proof_only(conditions) }
 }
 
 // Keeps only the rules that overlap this one, and returns false if that leaves none. `rules` may
@@ -112,70 +68,99 @@ pub simd fn Overlaps.keep_overlapping(
     }
   }
 
-  if @answers.get(@leaders[rule]) is some(answer) {
-    unite_start(edit scratch, answer)
+  if @index.cores.shares[rule] is some(share) {
+    @index.search(share.extras, edit scratch, @conditions)
+    unite_start(edit scratch, @answers[share.core])
   } else {
-    @buckets.find_overlapping(condition.ranges, edit scratch)
-    add_followers(edit scratch, @followers, @leaders)
+    @index.search(condition, edit scratch, @conditions)
+  }
+
+  prove if condition.ranges == @conditions[rule] {
+    are_meeting(scratch, @conditions, condition.ranges)
   }
 
   intersect_and_clear(edit rules, edit scratch)
 }
 
-inline fn add_followers(edit rules: [u64], followers: Map<u32, List<u64>>, _leaders: [u32]) {
-  proved require are_followers(followers, _leaders)
-  proved require every leader in _leaders { _leaders.get(leader) == leader }
-  claim every rule in 0..64 * rules.size {
-    is_in(rules, rule)
-      == (is_in(old rules, rule) or (rule < _leaders.size and is_in(old rules, _leaders[rule])))
-  }
+fn Index.new(conditions: [[Range]]) -> Index {
+  proved require every ranges in conditions { are_apart(ranges) }
+  claim result.is_of(conditions)
 
-  for leader, set in followers {
-    invariant every rule in 0..64 * rules.size {
-      is_in(rules, rule)
-        == (is_in(old rules, rule)
-          or (rule < _leaders.size
-            and is_in(old rules, _leaders[rule])
-            and not _rest.has(_leaders[rule])))
+  cores = Cores(conditions)
+  by_rule = Buckets(List.filled_by(conditions.size, rule => {
+    if cores.shares[rule] is some(share) { share.extras.ranges[..] } else { conditions[rule] }
+  }))
+
+  by_core = Buckets(cores.sets.map(set => set.ranges[..]))
+  sharers = sharers_of(cores)
+  Index { cores, by_rule, by_core, sharers }
+}
+
+fn sharers_of(cores: Cores) -> List<List<u64>> {
+  claim are_sharers(result, cores)
+
+  var sharers = List.filled(cores.sets.size, no_rules(cores.shares.size))
+  for rule, found in cores.shares {
+    invariant every core, set in sharers {
+      every done: Int {
+        is_in(set, done) == (done < rule and has_core(cores, done, core))
+      }
     }
 
-    if has_rule(rules, leader) { unite_start(edit rules, set) }
+    if found is some(share) { set_bit(edit sharers[share.core], rule) }
   }
+
+  sharers
 }
 
-spec fn are_leaders(leaders: [u32], conditions: [[Range]]) -> Bool {
-  leaders.size == conditions.size and every rule, leader in leaders {
-    leader <= rule and leaders[leader] == leader and conditions[leader] == conditions[rule]
-  }
+inline fn Index.search(
+  self,
+  values: Values,
+  edit found: [u64],
+  _conditions: ProofOnly<List<List<Range>>>,
+) {
+  proved require @is_of(_conditions) and is_clear(found)
+  claim are_meeting(found, _conditions, values.ranges)
+
+  @by_rule.find_overlapping(values.ranges, edit found)
+  if @sharers.is_empty() { return }
+  var met = no_rules(@sharers.size)
+  @by_core.find_overlapping(values.ranges, edit met)
+  add_sharers(edit found, @sharers, list_of_rules(met))
 }
 
-spec fn are_followers(followers: Map<u32, List<u64>>, leaders: [u32]) -> Bool {
-  (every rule, leader in leaders { leader == rule or followers.has(leader) })
-    and every leader, set in followers {
-      leaders.has(leader) and every rule: Int {
-        is_in(set, rule)
-          == (0 <= rule < leaders.size and leaders[rule] == leader and rule != leader)
+inline fn add_sharers(edit found: [u64], sharers: [List<u64>], met: [u32]) {
+  claim every rule in 0..64 * found.size {
+    is_in(found, rule)
+      == (is_in(old found, rule)
+        or any core in met { core < sharers.size and is_in(sharers[core], rule) })
+  }
+
+  for core in met { unite_start(edit found, sharers[core]) }
+}
+
+spec fn Index.is_of(self, conditions: [[Range]]) -> Bool {
+  @cores.make_up(conditions)
+    and are_sharers(@sharers, @cores)
+    and @by_core.conditions.size == @cores.sets.size
+    and (every core, set in @cores.sets { @by_core.conditions[core] == set.ranges })
+    and @by_rule.conditions.size == conditions.size
+    and every rule, ranges in @by_rule.conditions {
+      if @cores.shares[rule] is some(share) {
+        ranges == share.extras.ranges
+      } else {
+        ranges == conditions[rule]
       }
     }
 }
 
-spec fn are_grouped(
-  conditions: [[Range]],
-  leaders: [u32],
-  followers: Map<u32, List<u64>>,
-  buckets: Buckets,
-) -> Bool {
-  are_leaders(leaders, conditions)
-    and are_followers(followers, leaders)
-    and buckets.conditions.size == conditions.size
-    and every rule, ranges in buckets.conditions {
-      if leaders[rule] == rule { ranges == conditions[rule] } else { ranges.size == 0 }
-    }
+spec fn has_core(cores: Cores, rule: Int, core: Int) -> Bool {
+  0 <= rule < cores.shares.size and cores.shares[rule] is some(share) and share.core == core
 }
 
-spec fn are_answers(answers: Map<u32, List<u64>>, conditions: [[Range]]) -> Bool {
-  every leader, set in answers {
-    leader < conditions.size and are_meeting(set, conditions, conditions[leader])
+spec fn are_sharers(sharers: [List<u64>], cores: Cores) -> Bool {
+  sharers.size == cores.sets.size and every core, set in sharers {
+    every rule: Int { is_in(set, rule) == has_core(cores, rule, core) }
   }
 }
 

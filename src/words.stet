@@ -19,12 +19,6 @@ pub fn bit_of(rule: Size) -> u64 {
   u64(1) << (rule % 64)
 }
 
-pub inline fn has_rule(words: [u64], rule: Size) -> Bool {
-  claim result == is_in(words, rule)
-
-  rule / 64 < words.size and words[rule / 64] & bit_of(rule) != 0
-}
-
 pub inline fn set_bit(edit words: [u64], rule: Size) {
   claim every other: Int {
     is_in(words, other) == (other == rule or is_in(old words, other))
