@@ -124,10 +124,12 @@ bench/main.stet makes two long lists, reorders each, gives it a front table of a
 
 | List | `new` | `reorder` | `front_table` | A million inputs |
 |-|-|-|-|-|
-| A firewall of 20,000 rules | 4 ms | 310 ms | 35 ms | 150 ms |
-| 50,000 routes | 4 ms | 190 ms | 8 ms | 45 ms |
+| A firewall of 20,000 rules | 4 ms | 320 ms | 60 ms | 150 ms |
+| 50,000 routes | 4 ms | 220 ms | 12 ms | 45 ms |
 
 Where blockers are few, the memory that `find_blockers` takes follows the number of rules and of pairs. A million routes, with three million pairs, add about 80 MB.
+
+A large address group is only searched for once, however many rules name it, even if they add hosts of their own. With 5,000 rules that name groups of 1,000 ranges, `find_blockers` and `front_table` take about 0.5 s, and `reorder` 1.3 s.
 
 Where many rules overlap, time and memory grow with about the square of the list's length. For 50,000 rules, a call usually takes up to 2.5 s and 210 MB. These cases are known to take much more:
 
@@ -135,9 +137,10 @@ Where many rules overlap, time and memory grow with about the square of the list
 |-|-|-|
 | `reorder` | 50,000 wide, randomly placed rules, grouped by their three outcomes. The time grows with the cube of the length. | 24 s |
 | `reorder` | A million routes | 50 s |
-| `front_table` | 50,000 rules, half of which need some 10,000 guards each, and a capacity of 10,000 or 20,000 | 13 s or 50 s |
+| `front_table` | 50,000 rules, half of which need some 10,000 guards each, and a capacity of 10,000 or 20,000 | 9 s or 70 s |
+| `find_blockers` | 5,000 rules that each have 1,000 scattered ranges of their own, and that overlap many others in each field. The time grows with the number of rules times the number of ranges. | 70 s |
 
-`row_table` takes about a quarter as long as `reorder` on either of the benchmark's lists. With 1,000 rows, it answers 43% of the firewall's hits, or 48% if the ports are range fields. Its time and memory follow the number of guards that the busier rules need, counted for each rule. A rule that's too large for the table is never written out, but one that fits is, so don't give it a capacity that your memory couldn't hold. These are the slowest cases known:
+`row_table` takes about a quarter as long as `reorder` on either of the benchmark's lists. With 1,000 rows, it answers 43% of the firewall's hits, or 48% if the ports are range fields. Its time and memory follow the number of guards that the busier rules need, counted for each rule. Past the first 130,000 rows, a large rule is only written out if it's tried in a table, so 20,000 rules of 2,000 rows each take 0.1 s and 40 MB. But don't give it a capacity that your memory couldn't hold. These are the slowest cases known:
 
 | List | Capacity | Took |
 |-|-|-|
@@ -153,10 +156,10 @@ src/plain has a slow, simple version of `find_blockers`, `reorder` and `front_ta
 | Job | Modules | Why it's fast |
 |-|-|-|
 | Matching an input | matcher, winners, layer, outline, sieve, column, intervals, indexing | One field's value leaves a few candidates. Other rules are tried 1,024 at a time. |
-| Finding conflicts | conflicts, blockers, pairs, rivals, overlaps, buckets, bucket, filling | A sweep lists them if they're few. Otherwise sets of rules are intersected, and a large set that many rules name is only searched for once. |
+| Finding conflicts | conflicts, blockers, pairs, rivals, overlaps, cores, buckets, bucket, filling | A sweep lists them if they're few. Otherwise sets of rules are intersected, and a large set that many rules name is only searched for once. |
 | Reordering | reordering, search, scout, order, block, panel, precedence, links, graph, ancestry, junctions, lineage, sections, merging | The totals of a block of rules usually show that a rule's best place isn't in it. |
 | Filling a front table | front, choice, ranking, sharing, stepwise, watches, rosters, plan, families | A rule's cost is only worked out if it could be the next one chosen, and its group only if the choice depends on it. |
-| Filling a row table | Those in src/rows | Rows are counted before they're listed, and a rule's guards are only listed if it could be the next one chosen. |
+| Filling a row table | Those in src/rows | Rows are counted before they're listed, and a rule's guards are only listed if it could be the next one chosen. A new row only lowers the costs of the rules that it helps. |
 
 ## What's proved
 These are about the calls that you make, and hold whenever the call returns. They're proved for Int outcomes. Other types run the same code, and "the same outcome" means equal by `==`. So 0.0 may replace -0.0, and a NaN conflicts even with another NaN.
@@ -205,13 +208,14 @@ An input's number of fields is checked as well, and the wrong number panics.
 - That replaying the counted traffic costs no more after reordering.
 - That a front table holds busy rules, beyond the one bound above. Of 200 random lists of 12 rules over one field, at least 140 get the best table there is. Each gets at least 70% of the best one's hits, and together they get 97%.
 - That guards which many rules share are worth all the hits that they let in. test/shared_guards.sh draws 10,000 firewalls with one to five runs of unlike denies, each with services that need all of its guards and no others, and with rules that need none. Hits are drawn evenly or with a long tail, and the capacity is at least four times the longest run. Each front table, and each row table with range fields, answers at least 90% of what the best choice of runs and rules would.
-- That no front table answers fewer hits than choosing its rules one at a time would.
+- That no front table answers fewer hits than choosing its rules one at a time would, as described above.
 - That a front table really answers all of its `answered_hits`, and spends no entry on a rule with no hits.
 - That a row table has just the model's rows for the rules that it holds, before and after a release. So it uses the fewest ranges or prefixes, keeps the list's order, gives the right `positions`, and has no guard twice or where it meets no held rule.
 - That a row table holds busy rules, each of them once, and none that has no hits or nothing within the layout.
   - It answers at least the hits of the busiest rule that fits and needs no guard, and holds every rule with hits if they all fit.
   - Of 200 random lists of ten rules, at least 180 get the best choice of rules there is. Each gets at least 70% of the best one's hits, and together they get 99%.
   - test/row_load.stet checks its hits and times on the benchmark's lists, and that it's the same each time. test/vast_rules.stet times it below a rule of 124^12 rows.
+- That address groups, many large rules and a port that all the rules share don't make a call slow, and that large rules take little memory, in test/large_firewalls.sh.
 - That a release takes less time than making the table, in test/row_load.stet.
 - That `count` and `is_empty` agree with `list`, and that blockers take no more memory than they should, in test/blocker_memory.stet and test/drawn_memory.sh.
 - That times grow as they should with a list's length, width and overlaps, in test/pace.sh, which takes about 35 s. The five slowest checks, of `reorder` and `front_table` on crowded lists, would nearly double that. They're in slow/pace.sh, which `stet test --scripts` doesn't run, so run it by hand after a change to src.
