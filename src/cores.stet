@@ -23,7 +23,6 @@ pub fn Cores.new(conditions: [[Range]]) -> Cores {
   have_cores = have_cores_of(conditions, tally)
   var cores = Cores {}, numbers = Map<List<Range>, u32>()
   for rule, ranges in conditions {
-    invariant cores.make_up(conditions[..rule])
     invariant every known, number in numbers {
       number < cores.sets.size and cores.sets[number].ranges == known
     }

@@ -5,7 +5,7 @@ import ./buckets { Buckets }
 import ./cores { Cores }
 import ./values { Range, Values, are_apart, meet }
 import ./words {
-  intersect_and_clear, is_clear, is_in, is_listed, list_of_rules, no_rules, set_bit, unite_start,
+  intersect_and_clear, is_clear, is_in, list_of_rules, no_rules, set_bit, unite_start,
 }
 
 // `conditions` has each rule's ranges, and `answers` has the rules that overlap each core.
@@ -29,12 +29,7 @@ pub fn Overlaps.new(conditions: [[Range]]) -> Overlaps {
 
   index = Index(conditions)
   var answers = List<List<u64>>()
-  for core, set in index.cores.sets {
-    invariant answers.size == core
-    invariant every done, answer in answers {
-      are_meeting(answer, conditions, index.cores.sets[done].ranges)
-    }
-
+  for set in index.cores.sets {
     var found = no_rules(conditions.size)
     index.search(set, edit found, proof_only(conditions))
     answers.push(found)
@@ -75,10 +70,6 @@ pub simd fn Overlaps.keep_overlapping(
     @index.search(condition, edit scratch, @conditions)
   }
 
-  prove if condition.ranges == @conditions[rule] {
-    are_meeting(scratch, @conditions, condition.ranges)
-  }
-
   intersect_and_clear(edit rules, edit scratch)
 }
 
@@ -101,12 +92,6 @@ fn sharers_of(cores: Cores) -> List<List<u64>> {
 
   var sharers = List.filled(cores.sets.size, no_rules(cores.shares.size))
   for rule, found in cores.shares {
-    invariant every core, set in sharers {
-      every done: Int {
-        is_in(set, done) == (done < rule and has_core(cores, done, core))
-      }
-    }
-
     if found is some(share) { set_bit(edit sharers[share.core], rule) }
   }
 

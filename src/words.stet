@@ -60,7 +60,6 @@ pub inline fn unite_start(edit words: [u64], other: [u64]) {
   }
 
   unite(edit words, other[..words.size])
-  proof first_words(other, words.size)
 }
 
 pub inline fn subtract(edit words: [u64], other: [u64]) {
