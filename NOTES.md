@@ -1,7 +1,7 @@
 # Notes
 
 ## Open questions
-None.
+1. Does choosing one rule at a time (rule 12) ever give room to a rule with no hits? The program takes it not to, since a front table never spends an entry on one. Such a rule is only added if it adds no entry.
 
 ## Rules that must always hold
 1. Every input gets the same outcome from my reordered list as from the one I gave, and an input that matched nothing still matches nothing.
@@ -27,7 +27,7 @@ None.
 - A condition may be an empty set. Its rule then matches nothing and overlaps nothing. `between` refuses a range that ends before it starts.
 - A front table aims to answer the most hits, and ignores checking costs. Its rules keep the full list's order.
 - Guards that many rules share are worth all the hits that they let in, and guards that don't pay stay out. README.md says how good a table has to be.
-- In choosing one rule at a time, the earlier rule wins a tie, and all the rules that add no entry tie. A rule with no hits only counts as fitting if it adds no entry. Rule 12 holds whether such rules come first or last.
+- In choosing one rule at a time, the earlier rule wins a tie, and all the rules that add no entry tie. Rule 12 holds whether those of them that have no hits come first or last.
 - A front table defers an input that matches no entry. It never answers "no rule matches".
 - A rule with no hits only enters a front table if that takes no more room, by replacing a guard.
 - A row table's guards are those of a blocker's own rows that meet a held rule. They aren't narrowed, and only equal ones are merged. Each sits just above the first held rule that needs it, and is left out if an equal row is already above that.

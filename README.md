@@ -120,7 +120,7 @@ Both problems are NP-hard, so neither result is sure to be the best. Rules that 
 `decide`, `first_match` and `lookup` search an index, and don't try the rules one by one. So their own speed depends little on the order, and the estimate describes a system that does check rules in turn. A list of up to four rules, or of more than eight million ranges, has no index.
 
 ## Speed
-bench/main.stet makes two long lists, reorders each, gives it a front table of a twentieth of its length, and asks a million inputs. Build it with `stet build bench/main.stet -o tmp/bench`. It takes about 1 s on one core, of which a quarter goes to drawing the inputs, and 19 MB.
+bench/main.stet makes two long lists, reorders each, gives it a front table of a twentieth of its length, and asks a million inputs. Build it with `stet build bench/main.stet -o tmp/bench`. It takes about 1 s on one core, of which a quarter goes to drawing the inputs, and 23 MB.
 
 | List | `new` | `reorder` | `front_table` | A million inputs |
 |-|-|-|-|-|
@@ -138,9 +138,10 @@ Where many rules overlap, time and memory grow with about the square of the list
 | `reorder` | 50,000 wide, randomly placed rules, grouped by their three outcomes. The time grows with the cube of the length. | 24 s |
 | `reorder` | A million routes | 50 s |
 | `front_table` | 50,000 rules, half of which need some 10,000 guards each, and a capacity of 10,000 or 20,000 | 9 s or 70 s |
+| `front_table` | 30,000 rules, of which the first half all block the second, with hits that rise down the list, and a capacity of 1,500 or 7,500 | 5 s or 8 s |
 | `find_blockers` | 5,000 rules that each have 1,000 scattered ranges of their own, and that overlap many others in each field. The time grows with the number of rules times the number of ranges. | 70 s |
 
-`row_table` takes about a quarter as long as `reorder` on either of the benchmark's lists. With 1,000 rows, it answers 43% of the firewall's hits, or 48% if the ports are range fields. Its time and memory follow the number of guards that the busier rules need, counted for each rule. Past the first 130,000 rows, a large rule is only written out if it's tried in a table, so 20,000 rules of 2,000 rows each take 0.1 s and 40 MB. But don't give it a capacity that your memory couldn't hold. These are the slowest cases known:
+`row_table` takes about a quarter as long as `reorder` on either of the benchmark's lists. With 1,000 rows, it answers 43% of the firewall's hits, or 48% if the ports are range fields. Its time and memory follow the number of guards that the busier rules need, counted for each rule. A rule that's too large for the table is never written out. Past the first 130,000 rows, a large rule is only written out if it's tried in a table, so 20,000 rules of 2,000 rows each take 0.1 s and 40 MB. But don't give it a capacity that your memory couldn't hold. These are the slowest cases known:
 
 | List | Capacity | Took |
 |-|-|-|
