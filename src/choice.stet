@@ -4,10 +4,11 @@
 
 import ./conflicts { is_unblocked }
 import ./plan { Plan }
-import ./ranking { Ranking, Survey, are_by_hits }
+import ./ranking { Ranking }
 import ./rules { Count, Rule, RuleList, hits_at }
 import ./sharing { choose_by_groups }
 import ./stepwise { IdleRules, choose_stepwise }
+import ./survey { Survey, are_by_hits }
 
 // Adding a rule changes what others cost, as they may share its guards. They're ranked again after
 // each part in this many of the room that's left.

@@ -7,8 +7,8 @@
 import bitset { BitSet }
 import ./families { mixed }
 import ./load { Load, is_busier }
-import ./ranking { Survey }
 import ./rules { Rule }
+import ./survey { Survey }
 
 // Every choice is tried among this many groups, which are those nearest to breaking even.
 const tried_count = 6

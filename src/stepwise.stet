@@ -9,8 +9,8 @@ import ./families { Families }
 import ./load { Load }
 import ./plan { Plan }
 import ./queue { Candidate, Queue, ranks_above }
-import ./ranking { Survey }
 import ./rosters { Opening, Rosters }
+import ./survey { Survey }
 import ./watches { Watch, Watches }
 
 // To save memory, only this many of a rule's needs are watched. That doubles with each lookup.
