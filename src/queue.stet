@@ -2,14 +2,7 @@
 // each rule is, so that a rule whose cost falls can move up. A Heap would need a new entry each
 // time.
 
-import ./load { Load, is_busier }
-
-pub data Candidate { rule: u32, load: Load }
-
-// The earlier rule wins a tie.
-pub fn ranks_above(a: Candidate, b: Candidate) -> Bool {
-  if a.rule < b.rule { not is_busier(b.load, a.load) } else { is_busier(a.load, b.load) }
-}
+import ./candidates { Candidate, ranks_above }
 
 pub type Queue { heap: List<Candidate> = [], places: List<u32?> }
 

@@ -1,3 +1,5 @@
+import ./load { Load }
+
 type Position = Int where 0 <= it < 12
 type Step = cheapen(Position) | pop
 

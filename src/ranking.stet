@@ -2,28 +2,25 @@
 // so a rule waits in the queue with the least that it could cost, and its blockers are only looked
 // up if it comes first even so.
 
+import bitset { BitSet }
+import ./candidates { Candidate, Gate, ranks_above }
 import ./families { Families }
-import ./load { Load, is_busier }
+import ./load { Load }
 import ./plan { Plan }
 import ./survey { Sighting, Survey }
 
 const most_witnesses = 32
 
-// Until `is_exact`, the load's cost is only a lower bound.
-data Candidate { rule: Size, load: Load, is_exact: Bool = false }
-
-fn ranks_above(a: Candidate, b: Candidate) -> Bool {
-  if a.rule < b.rule { not is_busier(b.load, a.load) } else { is_busier(a.load, b.load) }
-}
-
-// `plan` is a copy, since rules are added to the real one as they come out of the ranking.
+// `plan` is a copy, since rules are added to the real one as they come out of the ranking. So no
+// cost changes, and a plain Heap will do. A cost is only a lower bound until it's been `looked_up`.
 pub type Ranking {
   plan: Plan,
   entry_count: Size,
   earliest_last_members: List<u32>,
   refunds: Map<Size, Int>,
   queue: Heap<Candidate> = Heap(),
-  admitted_count: Size = 0,
+  gate: Gate = Gate(),
+  looked_up: BitSet = BitSet(),
 }
 
 pub fn Ranking.new<T: Owned + Copy + Equal>(plan: Plan, survey: Survey<T>) -> Ranking {
@@ -71,7 +68,7 @@ fn Ranking.is_witness(self, blocker: u32, rule: Size, families: Families) -> Boo
 fn Ranking.admit<T: Owned + Copy + Equal>(edit self, rule: Size, refund: Int, survey: Survey<T>) {
   if @plan.has(rule) { return }
   opened = survey.sightings.get(rule).map(seen => @fewest_guards(rule, seen, survey.families))
-  @offer(rule, survey.rules[rule].hits, 1 + (opened else 0) - refund, is_exact: false)
+  @offer(rule, survey.rules[rule].hits, 1 + (opened else 0) - refund)
 }
 
 // A family that has no entry in the table is sure to cost the rule one, and so is a witness's.
@@ -80,13 +77,9 @@ fn Ranking.fewest_guards(self, rule: Size, seen: Sighting, families: Families) -
   max(seen.family_count - @entry_count, witnessed)
 }
 
-fn Ranking.offer(edit self, rule: Size, hits: Int, growth: Int, is_exact: Bool) {
-  if growth <= @plan.room_for(hits) {
-    @queue.push(
-      Candidate { rule, load: Load { hits, cost: max(growth, 0) }, is_exact },
-      ranks_above,
-    )
-  }
+fn Ranking.offer(edit self, rule: Size, hits: Int, growth: Int) {
+  if growth > @plan.room_for(hits) { return }
+  @queue.push(Candidate { rule: u32(rule), load: Load { hits, cost: max(growth, 0) } }, ranks_above)
 }
 
 // Returns the next best rule. The earlier one wins a tie.
@@ -94,27 +87,20 @@ pub fn Ranking.next<T: Owned + Copy + Equal>(edit self, edit survey: Survey<T>) 
   claim survey.has_list_of(old survey)
 
   loop {
-    @admit_contenders(survey)
-    Candidate { rule, load, is_exact } = try @queue.pop(ranks_above)
-    if is_exact { return rule }
+    while @plan.room > 0 and survey.next_contender(edit @gate, @queue.peek()) is some(contender) {
+      if not @refunds.has(contender) { @admit(contender, 0, survey) }
+    }
+
+    Candidate { rule, load } = try @queue.pop(ranks_above)
+    if not @looked_up.add(rule) { return rule }
 
     blockers = survey.blockers(rule)
     lasts = survey.last_outside(@plan, blockers)
-    @offer(rule, load.hits, @plan.growth(rule, blockers, lasts, survey.families), is_exact: true)
+    @offer(rule, load.hits, @plan.growth(rule, blockers, lasts, survey.families))
     witnesses = lasts.filter(blocker => @is_witness(blocker, rule, survey.families))
     survey.record(rule, Sighting {
       family_count: lasts.size,
       witnesses: witnesses.first_items(most_witnesses),
     })
-  }
-}
-
-// Admits the rules that would come first if they took just one entry.
-fn Ranking.admit_contenders<T: Owned + Copy + Equal>(edit self, survey: Survey<T>) {
-  while @plan.room > 0 and survey.most_hits_first.get(@admitted_count) is some(rule) {
-    at_best = Candidate { rule, load: Load { hits: survey.rules[rule].hits, cost: 1 } }
-    if @queue.peek() is some(first) and ranks_above(first, at_best) { return }
-    if not @refunds.has(rule) { @admit(rule, 0, survey) }
-    @admitted_count += 1
   }
 }

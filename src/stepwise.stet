@@ -4,11 +4,12 @@
 
 import bitset { BitSet }
 import random { Rng }
+import ./candidates { Candidate, Gate }
 import ./conflicts { are_in_conflict }
 import ./families { Families }
 import ./load { Load }
 import ./plan { Plan }
-import ./queue { Candidate, Queue, ranks_above }
+import ./queue { Queue }
 import ./rosters { Opening, Rosters }
 import ./survey { Survey }
 import ./watches { Watch, Watches }
@@ -62,7 +63,7 @@ type Chooser<T: Owned + Copy + Equal> {
   costs: List<Int>,
   looks: List<u32>,
   queue: Queue,
-  admitted_count: Size = 0,
+  gate: Gate = Gate(),
   too_dear: BitSet = BitSet(),
   watches: Watches,
   unwatched: Map<u32, Int> = Map(),
@@ -72,20 +73,13 @@ type Chooser<T: Owned + Copy + Equal> {
 
 fn Chooser.next(edit self) -> u32? {
   loop {
-    @admit_contenders()
+    while @plan.room > 0 and @survey.next_contender(edit @gate, @queue.first()) is some(contender) {
+      if @survey.fewest_entries(contender) <= @capacity { @offer(contender) }
+    }
+
     rule = (try @queue.pop()).rule
     if @costs[rule] <= @plan.room { return rule }
     @too_dear.add(rule)
-  }
-}
-
-// Admits the rules that would come first if they took just one entry.
-fn Chooser.admit_contenders(edit self) {
-  while @plan.room > 0 and @survey.most_hits_first.get(@admitted_count) is some(rule) {
-    at_best = Candidate { rule, load: Load { hits: @survey.rules[rule].hits, cost: 1 } }
-    if @queue.first() is some(first) and ranks_above(first, at_best) { return }
-    if @survey.fewest_entries(rule) <= @capacity { @offer(rule) }
-    @admitted_count += 1
   }
 }
 

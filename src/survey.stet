@@ -1,7 +1,9 @@
 // What all the searches for a front table know of a list, whatever the plan.
 
+import ./candidates { Candidate, Gate }
 import ./conflicts { Conflicts, is_unblocked }
 import ./families { Families }
+import ./load { Load }
 import ./plan { Plan }
 import ./rules { Rule, RuleList, hits_at }
 import ./words { is_listed }
@@ -47,6 +49,11 @@ pub fn Survey.blockers(self, rule: Size) -> List<u32> { @conflicts.blockers_of(@
 
 pub fn Survey.blocked_by(self, rule: Size, end: Size) -> List<u32> {
   @conflicts.blocked_by(@rules, rule, end)
+}
+
+// Returns the next rule that would come before `first`, if it took just one entry.
+pub fn Survey.next_contender(self, edit gate: Gate, first: Candidate?) -> u32? {
+  gate.admit(@most_hits_first, first, rule => Load { hits: @rules[rule].hits, cost: 1 })
 }
 
 pub fn Survey.record(edit self, rule: Size, take sighting: Sighting) {

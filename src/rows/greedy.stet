@@ -1,12 +1,13 @@
 // Fills a draft greedily, by hits for each row that a rule would add. A rule waits in the queue
 // with the least that it could cost, and is only looked up if it comes first even so.
 
+import ../candidates { Candidate, Gate }
 import ../load { Load }
-import ../queue { Candidate, Queue, ranks_above }
+import ../queue { Queue }
 import ./catalog { Catalog }
 import ./draft { Draft }
 
-type Filler { draft: Draft, costs: List<Int>, queue: Queue, admitted_count: Size = 0 }
+type Filler { draft: Draft, costs: List<Int>, queue: Queue, gate: Gate = Gate() }
 
 // Starts with those of the leaders that there's room for. They have to have been looked up.
 internal fn fill<T: Owned + Copy + Equal>(edit catalog: Catalog<T>, leaders: [u32]) -> Draft {
@@ -27,19 +28,15 @@ internal fn fill<T: Owned + Copy + Equal>(edit catalog: Catalog<T>, leaders: [u3
 
 fn Filler.next<T: Owned + Copy + Equal>(edit self, catalog: Catalog<T>) -> u32? {
   loop {
-    @admit_contenders(catalog)
+    // At best, a rule needs no guards.
+    while @draft.room > 0
+        and @gate.admit(catalog.busiest_first, @queue.first(), rule => catalog.loads[rule])
+          is some(contender) {
+      @offer(contender, catalog)
+    }
+
     first = try @queue.pop()
     if @may_take(first.rule) { return first.rule }
-  }
-}
-
-// Admits the rules that would come first if they needed no guards.
-fn Filler.admit_contenders<T: Owned + Copy + Equal>(edit self, catalog: Catalog<T>) {
-  while @draft.room > 0 and catalog.busiest_first.get(@admitted_count) is some(rule) {
-    at_best = Candidate { rule, load: catalog.loads[rule] }
-    if @queue.first() is some(first) and ranks_above(first, at_best) { return }
-    @offer(rule, catalog)
-    @admitted_count += 1
   }
 }
 
