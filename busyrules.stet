@@ -4,7 +4,6 @@
 pub module
 
 import ./src/blockers
-import ./src/choice
 import ./src/conflicts
 import ./src/front
 import ./src/reordering
@@ -99,7 +98,7 @@ pub fn row_table<T: Owned + Copy + Equal>(
   }
 
   claim if succeeds {
-    result.answered_hits == choice.hits_of(result.held, list.rules)
+    result.answered_hits == rules.hits_of(result.held, list.rules)
   }
 
   // An answer is the full list's, and is only given within the layout.

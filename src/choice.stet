@@ -2,24 +2,19 @@
 // it's tried in three ways: by hits per entry in a few rounds, by groups that share their guards,
 // and strictly one rule at a time. None of them always does best.
 
-import ./conflicts { is_unblocked }
-import ./plan { Plan }
-import ./ranking { Ranking }
-import ./rules { Count, Rule, RuleList, hits_at }
+import ./plan { Plan, answered_hits }
+import ./rounds { beats_unblocked, choose_in_rounds, fill_greedily }
+import ./rules { RuleList, hits_of }
 import ./sharing { choose_by_groups }
 import ./stepwise { IdleRules, choose_stepwise }
-import ./survey { Survey, are_by_hits }
-
-// Adding a rule changes what others cost, as they may share its guards. They're ranked again after
-// each part in this many of the room that's left.
-const ranking_share = 4
+import ./survey { Survey }
 
 pub fn choose<T: Owned + Copy + Equal>(list: RuleList<T>, capacity: Size) -> Plan {
   claim result.shields(list.rules)
   claim capacity == 0 or beats_unblocked(hits_of(result.answers, list.rules), list.rules)
 
   var survey = Survey<T>.new(list)
-  var best = choose_singly(list, edit survey, capacity)
+  var best = choose_in_rounds(list, edit survey, capacity)
 
   // That charges a rule for all the guards that it opens, however many others would share them.
   if choose_by_groups(edit survey, capacity, answered_hits(best, list)) is some(drafted) {
@@ -53,102 +48,4 @@ fn plan_of<T: Owned + Copy + Equal>(
   var plan = Plan(survey.families, capacity)
   for rule in chosen { _ = survey.try_add(edit plan, rule) }
   plan
-}
-
-fn choose_singly<T: Owned + Copy + Equal>(
-  list: RuleList<T>,
-  edit survey: Survey<T>,
-  capacity: Size,
-) -> Plan {
-  spec is_sound =
-    (old survey).is_of(list.rules) and are_by_hits(old survey.most_hits_first, list.rules)
-
-  claim survey.has_list_of(old survey)
-  claim if is_sound { result.shields(list.rules) }
-  claim if is_sound and capacity > 0 {
-    beats_unblocked(hits_of(result.answers, list.rules), list.rules)
-  }
-
-  var greedy = Plan(survey.families, capacity)
-  if capacity == 0 { return greedy }
-  fill_greedily(edit greedy, edit survey)
-
-  // Small rules can crowd out a much busier one that needs several guards, so try starting with it.
-  var other = with_busiest(edit survey, capacity)
-  if other.answers.all(busiest => greedy.has(busiest)) { return greedy }
-  fill_greedily(edit other, edit survey)
-  if answered_hits(other, list) > answered_hits(greedy, list) { other } else { greedy }
-}
-
-// Returns a plan of just the busiest rule that fits.
-fn with_busiest<T: Owned + Copy + Equal>(edit survey: Survey<T>, capacity: Size) -> Plan {
-  spec rules = old survey.rules
-  spec is_sound = (old survey).is_of(rules) and are_by_hits(old survey.most_hits_first, rules)
-
-  claim survey.has_list_of(old survey)
-  claim if is_sound { result.shields(rules) }
-  claim every position, rule in rules {
-    if is_sound and capacity > 0 and rule.hits > 0 and is_unblocked(rules, position) {
-      any busiest in result.answers { hits_at(rules, busiest) >= rule.hits }
-    }
-  }
-
-  var plan = Plan(survey.families, capacity)
-  for at, rule in copy survey.most_hits_first {
-    invariant survey.has_list_of(old survey) and plan.answers == [] and plan.room == capacity
-    invariant every done in 0..at {
-      tried = survey.most_hits_first[done]
-      not (is_sound and capacity > 0 and hits_at(rules, tried) > 0 and is_unblocked(rules, tried))
-    }
-
-    if survey.try_add(edit plan, rule) { break }
-  }
-
-  plan
-}
-
-pub fn answered_hits<T: Owned + Copy + Equal>(plan: Plan, list: RuleList<T>) -> Count {
-  claim result == hits_of(plan.answers, list.rules)
-
-  plan.answers.sum(rule => list.rules[rule].hits)
-}
-
-fn fill_greedily<T: Owned + Copy + Equal>(edit plan: Plan, edit survey: Survey<T>) {
-  claim survey.has_list_of(old survey) and has_grown(plan, old plan, survey)
-
-  loop {
-    count_before = plan.answers.size
-    add_best(edit plan, edit survey)
-    if plan.answers.size == count_before { return }
-  }
-}
-
-fn add_best<T: Owned + Copy + Equal>(edit plan: Plan, edit survey: Survey<T>) {
-  claim survey.has_list_of(old survey) and has_grown(plan, old plan, survey)
-
-  var ranking = Ranking(plan, survey)
-  room_to_leave = plan.room - max(plan.room / ranking_share, 1)
-  while ranking.next(edit survey) is some(rule) {
-    if survey.try_add(edit plan, rule) and plan.room <= room_to_leave { return }
-  }
-}
-
-spec fn has_grown<T: Owned + Copy + Equal>(plan: Plan, before: Plan, survey: Survey<T>) -> Bool {
-  (every rule in before.answers { plan.answers.has(rule) })
-    and if survey.is_of(survey.rules) and before.shields(survey.rules) {
-      plan.shields(survey.rules)
-    }
-}
-
-pub spec fn hits_of<T: Owned + Copy + Equal>(positions: [Size], rules: [Rule<T>]) -> Int {
-  claim result >= 0 and every position in positions { hits_at(rules, position) <= result }
-
-  positions.sum(position => hits_at(rules, position))
-}
-
-// No rule that needs no guard has more hits than this.
-pub spec fn beats_unblocked<T: Owned + Copy + Equal>(hits: Int, rules: [Rule<T>]) -> Bool {
-  every position, rule in rules {
-    if is_unblocked(rules, position) { rule.hits <= hits }
-  }
 }

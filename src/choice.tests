@@ -24,7 +24,7 @@ test "no table answers fewer hits than ranking its rules in rounds" (seed: u32, 
   hits = list.rules.map(rule => rule.hits)
   empty = plain_plan.Plan(find_blockers(list), find_families(list), capacity / 4)
   expect answered_hits(choose(list, capacity / 4), list)
-    >= plain.answered_hits(plain.fill_singly(empty, hits), hits)
+    >= plain.answered_hits(plain.fill_in_rounds(empty, hits), hits)
 }
 
 // At every step, of the rules that still fit, this adds the one with the most hits for each entry

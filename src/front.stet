@@ -1,12 +1,13 @@
 // A small table of busy rules, to try before the full list.
 
-import ./choice { answered_hits, beats_unblocked, choose, hits_of }
+import ./choice { choose }
 import ./conflicts { conflict, conflict_at, overlap }
 import ./indexing { Row, rows_of }
 import ./matcher { Matcher }
 import ./plain/front as plain
-import ./plan { Guard, Plan, is_guarded }
-import ./rules { Count, Rule, RuleList, accepts, all_hold, hits_at, outcome_of, takes }
+import ./plan { Guard, Plan, answered_hits, is_guarded }
+import ./rounds { beats_unblocked }
+import ./rules { Count, Rule, RuleList, accepts, all_hold, hits_at, hits_of, outcome_of, takes }
 import ./values { Range, Values, covers }
 import ./words { is_listed }
 

@@ -4,7 +4,7 @@
 
 import ./conflicts { conflict_at }
 import ./families { Families }
-import ./rules { Rule }
+import ./rules { Count, Rule, RuleList, hits_of }
 import ./words { is_listed }
 
 // A guard sits just above one of the table's rules, and stands for some earlier rules of one family
@@ -311,6 +311,12 @@ pub fn Plan.guards(self) -> List<Guard> {
   }
 
   guards
+}
+
+pub fn answered_hits<T: Owned + Copy + Equal>(plan: Plan, list: RuleList<T>) -> Count {
+  claim result == hits_of(plan.answers, list.rules)
+
+  plan.answers.sum(rule => list.rules[rule].hits)
 }
 
 // The blocker is one of the table's rules, or has a guard above this rule.

@@ -164,6 +164,12 @@ pub spec fn hits_at<T: Owned + Copy + Equal>(rules: [Rule<T>], position: Int) ->
   if 0 <= position < rules.size { rules[position].hits } else { 0 }
 }
 
+pub spec fn hits_of<T: Owned + Copy + Equal>(positions: [Size], rules: [Rule<T>]) -> Int {
+  claim result >= 0 and every position in positions { hits_at(rules, position) <= result }
+
+  positions.sum(position => hits_at(rules, position))
+}
+
 pub spec fn cost_of<T: Owned + Copy + Equal>(rules: [Rule<T>]) -> Int {
   last = rules.last() else return 0
   cost_of(rules[..rules.size - 1]) + last.hits * rules.sum(checked => checked.cost)

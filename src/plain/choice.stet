@@ -17,7 +17,7 @@ data Candidate { rule: Size, load: Load }
 pub fn fill(empty: Plan, hits: [Count]) -> Plan {
   claim result.has_limits_of(empty)
 
-  var best = fill_singly(empty, hits)
+  var best = fill_in_rounds(empty, hits)
 
   // That charges a rule for all the guards that it opens, however many others would share them.
   to_beat = answered_hits(best, hits)
@@ -66,7 +66,7 @@ fn best_rule(plan: Plan, hits: [Count], idle_rules: IdleRules) -> Size? {
 
 fn beats(load: Load, best: Candidate?) -> Bool { is_busier(load, (best else return true).load) }
 
-pub fn fill_singly(empty: Plan, hits: [Count]) -> Plan {
+pub fn fill_in_rounds(empty: Plan, hits: [Count]) -> Plan {
   claim result.has_limits_of(empty)
 
   var greedy = empty
@@ -91,12 +91,12 @@ fn fill_greedily(edit plan: Plan, hits: [Count]) {
     decreases plan.capacity - plan.answers.size
 
     count_before = plan.answers.size
-    add_best(edit plan, hits)
+    add_round(edit plan, hits)
     if plan.answers.size == count_before { return }
   }
 }
 
-fn add_best(edit plan: Plan, hits: [Count]) {
+fn add_round(edit plan: Plan, hits: [Count]) {
   claim plan.has_limits_of(old plan) and plan.answers.size >= old plan.answers.size
 
   var ranked = candidates(plan, hits)

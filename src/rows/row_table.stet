@@ -1,11 +1,10 @@
 // A front table that fits a switch's rows.
 
-import ../choice as front_choice { hits_of }
 import ../conflicts { Conflicts }
 import ../front { Verdict }
 import ../indexing { rows_of }
 import ../matcher { Matcher }
-import ../rules { Count, RuleList, accepts, hits_at, is_first_match, outcome_of }
+import ../rules { Count, RuleList, accepts, hits_at, hits_of, is_first_match, outcome_of }
 import ../values { Range, Values }
 import ./catalog { Catalog }
 import ./choice { choose }
