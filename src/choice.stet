@@ -6,7 +6,7 @@ import ./plan { Plan, answered_hits }
 import ./rounds { beats_unblocked, choose_in_rounds, fill_greedily }
 import ./rules { RuleList, hits_of }
 import ./sharing { choose_by_groups }
-import ./stepwise { IdleRules, choose_stepwise }
+import ./stepwise { choose_stepwise }
 import ./survey { Survey }
 
 pub fn choose<T: Owned + Copy + Equal>(list: RuleList<T>, capacity: Size) -> Plan {
@@ -20,21 +20,30 @@ pub fn choose<T: Owned + Copy + Equal>(list: RuleList<T>, capacity: Size) -> Pla
   if choose_by_groups(edit survey, capacity, answered_hits(best, list)) is some(drafted) {
     var shared = plan_of(drafted, edit survey, capacity)
     fill_greedily(edit shared, edit survey)
-    if answered_hits(shared, list) > answered_hits(best, list) { best = shared }
+    keep_better(edit best, shared, list)
   }
 
-  // A rule with no hits may help by taking a guard's place, or may stop others from sharing it.
-  for idle_rules in IdleRules.all {
-    chosen = choose_stepwise(survey, capacity, idle_rules)
-    if chosen.sum(rule => list.rules[rule].hits) > answered_hits(best, list) {
-      stepwise = plan_of(chosen, edit survey, capacity)
-      if answered_hits(stepwise, list) > answered_hits(best, list) { best = stepwise }
-    }
-
-    if chosen.all(rule => list.rules[rule].hits > 0) { break }
+  // A rule with no hits may help by taking a guard's place, or may stop others from sharing it. So
+  // if this search takes one, it's run again with those last. Otherwise that would change nothing.
+  stepwise = choose_stepwise(survey, capacity, :first)
+  has_idle_rule = stepwise.answers.any(rule => list.rules[rule].hits == 0)
+  keep_better(edit best, stepwise, list)
+  if has_idle_rule {
+    keep_better(edit best, choose_stepwise(survey, capacity, :last), list)
   }
 
   best
+}
+
+// The plan that was found first wins a tie.
+fn keep_better<T: Owned + Copy + Equal>(edit best: Plan, take other: Plan, list: RuleList<T>) {
+  claim if (old best).shields(list.rules) and (old other).shields(list.rules) {
+    best.shields(list.rules)
+  }
+
+  claim hits_of(best.answers, list.rules) >= hits_of(old best.answers, list.rules)
+
+  if answered_hits(other, list) > answered_hits(best, list) { best = other }
 }
 
 fn plan_of<T: Owned + Copy + Equal>(

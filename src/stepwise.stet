@@ -5,7 +5,7 @@
 import bitset { BitSet }
 import random { Rng }
 import ./candidates { Candidate, Gate }
-import ./conflicts { are_in_conflict }
+import ./conflicts { are_in_conflict, lists_blockers }
 import ./families { Families }
 import ./load { Load }
 import ./plan { Plan }
@@ -20,13 +20,15 @@ const most_first_watches = 16
 // When to take a rule that has no hits, and adds no entry.
 pub type IdleRules = first | last
 
-// Returns the rules in the order in which they were chosen. The earlier one wins a tie.
+// The plan's answers are in the order in which they were chosen. The earlier rule wins a tie.
 pub fn choose_stepwise<T: Owned + Copy + Equal>(
   survey: Survey<T>,
   capacity: Size,
   idle_rules: IdleRules,
   first_watches: Size = most_first_watches,
-) -> List<Size> {
+) -> Plan {
+  claim if survey.is_of(survey.rules) { result.shields(survey.rules) }
+
   count = survey.rules.size
   var family_sizes = List.filled(survey.families.limit(), u32(0))
   for family in survey.families.numbers { family_sizes[family] += 1 }
@@ -46,7 +48,7 @@ pub fn choose_stepwise<T: Owned + Copy + Equal>(
   }
 
   while chooser.next() is some(rule) { chooser.look_up(rule) }
-  chooser.plan.answers
+  chooser.plan
 }
 
 // `looks` counts each rule's lookups. One that's had none is taken to cost one entry, or none if it
@@ -92,6 +94,8 @@ fn Chooser.offer(edit self, rule: u32) {
 
 // Adds the rule if it costs no more than it was thought to, and otherwise queues it again.
 fn Chooser.look_up(edit self, rule: u32) {
+  claim if (old self).is_sound() { @is_sound() }
+
   blockers = @survey.blockers(rule)
   lasts = @plan.last_blockers(blockers, edit @families)
   growth = @plan.growth(rule, blockers, lasts, @families)
@@ -128,6 +132,8 @@ fn Chooser.watch(edit self, rule: u32, take blockers: List<u32>) {
 fn Chooser.is_alone(self, rule: u32) -> Bool { @family_sizes[@families.numbers[rule]] == 1 }
 
 fn Chooser.add(edit self, rule: u32, blockers: [u32]) {
+  claim if (old self).is_sound() and lists_blockers(blockers, @survey.rules, rule) { @is_sound() }
+
   (room_before, guard_count) = (@plan.room, @plan.posts.size)
   entering =
     (blockers + [rule]).filter(other => not @plan.has(other) and @plan.guard_of(other) is none)
@@ -211,4 +217,8 @@ fn Chooser.relieves(self, rule: u32, members: [u32]) -> Bool {
 fn Chooser.cheapen(edit self, rule: u32, entry_count: Int = 1) {
   cost = max(@costs[rule] - entry_count, 0)
   if cost < replace(edit @costs[rule], cost) { @offer(rule) }
+}
+
+spec fn Chooser.is_sound(self) -> Bool {
+  @survey.is_of(@survey.rules) and @plan.shields(@survey.rules)
 }

@@ -9,8 +9,8 @@ fn has_plain_steps(seed: Int, count: Size, capacity: Size, idle_rules: IdleRules
   empty = plain_plan.Plan(find_blockers(list), find_families(list), capacity)
   expected = plain.fill_stepwise(empty, list.rules.map(rule => rule.hits), idle_rules).answers
   survey = Survey<Int>.new(list)
-  choose_stepwise(survey, capacity, idle_rules) == expected
-    and choose_stepwise(survey, capacity, idle_rules, first_watches: 1) == expected
+  choose_stepwise(survey, capacity, idle_rules).answers == expected
+    and choose_stepwise(survey, capacity, idle_rules, first_watches: 1).answers == expected
 }
 
 test "each rule is the one that working out every cost would choose" (

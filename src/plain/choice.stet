@@ -32,6 +32,8 @@ pub fn fill(empty: Plan, hits: [Count]) -> Plan {
   for idle_rules in IdleRules.all {
     stepwise = fill_stepwise(empty, hits, idle_rules)
     if answered_hits(stepwise, hits) > answered_hits(best, hits) { best = stepwise }
+
+    // The two ways only differ in when they take a rule with no hits.
     if not hits.has(0) { break }
   }
 
