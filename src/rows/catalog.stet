@@ -5,10 +5,10 @@ import bitset { BitSet }
 import ../conflicts { Conflicts }
 import ../load { Load, is_busier }
 import ../rules { Rule, RuleList }
-import ../values { Range }
 import ./layout { Field }
+import ./ledger { Ledger }
 import ./owners { Owners }
-import ./regions { meets, region_count, regions_of }
+import ./regions { meets, region_count }
 
 // A vast blocker can have thousands of guards for each rule, and others for the next. So once there
 // are enough regions to fill several tables, a rule is passed over if one blocker gives it many.
@@ -29,12 +29,8 @@ internal data Needs { own: List<u32>, guards: List<u32> }
 // over.
 internal type Standing = unknown | excluded | fits(Needs)
 
-// The rules that are known to need a region. Those that fit have it among their `guards` or their
-// `own`. A blocker needs it before it's looked up, since it may take its guards' place.
-internal data Users { guarded: List<u32> = [], owners: List<u32> = [], blockers: List<u32> = [] }
-
 // `loads` has each rule's hits and its own rows, and `busiest_first` is in order of hits per row.
-// `blocking` has each rule and region that have been among `Users.blockers`. Most blockers have
+// Most blockers have
 // just one region, and `only_regions` remembers its number. The rules that fit have `row_count`
 // rows of their own, and `guard_count` others as guards.
 internal type Catalog<T: Owned + Copy + Equal> {
@@ -45,9 +41,7 @@ internal type Catalog<T: Owned + Copy + Equal> {
   pub readonly loads: List<Load>,
   pub readonly busiest_first: List<u32>,
   pub readonly standings: List<Standing>,
-  pub readonly users: List<Users> = [],
-  numbers: Map<List<Range>, u32> = Map(),
-  blocking: Set<(u32, u32)> = Set(),
+  pub readonly ledger: Ledger<T>,
   only_regions: List<u32?>,
   row_count: i128 = 0,
   guard_count: Int = 0,
@@ -91,6 +85,7 @@ internal fn Catalog.new(
     loads,
     busiest_first,
     standings,
+    ledger: Ledger<T>.new(list.rules, layout),
     only_regions: List<u32?>.filled(loads.size, none),
   }
 }
@@ -108,13 +103,14 @@ internal fn Catalog.look_up(edit self, rule: u32) {
   }
 
   for region in guards {
-    if @users[region].guarded.is_empty() { @find_owners(region) }
-    @users[region].guarded.push(rule)
+    if not @ledger.is_guard(region) { @find_owners(region) }
+    @ledger.add_guarded(region, rule)
   }
 
   regions = @own_regions(rule)
+  @remember_if_only(rule, regions)
   own = regions.filter(region => not guards.has(region))
-  for region in own { @users[region].owners.push(rule) }
+  for region in own { @ledger.add_owner(region, rule) }
   @row_count += @loads[rule].cost
   @guard_count += guards.size - (regions.size - own.size)
   @standings[rule] = :fits(Needs { own, guards: guards.keys() })
@@ -127,17 +123,17 @@ internal fn Catalog.index_rules(edit self, most_rows: Int) {
     .sorted()
   indexed = BitSet.of(positions.map(rule => Size(rule)))
   @large = LargeRules { owners: Owners(@rules, @layout, positions), indexed }
-  for region in 0..@users.size {
-    if not @users[region].guarded.is_empty() { @find_owners(u32(region)) }
+  for region in 0..@ledger.region_count() {
+    if @ledger.is_guard(u32(region)) { @find_owners(u32(region)) }
   }
 }
 
 fn Catalog.find_owners(edit self, guard: u32) {
   edit large = @large else return
-  for owner in large.owners.of(@numbers.key_at(guard), @rules, @layout) {
+  for owner in large.owners.of(@ledger.ranges_of(guard), @rules, @layout) {
     if edit @standings[owner] is :fits(needs) {
       if large.unlisted.has(owner) { needs.own.push(guard) }
-      @users[guard].owners.push(owner)
+      @ledger.add_owner(guard, owner)
     } else if @standings[owner] is :unknown {
       large.guards_owned.get_or_insert(owner, []).push(guard)
     }
@@ -152,14 +148,14 @@ fn Catalog.own_regions(edit self, rule: u32) -> List<u32> {
     return large.guards_owned.swap_remove(rule) else []
   }
 
-  @numbered(rule, rule)
+  @ledger.numbered(rule, rule)
 }
 
 // Completes the needs of a rule that fits.
 internal fn Catalog.list_rows(edit self, rule: u32) {
   edit large = @large else return
   if not large.unlisted.remove(rule) { return }
-  own = Set.of(@numbered(rule, rule))
+  own = Set.of(@ledger.numbered(rule, rule))
   if edit @standings[rule] is :fits(needs) {
     needs.own = own.difference(Set.of(needs.guards)).keys()
   }
@@ -179,9 +175,14 @@ fn Catalog.guards_of(edit self, rule: u32) -> Set<u32>? {
   var guards = Set<u32>()
   for blocker in blockers {
     if @only_regions[blocker] is some(only) {
-      if meets(@numbers.key_at(only), @rules[rule].conditions) { guards.add(only) }
+      if meets(@ledger.ranges_of(only), @rules[rule].conditions) { guards.add(only) }
     } else {
-      guards.extend(@numbered(blocker, rule))
+      regions = @ledger.numbered(blocker, rule)
+      guards.extend(regions)
+      @remember_if_only(blocker, regions)
+      if @standings[blocker] is :unknown {
+        for region in regions { @ledger.add_blocker(region, blocker) }
+      }
     }
 
     if guards.size > room { return none }
@@ -190,7 +191,9 @@ fn Catalog.guards_of(edit self, rule: u32) -> Set<u32>? {
   guards
 }
 
-fn Catalog.has_plenty(self) -> Bool { @numbers.size > spare_tables * @capacity + spare_regions }
+fn Catalog.has_plenty(self) -> Bool {
+  @ledger.region_count() > spare_tables * @capacity + spare_regions
+}
 
 fn Catalog.has_uncounted(self) -> Bool {
   not @has_plenty() and @large is some(large) and not large.uncounted.is_empty()
@@ -201,7 +204,7 @@ fn Catalog.count_regions(edit self) {
   while not @has_plenty() {
     edit large = @large else return
     rule = large.uncounted.pop() else return
-    _ = @numbered(rule, rule)
+    _ = @ledger.numbered(rule, rule)
   }
 }
 
@@ -211,31 +214,19 @@ fn Catalog.overflows(self, blocker: u32, rule: u32, room: Int) -> Bool {
     and region_count(@layout, @rules[blocker].conditions, @rules[rule].conditions) > room
 }
 
-// Returns the numbers of the owner's regions that meet the rule.
-fn Catalog.numbered(edit self, owner: u32, rule: u32) -> List<u32> {
-  regions = regions_of(@layout, @rules[owner].conditions, @rules[rule].conditions)
-  regions.map(region => {
-    number = @numbers.get_or_insert(region, u32(@users.size))
-    if number == @users.size { @users.push(Users {}) }
-    if owner != rule and @standings[owner] is :unknown and @blocking.add((owner, number)) {
-      @users[number].blockers.push(owner)
-    }
-
-    if @loads[owner].cost == 1 { @only_regions[owner] = number }
-    number
-  })
+// `regions` are some of the rule's own.
+fn Catalog.remember_if_only(edit self, rule: u32, regions: [u32]) {
+  if @loads[rule].cost == 1 and regions is [only] { @only_regions[rule] = only }
 }
 
 // Returns those of a region's blockers that still haven't been looked up, and forgets the rest.
 internal fn Catalog.unknown_blockers(edit self, region: u32) -> List<u32> {
-  edit blockers = @users[region].blockers
-  blockers.retain(blocker => @standings[blocker] is :unknown)
-  blockers
+  @ledger.keep_blockers(region, blocker => @standings[blocker] is :unknown)
 }
 
 // Counts the rules that have been found to need each region, whether or not it's been listed.
 internal fn Catalog.use_count(self) -> i128 {
-  @row_count + @guard_count + @blocking.count(((rule, _)) => @standings[rule] is not :fits(_))
+  @row_count + @guard_count + @ledger.blocking_count(rule => @standings[rule] is not :fits(_))
 }
 
 // Returns how many rows a table of just this rule has at least, by what's known so far.

@@ -77,18 +77,18 @@ fn Filler.add<T: Owned + Copy + Equal>(edit self, rule: u32, edit catalog: Catal
 
   // A guard can move up to serve an earlier rule, or give way to an earlier rule's own row.
   for region in new_guards {
-    for user in catalog.users[region].guarded {
+    for user in catalog.ledger.users[region].guarded {
       if @draft.lacks_guard(user, region) { @cheapen(user, catalog) }
     }
 
-    for user in catalog.users[region].owners {
+    for user in catalog.ledger.users[region].owners {
       if user < rule { @cheapen(user, catalog) }
     }
   }
 
   // A rule's own row only serves as a guard for later rules.
   for region in new_rows {
-    for user in catalog.users[region].guarded {
+    for user in catalog.ledger.users[region].guarded {
       if user > rule and @draft.lacks_guard(user, region) { @cheapen(user, catalog) }
     }
   }

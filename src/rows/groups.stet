@@ -17,7 +17,7 @@ fn ranks_above(a: Group, b: Group) -> Bool {
 // rule follows the last leader whose guards it needs. It leads a group of its own if there's none,
 // or if it's the busiest rule to need some guard that another could use too.
 internal fn find_leaders<T: Owned + Copy + Equal>(catalog: Catalog<T>) -> List<u32> {
-  var groups = List<Group>(), payers = List<Size?>.filled(catalog.users.size, none)
+  var groups = List<Group>(), payers = List<Size?>.filled(catalog.ledger.region_count(), none)
   for rule in catalog.busiest_first {
     :fits(needs) = catalog.standings[rule] else continue
     own = catalog.loads[rule]
@@ -36,7 +36,7 @@ internal fn find_leaders<T: Owned + Copy + Equal>(catalog: Catalog<T>) -> List<u
 }
 
 fn is_shared<T: Owned + Copy + Equal>(region: u32, rule: u32, catalog: Catalog<T>) -> Bool {
-  users = catalog.users[region]
+  users = catalog.ledger.users[region]
   users.guarded.any(user => user != rule)
     or not users.owners.is_empty()
     or users.blockers.any(user => catalog.standings[user] is :unknown)
