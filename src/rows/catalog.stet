@@ -1,38 +1,18 @@
-// Finds the rows that each rule needs, whatever else a table holds. Regions are numbered, so that
-// equal ones can be shared. That's slow, so it's only done for the rules that are asked about.
+// Settles whether each rule fits in a table with its guards, whatever else that holds. That's slow,
+// so it's only done for the rules that are asked about.
 
-import bitset { BitSet }
 import ../conflicts { Conflicts }
 import ../load { Load, is_busier }
 import ../rules { Rule, RuleList }
 import ./layout { Field }
 import ./ledger { Ledger }
-import ./owners { Owners }
+import ./needs { Standing }
+import ./own_rows { OwnRows }
+import ./rationing { may_list_guards }
 import ./regions { meets, region_count }
 
-// A vast blocker can have thousands of guards for each rule, and others for the next. So once there
-// are enough regions to fill several tables, a rule is passed over if one blocker gives it many.
-const spare_tables = 4
-const spare_regions = 1 << 18
-const few_guards = 16
-
-// Thousands of large rules may be looked up for each one that's chosen. So once this many rows have
-// been listed, the rules that have more than a few are indexed instead.
-const most_listed_rows = 1 << 17
-const few_rows = 16
-
-// Regions, by their numbers. One that's both the rule's own and a guard is only in `guards`. Until
-// `list_rows` is called, `own` may leave out those that are no rule's guards.
-internal data Needs { own: List<u32>, guards: List<u32> }
-
-// A rule is `excluded` if it has no hits or no rows, doesn't fit with its guards, or is passed
-// over.
-internal type Standing = unknown | excluded | fits(Needs)
-
 // `loads` has each rule's hits and its own rows, and `busiest_first` is in order of hits per row.
-// Most blockers have
-// just one region, and `only_regions` remembers its number. The rules that fit have `row_count`
-// rows of their own, and `guard_count` others as guards.
+// Most blockers have just one region, and `only_regions` remembers its number.
 internal type Catalog<T: Owned + Copy + Equal> {
   rules: [Rule<T>],
   conflicts: read Conflicts,
@@ -42,21 +22,8 @@ internal type Catalog<T: Owned + Copy + Equal> {
   pub readonly busiest_first: List<u32>,
   pub readonly standings: List<Standing>,
   pub readonly ledger: Ledger<T>,
+  own_rows: OwnRows,
   only_regions: List<u32?>,
-  row_count: i128 = 0,
-  guard_count: Int = 0,
-  large: LargeRules? = none,
-}
-
-// `guards_owned` has the own regions that are some rule's guards, for each of the `indexed` rules
-// that hasn't been looked up. The others are `unlisted` until a draft takes them, and `uncounted`
-// until it matters how many regions there are.
-data LargeRules {
-  owners: Owners,
-  indexed: BitSet,
-  guards_owned: Map<u32, List<u32>> = Map(),
-  unlisted: BitSet = BitSet(),
-  uncounted: List<u32> = [],
 }
 
 internal fn Catalog.new(
@@ -86,6 +53,7 @@ internal fn Catalog.new(
     busiest_first,
     standings,
     ledger: Ledger<T>.new(list.rules, layout),
+    own_rows: OwnRows(),
     only_regions: List<u32?>.filled(loads.size, none),
   }
 }
@@ -98,79 +66,18 @@ internal fn Catalog.look_up(edit self, rule: u32) {
     return
   }
 
-  if @large is none and @row_count > most_listed_rows and @loads[rule].cost > few_rows {
-    @index_rules(few_rows)
-  }
-
-  for region in guards {
-    if not @ledger.is_guard(region) { @find_owners(region) }
-    @ledger.add_guarded(region, rule)
-  }
-
-  regions = @own_regions(rule)
-  @remember_if_only(rule, regions)
-  own = regions.filter(region => not guards.has(region))
-  for region in own { @ledger.add_owner(region, rule) }
-  @row_count += @loads[rule].cost
-  @guard_count += guards.size - (regions.size - own.size)
-  @standings[rule] = :fits(Needs { own, guards: guards.keys() })
+  needs = @own_rows.enter(rule, guards, @loads, edit @standings, edit @ledger)
+  @remember_if_only(rule, needs.stand_ins().first())
+  @standings[rule] = :fits(needs)
 }
 
-// Indexes the rules that have more rows than this, and haven't been looked up.
-internal fn Catalog.index_rules(edit self, most_rows: Int) {
-  positions = @busiest_first
-    .filter(rule => @standings[rule] is :unknown and @loads[rule].cost > most_rows)
-    .sorted()
-  indexed = BitSet.of(positions.map(rule => Size(rule)))
-  @large = LargeRules { owners: Owners(@rules, @layout, positions), indexed }
-  for region in 0..@ledger.region_count() {
-    if @ledger.is_guard(u32(region)) { @find_owners(u32(region)) }
-  }
-}
-
-fn Catalog.find_owners(edit self, guard: u32) {
-  edit large = @large else return
-  for owner in large.owners.of(@ledger.ranges_of(guard), @rules, @layout) {
-    if edit @standings[owner] is :fits(needs) {
-      if large.unlisted.has(owner) { needs.own.push(guard) }
-      @ledger.add_owner(guard, owner)
-    } else if @standings[owner] is :unknown {
-      large.guards_owned.get_or_insert(owner, []).push(guard)
-    }
-  }
-}
-
-// Returns the rule's own regions, or if it's indexed, just those that are guards.
-fn Catalog.own_regions(edit self, rule: u32) -> List<u32> {
-  if edit @large is some(large) and large.indexed.has(rule) {
-    large.unlisted.add(rule)
-    large.uncounted.push(rule)
-    return large.guards_owned.swap_remove(rule) else []
-  }
-
-  @ledger.numbered(rule, rule)
-}
-
-// Completes the needs of a rule that fits.
-internal fn Catalog.list_rows(edit self, rule: u32) {
-  edit large = @large else return
-  if not large.unlisted.remove(rule) { return }
-  own = Set.of(@ledger.numbered(rule, rule))
-  if edit @standings[rule] is :fits(needs) {
-    needs.own = own.difference(Set.of(needs.guards)).keys()
-  }
-}
-
-// Returns none if there's no room for them beside the rule's own rows.
+// Returns none if there's no room for them beside the rule's own rows, or if it's passed over.
 fn Catalog.guards_of(edit self, rule: u32) -> Set<u32>? {
   room = @capacity - @loads[rule].cost
   blockers = @conflicts.blockers_of(@rules, rule)
-  if @has_uncounted() and blockers.any(blocker => @overflows(blocker, rule, few_guards)) {
-    @count_regions()
+  if not may_list_guards(rule, blockers, @loads, @capacity, edit @own_rows, edit @ledger) {
+    return none
   }
-
-  room_for_each = if @has_plenty() { min(room, few_guards) } else { room }
-  if blockers.any(blocker => @overflows(blocker, rule, room_for_each)) { return none }
 
   var guards = Set<u32>()
   for blocker in blockers {
@@ -179,7 +86,7 @@ fn Catalog.guards_of(edit self, rule: u32) -> Set<u32>? {
     } else {
       regions = @ledger.numbered(blocker, rule)
       guards.extend(regions)
-      @remember_if_only(blocker, regions)
+      @remember_if_only(blocker, regions.first())
       if @standings[blocker] is :unknown {
         for region in regions { @ledger.add_blocker(region, blocker) }
       }
@@ -191,32 +98,15 @@ fn Catalog.guards_of(edit self, rule: u32) -> Set<u32>? {
   guards
 }
 
-fn Catalog.has_plenty(self) -> Bool {
-  @ledger.region_count() > spare_tables * @capacity + spare_regions
+fn Catalog.remember_if_only(edit self, owner: u32, region: u32?) {
+  if @loads[owner].cost == 1 and region is not none { @only_regions[owner] = region }
 }
 
-fn Catalog.has_uncounted(self) -> Bool {
-  not @has_plenty() and @large is some(large) and not large.uncounted.is_empty()
-}
-
-// Numbers the regions of the indexed rules that have been looked up, until there are plenty.
-fn Catalog.count_regions(edit self) {
-  while not @has_plenty() {
-    edit large = @large else return
-    rule = large.uncounted.pop() else return
-    _ = @ledger.numbered(rule, rule)
-  }
-}
-
-// Says whether one blocker's guards alone are too many, without listing them.
-fn Catalog.overflows(self, blocker: u32, rule: u32, room: Int) -> Bool {
-  @loads[blocker].cost > room
-    and region_count(@layout, @rules[blocker].conditions, @rules[rule].conditions) > room
-}
-
-// `regions` are some of the rule's own.
-fn Catalog.remember_if_only(edit self, rule: u32, regions: [u32]) {
-  if @loads[rule].cost == 1 and regions is [only] { @only_regions[rule] = only }
+// Returns all of the rule's own regions that aren't also its guards. This may have to list them, so
+// it's for a rule that a draft takes.
+internal fn Catalog.own_regions(edit self, rule: u32) -> List<u32> {
+  if edit @standings[rule] is :fits(needs) { return needs.own_regions(rule, edit @ledger) }
+  panic("only a rule that fits is taken")
 }
 
 // Returns those of a region's blockers that still haven't been looked up, and forgets the rest.
@@ -224,12 +114,20 @@ internal fn Catalog.unknown_blockers(edit self, region: u32) -> List<u32> {
   @ledger.keep_blockers(region, blocker => @standings[blocker] is :unknown)
 }
 
-// Counts the rules that have been found to need each region, whether or not it's been listed.
+// Counts the rules that have been found to need each region. That decides how many drafts are
+// tried, so it includes the rows that aren't listed, or indexing them could change the table.
 internal fn Catalog.use_count(self) -> i128 {
-  @row_count + @guard_count + @ledger.blocking_count(rule => @standings[rule] is not :fits(_))
+  @own_rows.count()
+    + @ledger.users.sum(users => users.guarded.size)
+    + @ledger.blocking_count(rule => @standings[rule] is not :fits(_))
 }
 
 // Returns how many rows a table of just this rule has at least, by what's known so far.
 internal fn Catalog.fewest_rows(self, rule: Size) -> Int {
   @loads[rule].cost + if @standings[rule] is :fits(needs) { needs.guards.size } else { 0 }
+}
+
+// Lets a test index the rules that have more rows than this, however short its list is.
+internal fn Catalog.index_rules(edit self, most_rows: Int) {
+  @own_rows.index(most_rows, @loads, edit @standings, edit @ledger)
 }

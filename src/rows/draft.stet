@@ -2,7 +2,6 @@
 
 import bitset { BitSet }
 import ../load { Load }
-import ./catalog { Needs }
 
 const nobody = u32.max_value()
 
@@ -29,10 +28,11 @@ internal fn Draft.new(capacity: Size) -> Draft { Draft { room: capacity } }
 
 fn Draft.usage(self, region: u32) -> Usage { @usages.get(region) else Usage {} }
 
-// Returns how many rows the rule would add.
-internal fn Draft.growth(self, rule: u32, load: Load, needs: Needs) -> Int {
-  opened = needs.guards.count(region => @usage(region).is_new_for(rule))
-  replaced = needs.own.count(region => @usage(region).is_replaced_by(rule))
+// Returns how many rows the rule would add. `stand_ins` has at least those of its own regions that
+// could replace another rule's guard.
+internal fn Draft.growth(self, rule: u32, load: Load, guards: [u32], stand_ins: [u32]) -> Int {
+  opened = guards.count(region => @usage(region).is_new_for(rule))
+  replaced = stand_ins.count(region => @usage(region).is_replaced_by(rule))
   load.cost + opened - replaced
 }
 
@@ -46,18 +46,19 @@ internal fn Draft.lacks_guard(self, rule: u32, region: u32) -> Bool {
   @usage(region).is_new_for(rule)
 }
 
-internal fn Draft.add(edit self, rule: u32, load: Load, needs: Needs) {
+internal fn Draft.add(edit self, rule: u32, load: Load, guards: [u32], own: [u32]) {
   require not @held.has(rule)
 
-  @room -= @growth(rule, load, needs)
+  @room -= @growth(rule, load, guards, own)
   @hits += load.hits
   @held.add(rule)
-  if (needs.own + needs.guards).max() is some(last) { @usages.grow_to(Int(last) + 1, Usage {}) }
-  for region in needs.own {
+  if own.max() is some(last) { @usages.grow_to(Int(last) + 1, Usage {}) }
+  if guards.max() is some(last) { @usages.grow_to(Int(last) + 1, Usage {}) }
+  for region in own {
     @usages[region].first_owner = min(@usages[region].first_owner, rule)
   }
 
-  for region in needs.guards {
+  for region in guards {
     @usages[region].first_guarded = min(@usages[region].first_guarded, rule)
   }
 }

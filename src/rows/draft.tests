@@ -15,9 +15,9 @@ test "a draft counts just the model's rows, in whatever order its rules are adde
   if is_indexed { catalog.index_rules(1) }
   for rule in order {
     catalog.look_up(rule)
-    catalog.list_rows(rule)
+    own = catalog.own_regions(rule)
     :fits(needs) = catalog.standings[rule] else panic("there's room for every rule")
-    draft.add(rule, catalog.loads[rule], needs)
+    draft.add(rule, catalog.loads[rule], needs.guards, own)
     expect draft.room == 1000 - model_rows(list.rules, layout, draft.held.list()).size
   }
 }

@@ -59,21 +59,21 @@ fn Filler.try_add<T: Owned + Copy + Equal>(
   edit catalog: Catalog<T>,
 ) {
   :fits(needs) = catalog.standings[rule] else return
-  growth = @draft.growth(rule, catalog.loads[rule], needs)
+  growth = @draft.growth(rule, catalog.loads[rule], needs.guards, needs.stand_ins())
   if growth > most_rows {
     @costs[rule] = growth
     @offer(rule, catalog)
     return
   }
 
-  catalog.list_rows(rule)
   @add(rule, edit catalog)
 }
 
 // A rule whose cost falls has to be costed again, so this only lowers those that the new rows help.
 fn Filler.add<T: Owned + Copy + Equal>(edit self, rule: u32, edit catalog: Catalog<T>) {
+  own = catalog.own_regions(rule)
   :fits(needs) = catalog.standings[rule] else panic("only a rule that fits is added")
-  (new_guards, new_rows) = (@draft.gains(rule, needs.guards), @draft.gains(rule, needs.own))
+  (new_guards, new_rows) = (@draft.gains(rule, needs.guards), @draft.gains(rule, own))
 
   // A guard can move up to serve an earlier rule, or give way to an earlier rule's own row.
   for region in new_guards {
@@ -93,7 +93,7 @@ fn Filler.add<T: Owned + Copy + Equal>(edit self, rule: u32, edit catalog: Catal
     }
   }
 
-  @draft.add(rule, catalog.loads[rule], needs)
+  @draft.add(rule, catalog.loads[rule], needs.guards, own)
   for region in new_guards + new_rows {
     for blocker in catalog.unknown_blockers(region) { @cheapen(blocker, catalog) }
   }
