@@ -2,7 +2,7 @@
 
 import busyrules { Rule, RuleList, front_table, reorder }
 import random { Rng }
-import ./lists { Traffic, firewall, routes }
+import /lists/networks { Traffic, firewall, routes }
 
 const batch_count = 1000
 const batch_size = 1000

@@ -5,7 +5,7 @@ set -eu
 folder=$(mktemp -d)
 trap 'rm -rf "$folder"' EXIT
 
-stet build bench/memory.stet -o "$folder/memory"
+stet build checks/drawn_memory.stet -o "$folder/memory"
 status=0
 for seed in $(seq 0 14); do
   "$folder/memory" "$seed" || status=1

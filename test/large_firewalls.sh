@@ -5,7 +5,7 @@ set -eu
 folder=$(mktemp -d)
 trap 'rm -rf "$folder"' EXIT
 
-stet build bench/large_firewalls.stet -o "$folder/check"
+stet build checks/large_firewalls.stet -o "$folder/check"
 "$folder/check" address_group
 "$folder/check" large_rules
 "$folder/check" common_port

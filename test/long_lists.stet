@@ -3,7 +3,7 @@
 
 import busyrules { find_blockers, front_table, reorder }
 import random
-import /bench/shapes { Shape, list_of }
+import /lists/shapes { Shape, list_of }
 
 fn measure(shape: Shape, count: Size) {
   var rng = random.new(1)

@@ -5,5 +5,5 @@ set -eu
 folder=$(mktemp -d)
 trap 'rm -rf "$folder"' EXIT
 
-stet build bench/pace.stet -o "$folder/pace"
+stet build checks/pace.stet -o "$folder/pace"
 "$folder/pace" quick

@@ -3,7 +3,7 @@
 
 import busyrules { Field, FieldKind, RowTable, RuleList, Verdict, reorder, row_table }
 import random
-import /bench/lists { Traffic, firewall, routes }
+import /lists/networks { Traffic, firewall, routes }
 
 // A table may take this many times as long as reordering its list.
 const most_slowdown = 3

@@ -3,8 +3,8 @@
 
 import busyrules { Rule, RuleList, find_blockers, front_table, reorder }
 import random { Rng }
-import /bench/lists { firewall, routes }
-import /bench/shapes { Shape, list_of }
+import /lists/networks { firewall, routes }
+import /lists/shapes { Shape, list_of }
 import /src/plain/conflicts as plain_conflicts
 import /src/plain/front as plain_front
 import /src/plain/reordering as plain_reordering

@@ -5,5 +5,5 @@ set -eu
 folder=$(mktemp -d)
 trap 'rm -rf "$folder"' EXIT
 
-stet build bench/sections.stet -o "$folder/sections"
+stet build checks/sections.stet -o "$folder/sections"
 "$folder/sections"

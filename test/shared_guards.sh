@@ -5,5 +5,5 @@ set -eu
 folder=$(mktemp -d)
 trap 'rm -rf "$folder"' EXIT
 
-stet build bench/shared_guards.stet -o "$folder/shared_guards"
+stet build checks/shared_guards.stet -o "$folder/shared_guards"
 "$folder/shared_guards"

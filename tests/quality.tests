@@ -2,7 +2,7 @@
 
 import busyrules { Rule, RuleList, Values, find_blockers, front_table, reorder }
 import random { Rng }
-import /bench/firewalls { deny_all, section }
+import /lists/firewalls { deny_all, section }
 
 // Ranges over one field, so that any rules can share a guard.
 fn random_ranges(count: Size, edit rng: Rng) -> RuleList<Int> {

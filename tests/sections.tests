@@ -1,7 +1,7 @@
 // Firewalls that have a section for each server, in which denies come before allows.
 
 import busyrules { Rule, RuleList, reorder }
-import /bench/firewalls { deny_all, section }
+import /lists/firewalls { deny_all, section }
 
 fn even_section(server: Int, deny_count: Size, allow_count: Size) -> List<Rule<Int>> {
   section(server, List.filled(deny_count, 0), List.filled(allow_count, 100))

@@ -3,7 +3,7 @@
 
 import busyrules { Field, RowTable, RuleList, find_blockers, front_table, reorder, row_table }
 import unix { Process }
-import ./firewalls {
+import /lists/firewalls {
   drawn_large_rules, large_rules_below_a_deny, one_address_group, two_port_services,
 }
 

@@ -5,8 +5,9 @@
 
 import busyrules { Field, Rule, RuleList, Values, find_blockers, front_table, reorder, row_table }
 import random
-import /bench/firewalls { deny, deny_all, subnets, two_port_services }
-import /bench/lists { firewall, routes }
+import /lists/firewalls { deny_all, subnets, two_port_services }
+import /lists/networks { firewall, routes }
+import /lists/outcomes { deny }
 
 // A busy machine can spoil a measurement, so a check only fails if every try does.
 const try_count = 5

@@ -4,8 +4,8 @@
 import busyrules { Rule, RuleList, Values, find_blockers }
 import random
 import unix { Process }
-import ./lists { routes }
-import ./shapes { list_of }
+import /lists/networks { routes }
+import /lists/shapes { list_of }
 
 const most_bytes_per_rule = 300
 const most_bytes_per_pair = 40

@@ -3,7 +3,8 @@
 
 import busyrules { Rule, RuleList, reorder }
 import random { Rng }
-import ./firewalls { allow, deny, deny_all, section }
+import /lists/firewalls { deny_all, section }
+import /lists/outcomes { allow, deny }
 
 const list_count = 600
 

@@ -1,10 +1,8 @@
-// The long lists that the package is tuned on, and traffic for them.
+// The benchmark's firewall and routes, and traffic for them.
 
 import busyrules { Rule, Values }
 import random { Rng }
-
-const deny = 0
-const allow = 1
+import ./outcomes { allow, deny }
 
 const address_bits = 32
 const largest_port = 65_535

@@ -3,15 +3,13 @@
 
 import busyrules { Field, Rule, RuleList, Values, front_table, row_table }
 import random { Rng }
+import /lists/outcomes { allow, deny }
 import /src/plain/front as plain
 
 const least_percentage = 90
 
 // The plain code is slow, so it only gets one list in this many.
 const plain_share = 10
-
-const deny = 0
-const allow = 1
 
 const layout: List<Field> = [32, 32, 16].map(bits => Field { bits, kind: :range })
 

@@ -1,10 +1,8 @@
-// Firewalls of the kinds that users have reported. Every cost is 1.
+// Firewalls with address groups, sections, large rules or a common port. Every cost is 1.
 
 import busyrules { Range, Rule, RuleList, Values }
 import random { Rng }
-
-pub const deny = 0
-pub const allow = 1
+import ./outcomes { allow, deny }
 
 pub fn deny_all(field_count: Size, hits: Int = 1) -> Rule<Int> {
   Rule { conditions: List.filled(field_count, Values.anything()), outcome: deny, hits }
