@@ -3,17 +3,12 @@
 
 import busyrules { Rule, RuleList, Values, find_blockers }
 import random
-import unix { Process }
+import /checks/measuring { peak_memory }
 import /lists/networks { routes }
 import /lists/shapes { list_of }
 
 const most_bytes_per_rule = 300
 const most_bytes_per_pair = 40
-
-fn peak_memory() -> Int {
-  :ok(_, _, bytes) = Process.resource_usage() else panic("the system didn't say")
-  bytes
-}
 
 // Each rule has a few blockers. The seed chooses how many, how far above it they are, and whether
 // many rules overlap in each field even so.

@@ -2,7 +2,7 @@
 // firewall, or is a seed from which to draw one with large rules. The limits are for a plain build.
 
 import busyrules { Field, RowTable, RuleList, find_blockers, front_table, reorder, row_table }
-import unix { Process }
+import /checks/measuring { passes_any_try, peak_memory }
 import /lists/firewalls {
   drawn_large_rules, large_rules_below_a_deny, one_address_group, two_port_services,
 }
@@ -38,11 +38,6 @@ fn check_address_group() {
   check(front.answered_hits == 495_050, "the table has the busiest rules")
 }
 
-fn peak_memory() -> Int {
-  :ok(_, _, bytes) = Process.resource_usage() else panic("the system didn't say")
-  bytes
-}
-
 fn thrifty_table(list: RuleList<Int>, capacity: Size) -> RowTable<Int> {
   (layout, before) = ([32, 32, 16].map(bits => Field { bits, kind: :prefix }), peak_memory())
   front = timed("row_table", 3s, () => row_table(list, layout, capacity))
@@ -64,9 +59,6 @@ fn check_drawn_rules(seed: Int) {
   check(not thrifty_table(drawn_large_rules(seed), 4000).held.is_empty(), "a rule is held")
 }
 
-// A busy machine can spoil a measurement, so a comparison of times only fails if every try does.
-const try_count = 3
-
 // The list has 1,000 sources and 5,000 services for each unit of `scale`.
 fn time_two_ports(scale: Size, hits: Int, have_443: Bool) -> Duration {
   rules = two_port_services(1000 * scale, List.filled_by(5000 * scale, n => n + 1), have_443)
@@ -81,14 +73,14 @@ fn time_two_ports(scale: Size, hits: Int, have_443: Bool) -> Duration {
 }
 
 fn check_common_port(scale: Size, hits: Int) {
-  for _ in 0..try_count {
+  is_quick = passes_any_try(tries: 3, () => {
     usual = time_two_ports(scale, hits, have_443: false)
     taken = time_two_ports(scale, hits, have_443: true)
     Console.print("a common port: {taken.ms()} ms, against {usual.ms()} without")
-    if taken <= usual * 3 { return }
-  }
+    taken <= usual * 3
+  })
 
-  panic("a common port makes the table too slow")
+  check(is_quick, "a table with a common port is quick enough")
 }
 
 fn main() -> u8 {

@@ -5,12 +5,10 @@
 
 import busyrules { Field, Rule, RuleList, Values, find_blockers, front_table, reorder, row_table }
 import random
+import /checks/measuring { passes_any_try }
 import /lists/firewalls { deny_all, subnets, two_port_services }
 import /lists/networks { firewall, routes }
 import /lists/outcomes { deny }
-
-// A busy machine can spoil a measurement, so a check only fails if every try does.
-const try_count = 5
 
 // An input that's this many times as large takes up to 200 times as long, as it outgrows the
 // processor's caches. If the time grew with its square, it would take about 1,000 times as long.
@@ -32,14 +30,12 @@ fn time_of<E>(work: fn() fails E) -> Duration {
 
 // Says whether `slow` takes at most `limit` times as long as `fast`.
 fn keeps_pace<E>(name: Str, limit: Int, fast: fn() fails E, slow: fn() fails E) -> Bool {
-  for _ in 0..try_count {
+  passes_any_try(tries: 5, () => {
     (usual, taken) = (time_of(fast), time_of(slow))
     ratio = taken.float_seconds() / usual.float_seconds()
     Console.print("{name}: {ratio.to_fixed(1)} times as long, of {limit} allowed")
-    if ratio <= F64(limit) { return true }
-  }
-
-  false
+    ratio <= F64(limit)
+  })
 }
 
 fn fill_table(list: RuleList<Int>) { _ = front_table(list, list.rules.size / 4) }

@@ -1,14 +1,9 @@
 // Checks how much memory `find_blockers` adds to a program.
 
 import busyrules { Rule, RuleList, Values, find_blockers }
-import unix { Process }
+import /checks/measuring { peak_memory }
 
 const megabyte = 1_000_000
-
-fn peak_memory() -> Int {
-  :ok(_, _, bytes) = Process.resource_usage() else panic("the system didn't say")
-  bytes
-}
 
 // Each route of the second half is blocked by just its own half, in the first.
 fn halved_routes(half_count: Size) -> RuleList<Int> {

@@ -3,13 +3,11 @@
 
 import busyrules { Field, FieldKind, RowTable, RuleList, Verdict, reorder, row_table }
 import random
+import /checks/measuring { passes_any_try }
 import /lists/networks { Traffic, firewall, routes }
 
 // A table may take this many times as long as reordering its list.
 const most_slowdown = 3
-
-// A busy machine can spoil a measurement, so a time only fails if every try does.
-const try_count = 5
 
 fn firewall_layout(ports: FieldKind) -> List<Field> {
   [32, 32, 8].map(bits => Field { bits, kind: :prefix })
@@ -47,7 +45,7 @@ fn check_release(front: RowTable<Int>, list: RuleList<Int>, capacity: Size) {
   if smaller.answered_hits != front.answered_hits - list.rules[last].hits { panic("wrong hits") }
   check_answers(smaller, list)
 
-  for _ in 0..try_count {
+  is_quick = passes_any_try(tries: 5, () => {
     start = Clock.monotonic()
     _ = row_table(list, front.layout, capacity)
     made_at = Clock.monotonic()
@@ -55,10 +53,10 @@ fn check_release(front: RowTable<Int>, list: RuleList<Int>, capacity: Size) {
     (usual, taken) = (made_at - start, Clock.monotonic() - made_at)
     Console.print("  a release takes {taken.ms()} ms, where the table takes {usual.ms()} ms")
     if again != smaller { panic("the same release gave another table") }
-    if taken < usual { return }
-  }
+    taken < usual
+  })
 
-  panic("a release is too slow")
+  if not is_quick { panic("a release is too slow") }
 }
 
 fn check(name: Str, list: RuleList<Int>, layout: [Field], capacity: Size, least_percentage: Int) {
@@ -71,7 +69,7 @@ fn check(name: Str, list: RuleList<Int>, layout: [Field], capacity: Size, least_
   check_answers(front, list)
   check_release(front, list, capacity)
 
-  for _ in 0..try_count {
+  is_quick = passes_any_try(tries: 5, () => {
     start = Clock.monotonic()
     _ = reorder(list)
     reordered_at = Clock.monotonic()
@@ -79,10 +77,10 @@ fn check(name: Str, list: RuleList<Int>, layout: [Field], capacity: Size, least_
     (usual, taken) = (reordered_at - start, Clock.monotonic() - reordered_at)
     Console.print("  made in {taken.ms()} ms, where reordering takes {usual.ms()} ms")
     if again != front { panic("the same arguments gave another table") }
-    if taken <= usual * most_slowdown { return }
-  }
+    taken <= usual * most_slowdown
+  })
 
-  panic("too slow")
+  if not is_quick { panic("too slow") }
 }
 
 fn main() {

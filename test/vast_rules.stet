@@ -2,23 +2,22 @@
 
 import busyrules { Field, RowTable, Rule, RuleList, Values, row_table }
 import random
+import /checks/measuring { passes_any_try }
 
-// A busy machine can spoil a measurement, so a time only fails if every try does.
-const try_count = 3
-
-// Puts the rules below one of 124^12 rows.
-fn table_within(limit: Duration, rules: [Rule<Int>], capacity: Size) -> RowTable<Int> {
+// Puts the rules below one of 124^12 rows, and checks their table and the time that it takes.
+fn check(rules: [Rule<Int>], capacity: Size, limit: Duration, is_right: fn(RowTable<Int>) -> Bool) {
   conditions = List.filled(12, Values.between(1, Int.max_value() - 1))
   list = RuleList<Int>.new(12, [Rule { conditions, outcome: 1, hits: 1000 }] + rules)
-  for _ in 0..try_count {
+  is_quick = passes_any_try(tries: 3, () => {
     start = Clock.monotonic()
     front = row_table(list, List.filled(12, Field { bits: 63, kind: :prefix }), capacity)
     taken = Clock.monotonic() - start
     Console.print("{front.rows.size} of {capacity} rows in {taken.ms()} ms")
-    if taken <= limit { return front }
-  }
+    if not is_right(front) { panic("the table holds the wrong rules") }
+    taken <= limit
+  })
 
-  panic("too slow")
+  if not is_quick { panic("too slow") }
 }
 
 // Each needs 124^2 guards, and shares none of them. Listing them all would take tens of gigabytes.
@@ -35,10 +34,8 @@ fn scattered_rules() -> List<Rule<Int>> {
 fn main() {
   conditions = [Values.between(0, 1)] + List.filled(11, Values.exactly(1))
   small: List<Rule<Int>> = [Rule { conditions, outcome: 0, hits: 7 }]
-  for capacity in [2, 1000] {
-    if table_within(1s, small, capacity).held != [1] { panic("the small rule wasn't held") }
-  }
+  for capacity in [2, 1000] { check(small, capacity, 1s, front => front.held == [1]) }
 
-  front = table_within(10s, scattered_rules() + small, 50_000)
-  if front.answered_hits != 37 { panic("three scattered rules and the small one should fit") }
+  // Three scattered rules fit, and so does the small one.
+  check(scattered_rules() + small, 50_000, 10s, front => front.answered_hits == 37)
 }
