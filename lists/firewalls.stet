@@ -111,3 +111,17 @@ pub fn two_port_services(source_count: Size, hits: [Int], have_443: Bool) -> Lis
     hits: hits[n],
   })
 }
+
+// The seed chooses the order of the hits and the blocklist's length, and whether a last rule needs
+// the common row as a guard.
+pub fn services_with_port(seed: Int, have_443: Bool) -> RuleList<Int> {
+  var rng = random.new(seed)
+  hits = List.filled_by(2000, n => 1 + [n, n + rng.below(200), 2000 - n, rng.below(2000)][seed % 4])
+  var rules = two_port_services([300, 1, 0][seed % 3], hits, have_443)
+  if seed / 4 % 2 == 1 {
+    conditions: List<Values> = [Values.exactly(1), Values.between(0, 1023)]
+    rules.push(Rule { conditions, outcome: deny, hits: 1500 })
+  }
+
+  RuleList<Int>.new(2, rules)
+}
