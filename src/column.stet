@@ -22,12 +22,12 @@ pub type Column {
 pub Column is Equal
 
 // A set's bits stand for `positions`.
-pub fn Column.new(rows: [[Values]], positions: [u32], field: Size) -> Column {
+pub fn Column.new(patterns: [[Values]], positions: [u32], field: Size) -> Column {
   proved require positions.size <= bit_count
-  claim result.field == field and result.indexes(rows, positions)
+  claim result.field == field and result.indexes(patterns, positions)
 
-  intervals = intervals_for(rows, positions, field)
-  conditions = positions.map(position => rows[position][field].ranges[..])
+  intervals = intervals_for(patterns, positions, field)
+  conditions = positions.map(position => patterns[position][field].ranges[..])
   (set_numbers, sets) = sets_of(conditions, intervals)
   Column { field, intervals, set_numbers, sets }
 }
@@ -125,9 +125,9 @@ pub spec fn Column.has(self, bit: Int, value: Int) -> Bool {
     and is_in(@sets[@set_numbers[interval]], bit)
 }
 
-pub spec fn Column.indexes(self, rows: [[Values]], positions: [u32]) -> Bool {
+pub spec fn Column.indexes(self, patterns: [[Values]], positions: [u32]) -> Bool {
   every bit, position in positions {
-    every value: Int { @has(bit, value) == takes(rows, @field, position, value) }
+    every value: Int { @has(bit, value) == takes(patterns, @field, position, value) }
   }
 }
 

@@ -18,11 +18,11 @@ pub fn Families.new<T: Owned + Copy + Equal>(list: RuleList<T>) -> Families {
   }
 
   // A rule is in a group for each field, and chooses the largest.
-  rows = list.rules.map(rule => rule.conditions[..])
-  hashes = rows.map(row => hash_of_row(row))
+  patterns = list.rules.map(rule => rule.conditions[..])
+  hashes = patterns.map(pattern => hash_of_pattern(pattern))
   var chosen = List.filled_by(count, rule => Group { field: 0, first: u32(rule), size: 1 })
   for field in 0..list.field_count {
-    firsts = first_alike_except_in(field, rows, hashes)
+    firsts = first_alike_except_in(field, patterns, hashes)
     var sizes = List.filled(count, u32(0))
     for first in firsts { sizes[first] += 1 }
     for rule, first in firsts {
@@ -40,18 +40,21 @@ pub fn Families.new<T: Owned + Copy + Equal>(list: RuleList<T>) -> Families {
   Families { numbers, is_seen: List.filled(count, false) }
 }
 
-// Returns, for each row, the first that's equal to it in all the other fields. This is a hash table
-// of its own, because a Map would need a key to be built for every row and field.
-fn first_alike_except_in(field: Size, rows: [[Values]], row_hashes: [u64]) -> List<u32> {
-  hashes = List.filled_by(rows.size, rule => row_hashes[rule] ^ hash_of(field, rows[rule][field]))
-  slot_bits = rows.size.bit_width() + 2
-  vacant = u32(rows.size)
+// Returns, for each pattern, the first that's equal to it in all the other fields. This is a hash
+// table of its own, because a Map would need a key to be built for every pattern and field.
+fn first_alike_except_in(field: Size, patterns: [[Values]], pattern_hashes: [u64]) -> List<u32> {
+  hashes = List.filled_by(
+    patterns.size,
+    rule => pattern_hashes[rule] ^ hash_of(field, patterns[rule][field]),
+  )
+  slot_bits = patterns.size.bit_width() + 2
+  vacant = u32(patterns.size)
   var slots = List.filled(1 << slot_bits, vacant)
-  List.filled_by(rows.size, rule => {
+  List.filled_by(patterns.size, rule => {
     var slot = Int(hashes[rule] >> (64 - slot_bits))
     while slots[slot] != vacant {
       first = slots[slot]
-      if hashes[first] == hashes[rule] and are_alike(rows[first], rows[rule], field) {
+      if hashes[first] == hashes[rule] and are_alike(patterns[first], patterns[rule], field) {
         return first
       }
 
@@ -68,9 +71,9 @@ fn are_alike(a: [Values], b: [Values], ignored: Size) -> Bool {
 }
 
 // The fields' hashes are combined so that any one can be taken out again.
-fn hash_of_row(row: [Values]) -> u64 {
+fn hash_of_pattern(pattern: [Values]) -> u64 {
   var hash: u64 = 0
-  for field, condition in row { hash ^= hash_of(field, condition) }
+  for field, condition in pattern { hash ^= hash_of(field, condition) }
   hash
 }
 

@@ -2,7 +2,7 @@
 
 import ./choice { choose }
 import ./conflicts { conflict, conflict_at, overlap }
-import ./indexing { Row, rows_of }
+import ./indexing { Matchable, patterns_of }
 import ./matcher { Matcher }
 import ./plain/front as plain
 import ./plan { Guard, Plan, answered_hits, is_guarded }
@@ -22,8 +22,8 @@ pub data Entry<T: Owned + Copy + Equal> {
   positions: List<Size>,
 }
 
-Entry<T: Owned + Copy + Equal> is Row {
-  fn row(self) -> [Values] { @conditions }
+Entry<T: Owned + Copy + Equal> is Matchable {
+  fn pattern(self) -> [Values] { @conditions }
 }
 
 // The first entry that matches decides. `answered_hits` is the total of its rules' hits. It answers
@@ -36,7 +36,7 @@ pub type FrontTable<T: Owned + Copy + Equal> {
 }
   claim every entry in @entries { entry.conditions.size == @field_count }
   claim @matcher == Matcher.new(@entries)
-  claim @matcher.indexes(rows_of(@entries))
+  claim @matcher.indexes(patterns_of(@entries))
 
 pub FrontTable is Equal
 

@@ -3,9 +3,9 @@
 
 import sorted/numbers { sort_ints }
 import ./filing { Filed, Filing, is_filed }
-import ./indexing { Row, ascend, have_fields, is_match, matches_at, rows_of, takes }
+import ./indexing { Matchable, ascend, have_fields, is_match, matches_at, patterns_of, takes }
 import ./intervals { Intervals, add_ends }
-import ./outline { Layout, Outline, outline_is_right }
+import ./outline { Packing, Outline, outline_is_right }
 import ./values { Range, Values, covers }
 
 // A rule is left for another part of the index if one of its ranges covers more intervals than
@@ -25,49 +25,49 @@ pub type Layer {
   field: Size,
   intervals: Intervals,
   candidates: Filing,
-  layout: Layout,
+  packing: Packing,
   outlines: List<Outline>,
 }
 
 pub Layer is Equal
 
-// Returns a layer of the rules that suit `field`, and the positions of the others. `rows` has the
-// conditions of every rule in the list, and `positions` ascend.
+// Returns a layer of the rules that suit `field`, and the positions of the others. `patterns` has
+// the conditions of every rule in the list, and `positions` ascend.
 pub fn layer_of(
-  rows: [[Values]],
+  patterns: [[Values]],
   positions: [u32],
   field: Size,
-  layout: Layout,
+  packing: Packing,
 ) -> (Layer, List<u32>) {
   proved require ascend(positions)
-  claim result.0.indexes(rows) and ascend(result.1)
+  claim result.0.indexes(patterns) and ascend(result.1)
   claim every position in positions { result.0.has(position) or result.1.has(position) }
   claim every position in result.1 { positions.has(position) }
 
-  intervals = coarse_intervals(rows, positions, field)
-  (members, others) = split(positions, unsuitable_rules(rows, positions, field, intervals))
-  outlines = members.map(position => layout.outline_of(rows[position], position))
-  candidates = filed(rows, members, field, intervals)
-  (Layer { field, intervals, candidates, layout, outlines }, others)
+  intervals = coarse_intervals(patterns, positions, field)
+  (members, others) = split(positions, unsuitable_rules(patterns, positions, field, intervals))
+  outlines = members.map(position => packing.outline_of(patterns[position], position))
+  candidates = filed(patterns, members, field, intervals)
+  (Layer { field, intervals, candidates, packing, outlines }, others)
 }
 
-fn coarse_intervals(rows: [[Values]], positions: [u32], field: Size) -> Intervals {
+fn coarse_intervals(patterns: [[Values]], positions: [u32], field: Size) -> Intervals {
   var ends = List<Int>()
-  for position in positions { add_ends(edit ends, rows[position][field].ranges) }
+  for position in positions { add_ends(edit ends, patterns[position][field].ranges) }
   sort_ints(edit ends)
   Intervals(ends.chunks(ends_per_interval).map(run => run[0]))
 }
 
 // Says, for each of these rules, whether the layer should leave it out.
 fn unsuitable_rules(
-  rows: [[Values]],
+  patterns: [[Values]],
   positions: [u32],
   field: Size,
   intervals: Intervals,
 ) -> List<Bool> {
   var spans = List<Span>()
   for member, position in positions {
-    for range in rows[position][field].ranges {
+    for range in patterns[position][field].ranges {
       (first, end) = intervals.span_of(range)
       spans.push(Span { member: u32(member), first: u32(first), end: u32(end) })
     }
@@ -123,16 +123,18 @@ fn depths_of(spans: [Span], interval_count: Size) -> List<u32> {
 }
 
 // Files each member's number under every interval that it touches.
-fn filed(rows: [[Values]], members: [u32], field: Size, intervals: Intervals) -> Filing {
+fn filed(patterns: [[Values]], members: [u32], field: Size, intervals: Intervals) -> Filing {
   claim every number, position in members {
     every value: Int {
-      if takes(rows, field, position, value) { result.has(intervals.interval_of(value), number) }
+      if takes(patterns, field, position, value) {
+        result.has(intervals.interval_of(value), number)
+      }
     }
   }
 
   var entries = List<Filed>()
   for number, position in members {
-    file_ranges(edit entries, u32(number), rows[position][field].ranges, intervals)
+    file_ranges(edit entries, u32(number), patterns[position][field].ranges, intervals)
   }
 
   Filing(entries, intervals.count())
@@ -157,32 +159,34 @@ inline fn file_ranges(edit entries: List<Filed>, item: u32, ranges: [Range], int
 }
 
 // Returns the position of the first rule that matches, or `limit` if that's smaller.
-pub inline fn Layer.first_match<R: Row>(self, items: [R], input: [Int], limit: Size) -> Size {
-  spec rows = rows_of(items)
-  spec is_sound = @indexes(rows) and have_fields(rows, input.size)
+pub inline fn Layer.first_match<R: Matchable>(self, items: [R], input: [Int], limit: Size) -> Size {
+  spec patterns = patterns_of(items)
+  spec is_sound = @indexes(patterns) and have_fields(patterns, input.size)
 
   claim if is_sound {
-    result == limit or (result < limit and is_match(rows, result, input))
+    result == limit or (result < limit and is_match(patterns, result, input))
   }
 
   claim if is_sound {
-    every position in 0..result { not (@has(position) and is_match(rows, position, input)) }
+    every position in 0..result { not (@has(position) and is_match(patterns, position, input)) }
   }
 
   candidates = @candidates.items_of(@intervals.find(input[@field]))
 
   // A rule that matches takes this field's value, so it's among the candidates.
   prove every number, outline in @outlines {
-    if is_sound and is_match(rows, outline.position, input) {
-      takes(rows, @field, outline.position, input[@field])
+    if is_sound and is_match(patterns, outline.position, input) {
+      takes(patterns, @field, outline.position, input[@field])
         and any candidate in candidates { candidate == number }
     }
   }
 
   var first = limit
-  keys = @layout.keys_of(input) else {
+  keys = @packing.keys_of(input) else {
     for at, candidate in candidates {
-      invariant if is_sound { @is_first_among(candidates[..at], rows, input, limit, first) }
+      invariant if is_sound {
+        @is_first_among(candidates[..at], patterns, input, limit, first)
+      }
 
       position = @outlines[candidate].position
       if position < first and matches_at(items, position, input) { first = position }
@@ -193,14 +197,16 @@ pub inline fn Layer.first_match<R: Row>(self, items: [R], input: [Int], limit: S
 
   // Exact outlines take no branch, so their reads from memory can all be under way together.
   for at, candidate in candidates {
-    invariant if is_sound { @is_first_among(candidates[..at], rows, input, limit, first) }
+    invariant if is_sound {
+      @is_first_among(candidates[..at], patterns, input, limit, first)
+    }
 
     outline = @outlines[candidate]
     proof if is_sound {
-      outline_is_right(@layout, outline, rows[outline.position], keys, input)
+      outline_is_right(@packing, outline, patterns[outline.position], keys, input)
     }
 
-    var is_first = @layout.fits(outline, keys) & (outline.position < first)
+    var is_first = @packing.fits(outline, keys) & (outline.position < first)
     if is_first & (not outline.is_exact) { is_first = matches_at(items, outline.position, input) }
     first = if is_first { outline.position } else { first }
   }
@@ -211,16 +217,16 @@ pub inline fn Layer.first_match<R: Row>(self, items: [R], input: [Int], limit: S
 spec fn Layer.is_first_among(
   self,
   candidates: [u32],
-  rows: [[Values]],
+  patterns: [[Values]],
   input: [Int],
   limit: Int,
   found: Int,
 ) -> Bool {
-  (found == limit or (found < limit and is_match(rows, found, input)))
+  (found == limit or (found < limit and is_match(patterns, found, input)))
     and every number in candidates {
       number < @outlines.size
         and (@outlines[number].position >= found
-          or not is_match(rows, @outlines[number].position, input))
+          or not is_match(patterns, @outlines[number].position, input))
     }
 }
 
@@ -229,14 +235,14 @@ pub spec fn Layer.has(self, position: Int) -> Bool {
 }
 
 // Each outline is its rule's, and is a candidate for every value that the rule takes.
-pub spec fn Layer.indexes(self, rows: [[Values]]) -> Bool {
+pub spec fn Layer.indexes(self, patterns: [[Values]]) -> Bool {
   opaque
 
   every number, outline in @outlines {
-    outline.position < rows.size
-      and @layout.is_outline_of(outline, rows[outline.position])
+    outline.position < patterns.size
+      and @packing.is_outline_of(outline, patterns[outline.position])
       and every value: Int {
-        if takes(rows, @field, outline.position, value) {
+        if takes(patterns, @field, outline.position, value) {
           @candidates.has(@intervals.interval_of(value), number)
         }
       }

@@ -1,11 +1,11 @@
 // Returns the positions of the rules that a layer on these conditions leaves out.
 fn left_out(conditions: [Values]) -> List<u32> {
-  rows: List<List<Values>> = conditions.map(condition => [condition, Values.anything()])
+  patterns: List<List<Values>> = conditions.map(condition => [condition, Values.anything()])
   layer_of(
-    rows.map(row => row[..]),
-    List.filled_by(rows.size, n => u32(n)),
+    patterns.map(pattern => pattern[..]),
+    List.filled_by(patterns.size, n => u32(n)),
     0,
-    Layout([], [0, 1]),
+    Packing([], [0, 1]),
   ).1
 }
 

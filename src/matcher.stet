@@ -1,9 +1,9 @@
 // An index that finds an input's first match without trying each rule. It serves full lists and
-// front tables alike, and sees only their conditions.
+// tables alike, and sees only their conditions.
 
-import ./indexing { Row, ascend, have_fields, is_match, matches_at, rows_of }
+import ./indexing { Matchable, ascend, have_fields, is_match, matches_at, patterns_of }
 import ./layer { Layer, layer_of }
-import ./outline { Layout }
+import ./outline { Packing }
 import ./sieve { Sieve, sieve_finds_first, sieve_size }
 import ./values { Values }
 import ./winners { Winners }
@@ -23,56 +23,56 @@ const layer_share = 4
 
 pub type Matcher = scan | one_field(Winners) | several_fields(List<Layer>, List<Sieve>)
 
-pub fn Matcher.new<R: Row>(items: [R]) -> Matcher {
-  claim result.indexes(rows_of(items))
+pub fn Matcher.new<R: Matchable>(items: [R]) -> Matcher {
+  claim result.indexes(patterns_of(items))
 
-  rows = items.map(item => item.row())
-  range_count = rows.sum(row => row.sum(condition => max(condition.ranges.size, 1)))
-  if rows.size <= most_scanned_rules or range_count > most_indexed_ranges { return :scan }
-  if rows[0].size == 1 { :one_field(Winners(rows)) } else { layers_and_sieves(rows) }
+  patterns = items.map(item => item.pattern())
+  range_count = patterns.sum(pattern => pattern.sum(condition => max(condition.ranges.size, 1)))
+  if patterns.size <= most_scanned_rules or range_count > most_indexed_ranges { return :scan }
+  if patterns[0].size == 1 { :one_field(Winners(patterns)) } else { layers_and_sieves(patterns) }
 }
 
 // Files rules in layers, until the rest fit in one sieve or no field suits them.
-fn layers_and_sieves(rows: [[Values]]) -> Matcher {
-  claim result.indexes(rows)
+fn layers_and_sieves(patterns: [[Values]]) -> Matcher {
+  claim result.indexes(patterns)
 
-  var layers = List<Layer>(), rest = List.filled_by(rows.size, position => u32(position))
+  var layers = List<Layer>(), rest = List.filled_by(patterns.size, position => u32(position))
   var unsuitable = Set<Size>()
   while rest.size > sieve_size {
-    invariant every position in 0..rows.size {
+    invariant every position in 0..patterns.size {
       is_in_layers(layers, position) or is_listed(rest, position)
     }
 
-    (layer, others) = next_layer(rows, rest, edit unsuitable) else break
+    (layer, others) = next_layer(patterns, rest, edit unsuitable) else break
     layers.push(layer)
     rest = others
   }
 
-  :several_fields(layers, sieves_of(rows, rest))
+  :several_fields(layers, sieves_of(patterns, rest))
 }
 
 // Returns a layer for the first field that suits these rules, and the positions that it leaves out.
 // A field that doesn't suit them isn't tried again.
 fn next_layer(
-  rows: [[Values]],
+  patterns: [[Values]],
   positions: [u32],
   edit unsuitable: Set<Size>,
 ) -> (Layer, List<u32>)? {
   proved require ascend(positions)
   claim if result is some((layer, others)) {
-    layer.indexes(rows)
+    layer.indexes(patterns)
       and ascend(others)
       and (every position in positions { layer.has(position) or others.has(position) })
       and every position in others { positions.has(position) }
   }
 
-  sample = positions.chunks(positions.size.ceil_div(sample_size)).map(chunk => rows[chunk[0]])
+  sample = positions.chunks(positions.size.ceil_div(sample_size)).map(chunk => patterns[chunk[0]])
   fields = most_varied_first(sample)
   if fields.is_empty() { return none }
-  layout = Layout(sample, fields)
+  packing = Packing(sample, fields)
   for field in fields {
     if unsuitable.has(field) { continue }
-    (layer, others) = layer_of(rows, positions, field, layout)
+    (layer, others) = layer_of(patterns, positions, field, packing)
     if positions.size - others.size >= positions.size / layer_share { return (layer, others) }
     unsuitable.add(field)
   }
@@ -80,9 +80,9 @@ fn next_layer(
   none
 }
 
-fn sieves_of(rows: [[Values]], positions: [u32]) -> List<Sieve> {
-  proved require ascend(positions) and every position in positions { position < rows.size }
-  claim are_in_order(result) and every sieve in result { sieve.indexes(rows) }
+fn sieves_of(patterns: [[Values]], positions: [u32]) -> List<Sieve> {
+  proved require ascend(positions) and every position in positions { position < patterns.size }
+  claim are_in_order(result) and every sieve in result { sieve.indexes(patterns) }
   claim every position in positions { is_in_sieves(result, position) }
 
   var sieves = List<Sieve>(), done: Size = 0
@@ -92,7 +92,7 @@ fn sieves_of(rows: [[Values]], positions: [u32]) -> List<Sieve> {
     }
 
     end = min(done + sieve_size, positions.size)
-    sieves.push(Sieve(rows, positions[done..end]))
+    sieves.push(Sieve(patterns, positions[done..end]))
     done = end
   }
 
@@ -101,17 +101,18 @@ fn sieves_of(rows: [[Values]], positions: [u32]) -> List<Sieve> {
 
 fn most_varied_first(sample: [[Values]]) -> List<Size> {
   fields = List.filled_by(sample[0].size, field => Size(field))
-  varieties =
-    fields.map(field => Set.of(sample.filter_map(row => row[field].ranges.first()?.low)).size)
+  varieties = fields.map(
+    field => Set.of(sample.filter_map(pattern => pattern[field].ranges.first()?.low)).size
+  )
   fields.sorted_by(field => -varieties[field])
 }
 
 // `items` are the ones that the index was made from.
-pub inline fn Matcher.first_match<R: Row>(self, items: [R], input: [Int]) -> Size? {
-  spec rows = rows_of(items)
+pub inline fn Matcher.first_match<R: Matchable>(self, items: [R], input: [Int]) -> Size? {
+  spec patterns = patterns_of(items)
 
-  claim if @indexes(rows) and have_fields(rows, input.size) {
-    is_first(rows, input, result else items.size)
+  claim if @indexes(patterns) and have_fields(patterns, input.size) {
+    is_first(patterns, input, result else items.size)
   }
 
   claim result != items.size
@@ -128,58 +129,60 @@ pub inline fn Matcher.first_match<R: Row>(self, items: [R], input: [Int]) -> Siz
   if position < items.size { position } else { none }
 }
 
-simd fn first_in<R: Row>(layers: [Layer], sieves: [Sieve], items: [R], input: [Int]) -> Size {
-  spec rows = rows_of(items)
-  spec is_sound = index_all(layers, sieves, rows) and have_fields(rows, input.size)
+simd fn first_in<R: Matchable>(layers: [Layer], sieves: [Sieve], items: [R], input: [Int]) -> Size {
+  spec patterns = patterns_of(items)
+  spec is_sound = index_all(layers, sieves, patterns) and have_fields(patterns, input.size)
 
-  claim if is_sound { is_first(rows, input, result) }
+  claim if is_sound { is_first(patterns, input, result) }
 
   var first = items.size
   for at, layer in layers {
     invariant every position in 0..first {
-      if is_sound and is_match(rows, position, input) { not is_in_layers(layers[..at], position) }
+      if is_sound and is_match(patterns, position, input) {
+        not is_in_layers(layers[..at], position)
+      }
     }
 
     first = layer.first_match(items, input, first)
   }
 
   for at, sieve in sieves {
-    invariant if is_sound { first == items.size or is_match(rows, first, input) }
+    invariant if is_sound { first == items.size or is_match(patterns, first, input) }
     invariant every position in 0..first {
-      if is_sound and is_match(rows, position, input) { is_in_sieves(sieves[at..], position) }
+      if is_sound and is_match(patterns, position, input) { is_in_sieves(sieves[at..], position) }
     }
 
     // Trying one sieve is quicker than waiting for the layers' answer, to see if it's needed.
     if at > 0 and sieve.positions[0] >= first { break }
     spec limit = first
     first = sieve.first_match(input, first)
-    proof if is_sound { sieve_finds_first(sieve, rows, input, limit, first) }
+    proof if is_sound { sieve_finds_first(sieve, patterns, input, limit, first) }
   }
 
   first
 }
 
-pub spec fn Matcher.indexes(self, rows: [[Values]]) -> Bool {
+pub spec fn Matcher.indexes(self, patterns: [[Values]]) -> Bool {
   opaque
 
   match self {
     :scan => true
-    :one_field(winners) => rows.size > 0 and rows[0].size == 1 and winners.index(rows)
-    :several_fields(layers, sieves) => index_all(layers, sieves, rows)
+    :one_field(winners) => patterns.size > 0 and patterns[0].size == 1 and winners.index(patterns)
+    :several_fields(layers, sieves) => index_all(layers, sieves, patterns)
   }
 }
 
 // `found` is the first rule that matches, or else the number of rules.
-pub spec fn is_first(rows: [[Values]], input: [Int], found: Int) -> Bool {
-  (found == rows.size or is_match(rows, found, input))
-    and every earlier in 0..found { not is_match(rows, earlier, input) }
+pub spec fn is_first(patterns: [[Values]], input: [Int], found: Int) -> Bool {
+  (found == patterns.size or is_match(patterns, found, input))
+    and every earlier in 0..found { not is_match(patterns, earlier, input) }
 }
 
-spec fn index_all(layers: [Layer], sieves: [Sieve], rows: [[Values]]) -> Bool {
-  (every layer in layers { layer.indexes(rows) })
-    and (every sieve in sieves { sieve.indexes(rows) })
+spec fn index_all(layers: [Layer], sieves: [Sieve], patterns: [[Values]]) -> Bool {
+  (every layer in layers { layer.indexes(patterns) })
+    and (every sieve in sieves { sieve.indexes(patterns) })
     and are_in_order(sieves)
-    and every position in 0..rows.size {
+    and every position in 0..patterns.size {
       is_in_layers(layers, position) or is_in_sieves(sieves, position)
     }
 }

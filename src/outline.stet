@@ -12,13 +12,13 @@ pub type Slots = [u32; slot_count]
 
 // Says which field each slot tests. A field with several slots has them side by side, and
 // `joined` has a bit for each but its last. All the fields before `first_untested` have a slot.
-pub type Layout { fields: [Size; slot_count], joined: u8, first_untested: Size }
+pub type Packing { fields: [Size; slot_count], joined: u8, first_untested: Size }
   claim are_joined(@fields, @joined)
   claim every field in 0..@first_untested {
     any tested in @fields { tested == field }
   }
 
-pub Layout is Equal
+pub Packing is Equal
 
 // A field's spare slots are backward.
 pub data Outline {
@@ -29,22 +29,22 @@ pub data Outline {
 }
 
 // Gives a slot to each of the first few fields, and the rest to those whose rules need them most.
-pub fn Layout.new(sample: [[Values]], fields: [Size]) -> Layout {
+pub fn Packing.new(sample: [[Values]], fields: [Size]) -> Packing {
   tested = fields.first_items(slot_count)
   var slots = tested.list()
   while slots.size < slot_count {
     neediest = tested.max_by(field => {
       held = slots.count(slot => slot == field)
-      sample.count(row => row[field].ranges.size > held)
+      sample.count(pattern => pattern[field].ranges.size > held)
     })
 
-    slots.push(neediest else panic("a layout has a field"))
+    slots.push(neediest else panic("a packing has a field"))
   }
 
-  layout_of(slots)
+  packing_of(slots)
 }
 
-fn layout_of(slots: [Size]) -> Layout {
+fn packing_of(slots: [Size]) -> Packing {
   var fields: [Size; slot_count] = [0; slot_count]
   fields.copy_from(slots)
   fields.sort()
@@ -52,10 +52,10 @@ fn layout_of(slots: [Size]) -> Layout {
   var first_untested: Size = 0
   while fields.has(first_untested) { first_untested += 1 }
 
-  Layout { fields, joined, first_untested }
+  Packing { fields, joined, first_untested }
 }
 
-pub fn Layout.outline_of(self, conditions: [Values], position: u32) -> Outline {
+pub fn Packing.outline_of(self, conditions: [Values], position: u32) -> Outline {
   claim result.position == position and @is_outline_of(result, conditions)
 
   var outline = Outline { position, is_exact: conditions.size <= @first_untested }, next: Size = 0
@@ -104,7 +104,7 @@ fn keys_around(ranges: [Range], first: Size, end: Size) -> (u32, u32) {
 fn key_of(value: Int) -> u32 { u32(value.clamp(0, u32.max_value())) }
 
 // Returns the value that each slot tests, or none if one of them doesn't fit.
-pub inline fn Layout.keys_of(self, input: [Int]) -> Slots? {
+pub inline fn Packing.keys_of(self, input: [Int]) -> Slots? {
   claim if result is some(keys) { @are_keys_of(keys, input) }
 
   var keys: Slots = [0; slot_count], all_bits: u64 = 0
@@ -122,7 +122,7 @@ pub inline fn Layout.keys_of(self, input: [Int]) -> Slots? {
   if all_bits <= u32.max_value() { keys } else { none }
 }
 
-pub inline fn Layout.fits(self, outline: Outline, keys: Slots) -> Bool {
+pub inline fn Packing.fits(self, outline: Outline, keys: Slots) -> Bool {
   claim result == @has_each_field(outline, keys)
 
   var inside: u32 = 0
@@ -170,7 +170,7 @@ spec fn Outline.has(self, slot: Int, key: Int) -> Bool {
 }
 
 // The field's slots before `end` have every key in the range.
-spec fn Layout.takes_all(self, outline: Outline, end: Int, field: Int, range: Range) -> Bool {
+spec fn Packing.takes_all(self, outline: Outline, end: Int, field: Int, range: Range) -> Bool {
   every key: u32 {
     if range.holds(key) {
       any slot in 0..end { outline.has(slot, key) and @fields[slot] == field }
@@ -179,7 +179,7 @@ spec fn Layout.takes_all(self, outline: Outline, end: Int, field: Int, range: Ra
 }
 
 // The slots before `end` have only keys that the conditions accept.
-spec fn Layout.takes_only(self, outline: Outline, end: Int, conditions: [Values]) -> Bool {
+spec fn Packing.takes_only(self, outline: Outline, end: Int, conditions: [Values]) -> Bool {
   every slot in 0..end {
     every key: u32 {
       if outline.has(slot, key) {
@@ -189,7 +189,7 @@ spec fn Layout.takes_only(self, outline: Outline, end: Int, conditions: [Values]
   }
 }
 
-pub spec fn Layout.is_outline_of(self, outline: Outline, conditions: [Values]) -> Bool {
+pub spec fn Packing.is_outline_of(self, outline: Outline, conditions: [Values]) -> Bool {
   opaque
 
   (every field in @fields {
@@ -201,12 +201,12 @@ pub spec fn Layout.is_outline_of(self, outline: Outline, conditions: [Values]) -
     }
 }
 
-pub spec fn Layout.are_keys_of(self, keys: Slots, input: [Int]) -> Bool {
+pub spec fn Packing.are_keys_of(self, keys: Slots, input: [Int]) -> Bool {
   every slot, field in @fields { field < input.size and keys[slot] == input[field] }
 }
 
 // Each field that's tested has a slot that its key is in.
-pub spec fn Layout.has_each_field(self, outline: Outline, keys: Slots) -> Bool {
+pub spec fn Packing.has_each_field(self, outline: Outline, keys: Slots) -> Bool {
   opaque
 
   every slot in 0..slot_count {
@@ -224,15 +224,15 @@ proof fn runs_are_fields(fields: [Size; slot_count], joined: u8) {
 }
 
 pub proof fn outline_is_right(
-  layout: Layout,
+  packing: Packing,
   outline: Outline,
   conditions: [Values],
   keys: Slots,
   input: [Int],
 ) {
-  require layout.is_outline_of(outline, conditions),
-    layout.are_keys_of(keys, input),
+  require packing.is_outline_of(outline, conditions),
+    packing.are_keys_of(keys, input),
     input.size == conditions.size
-  claim if accepts(conditions, input) { layout.has_each_field(outline, keys) }
-  claim if outline.is_exact and layout.has_each_field(outline, keys) { accepts(conditions, input) }
+  claim if accepts(conditions, input) { packing.has_each_field(outline, keys) }
+  claim if outline.is_exact and packing.has_each_field(outline, keys) { accepts(conditions, input) }
 }

@@ -1,6 +1,6 @@
 // First-match rule lists, and what they cost to search.
 
-import ./indexing { Row, rows_of }
+import ./indexing { Matchable, patterns_of }
 import ./matcher { Matcher }
 import ./values { Values }
 
@@ -15,8 +15,8 @@ pub data Rule<T: Owned + Copy + Equal> {
   cost: Count = 1,
 }
 
-Rule<T: Owned + Copy + Equal> is Row {
-  fn row(self) -> [Values] { @conditions }
+Rule<T: Owned + Copy + Equal> is Matchable {
+  fn pattern(self) -> [Values] { @conditions }
 }
 
 pub fn Rule.matches(self, input: [Int]) -> Bool {
@@ -45,7 +45,7 @@ pub type RuleList<T: Owned + Copy + Equal> {
   claim @rules.sum(rule => rule.hits) <= Int.max_value()
   claim @rules.sum(rule => rule.cost) <= Int.max_value()
   claim @matcher == Matcher.new(@rules)
-  claim @matcher.indexes(rows_of(@rules))
+  claim @matcher.indexes(patterns_of(@rules))
 
 pub RuleList is Equal
 

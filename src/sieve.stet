@@ -13,16 +13,16 @@ pub type Sieve { pub readonly positions: List<u32>, columns: List<Column> }
 
 pub Sieve is Equal
 
-// `rows` has the conditions of every rule in the list, and `positions` ascend.
-pub fn Sieve.new(rows: [[Values]], positions: [u32]) -> Sieve {
+// `patterns` has the conditions of every rule in the list, and `positions` ascend.
+pub fn Sieve.new(patterns: [[Values]], positions: [u32]) -> Sieve {
   require 0 < positions.size <= sieve_size
   claim result.positions == positions
-  claim if every position in positions { position < rows.size } { result.indexes(rows) }
+  claim if every position in positions { position < patterns.size } { result.indexes(patterns) }
 
   var columns = List<Column>()
-  for field in 0..rows[0].size {
-    if positions.all(position => rows[position][field].is_anything()) { continue }
-    columns.push(Column(rows, positions, field))
+  for field in 0..patterns[0].size {
+    if positions.all(position => patterns[position][field].is_anything()) { continue }
+    columns.push(Column(patterns, positions, field))
   }
 
   Sieve { positions, columns }
@@ -65,16 +65,16 @@ inline fn first_rule(set: Bits) -> Size? {
   if word >= word_count { none } else { 64 * word + first_set_bit(set[word]) }
 }
 
-pub spec fn Sieve.indexes(self, rows: [[Values]]) -> Bool {
+pub spec fn Sieve.indexes(self, patterns: [[Values]]) -> Bool {
   opaque
 
-  rows.size > 0
+  patterns.size > 0
     and @positions.size <= sieve_size
-    and (every position in @positions { position < rows.size })
+    and (every position in @positions { position < patterns.size })
     and (every column in @columns {
-      column.field < rows[0].size and column.indexes(rows, @positions)
+      column.field < patterns[0].size and column.indexes(patterns, @positions)
     })
-    and every field in 0..rows[0].size { is_tested(field, @columns, rows, @positions) }
+    and every field in 0..patterns[0].size { is_tested(field, @columns, patterns, @positions) }
 }
 
 // `found` is the first rule that every column lets through, or `limit` if that's smaller.
@@ -90,9 +90,9 @@ pub spec fn Sieve.finds(self, input: [Int], limit: Int, found: Int) -> Bool {
 }
 
 // The field has a column, unless all of the rules accept anything there.
-spec fn is_tested(field: Int, columns: [Column], rows: [[Values]], positions: [u32]) -> Bool {
+spec fn is_tested(field: Int, columns: [Column], patterns: [[Values]], positions: [u32]) -> Bool {
   (any column in columns { column.field == field }) or every position in positions {
-    every value: Int { takes(rows, field, position, value) }
+    every value: Int { takes(patterns, field, position, value) }
   }
 }
 
@@ -106,17 +106,19 @@ spec fn all_have(columns: [Column], bit: Int, input: [Int]) -> Bool {
 
 pub proof fn sieve_finds_first(
   sieve: Sieve,
-  rows: [[Values]],
+  patterns: [[Values]],
   input: [Int],
   limit: Int,
   found: Int,
 ) {
-  require sieve.indexes(rows), have_fields(rows, input.size), sieve.finds(input, limit, found)
+  require sieve.indexes(patterns),
+    have_fields(patterns, input.size),
+    sieve.finds(input, limit, found)
   require ascend(sieve.positions)
-  claim is_first_of(sieve.positions, rows, input, limit, found)
+  claim is_first_of(sieve.positions, patterns, input, limit, found)
 
   // A rule gets through every column exactly when it matches.
   prove every bit, position in sieve.positions {
-    all_have(sieve.columns, bit, input) == is_match(rows, position, input)
+    all_have(sieve.columns, bit, input) == is_match(patterns, position, input)
   }
 }

@@ -9,29 +9,29 @@ pub type Winners { intervals: Intervals, positions: List<u32> }
 
 pub Winners is Equal
 
-// `rows` has each rule's conditions.
-pub fn Winners.new(rows: [[Values]]) -> Winners {
-  claim result.index(rows)
+// `patterns` has each rule's conditions.
+pub fn Winners.new(patterns: [[Values]]) -> Winners {
+  claim result.index(patterns)
 
-  all = List.filled_by(rows.size, position => u32(position))
-  intervals = intervals_for(rows, all, 0)
+  all = List.filled_by(patterns.size, position => u32(position))
+  intervals = intervals_for(patterns, all, 0)
 
   // An interval that's been won links to a later one, so that other rules can skip it.
-  var positions = List.filled(intervals.count(), u32(rows.size))
+  var positions = List.filled(intervals.count(), u32(patterns.size))
   var links = List.filled_by(intervals.count() + 1, interval => u32(interval))
-  for position, row in rows {
-    invariant every at, winner in positions { is_won(links, at) == (winner != rows.size) }
+  for position, pattern in patterns {
+    invariant every at, winner in positions { is_won(links, at) == (winner != patterns.size) }
     invariant every value: Int {
-      is_winner(positions[intervals.interval_of(value)], rows, position, value)
+      is_winner(positions[intervals.interval_of(value)], patterns, position, value)
     }
 
-    ranges = row[0].ranges
+    ranges = pattern[0].ranges
     prove all[position] == position
     spec before = positions
     for done, range in ranges {
       invariant every at, winner in positions {
         winner
-          == if before[at] == rows.size and intervals.touch(ranges[..done], at) {
+          == if before[at] == patterns.size and intervals.touch(ranges[..done], at) {
             position
           } else {
             before[at]
@@ -115,19 +115,19 @@ pub inline fn Winners.first_match(self, value: Int) -> Size {
   @positions[@intervals.find(value)]
 }
 
-pub spec fn Winners.index(self, rows: [[Values]]) -> Bool {
+pub spec fn Winners.index(self, patterns: [[Values]]) -> Bool {
   opaque
 
-  every value: Int { is_winner(@winner_of(value), rows, rows.size, value) }
+  every value: Int { is_winner(@winner_of(value), patterns, patterns.size, value) }
 }
 
 pub spec fn Winners.winner_of(self, value: Int) -> Int { @positions[@intervals.interval_of(value)] }
 
 // `winner` is the first of the rules before `end` that takes the value, or else the number of
 // rules.
-pub spec fn is_winner(winner: Int, rows: [[Values]], end: Int, value: Int) -> Bool {
-  (winner == rows.size or (winner < end and takes(rows, 0, winner, value)))
-    and every earlier in 0..min(winner, end) { not takes(rows, 0, earlier, value) }
+pub spec fn is_winner(winner: Int, patterns: [[Values]], end: Int, value: Int) -> Bool {
+  (winner == patterns.size or (winner < end and takes(patterns, 0, winner, value)))
+    and every earlier in 0..min(winner, end) { not takes(patterns, 0, earlier, value) }
 }
 
 spec fn is_won(links: [u32], interval: Int) -> Bool {

@@ -13,14 +13,14 @@ data Group { field: Size, first: Size, size: Size }
 pub fn find_families<T: Owned + Copy + Equal>(list: RuleList<T>) -> List<Size> {
   // Numbering the conditions means that a large set is hashed once, and not once for each field.
   var numbers = Map<List<Range>, Size>()
-  rows = list.rules.map(
+  patterns = list.rules.map(
     rule => rule.conditions.map(condition => numbers.get_or_insert(condition.ranges, numbers.size))
   )
 
   // A rule is in a group for each field, and chooses the largest.
-  var chosen = List.filled_by(rows.size, first => Group { field: 0, first, size: 1 })
+  var chosen = List.filled_by(patterns.size, first => Group { field: 0, first, size: 1 })
   for field in 0..list.field_count {
-    for members in alike_except_in(field, rows) {
+    for members in alike_except_in(field, patterns) {
       group = Group { field, first: members[0], size: members.size }
       for rule in members {
         if group.size > chosen[rule].size { chosen[rule] = group }
@@ -32,10 +32,10 @@ pub fn find_families<T: Owned + Copy + Equal>(list: RuleList<T>) -> List<Size> {
   chosen.map(group => families.get_or_insert(group, families.size))
 }
 
-fn alike_except_in(field: Size, rows: [List<Size>]) -> List<List<Size>> {
+fn alike_except_in(field: Size, patterns: [List<Size>]) -> List<List<Size>> {
   var groups = Map<List<Size>, List<Size>>()
-  for rule, row in rows {
-    groups.get_or_insert(row[..field] + row[field + 1..], []).push(rule)
+  for rule, pattern in patterns {
+    groups.get_or_insert(pattern[..field] + pattern[field + 1..], []).push(rule)
   }
 
   groups.values()

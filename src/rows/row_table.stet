@@ -2,7 +2,7 @@
 
 import ../conflicts { Conflicts }
 import ../front { Verdict }
-import ../indexing { rows_of }
+import ../indexing { Matchable, patterns_of }
 import ../matcher { Matcher }
 import ../rules { Count, RuleList, accepts, hits_at, hits_of, is_first_match, outcome_of }
 import ../values { Range, Values }
@@ -27,7 +27,7 @@ pub type RowTable<T: Owned + Copy + Equal> {
   claim @patterns.size == @rows.size and every at, row in @rows {
     row.ranges.size == @layout.size and @patterns[at].is_of(row.ranges)
   }
-  claim @matcher.indexes(rows_of(@patterns))
+  claim @matcher.indexes(patterns_of(@patterns))
   claim ascend(@held) and every field in @layout { 1 <= field.bits <= 63 }
 
 pub RowTable is Equal
@@ -47,8 +47,8 @@ InvalidRelease is Shown {
 // A row's ranges, in the form that the index takes.
 data Pattern { conditions: List<Values> }
 
-Pattern is indexing.Row {
-  fn row(self) -> [Values] { @conditions }
+Pattern is Matchable {
+  fn pattern(self) -> [Values] { @conditions }
 }
 
 fn Pattern.new(ranges: [Range]) -> Pattern {
