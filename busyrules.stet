@@ -6,6 +6,7 @@ pub module
 import ./src/blockers
 import ./src/conflicts
 import ./src/front
+import ./src/front_table as front_tables
 import ./src/reordering
 import ./src/rows/fairness
 import ./src/rows/layout as layouts
@@ -27,9 +28,9 @@ pub type Blockers = blockers.Blockers
 
 pub type Reordered<T: Owned + Copy + Equal> = reordering.Reordered<T>
 
-pub type FrontTable<T: Owned + Copy + Equal> = front.FrontTable<T>
-pub type Entry<T: Owned + Copy + Equal> = front.Entry<T>
-pub type Verdict<T: Owned + Copy + Equal> = front.Verdict<T>
+pub type FrontTable<T: Owned + Copy + Equal> = front_tables.FrontTable<T>
+pub type Entry<T: Owned + Copy + Equal> = front_tables.Entry<T>
+pub type Verdict<T: Owned + Copy + Equal> = front_tables.Verdict<T>
 
 pub type Field = layouts.Field
 pub type FieldKind = layouts.FieldKind
@@ -66,7 +67,7 @@ pub fn front_table<T: Owned + Copy + Equal>(list: RuleList<T>, capacity: Size) -
   claim result.field_count == list.field_count
   claim result.entries.size <= capacity
   claim every input: List<Int> {
-    if front.verdict_of(result.entries, input) is :answer(outcome) {
+    if front_tables.verdict_of(result.entries, input) is :answer(outcome) {
       rules.outcome_of(list.rules, input) == outcome
     }
   }

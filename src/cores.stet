@@ -1,7 +1,7 @@
 // Finds the large sets that several rules name in one field, such as address groups. A rule's
 // ranges are split into such a core, and any extras that it names as well.
 
-import ./families { mixed }
+import ./hashing { mixed }
 import ./values { Range, Values, covers }
 import ./words { words_for }
 

@@ -2,6 +2,7 @@
 // but one field, as a list of blocked addresses does. So one entry can match just the inputs that
 // any of them matches.
 
+import ./hashing { mixed }
 import ./rules { RuleList }
 import ./values { Values }
 
@@ -81,11 +82,6 @@ fn hash_of(field: Size, condition: Values) -> u64 {
   var hash = mixed(1, field)
   for range in condition.ranges { hash = mixed(mixed(hash, range.low), range.high) }
   hash
-}
-
-pub fn mixed(hash: u64, value: Int) -> u64 {
-  product = (hash +% u64.wrap(value)) *% 0x9e37_79b9_7f4a_7c15
-  product ^ (product >> 32)
 }
 
 // Every family's number is less than this.

@@ -5,7 +5,7 @@
 // to need no guards. That stops once the best choice depends little on the guess.
 
 import bitset { BitSet }
-import ./families { mixed }
+import ./hashing { mixed }
 import ./load { Load, is_busier }
 import ./rules { Rule }
 import ./survey { Survey }

@@ -1,6 +1,7 @@
 // Builds a front table from every rule's blockers.
 
-import ../front { Entry, FrontTable, answer_is_right, is_shielded, verdict_of }
+import ../front { answer_is_right, is_shielded }
+import ../front_table as front_tables { Entry, FrontTable, verdict_of }
 import ../rules { RuleList, outcome_of }
 import ./choice { answered_hits, fill }
 import ./conflicts as plain_conflicts { are_blockers, find_blockers }

@@ -1,7 +1,7 @@
 // A slow model of a switch's rows, which calls none of the code that makes them.
 
 import random
-import ../front { Verdict }
+import ../front_table { Verdict }
 import ../rules { Rule, RuleList }
 import ../values { Range, Values }
 import ./layout { Field, FieldKind }

@@ -1,7 +1,7 @@
 // Finds which of some rules have a region as one of their rows, without listing those rows. A rule
 // is filed under its pieces in each field, which are far fewer than their combinations.
 
-import ../families { mixed }
+import ../hashing { mixed }
 import ../filing { Filed, Filing }
 import ../rules { Rule }
 import ../values { Range, Values }

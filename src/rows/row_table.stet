@@ -1,7 +1,7 @@
 // A front table that fits a switch's rows.
 
 import ../conflicts { Conflicts }
-import ../front { Verdict }
+import ../front_table { Verdict }
 import ../indexing { Matchable, patterns_of }
 import ../matcher { Matcher }
 import ../rules { Count, RuleList, accepts, hits_at, hits_of, is_first_match, outcome_of }

@@ -4,7 +4,7 @@ part sheet_thrift
 
 import bitset { BitSet }
 import ../conflicts { Conflicts, conflict_at }
-import ../front { Verdict }
+import ../front_table { Verdict }
 import ../rules { Rule, accepts }
 import ../values { Range, Values }
 import ../words { is_listed }
