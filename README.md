@@ -151,17 +151,6 @@ Where many rules overlap, time and memory grow with about the square of the list
 
 `release` writes out the whole table again, but doesn't search. It takes about an eighth as long as `row_table` on the benchmark's firewall, and up to a quarter as long in those slow cases.
 
-## The code
-src/plain has a slow, simple version of `find_blockers`, `reorder` and `front_table`, which only tests and claims use. The rest of src is written to give exactly the same answers. Row tables have a slow model of their rows, in src/rows/model.tests.
-
-| Job | Modules | Why it's fast |
-|-|-|-|
-| Matching an input | matcher, winners, layer, outline, sieve, column, intervals, indexing | One field's value leaves a few candidates. Other rules are tried 1,024 at a time. |
-| Finding conflicts | conflicts, blockers, pairs, rivals, overlaps, cores, buckets, bucket, filling | A sweep lists them if they're few. Otherwise sets of rules are intersected, and a large set that many rules name is only searched for once. |
-| Reordering | reordering, search, scout, order, block, panel, precedence, links, graph, ancestry, junctions, lineage, sections, merging | The totals of a block of rules usually show that a rule's best place isn't in it. |
-| Filling a front table | front, choice, ranking, sharing, stepwise, watches, rosters, plan, families | A rule's cost is only worked out if it could be the next one chosen, and its group only if the choice depends on it. |
-| Filling a row table | Those in src/rows | Rows are counted before they're listed, and a rule's guards are only listed if it could be the next one chosen. A new row only lowers the costs of the rules that it helps. |
-
 ## What's proved
 These are about the calls that you make, and hold whenever the call returns. They're proved for Int outcomes. Other types run the same code, and "the same outcome" means equal by `==`. So 0.0 may replace -0.0, and a NaN conflicts even with another NaN.
 

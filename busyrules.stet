@@ -3,11 +3,11 @@
 
 pub module
 
-import ./src/blockers
-import ./src/conflicts
-import ./src/front
+import ./src/conflicts/blockers
+import ./src/conflicts/conflicts
+import ./src/front/front
 import ./src/front_table as front_tables
-import ./src/reordering
+import ./src/reordering/reordering
 import ./src/rows/fairness
 import ./src/rows/layout as layouts
 import ./src/rows/row_table as row_tables

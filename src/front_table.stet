@@ -1,7 +1,7 @@
 // A small table of busy rules, to try before the full list.
 
-import ./indexing { Matchable, patterns_of }
-import ./matcher { Matcher }
+import ./matching/indexing { Matchable, patterns_of }
+import ./matching/matcher { Matcher }
 import ./rules { Count, accepts }
 import ./values { Values }
 

@@ -1,7 +1,7 @@
 // First-match rule lists, and what they cost to search.
 
-import ./indexing { Matchable, patterns_of }
-import ./matcher { Matcher }
+import ./matching/indexing { Matchable, patterns_of }
+import ./matching/matcher { Matcher }
 import ./values { Values }
 
 pub type Count = Int where it >= 0

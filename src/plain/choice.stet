@@ -2,11 +2,11 @@
 // it's tried in three ways: by hits per entry in a few rounds, by groups that share their guards,
 // and strictly one rule at a time. Plan keeps every choice safe.
 
+import ../front/stepwise { IdleRules }
+import ../rules { Count }
 import ./load { Load, is_busier }
 import ./plan { Plan }
-import ../rules { Count }
 import ./sharing { choose_by_groups }
-import ../stepwise { IdleRules }
 
 // Adding a rule changes what others cost, as they may share its guards. Ranking them all again is
 // slow, so that's done after each part in this many of the room that's left.

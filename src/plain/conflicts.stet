@@ -1,7 +1,7 @@
 // Finds the rules that have to keep their order, by comparing every pair.
 
 import bitset { BitSet }
-import ../conflicts { conflict, overlap }
+import ../conflicts/conflicts { conflict, overlap }
 import ../rules { Rule, RuleList, accepts }
 import ../values { Values }
 

@@ -2,7 +2,7 @@
 // but one field, as a list of blocked addresses does. So one entry can match just the inputs that
 // any of them matches.
 
-import ../front { is_wider }
+import ../front/front { is_wider }
 import ../rules { RuleList }
 import ../values { Range, Values }
 

@@ -1,6 +1,6 @@
 // Builds a front table from every rule's blockers.
 
-import ../front { answer_is_right, is_shielded }
+import ../front/front { answer_is_right, is_shielded }
 import ../front_table as front_tables { Entry, FrontTable, verdict_of }
 import ../rules { RuleList, outcome_of }
 import ./choice { answered_hits, fill }

@@ -1,7 +1,7 @@
 // An order of the rules that can only be changed by safe moves. Whatever moves a search chooses, it
 // can't lose a rule, or put one before its ancestors.
 
-import ../reordering { has_each_once }
+import ../reordering/reordering { has_each_once }
 import ./precedence { Precedence }
 
 // `rules[place]` is the original position of the rule that's now at that place.

@@ -1,6 +1,6 @@
+import ../samples { list_of, random_sketches }
 import ./conflicts { find_blockers }
 import ./families { find_families }
-import ../samples { list_of, random_sketches }
 
 // Rules 0 and 1 are a family. Rule 0 blocks 2, and both block 3.
 fn sample(capacity: Size) -> Plan {

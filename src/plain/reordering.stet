@@ -1,7 +1,7 @@
 // Reorders a rule list, by trying every place for every rule, and then merging its sections.
 
-import ../conflicts { conflict }
-import ../reordering { Reordered, keeps_conflicts_in_order, outcome_is_unchanged }
+import ../conflicts/conflicts { conflict }
+import ../reordering/reordering { Reordered, keeps_conflicts_in_order, outcome_is_unchanged }
 import ../rules { RuleList, cost_of, outcome_of }
 import ./conflicts as plain_conflicts { find_blockers }
 import ./load { Load }

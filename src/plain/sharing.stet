@@ -3,8 +3,8 @@
 // guards, until the best choice depends little on that guess.
 
 import bitset { BitSet }
-import ./load { Load, is_busier }
 import ../rules { Count }
+import ./load { Load, is_busier }
 
 // Every choice is tried among this many groups, which are those nearest to breaking even.
 const tried_count = 6

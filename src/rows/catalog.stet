@@ -1,8 +1,8 @@
 // Settles whether each rule fits in a table with its guards, whatever else that holds. That's slow,
 // so it's only done for the rules that are asked about.
 
-import ../conflicts { Conflicts }
-import ../load { Load, is_busier }
+import ../common/load { Load, is_busier }
+import ../conflicts/conflicts { Conflicts }
 import ../rules { Rule, RuleList }
 import ./layout { Field }
 import ./ledger { Ledger }

@@ -1,4 +1,4 @@
-import ../conflicts { Conflicts }
+import ../conflicts/conflicts { Conflicts }
 import ../rules { RuleList }
 import ./layout { Field }
 import ./model { small_switch }

@@ -1,7 +1,7 @@
 // Some rules for a row table, and exactly how much room they leave.
 
 import bitset { BitSet }
-import ../load { Load }
+import ../common/load { Load }
 
 const nobody = u32.max_value()
 

@@ -1,5 +1,5 @@
 import random
-import ../conflicts { Conflicts }
+import ../conflicts/conflicts { Conflicts }
 import ./catalog { Catalog }
 import ./model { model_rows, small_switch }
 

@@ -1,9 +1,9 @@
 // What it means for rows to be right, and why adding a rule below its guards keeps them so.
 
-import ../conflicts { conflict_at, overlap }
+import ../common/words { is_listed }
+import ../conflicts/conflicts { conflict_at, overlap }
 import ../front_table { Verdict }
 import ../rules { Rule, accepts, is_first_match, outcome_of }
-import ../words { is_listed }
 import ./layout { Field, can_hold, is_within }
 import ./regions { encloses }
 import ./writing { Row }

@@ -1,9 +1,9 @@
 // Fills a draft greedily, by hits for each row that a rule would add. A rule waits in the queue
 // with the least that it could cost, and is only looked up if it comes first even so.
 
-import ../candidates { Candidate, Gate }
-import ../load { Load }
-import ../queue { Queue }
+import ../common/candidates { Candidate, Gate }
+import ../common/load { Load }
+import ../common/queue { Queue }
 import ./catalog { Catalog }
 import ./draft { Draft }
 

@@ -2,7 +2,7 @@
 // guards that it opens, however many others would share them. But once it holds a group's leader,
 // those are paid for, and it sees how little the followers cost.
 
-import ../load { Load, is_busier }
+import ../common/load { Load, is_busier }
 import ./catalog { Catalog }
 
 // `load` has the most hits per row that the leader and its busiest followers get, guards included.

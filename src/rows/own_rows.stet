@@ -3,7 +3,7 @@
 // are some rule's guards, and an index finds them.
 
 import bitset { BitSet }
-import ../load { Load }
+import ../common/load { Load }
 import ./ledger { Ledger }
 import ./needs { Needs, Standing }
 import ./owners { Owners }

@@ -1,8 +1,8 @@
 // Finds which of some rules have a region as one of their rows, without listing those rows. A rule
 // is filed under its pieces in each field, which are far fewer than their combinations.
 
-import ../hashing { mixed }
-import ../filing { Filed, Filing }
+import ../common/filing { Filed, Filing }
+import ../common/hashing { mixed }
 import ../rules { Rule }
 import ../values { Range, Values }
 import ./layout { Field }

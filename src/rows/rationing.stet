@@ -2,7 +2,7 @@
 // and others for the next. So once there are enough regions to fill several tables, a rule is
 // passed over if one blocker gives it many.
 
-import ../load { Load }
+import ../common/load { Load }
 import ./ledger { Ledger }
 import ./own_rows { OwnRows }
 import ./regions { region_count }

@@ -1,4 +1,4 @@
-import ../conflicts { Conflicts }
+import ../conflicts/conflicts { Conflicts }
 import ../rules { Rule, RuleList }
 import ../values { Values }
 import ./catalog { Catalog }

@@ -1,9 +1,9 @@
 // A front table that fits a switch's rows.
 
-import ../conflicts { Conflicts }
+import ../conflicts/conflicts { Conflicts }
 import ../front_table { Verdict }
-import ../indexing { Matchable, patterns_of }
-import ../matcher { Matcher }
+import ../matching/indexing { Matchable, patterns_of }
+import ../matching/matcher { Matcher }
 import ../rules { Count, RuleList, accepts, hits_at, hits_of, is_first_match, outcome_of }
 import ../values { Range, Values }
 import ./catalog { Catalog }

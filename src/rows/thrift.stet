@@ -1,6 +1,6 @@
 // Which rows some held rules need, and why holding one fewer never takes more.
 
-import ../conflicts { conflict_at }
+import ../conflicts/conflicts { conflict_at }
 import ../rules { Rule }
 import ../values { Range }
 import ./layout { Field }

@@ -3,11 +3,11 @@
 part sheet_thrift
 
 import bitset { BitSet }
-import ../conflicts { Conflicts, conflict_at }
+import ../common/words { is_listed }
+import ../conflicts/conflicts { Conflicts, conflict_at }
 import ../front_table { Verdict }
 import ../rules { Rule, accepts }
 import ../values { Range, Values }
-import ../words { is_listed }
 import ./fairness {
   answers_are_fair, are_fair, are_guarded, catch_input, catch_rules, extend, guards_are_fair,
 }
