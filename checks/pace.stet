@@ -73,7 +73,7 @@ fn small_table_keeps_pace() -> Bool {
 // compared with the benchmark's firewall, at the same length.
 const most_crowded_slowdown = 8
 
-// With a third outcome, finding every rule's ancestors can take longer still, as README.md says.
+// With a third outcome, the time to find every rule's ancestors can grow with the cube.
 const most_stacked_slowdown = 15
 
 fn tune(list: RuleList<Int>) {

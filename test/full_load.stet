@@ -2,7 +2,7 @@
 
 import /bench/load { run_both }
 
-// The plain code gave these, in over two minutes.
+// These are the plain code's answers, which it takes over two minutes to find.
 const expected: List<Text> = [
   "cost 1800639615026, 847150 deferred, digest 4ae35e70f56318e3",
   "cost 540198566021, 381007 deferred, digest 5e91cd01a695489b",

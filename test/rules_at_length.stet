@@ -1,5 +1,6 @@
-// Checks each rule in NOTES.md on lists of thousands of rules, against a model that uses no index,
-// and then compares the answers with the plain code's. It prints the rules that broke.
+// Checks the rules in NOTES.md on reordering, and on a front table's size and answers, on lists of
+// thousands of rules. It uses a model that has no index, and then compares the answers with the
+// plain code's. It prints the rules that broke. row_load.stet checks long lists' row tables.
 
 import busyrules { Rule, RuleList, find_blockers, front_table, reorder }
 import random { Rng }

@@ -16,7 +16,7 @@ pub fn choose<T: Owned + Copy + Equal>(list: RuleList<T>, capacity: Size) -> Pla
   var survey = Survey<T>.new(list)
   var best = choose_in_rounds(list, edit survey, capacity)
 
-  // That charges a rule for all the guards that it opens, however many others would share them.
+  // Rounds charge a rule for all the guards that it opens, however many others would share them.
   if choose_by_groups(edit survey, capacity, answered_hits(best, list)) is some(drafted) {
     var shared = plan_of(drafted, edit survey, capacity)
     fill_greedily(edit shared, edit survey)

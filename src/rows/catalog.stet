@@ -71,7 +71,8 @@ internal fn Catalog.look_up(edit self, rule: u32) {
   @standings[rule] = :fits(needs)
 }
 
-// Returns none if there's no room for them beside the rule's own rows, or if it's passed over.
+// Returns none if there's no room for them beside the rule's own rows, or if it's passed over. An
+// unknown blocker is entered in the ledger as a user of its guards, as it may take their place.
 fn Catalog.guards_of(edit self, rule: u32) -> Set<u32>? {
   room = @capacity - @loads[rule].cost
   blockers = @conflicts.blockers_of(@rules, rule)

@@ -12,7 +12,7 @@ const most_tried = 6
 // Fewer are tried if their drafts could take more than this many steps, which is a second or two.
 const most_steps = 1 << 28
 
-// Returns their positions in ascending order.
+// Returns the chosen rules' positions in ascending order.
 internal fn choose<T: Owned + Copy + Equal>(take catalog: Catalog<T>) -> List<Size> {
   // If every rule might fit, their costs have to be exact, or one that's free could be missed.
   if catalog.busiest_first.sum(rule => i128(catalog.loads[rule].cost)) <= catalog.capacity {

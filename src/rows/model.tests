@@ -52,7 +52,7 @@ pub fn drawn_layout(seed: Int, field_count: Size) -> List<Field> {
   layout
 }
 
-// The rows that the ticket asks for, if these rules are held.
+// The rows of a table that holds these rules, with its guards placed as NOTES.md says.
 pub fn model_rows(rules: [Rule<Int>], layout: [Field], held: [Size]) -> List<Row<Int>> {
   var rows = List<Row<Int>>()
   for position in held {
