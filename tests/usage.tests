@@ -31,6 +31,8 @@ test "the row table in README.md" {
   expect front.rows.filter_map(row => front.prefix_length(row, 0)) == [16, 6, 7]
   expect front.held == [1] and front.answered_hits == 900
   expect front.lookup([443]) == :answer("allow") and front.lookup([23]) == :defer
+  smaller = front.release(list, 1)
+  expect smaller.rows.is_empty() and smaller.held.is_empty()
 }
 
 test "with no fields, every rule overlaps every other" {
